@@ -1,0 +1,118 @@
+// The roster file: the members, their wishes, the carpools and the roads.
+import json { Json }
+import time
+
+// Everything happens within one morning, so no span is longer than a day.
+pub type Minutes = Int where 0 <= it <= 24 * 60
+pub type PositiveMinutes = Int where 1 <= it <= 24 * 60
+pub type Positive = Int where it >= 1
+pub type Name = Text where not it.is_blank(), "can't be blank"
+pub type PhoneNumber = Text where is_phone_number(it), "must be + and digits, as in +12135550101"
+
+pub data Roster {
+  time_zone: Text,
+  arrive_by: time.TimeOfDay,
+  lines: Positive,
+  days_off: DaysOff = DaysOff {},
+  policy: Policy = Policy {},
+  roads: List<Road>,
+  members: List<Member>,
+  carpools: List<Carpool> = [],
+}
+
+pub Roster is Json
+
+pub data Policy {
+  retry_minutes: PositiveMinutes = 3,
+  snooze_minutes: PositiveMinutes = 5,
+  // A driver who hasn't confirmed this long before it's time to leave loses their passengers.
+  silent_minutes: Minutes = 15,
+  // How late a detour may make a car.
+  late_minutes: Minutes = 15,
+}
+
+pub Policy is Json
+
+pub data Member {
+  name: Name,
+  phone: PhoneNumber,
+  place: Name,
+  prep_minutes: Minutes,
+  earliest: time.TimeOfDay,
+  max_attempts: Positive,
+  language: Language = :en,
+  days_off: DaysOff = DaysOff {},
+}
+
+pub Member is Json
+
+pub type Language = en | ko
+
+// `seats` doesn't count the driver's. The passengers are in the order that they're picked up.
+pub data Carpool { driver: Name, seats: Size, passengers: List<Name> = [] }
+
+// A road takes the same time in both directions.
+pub data Road { between: (Name, Name), minutes: PositiveMinutes }
+pub Road is Json
+
+pub type Weekday = mon | tue | wed | thu | fri | sat | sun
+pub data DaysOff { weekdays: List<Weekday> = [], dates: List<time.Date> = [] }
+
+// The message is for whoever keeps the roster.
+pub data Invalid { message: Text }
+
+fn is_phone_number(text: Str) -> Bool {
+  digits = text.strip_prefix("+") else return false
+  not digits.is_empty() and digits.bytes.all(byte => byte.is_digit())
+}
+
+table weekday_number(weekday: Weekday) -> Int {
+  :mon => 1
+  :tue => 2
+  :wed => 3
+  :thu => 4
+  :fri => 5
+  :sat => 6
+  :sun => 7
+}
+
+pub fn DaysOff.has(self, date: time.Date) -> Bool {
+  claim result == (@dates.has(date) or any day in @weekdays { Int(day) + 1 == date.weekday() })
+
+  @dates.has(date) or @weekdays.any(weekday => weekday_number(weekday) == date.weekday())
+}
+
+// An unknown field is refused, since a misspelled `days_off` would wake someone on their day off.
+pub fn parse(source: [u8]) -> Roster {
+  roster = json.decode_strict<Roster>(source) catch e { fail Invalid { message: "{e}" } }
+  roster.check_carpools(roster.unique_names())
+  roster
+}
+
+fn Roster.unique_names(self) -> Set<Text> {
+  var names = Set<Text>()
+  for member in @members {
+    if not names.add(member.name) {
+      fail Invalid { message: "two members are named {member.name}" }
+    }
+  }
+
+  names
+}
+
+fn Roster.check_carpools(self, members: Set<Text>) {
+  var seated = Set<Text>()
+  for carpool in @carpools {
+    if carpool.passengers.size > carpool.seats {
+      fail Invalid { message: "{carpool.driver}'s car has more passengers than seats" }
+    }
+
+    for name in [carpool.driver] + carpool.passengers {
+      if not members.has(name) {
+        fail Invalid { message: "{name} is in a carpool but isn't a member" }
+      }
+
+      if not seated.add(name) { fail Invalid { message: "{name} is in the carpools twice" } }
+    }
+  }
+}

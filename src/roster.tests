@@ -1,0 +1,41 @@
+import ./samples { date, example, example_with }
+
+fn refusal(before: Str, after: Str) -> Text {
+  _ = parse(example_with(before, after)) catch e { return e.message }
+  "accepted"
+}
+
+test "the example is read, with defaults for what it leaves out" {
+  roster = parse(example)
+  expect roster.members.size == 5 and roster.lines == 2 and roster.policy == Policy {}
+  expect roster.members.map(member => member.language) == [:en, :ko, :en, :en, :en]
+}
+
+test "each weekday off is that day of the week and no other" {
+  week = date("2027-03-01").through(date("2027-03-07"))  // Monday to Sunday
+  for position, weekday in Weekday.all {
+    expect week.filter(day => DaysOff { weekdays: [weekday] }.has(day)) == [week[position]]
+  }
+}
+
+test "carpools that can't be driven are refused" {
+  expect refusal(`"seats": 3`, `"seats": 0`) == "Kim Minsu's car has more passengers than seats"
+  expect refusal(`["Lee Soonja"]`, `["Lee"]`) == "Lee is in a carpool but isn't a member"
+  expect refusal(`["Lee Soonja"]`, `["Park Jiho"]`) == "Park Jiho is in the carpools twice"
+  expect refusal(`["Lee Soonja"]`, `["Kim Minsu"]`) == "Kim Minsu is in the carpools twice"
+  expect refusal("Jung Hana", "Kim Minsu") == "two members are named Kim Minsu"
+}
+
+test "a bad value is refused, with where it is" {
+  expect refusal(`"lines": 2`, `"lines": 0`).contains("lines")
+  expect refusal(`"max_attempts": 4`, `"max_attempts": 0`).contains("members[1].max_attempts")
+  expect refusal("+12135550103", "555-0103").contains("members[2].phone")
+  expect refusal("04:50", "24:50").contains("members[3].earliest")
+  expect refusal(`"dates"`, `"date"`).contains("members[3].days_off")
+}
+
+test "a damaged roster is read or refused, and never panics" (position: u16, byte: u8) {
+  var source = copy example
+  source[Int(position) % source.size] = byte
+  _ = parse(source) catch Invalid(_) { return }
+}
