@@ -1,0 +1,79 @@
+// One person's wake-up: the calls that they've had, and when the next may be made.
+import json { Json }
+
+pub type Stage =
+  | asleep(next_call: Moment)  // A snooze or a retry puts the next call off until then.
+  | on_call(since: Moment)
+  | awake(since: Moment)
+
+// How a call ended. `not_placed` means that the phone is known not to have rung.
+pub type Outcome = confirmed | snoozed | unanswered | not_placed
+
+pub type Wakeup {
+  pub readonly earliest: Moment,
+  pub readonly is_day_off: Bool,
+  pub readonly max_attempts: Int,
+  // When each call that may have rung was started.
+  pub readonly attempts: List<Moment>,
+  // This also counts the calls that weren't placed, so it gives each call a number of its own.
+  pub readonly calls_started: Int,
+  pub readonly stage: Stage,
+}
+  claim every attempt in @attempts { attempt >= @earliest }
+  claim if @is_day_off { @attempts.is_empty() }
+  claim @attempts.is_empty() or @attempts.size <= @max_attempts
+  claim if @stage is :on_call(since) { @attempts.last() == some(since) }
+
+pub Wakeup is Json
+
+pub fn Wakeup.new(earliest: Moment, is_day_off: Bool, max_attempts: Int) -> Wakeup {
+  Wakeup {
+    earliest,
+    is_day_off,
+    max_attempts,
+    attempts: [],
+    calls_started: 0,
+    stage: :asleep(earliest),
+  }
+}
+
+pub fn Wakeup.is_awake(self) -> Bool { @stage is :awake(_) }
+pub fn Wakeup.is_on_call(self) -> Bool { @stage is :on_call(_) }
+pub fn Wakeup.has_attempts_left(self) -> Bool { not @is_day_off and @attempts.size < @max_attempts }
+
+// Returns when to call someone who should be up at `wake_at`, or none if no call is to be started.
+pub fn Wakeup.next_call(self, wake_at: Moment) -> Moment? {
+  :asleep(put_off_until) = @stage else return none
+  if not @has_attempts_left() { return none }
+  max(max(wake_at, put_off_until), @earliest)
+}
+
+pub fn Wakeup.is_due(self, wake_at: Moment, now: Moment) -> Bool {
+  // Someone who wants a call gets one.
+  claim if @stage is :asleep(put_off_until) and not @is_day_off and @attempts.size < @max_attempts {
+    result == (now >= wake_at and now >= put_off_until and now >= @earliest)
+  } else {
+    not result
+  }
+
+  @next_call(wake_at) is some(due) and due <= now
+}
+
+pub fn Wakeup.start_call(edit self, now: Moment) {
+  require @stage is :asleep(_) and @has_attempts_left() and now >= @earliest
+  claim @attempts == old @attempts + [now]
+
+  @attempts.push(now)
+  @calls_started += 1
+  @stage = :on_call(now)
+}
+
+// The next call, if one is needed, waits for `pause`.
+pub fn Wakeup.end_call(edit self, outcome: Outcome, now: Moment, pause: Duration) {
+  require @stage is :on_call(_)
+  claim @is_awake() == (outcome is :confirmed)
+  claim if outcome is not :not_placed { @attempts == old @attempts }
+
+  @stage = if outcome is :confirmed { :awake(now) } else { :asleep(now + pause) }
+  if outcome is :not_placed { _ = @attempts.pop() }
+}
