@@ -82,6 +82,14 @@ pub fn DaysOff.has(self, date: time.Date) -> Bool {
   @dates.has(date) or @weekdays.any(weekday => weekday_number(weekday) == date.weekday())
 }
 
+pub fn Roster.is_day_off(self, member: Member, date: time.Date) -> Bool {
+  @days_off.has(date) or member.days_off.has(date)
+}
+
+pub fn Roster.position_of(self, name: Str) -> Size {
+  @members.find_where(member => member.name == name) else panic("carpools only name members")
+}
+
 // An unknown field is refused, since a misspelled `days_off` would wake someone on their day off.
 pub fn parse(source: [u8]) -> Roster {
   roster = json.decode_strict<Roster>(source) catch e { fail Invalid { message: "{e}" } }

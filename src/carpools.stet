@@ -1,0 +1,41 @@
+// Times each carpool of the roster backward from the church.
+import json { Json }
+import time
+import ./area { Area, church }
+import ./roster { Roster }
+
+// How one member gets to church. People are identified by their position among the members.
+pub data Ride {
+  driver: Size? = none,  // none for a driver, and for someone who comes alone or not at all
+  seats: Size = 0,       // how many passengers this member can take
+  pickup: Moment,        // for someone with no driver, when they leave
+}
+
+pub Ride is Json
+
+// Returns a ride for each member. A passenger with the day off has none, and the car skips their
+// stop. A driver with the day off keeps their passengers until other seats are found.
+pub fn usual_rides(roster: Roster, area: Area, date: time.Date) -> List<Ride> {
+  claim result.size == roster.members.size
+
+  arrive_by = area.moment(date, roster.arrive_by)
+  var rides =
+    roster.members.map(member => Ride { pickup: arrive_by - area.drive(member.place, church) })
+  for carpool in roster.carpools {
+    driver = roster.position_of(carpool.driver)
+    passengers = carpool.passengers
+      .map(name => roster.position_of(name))
+      .filter(passenger => not roster.is_day_off(roster.members[passenger], date))
+    rides[driver].seats = carpool.seats
+    for passenger in passengers { rides[passenger].driver = driver }
+
+    stops = [driver] + passengers
+    for at in reverse 1..stops.size {
+      (from, to) = (stops[at - 1], stops[at])
+      rides[from].pickup =
+        rides[to].pickup - area.drive(roster.members[from].place, roster.members[to].place)
+    }
+  }
+
+  rides
+}

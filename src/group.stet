@@ -1,0 +1,17 @@
+// A roster that has passed every check, with its map.
+import ./area { Area }
+import ./roster { Invalid, Roster }
+
+pub type Group { pub readonly roster: Roster, pub readonly area: Area }
+
+pub fn Group.parse(source: [u8]) -> Group {
+  listed = roster.parse(source)
+  map = Area(listed.time_zone, listed.roads)
+  for member in listed.members {
+    if not map.reaches_church(member.place) {
+      fail Invalid { message: "no roads lead from {member.place} to {area.church}" }
+    }
+  }
+
+  Group { roster: listed, area: map }
+}

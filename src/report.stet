@@ -1,0 +1,41 @@
+// What the command prints for whoever looks after the group.
+import unicode
+import ./area { Area }
+import ./morning { Morning, Person }
+
+// Returns a table of the people who are coming, car by car.
+pub fn plan(morning: Morning, area: Area) -> Text {
+  var rows: List<List<Text>> = [["NAME", "CALL", "LEAVE", "RIDE", "NOTE"]]
+  for at, person in morning.people {
+    if person.ride.driver is not none { continue }
+    passengers = morning.passengers_of(at)
+    if person.is_coming() {
+      rows.push(
+        plan_row(morning, area, person, if passengers.is_empty() { "alone" } else { "drives" })
+      )
+    }
+
+    ride = if person.is_coming() { "with {person.member.name}" } else { "needs a seat" }
+    for passenger in passengers {
+      rows.push(plan_row(morning, area, morning.people[passenger], ride))
+    }
+  }
+
+  if rows.size == 1 { return "{morning.date}: nobody is coming\n" }
+  "{morning.date}: at church by {area.clock(morning.arrive_by)}\n{unicode.format_table(rows, [])}"
+}
+
+fn plan_row(morning: Morning, area: Area, person: Person, ride: Str) -> List<Text> {
+  leave = area.clock(person.ride.pickup)
+  call = morning.next_call(person)
+    else return [person.member.name, "none", leave, ride, "earliest time is too late for a call"]
+  note = if call > person.ride.pickup {
+    "earliest time is after it's time to leave"
+  } else if call > person.wake_at() {
+    "only {(person.ride.pickup - call) / 1m} of {person.member.prep_minutes} minutes to get ready"
+  } else {
+    ""
+  }
+
+  [person.member.name, area.clock(call), leave, ride, note]
+}
