@@ -4,7 +4,10 @@ import time
 import ./carpools { Ride }
 import ./group { Group }
 import ./roster { Member, Policy }
-import ./wakeup { Wakeup }
+import ./wakeup { Outcome, Wakeup }
+
+// How soon to try again when the phone service didn't place a call.
+const redial_pause = 30s
 
 pub data Person { member: Member, wakeup: Wakeup, ride: Ride }
 pub Person is Json
@@ -21,8 +24,23 @@ pub type Morning {
   claim every driver in 0..@people.size {
     @people.count(person => person.ride.driver == some(driver)) <= @people[driver].ride.seats
   }
+  // No more calls are in progress than there are lines.
+  claim @people.count(person => person.wakeup.is_on_call()) <= @lines
+  // What each member asked for stays as it was.
+  claim every method { keeps_wishes((old self).people, @people) }
 
 pub Morning is Json
+
+spec fn keeps_wishes(before: [Person], after: [Person]) -> Bool {
+  before.size == after.size and every at, was in before {
+    now = after[at]
+    now.member == was.member
+      and now.ride.seats == was.ride.seats
+      and now.wakeup.earliest == was.wakeup.earliest
+      and now.wakeup.is_day_off == was.wakeup.is_day_off
+      and now.wakeup.max_attempts == was.wakeup.max_attempts
+  }
+}
 
 fn everyone_has_a_seat(people: [Person]) -> Bool {
   every driver in 0..people.size {
@@ -59,14 +77,19 @@ pub fn Morning.new(group: Group, date: time.Date) -> Morning {
 pub fn Person.is_coming(self) -> Bool { not @wakeup.is_day_off }
 pub fn Person.wake_at(self) -> Moment { @ride.pickup - 1m * @member.prep_minutes }
 
-// Returns the passengers in the order that they're picked up.
-pub fn Morning.passengers_of(self, driver: Size) -> List<Size> {
-  var passengers = List<Size>()
-  for at, person in @people {
-    if person.ride.driver == some(driver) { passengers.push(at) }
+pub fn positions_where(people: [Person], matches: fn(Person) -> Bool) -> List<Size> {
+  var positions = List<Size>()
+  for at, person in people {
+    if matches(person) { positions.push(at) }
   }
 
-  passengers.sorted_by(at => @people[at].ride.pickup)
+  positions
+}
+
+// Returns the passengers in the order that they're picked up.
+pub fn Morning.passengers_of(self, driver: Size) -> List<Size> {
+  positions_where(@people, person => person.ride.driver == some(driver))
+    .sorted_by(at => @people[at].ride.pickup)
 }
 
 // Returns when this person's next call is due, or none if they won't get another. Nobody is called
@@ -74,4 +97,47 @@ pub fn Morning.passengers_of(self, driver: Size) -> List<Size> {
 pub fn Morning.next_call(self, person: Person) -> Moment? {
   due = try person.wakeup.next_call(person.wake_at())
   if due < @arrive_by { due } else { none }
+}
+
+// Returns who should be called now, if a line is free. Drivers go first, since others depend on
+// them. Members who share a phone take turns.
+fn Morning.next_to_call(self, now: Moment) -> Size? {
+  busy_phones =
+    @people.filter(person => person.wakeup.is_on_call()).map(person => person.member.phone)
+  due = positions_where(@people, person => {
+    person.wakeup.is_due(person.wake_at(), now) and not busy_phones.has(person.member.phone)
+  })
+
+  due.min_by(at => (@people[at].ride.seats == 0, @next_call(@people[at]) else @arrive_by))
+}
+
+// Starts the next call that's due, and returns who it's for.
+pub fn Morning.start_call(edit self, now: Moment) -> Size? {
+  claim if result is some(at) {
+    @people[at].wakeup.attempts == (old self).people[at].wakeup.attempts + [now]
+  }
+
+  if now >= @arrive_by or @people.count(person => person.wakeup.is_on_call()) >= @lines {
+    return none
+  }
+
+  at = try @next_to_call(now)
+  @people[at].wakeup.start_call(now)
+  at
+}
+
+pub fn Morning.end_call(edit self, at: Size, outcome: Outcome, now: Moment) {
+  pause = match outcome {
+    :snoozed => 1m * @policy.snooze_minutes
+    :unanswered | :confirmed => 1m * @policy.retry_minutes
+    :not_placed => redial_pause
+  }
+
+  @people[at].wakeup.end_call(outcome, now, pause)
+}
+
+pub fn Morning.has_calls_left(self, now: Moment) -> Bool {
+  @people.any(
+    person => person.wakeup.is_on_call() or (now < @arrive_by and @next_call(person) is not none)
+  )
 }

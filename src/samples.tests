@@ -10,3 +10,15 @@ pub fn example_with(before: Str, after: Str) -> List<u8> {
 }
 
 pub fn date(text: Str) -> time.Date { time.Date.parse(text) else panic("that's a date") }
+
+// The example's members, by position.
+pub const kim: Size = 0
+pub const lee: Size = 1
+pub const park: Size = 2
+pub const grace: Size = 3
+pub const jung: Size = 4
+
+// Returns a time on Monday 2027-03-01 in the example's time zone.
+pub fn at(clock: Str) -> Moment {
+  time.parse("2027-03-01T{clock}:00-08:00") else panic("that's a time")
+}

@@ -1,0 +1,45 @@
+import ./samples { at, date, example, example_with, grace, jung, kim, lee, park }
+
+fn monday(source: [u8]) -> Morning { Morning(Group.parse(source), date("2027-03-01")) }
+
+test "a call starts when it's due, and not before" {
+  var morning = monday(example)
+  expect morning.start_call(at("04:32")) is none
+  expect morning.start_call(at("04:33")) == lee
+  expect morning.start_call(at("04:33")) is none
+}
+
+test "when lines are short, drivers go first, and then whoever has waited longest" {
+  var morning = monday(example)
+  now = at("05:00")
+  expect morning.start_call(now) == kim
+  expect morning.start_call(now) == park
+  expect morning.start_call(now) is none
+
+  for (finished, next) in [(kim, lee), (park, grace), (lee, jung)] {
+    morning.end_call(finished, :confirmed, now)
+    expect morning.start_call(now) == next
+  }
+}
+
+test "members who share a phone take turns" {
+  var morning = monday(example_with("+12135550102", "+12135550101"))
+  expect morning.start_call(at("04:42")) == kim
+  expect morning.start_call(at("04:42")) is none
+  morning.end_call(kim, :confirmed, at("04:43"))
+  expect morning.start_call(at("04:43")) == lee
+}
+
+test "a snooze and a retry each have their own pause" {
+  (outcome, next) = each((Outcome.snoozed, "04:39"), (Outcome.unanswered, "04:37"))
+  var morning = monday(example)
+  expect morning.start_call(at("04:33")) == lee
+  morning.end_call(lee, outcome, at("04:34"))
+  expect morning.next_call(morning.people[lee]) == at(next)
+}
+
+test "calls stop when it's time to be at church" {
+  var morning = monday(example)
+  expect morning.has_calls_left(at("05:24")) and not morning.has_calls_left(at("05:25"))
+  expect morning.start_call(at("05:25")) is none
+}
