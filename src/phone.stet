@@ -1,0 +1,72 @@
+// The phone service, whose interface README.md describes.
+import json { Json }
+import tasks
+import web
+import ./roster { Language }
+import ./wakeup { Outcome }
+
+// The service hangs up this long after a call was started, if the call hasn't ended by then.
+pub const longest_call = 2m
+
+// How long to keep asking after that, in case the service's clock is behind or it's slow to answer.
+const grace = 20s
+const poll_interval = 2s
+
+pub type Phone { api: web.Client }
+
+// The service places one call for each id, however often it's asked.
+pub data Call { id: Text, to: Text, language: Language, say: Text, end_by: Moment }
+
+Call is Json
+
+type Status = calling | confirmed | snoozed | unanswered | expired
+data Progress is Json { status: Status }
+
+type Reply =
+  | status(Status)
+  | rejected  // The service won't ever take this request, as for a number that doesn't exist.
+  | not_done
+  | unknown  // The service may have acted on the request, or may yet.
+
+pub fn Phone.from_env() -> Phone {
+  Phone { api: web.Client { ..web.from_env(url: "PHONE_URL", bearer: "PHONE_TOKEN"), timeout: 5s } }
+}
+
+// Places the call, and returns once it has ended and its line is free. `was_sent` says that an
+// earlier run may have placed it already. If the outcome can't be learned, the call counts as
+// unanswered, since the phone may have rung.
+pub fn Phone.ring(self, call: Call, was_sent: Bool) -> Outcome {
+  give_up_at = max(call.end_by, Clock.now()) + grace
+  var may_have_rung = was_sent
+  loop {
+    match @ask(call) {
+      :status(:confirmed) => return :confirmed
+      :status(:snoozed) => return :snoozed
+      :status(:unanswered) => return :unanswered
+      :status(:expired) => return :not_placed
+      :status(:calling) | :unknown => may_have_rung = true
+      :rejected => if not may_have_rung {
+        Log.line("the phone service rejected the call {call.id}")
+        return :unanswered
+      }
+      :not_done => {}
+    }
+
+    if Clock.now() >= give_up_at or tasks.sleep(poll_interval) is not :woke {
+      Log.line("the phone service gave no outcome for the call {call.id}")
+      return if may_have_rung { :unanswered } else { :not_placed }
+    }
+  }
+}
+
+fn Phone.ask(self, call: Call) -> Reply {
+  sent = @api.send("/calls", web.Request { method: "POST", body: :json(json.encode(call)) })
+  if sent is :response(response) and 200 <= response.status <= 299 {
+    progress = response.parse_json<Progress>() catch _ { return :unknown }
+    return :status(progress.status)
+  }
+
+  if is_rejection(sent) { :rejected } else if sent.shows_not_done() { :not_done } else { :unknown }
+}
+
+fn is_rejection(sent: web.SendResult) -> Bool { sent.status() is some(400 | 422) }

@@ -1,0 +1,39 @@
+fn status(word: Str) -> web.SendResult { web.reply(200, `{"status":"` + word + `"}`) }
+
+// Rings against a service that gives these replies in turn, and returns how many it was asked for.
+fn ring(take replies: List<web.SendResult>, was_sent: Bool = false) -> (Outcome, Int) {
+  phone = Phone { api: web.Client { site: web.site("https://phone.example") } }
+  call = Call { id: "a", to: "+1", language: :en, say: "Hi", end_by: Clock.now() + longest_call }
+  var http = web.FakeHttp { replies }, outcome = Outcome.confirmed
+  with Http = edit http { outcome = phone.ring(call, was_sent) }
+  (outcome, http.sent.size)
+}
+
+test "a call is followed until it ends" {
+  (word, outcome) = each(
+    ("confirmed", Outcome.confirmed),
+    ("snoozed", Outcome.snoozed),
+    ("unanswered", Outcome.unanswered),
+    ("expired", Outcome.not_placed),
+  )
+  expect ring([status("calling"), web.reply(500), status("garbled"), status(word)]) == (outcome, 4)
+}
+
+test "a rejected number counts as unanswered, and isn't asked for again" {
+  expect ring([web.reply(each(400, 422))]) == (:unanswered, 1)
+}
+
+test "a rejection doesn't free the line of a call that's in progress" {
+  expect ring([status("calling"), web.reply(400), status("confirmed")]) == (:confirmed, 3)
+}
+
+test "a call that the service never took wasn't placed" {
+  expect ring(List.filled(100, web.reply(each(401, 429)))).0 == :not_placed
+}
+
+test "a call that may have rung counts, and holds its line for as long as it could last" {
+  started = Clock.now()
+  expect ring([web.reply(500)] + List.filled(100, web.reply(429))).0 == :unanswered
+  expect Clock.now() - started > longest_call
+  expect ring(List.filled(100, web.reply(429)), was_sent: true).0 == :unanswered
+}
