@@ -1,4 +1,5 @@
 // A roster that has passed every check, with its map.
+import time
 import ./area { Area }
 import ./roster { Invalid, Roster }
 
@@ -14,4 +15,11 @@ pub fn Group.parse(source: [u8]) -> Group {
   }
 
   Group { roster: listed, area: map }
+}
+
+// Returns the date of the first morning whose time to be at church is still ahead.
+pub fn Group.next_date(self, now: Moment) -> time.Date {
+  today = @area.date(now)
+  if now < @area.moment(today, @roster.arrive_by) { return today }
+  today.plus_days(1) else panic("the clock is before the year 9999")
 }

@@ -1,27 +1,45 @@
-// dawn-caller plan ROSTER --date DATE
+// dawn-caller plan ROSTER [--date DATE]
+// dawn-caller run ROSTER
+//
+// PHONE_URL says where the phone service is, and PHONE_TOKEN is its token.
 import cli
 import io
+import printf
 import system
 import time
 import ./group { Group }
 import ./morning { Morning }
+import ./phone { Phone }
 import ./report
 import ./roster
+import ./worker
 
 // Places wake-up calls for a dawn prayer group.
 type Command =
   | plan(roster: cli.File, PlanOptions)  // print a morning's calls and rides
+  | run(roster: cli.File)                // place the next morning's calls
 
 data PlanOptions {
-  date: time.Date,  // the morning to plan
+  date: time.Date?,  // the morning to plan, if not the next
 }
 
 Command is cli.Cli
 PlanOptions is cli.Cli { date as "--date DATE" }
 
-fn print_plan(file: Path, date: time.Date) {
+fn plan(file: Path, options: PlanOptions) -> u8 {
   group = Group.parse(io.read(file))
-  Console.print(report.plan(Morning(group, date), group.area).trim_end())
+  morning = Morning(group, options.date else group.next_date(Clock.now()))
+  Console.print(report.plan(morning, group.area).trim_end())
+  0
+}
+
+fn run(file: Path) -> u8 {
+  phone = Phone.from_env() catch e { return io.report(2, "dawn-caller: {e}") }
+  group = Group.parse(io.read(file))
+  var morning = Morning(group, group.next_date(Clock.now()))
+  worker.work(edit morning, group.area, phone)
+  for line in report.summary(morning) { Console.print(printf.replace_control_chars(line)) }
+  if report.problems(morning).is_empty() { 0 } else { 1 }
 }
 
 fn complain(exit_code: u8, message: Str) -> u8 {
@@ -29,13 +47,16 @@ fn complain(exit_code: u8, message: Str) -> u8 {
 }
 
 fn main() -> u8 {
-  :plan(file, options) = cli.read<Command>("dawn-caller") catch e { return cli.report(e) }
-  print_plan(file.path(), options.date) catch failure {
-    return match failure {
+  command = cli.read<Command>("dawn-caller") catch e { return cli.report(e) }
+  {
+    match command {
+      :plan(file, options) => plan(file.path(), options)
+      :run(file) => run(file.path())
+    }
+  } catch failure {
+    match failure {
       roster.Invalid(invalid) => complain(2, invalid.message)
       io.Error(e) => complain(2, "{e}")
     }
   }
-
-  0
 }

@@ -1,14 +1,31 @@
-// These tests run the real main on a simulated machine.
-import server/scenarios { CommandResult, run_command }
-import ./samples { example, example_with }
+// These tests run the real main on a simulated machine, against a fake phone service.
+import server/scenarios {
+  CommandResult, Peers, move_clock, peer_address, run_command, set_peer, start_command, wait,
+}
+import ./fake_phone { FakePhone, Who }
+import ./samples { at, example, example_with }
 
 with scenarios
+with Peers = FakePhone {}
 
+// The scene begins at 04:30 on Monday 2027-03-01, just before the example's first call.
 fn with_roster(source: [u8], scene: fn()) {
-  scenarios.run(main, autostart: false, files: [("roster.json", source)], scene)
+  settings: [Str] = ["PHONE_URL={peer_address("phone")}", "PHONE_TOKEN=placeholder-token"]
+  scenarios.run(
+    main,
+    autostart: false,
+    settings: settings,
+    files: [("roster.json", source)],
+    () => {
+      move_clock(3h + 30m)
+      scene()
+    },
+  )
 }
 
-fn plan(source: [u8], date: Str) -> CommandResult {
+// ## Plans
+
+fn plan_for(source: [u8], date: Str) -> CommandResult {
   var result = CommandResult {}
   with_roster(source, () => result = run_command("plan roster.json --date {date}"))
   result
@@ -25,33 +42,34 @@ test "plan times each call from its carpool" {
     Jung Hana   05:00  05:15  alone
 
     """
-  expect plan(example, "2027-03-01") == CommandResult { stdout: expected }
+  expect plan_for(example, "2027-03-01") == CommandResult { stdout: expected }
 }
 
 test "plan leaves out whoever has the day off" {
-  printed = plan(example, each("2027-03-02", "2027-03-06")).stdout
+  printed = plan_for(example, each("2027-03-02", "2027-03-06")).stdout
   expect not printed.contains("Grace") and printed.contains("Park Jiho   04:47  05:07  alone")
 }
 
 test "plan says when there's no prayer" {
-  expect plan(example, "2027-03-07") == CommandResult { stdout: "2027-03-07: nobody is coming\n" }
+  expect plan_for(example, "2027-03-07")
+    == CommandResult { stdout: "2027-03-07: nobody is coming\n" }
 }
 
 test "plan shows a passenger whose driver has the day off" {
   source =
     example_with(`"prep_minutes": 25,`, `"prep_minutes": 25, "days_off": {"weekdays": ["mon"]},`)
-  printed = plan(source, "2027-03-01").stdout
+  printed = plan_for(source, "2027-03-01").stdout
   expect not printed.contains("Kim") and printed.contains("Lee Soonja  04:33  05:13  needs a seat")
 }
 
 test "plan warns of an earliest time that defeats the call" {
   (earliest, warning) =
     each(("05:20", "after it's time to leave"), ("05:25", "too late for a call"))
-  expect plan(example_with("04:50", earliest), "2027-03-01").stdout.contains(warning)
+  expect plan_for(example_with("04:50", earliest), "2027-03-01").stdout.contains(warning)
 }
 
 test "a member who can't reach the church is refused" {
-  expect plan(example_with(`"place": "Oak Street"`, `"place": "Oak St"`), "2027-03-01")
+  expect plan_for(example_with(`"place": "Oak Street"`, `"place": "Oak St"`), "2027-03-01")
     == CommandResult { exit_code: 2, stderr: "dawn-caller: no roads lead from Oak St to church\n" }
 }
 
@@ -59,5 +77,83 @@ test "a missing roster is reported" {
   with_roster(example, () => {
     expect run_command("plan x --date 2027-03-02")
       == CommandResult { exit_code: 2, stderr: "dawn-caller: \"x\": no such file or folder\n" }
+  })
+}
+
+// ## Calls
+
+const run_morning = "run roster.json"
+
+test "everyone is called once, at their own time" {
+  with_roster(example, () => {
+    expected = """
+      04:33 calling Lee Soonja
+      04:33 Lee Soonja is up
+      04:42 calling Kim Minsu
+      04:42 Kim Minsu is up
+      04:47 calling Park Jiho
+      04:47 Park Jiho is up
+      04:50 calling Grace Choi
+      04:50 Grace Choi is up
+      05:00 calling Jung Hana
+      05:00 Jung Hana is up
+      2027-03-01: 5 of 5 confirmed
+
+      """
+    expect run_command(run_morning) == CommandResult { stdout: expected }
+    expect Peers.calls_to(:grace).map(call => call.say) == [
+      "Good morning, Grace Choi. Park Jiho will pick you up at 05:15. Press 1 if you're up, or 2 to snooze.",
+    ]
+    expect Peers.calls_to(:lee)[0].say.contains("Kim Minsu 님이 05:13에 모시러 갑니다.")
+    expect Peers.calls_to(:kim)[0].say.contains("Please leave at 05:07.")
+  })
+}
+
+test "snoozes and retries go on until a confirmation or the limit" {
+  Peers.answers[:lee] = [:snoozed, :unanswered]
+  Peers.answers[:grace] = [:snoozed, :snoozed]
+  with_roster(example, () => {
+    result = run_command(run_morning)
+    expect Peers.times(:lee) == ["04:33", "04:38", "04:41"]
+    expect Peers.times(:grace) == ["04:50", "04:55"]
+    expect Peers.calls_to(:grace)[1].say.contains("This is your last call.")
+    expect result.exit_code == 1
+    expect result.stdout.ends_with("4 of 5 confirmed\nGrace Choi didn't confirm after 2 calls\n")
+  })
+}
+
+test "nobody is called on their day off" {
+  Peers.off = [:grace]
+  with_roster(example_with("2027-03-02", "2027-03-01"), () => {
+    expect run_command(run_morning).stdout.ends_with("4 of 4 confirmed\n")
+  })
+}
+
+test "when everyone is due at once, the calls overlap and share the lines" {
+  Peers.call_length = 1m
+  with_roster(example, () => {
+    move_clock(30m)
+    expect run_command(run_morning).exit_code == 0
+    expect Who.all.flat_map(who => Peers.times(who))
+      == ["05:00", "05:01", "05:00", "05:01", "05:02"]
+  })
+}
+
+test "an outage of the phone service uses up nobody's attempts" {
+  with_roster(example, () => {
+    move_clock(30m)
+    set_peer("phone", :down)
+    process = start_command(run_morning)
+    wait(9m)
+    set_peer("phone", :ok)
+    wait(9m)
+    expect process.exit_code() == 0 and Peers.calls.size == 5
+  })
+}
+
+test "a missing setting is reported before anything else" {
+  scenarios.run(main, autostart: false, () => {
+    result = run_command(run_morning)
+    expect result.exit_code == 2 and result.stderr.contains("PHONE_URL")
   })
 }

@@ -39,3 +39,23 @@ fn plan_row(morning: Morning, area: Area, person: Person, ride: Str) -> List<Tex
 
   [person.member.name, area.clock(call), leave, ride, note]
 }
+
+// Returns a line for each thing that went wrong in a finished morning.
+pub fn problems(morning: Morning) -> List<Text> {
+  var lines = List<Text>()
+  for person in morning.people {
+    if not person.is_coming() { continue }
+    if not person.wakeup.is_awake() {
+      calls = person.wakeup.attempts.size.with_noun("call", "calls")
+      lines.push("{person.member.name} didn't confirm after {calls}")
+    }
+  }
+
+  lines
+}
+
+pub fn summary(morning: Morning) -> List<Text> {
+  coming = morning.people.count(person => person.is_coming())
+  awake = morning.people.count(person => person.wakeup.is_awake())
+  ["{morning.date}: {awake} of {coming} confirmed"] + problems(morning)
+}

@@ -1,0 +1,96 @@
+// Works through one morning. One task owns the state and makes every decision, and each call has a
+// task of its own, so that a slow call holds up nothing else.
+import printf
+import queue
+import tasks
+import ./area { Area }
+import ./morning { Morning }
+import ./phone { Call, Phone }
+import ./wakeup { Outcome }
+import ./wording
+
+// How often to look at the clock while nothing else happens.
+const tick = 10s
+
+type Job = ring(person: Size, call: Call, was_sent: Bool)
+type Event = call_ended(person: Size, outcome: Outcome)
+
+// The tasks leave their results here for the one that owns the state.
+shared port Inbox = Events { add, is_empty, drain }
+type Events { waiting: List<Event> = [] }
+const arrived = tasks.Notify.new()
+
+fn Events.add(edit self, take event: Event) {
+  @waiting.push(event)
+  arrived.wake_all()
+}
+
+fn Events.is_empty(self) -> Bool { @waiting.is_empty() }
+fn Events.drain(edit self) -> List<Event> { replace(edit @waiting, []) }
+
+pub fn work(edit morning: Morning, area: Area, phone: Phone) {
+  with Inbox = Events {} {
+    queue.Queue<Job>.new(morning.people.size).feed_workers(
+      max_tasks: tasks.unlimited,
+      start => dispatch(edit morning, area, job => if not start(job) {
+        panic("the queue stays open")
+      }),
+      job => Inbox.add(perform(job, phone)),
+    ) catch queue.Unfinished(unfinished) {
+      panic("nothing cancels the work: {unfinished}")
+    }
+  }
+}
+
+fn perform(job: Job, phone: Phone) -> Event {
+  match job {
+    :ring(person, call, was_sent) => :call_ended(person, phone.ring(call, was_sent))
+  }
+}
+
+fn dispatch(edit morning: Morning, area: Area, start: fn(take Job)) {
+  loop {
+    now = Clock.now()
+    while morning.start_call(now) is some(person) {
+      log(area, now, "calling {morning.people[person].member.name}")
+      start(:ring(person, call_to(morning, area, person), false))
+    }
+
+    if not morning.has_calls_left(now) { return }
+    _ = arrived.wait_until(tick, () => not Inbox.is_empty())
+    for event in Inbox.drain() { apply(edit morning, area, event, Clock.now()) }
+  }
+}
+
+fn apply(edit morning: Morning, area: Area, event: Event, now: Moment) {
+  match event {
+    :call_ended(person, outcome) => {
+      morning.end_call(person, outcome, now)
+      log(area, now, "{morning.people[person].member.name} {outcome_words(outcome)}")
+    }
+  }
+}
+
+table outcome_words(outcome: Outcome) -> Str {
+  :confirmed  => "is up"
+  :snoozed    => "snoozed"
+  :unanswered => "didn't answer"
+  :not_placed => "couldn't be called"
+}
+
+// Describes the call that this person is on. Its id is the same whenever it's worked out.
+fn call_to(morning: Morning, area: Area, at: Size) -> Call {
+  (member, wakeup) = (morning.people[at].member, morning.people[at].wakeup)
+  :on_call(since) = wakeup.stage else panic("the call has been started")
+  Call {
+    id: "{morning.date}/{member.name}/call-{wakeup.calls_started}",
+    to: member.phone,
+    language: member.language,
+    say: wording.call_script(morning, area, at),
+    end_by: since + phone.longest_call,
+  }
+}
+
+fn log(area: Area, now: Moment, message: Str) {
+  Console.print("{area.clock(now)} {printf.replace_control_chars(message)}")
+}
