@@ -1,5 +1,5 @@
 // dawn-caller plan ROSTER [--date DATE]
-// dawn-caller run ROSTER
+// dawn-caller run ROSTER --state FOLDER
 //
 // PHONE_URL says where the phone service is, and PHONE_TOKEN is its token.
 import cli
@@ -10,6 +10,7 @@ import time
 import ./group { Group }
 import ./morning { Morning }
 import ./phone { Phone }
+import ./records { Records }
 import ./report
 import ./roster
 import ./worker
@@ -17,13 +18,18 @@ import ./worker
 // Places wake-up calls for a dawn prayer group.
 type Command =
   | plan(roster: cli.File, PlanOptions)  // print a morning's calls and rides
-  | run(roster: cli.File)                // place the next morning's calls
+  | run(roster: cli.File, RunOptions)    // place the next morning's calls
 
 data PlanOptions {
   date: time.Date?,  // the morning to plan, if not the next
 }
 
+data RunOptions {
+  state: cli.File,  // the folder in which to record each morning
+}
+
 Command is cli.Cli
+RunOptions is cli.Cli { state as "--state FOLDER" }
 PlanOptions is cli.Cli { date as "--date DATE" }
 
 fn plan(file: Path, options: PlanOptions) -> u8 {
@@ -33,11 +39,14 @@ fn plan(file: Path, options: PlanOptions) -> u8 {
   0
 }
 
-fn run(file: Path) -> u8 {
+fn run(file: Path, options: RunOptions) -> u8 {
   phone = Phone.from_env() catch e { return io.report(2, "dawn-caller: {e}") }
   group = Group.parse(io.read(file))
-  var morning = Morning(group, group.next_date(Clock.now()))
-  worker.work(edit morning, group.area, phone)
+  folder = Records.open(options.state.path())
+  date = group.next_date(Clock.now())
+  (begun, area) = folder.load(date) else (Morning(group, date), group.area)
+  var morning = begun
+  worker.work(edit morning, area, phone, folder)
   for line in report.summary(morning) { Console.print(printf.replace_control_chars(line)) }
   if report.problems(morning).is_empty() { 0 } else { 1 }
 }
@@ -51,11 +60,12 @@ fn main() -> u8 {
   {
     match command {
       :plan(file, options) => plan(file.path(), options)
-      :run(file) => run(file.path())
+      :run(file, options) => run(file.path(), options)
     }
   } catch failure {
     match failure {
       roster.Invalid(invalid) => complain(2, invalid.message)
+      records.Unavailable(unavailable) => complain(3, unavailable.message)
       io.Error(e) => complain(2, "{e}")
     }
   }

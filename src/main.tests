@@ -1,6 +1,7 @@
 // These tests run the real main on a simulated machine, against a fake phone service.
 import server/scenarios {
-  CommandResult, Peers, move_clock, peer_address, run_command, set_peer, start_command, wait,
+  CommandResult, Peers, checkpoint, main_host, power_loss, set_disk_fault, write_file, move_clock,
+  peer_address, run_command, set_peer, start_command, wait,
 }
 import ./fake_phone { FakePhone, Who }
 import ./samples { at, example, example_with }
@@ -82,7 +83,7 @@ test "a missing roster is reported" {
 
 // ## Calls
 
-const run_morning = "run roster.json"
+const run_morning = "run roster.json --state state"
 
 test "everyone is called once, at their own time" {
   with_roster(example, () => {
@@ -155,5 +156,77 @@ test "a missing setting is reported before anything else" {
   scenarios.run(main, autostart: false, () => {
     result = run_command(run_morning)
     expect result.exit_code == 2 and result.stderr.contains("PHONE_URL")
+  })
+}
+
+// ## Restarts and failures
+
+test "a restart picks up the call in progress, and repeats none" {
+  Peers.call_length = 1m
+  Peers.answers[:lee] = [:unanswered, :unanswered, :unanswered, :unanswered]
+  with_roster(example, () => {
+    first = start_command(run_morning)
+    wait(7m + 30s)
+    expect Peers.times(:lee) == ["04:33", "04:37"] and first.exit_code() is none
+    power_loss()
+    main_host().start()
+
+    since = checkpoint()
+    expect run_command(run_morning).stdout.ends_with("Lee Soonja didn't confirm after 4 calls\n")
+    expect Peers.times(:lee) == ["04:33", "04:37", "04:41", "04:45"]
+    expect not since.outgoing_calls("POST").any(call => call.contains("Lee Soonja/call-1"))
+  })
+}
+
+test "running a finished morning again calls nobody" {
+  with_roster(example, () => {
+    _ = run_command(run_morning)
+    since = checkpoint()
+    expect run_command(run_morning) == CommandResult { stdout: "2027-03-01: 5 of 5 confirmed\n" }
+    expect since.outgoing_calls("POST").is_empty()
+  })
+}
+
+test "a second worker is turned away" {
+  with_roster(example, () => {
+    _ = start_command(run_morning)
+    wait(1s)
+    expect run_command(run_morning) == CommandResult {
+      exit_code: 3,
+      stderr: "dawn-caller: another worker is using the state folder\n",
+    }
+  })
+}
+
+test "a call that can't be recorded isn't placed" {
+  with_roster(example, () => {
+    process = start_command(run_morning)
+    wait(1s)
+    set_disk_fault(:full)
+    wait(5m)
+    expect process.exit_code() == 3 and process.stderr().contains("can't record the calls")
+    expect Peers.calls.is_empty()
+  })
+}
+
+test "a damaged record isn't taken for a fresh morning" {
+  with_roster(example, () => {
+    write_file("state/2027-03-01.json", "[")
+    result = run_command(run_morning)
+    expect result.exit_code == 3 and result.stderr.contains("the record of 2027-03-01 is damaged")
+    expect Peers.calls.is_empty()
+  })
+}
+
+// The fake checks the earliest times, the limits and the lines at every call.
+test "whatever fails, the rules hold and everyone is called" {
+  set_time_limit(120s)
+  Peers.call_length = 1s
+  Peers.answers[:grace] = [:unanswered, :unanswered]
+  with_roster(example, () => {
+    move_clock(30m)
+    _ = simulate(() => run_command(run_morning))
+    _ = run_command(run_morning)
+    expect Who.all.all(who => not Peers.calls_to(who).is_empty())
   })
 }

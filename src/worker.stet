@@ -4,8 +4,9 @@ import printf
 import queue
 import tasks
 import ./area { Area }
-import ./morning { Morning }
+import ./morning { Morning, positions_where }
 import ./phone { Call, Phone }
+import ./records { Records }
 import ./wakeup { Outcome }
 import ./wording
 
@@ -28,11 +29,11 @@ fn Events.add(edit self, take event: Event) {
 fn Events.is_empty(self) -> Bool { @waiting.is_empty() }
 fn Events.drain(edit self) -> List<Event> { replace(edit @waiting, []) }
 
-pub fn work(edit morning: Morning, area: Area, phone: Phone) {
+pub fn work(edit morning: Morning, area: Area, phone: Phone, records: Records) {
   with Inbox = Events {} {
     queue.Queue<Job>.new(morning.people.size).feed_workers(
       max_tasks: tasks.unlimited,
-      start => dispatch(edit morning, area, job => if not start(job) {
+      start => dispatch(edit morning, area, records, job => if not start(job) {
         panic("the queue stays open")
       }),
       job => Inbox.add(perform(job, phone)),
@@ -48,18 +49,40 @@ fn perform(job: Job, phone: Phone) -> Event {
   }
 }
 
-fn dispatch(edit morning: Morning, area: Area, start: fn(take Job)) {
+fn dispatch(edit morning: Morning, area: Area, records: Records, start: fn(take Job)) {
+  var saved = copy morning, jobs = interrupted_jobs(morning, area)
   loop {
     now = Clock.now()
-    while morning.start_call(now) is some(person) {
-      log(area, now, "calling {morning.people[person].member.name}")
-      start(:ring(person, call_to(morning, area, person), false))
+    jobs.append(due_jobs(edit morning, area, now))
+
+    // A call is on the disk before it's placed, so that no crash can leave it uncounted.
+    if morning != saved {
+      records.save(morning, area)
+      saved = morning
     }
 
+    for job in replace(edit jobs, []) { start(job) }
     if not morning.has_calls_left(now) { return }
+
     _ = arrived.wait_until(tick, () => not Inbox.is_empty())
     for event in Inbox.drain() { apply(edit morning, area, event, Clock.now()) }
   }
+}
+
+// Returns what an earlier run was in the middle of when it stopped.
+fn interrupted_jobs(morning: Morning, area: Area) -> List<Job> {
+  positions_where(morning.people, person => person.wakeup.is_on_call())
+    .map(person => Job.ring(person, call_to(morning, area, person), true))
+}
+
+fn due_jobs(edit morning: Morning, area: Area, now: Moment) -> List<Job> {
+  var jobs = List<Job>()
+  while morning.start_call(now) is some(person) {
+    log(area, now, "calling {morning.people[person].member.name}")
+    jobs.push(:ring(person, call_to(morning, area, person), false))
+  }
+
+  jobs
 }
 
 fn apply(edit morning: Morning, area: Area, event: Event, now: Moment) {

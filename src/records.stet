@@ -1,0 +1,53 @@
+// The state folder. It has a file for each morning, from which a restarted worker carries on.
+import io
+import json { Json }
+import time
+import ./area { Area }
+import ./morning { Morning }
+import ./roster { Road }
+
+// The map is saved too, so that an edit of the roster can't pull it from under a morning.
+data Record { time_zone: Text, roads: List<Road>, morning: Morning }
+Record is Json { is_saved = true }
+
+// The worker stops at this failure, since it couldn't keep to the attempt limits without a record.
+pub data Unavailable { message: Text }
+
+// Holding this keeps other workers out of the folder.
+pub type Records { folder: Path, lock: io.Lock }
+
+pub fn Records.open(folder: Path) -> Records {
+  io.make_private_folders(folder) catch e { fail Unavailable { message: "{e}" } }
+  lock = io.lock("{folder}/", 0s) catch e {
+    fail Unavailable {
+      message: if e.reason is :busy { "another worker is using the state folder" } else { "{e}" },
+    }
+  }
+
+  Records { folder, lock }
+}
+
+fn Records.file(self, date: time.Date) -> Path { "{@folder}/{date}.json" }
+
+// Returns none if that morning hasn't begun.
+pub fn Records.load(self, date: time.Date) -> (Morning, Area)? {
+  saved = io.read(@file(date)) catch e {
+    if e.reason is :missing { return none }
+    fail Unavailable { message: "{e}" }
+  }
+
+  record = json.decode_saved<Record>(saved) catch e { fail damaged(date, "{e}") }
+  area = Area(record.time_zone, record.roads) catch e { fail damaged(date, e.message) }
+  (record.morning, area)
+}
+
+fn damaged(date: time.Date, why: Str) -> Unavailable {
+  Unavailable { message: "the record of {date} is damaged: {why}" }
+}
+
+pub fn Records.save(self, morning: Morning, area: Area) {
+  record = Record { time_zone: area.time_zone, roads: area.roads, morning }
+  io.save(@file(morning.date), json.encode(record)) catch e {
+    fail Unavailable { message: "can't record the calls: {e}" }
+  }
+}
