@@ -9,7 +9,16 @@ import ./wakeup { Outcome, Wakeup }
 // How soon to try again when the phone service didn't place a call.
 const redial_pause = 30s
 
-pub data Person { member: Member, wakeup: Wakeup, ride: Ride }
+// A driver who confirms at the last moment gets this long to leave, unless they need less.
+const hurried_prep = 5m
+
+pub data Person {
+  member: Member,
+  wakeup: Wakeup,
+  ride: Ride,
+  is_silent: Bool = false,  // This driver has been given up on, until they confirm.
+}
+
 pub Person is Json
 
 pub type Morning {
@@ -28,6 +37,10 @@ pub type Morning {
   claim @people.count(person => person.wakeup.is_on_call()) <= @lines
   // What each member asked for stays as it was.
   claim every method { keeps_wishes((old self).people, @people) }
+  // Nobody has to be ready sooner than they were told.
+  claim every method {
+    every at, was in (old self).people { @people[at].ride.pickup >= was.ride.pickup }
+  }
 
 pub Morning is Json
 
@@ -134,6 +147,40 @@ pub fn Morning.end_call(edit self, at: Size, outcome: Outcome, now: Moment) {
   }
 
   @people[at].wakeup.end_call(outcome, now, pause)
+  if outcome is :confirmed and @people[at].ride.seats > 0 { @driver_confirmed(at, now) }
+}
+
+// A driver who had been given up on keeps the passengers who haven't been moved. If it's too late
+// to leave on time, the whole car is put back.
+fn Morning.driver_confirmed(edit self, driver: Size, now: Moment) {
+  ready = now.round_down(1m) + min(1m * @people[driver].member.prep_minutes, hurried_prep)
+  delay = max(ready - @people[driver].ride.pickup, 0m)
+  @people[driver].is_silent = false
+  for at in 0..@people.size {
+    if at == driver or @people[at].ride.driver == some(driver) { @people[at].ride.pickup += delay }
+  }
+}
+
+// A driver who's on a call gets the chance to finish it.
+fn Morning.has_gone_silent(self, driver: Person, now: Moment) -> Bool {
+  if not driver.is_coming() or driver.wakeup.stage is not :asleep(_) { return false }
+  patience = if driver.wakeup.attempts.is_empty() { 0m } else { 1m * @policy.silent_minutes }
+  @next_call(driver) is none or now >= driver.ride.pickup - patience
+}
+
+// Gives up on the drivers who have gone silent since the last time, and returns them.
+pub fn Morning.give_up_on_drivers(edit self, now: Moment) -> List<Size> {
+  drivers = positions_where(@people, person => {
+    person.ride.seats > 0 and not person.is_silent and @has_gone_silent(person, now)
+  })
+
+  for driver in drivers { @people[driver].is_silent = true }
+  drivers
+}
+
+pub fn Morning.needs_seat(self, person: Person) -> Bool {
+  person.ride.driver is some(driver)
+    and (@people[driver].is_silent or not @people[driver].is_coming())
 }
 
 pub fn Morning.has_calls_left(self, now: Moment) -> Bool {

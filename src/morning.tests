@@ -43,3 +43,42 @@ test "calls stop when it's time to be at church" {
   expect morning.has_calls_left(at("05:24")) and not morning.has_calls_left(at("05:25"))
   expect morning.start_call(at("05:25")) is none
 }
+
+// ## Silent drivers
+
+fn Morning.ring(edit self, who: Size, clock: Str, outcome: Outcome) {
+  expect @start_call(at(clock)) == who
+  @end_call(who, outcome, at(clock))
+}
+
+test "a driver whose calls have run out is silent at once" {
+  var morning = monday(example)
+  for clock in ["04:42", "04:45"] { morning.ring(kim, clock, :unanswered) }
+  expect morning.give_up_on_drivers(at("04:45")).is_empty()
+
+  morning.ring(park, "04:47", :confirmed)
+  expect morning.start_call(at("04:48")) == kim
+  expect morning.give_up_on_drivers(at("04:48")).is_empty()
+  morning.end_call(kim, :unanswered, at("04:48"))
+  expect morning.give_up_on_drivers(at("04:48")) == [kim]
+  expect morning.give_up_on_drivers(at("04:48")).is_empty()
+  expect morning.needs_seat(morning.people[lee]) and not morning.needs_seat(morning.people[grace])
+}
+
+test "a driver is silent shortly before it's time to leave, or at that time if never reached" {
+  var morning = monday(example)
+  morning.ring(kim, "04:42", each(:snoozed, :unanswered))
+  expect morning.give_up_on_drivers(at("04:56")).is_empty()
+  expect morning.give_up_on_drivers(at("04:57")) == [kim]
+  expect morning.give_up_on_drivers(at("05:06")).is_empty()
+  expect morning.give_up_on_drivers(at("05:07")) == [park]
+}
+
+test "a silent driver who confirms late keeps their passengers, at later times" {
+  var morning = monday(example)
+  expect morning.give_up_on_drivers(at("05:10")) == [kim, park]
+  morning.ring(kim, "05:10", :confirmed)
+  expect not morning.needs_seat(morning.people[lee])
+  expect morning.people.map(person => person.ride.pickup)
+    == [at("05:15"), at("05:21"), at("05:07"), at("05:15"), at("05:15")]
+}

@@ -49,6 +49,8 @@ pub fn problems(morning: Morning) -> List<Text> {
       calls = person.wakeup.attempts.size.with_noun("call", "calls")
       lines.push("{person.member.name} didn't confirm after {calls}")
     }
+
+    if morning.needs_seat(person) { lines.push("{person.member.name} has no ride") }
   }
 
   lines

@@ -26,7 +26,7 @@ pub data Policy {
   retry_minutes: PositiveMinutes = 3,
   snooze_minutes: PositiveMinutes = 5,
   // A driver who hasn't confirmed this long before it's time to leave loses their passengers.
-  silent_minutes: Minutes = 15,
+  silent_minutes: Minutes = 10,
   // How late a detour may make a car.
   late_minutes: Minutes = 15,
 }

@@ -17,14 +17,13 @@ pub fn call_script(morning: Morning, area: Area, at: Size) -> Text {
 
 fn ride_sentence(morning: Morning, area: Area, person: Person) -> Text {
   (language, clock) = (person.member.language, area.clock(person.ride.pickup))
-  driver_at = person.ride.driver else return match language {
+  driver = person.ride.driver else return match language {
     :en => "Please leave at {clock}."
     :ko => "{clock}에 출발해 주세요."
   }
 
-  driver = morning.people[driver_at]
-  name = driver.member.name
-  match (language, driver.is_coming()) {
+  name = morning.people[driver].member.name
+  match (language, not morning.needs_seat(person)) {
     (:en, true) => "{name} will pick you up at {clock}."
     (:ko, true) => "{name} 님이 {clock}에 모시러 갑니다."
     (:en, false) => "{name} isn't available, so we're looking for another seat. Unless we text you a new time, please find your own way."

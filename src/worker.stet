@@ -82,6 +82,14 @@ fn due_jobs(edit morning: Morning, area: Area, now: Moment) -> List<Job> {
     jobs.push(:ring(person, call_to(morning, area, person), false))
   }
 
+  for driver in morning.give_up_on_drivers(now) {
+    log(
+      area,
+      now,
+      "{morning.people[driver].member.name} is silent, and can't be counted on to drive",
+    )
+  }
+
   jobs
 }
 
