@@ -17,6 +17,9 @@ pub Ride is Json
 // stop. A driver with the day off keeps their passengers until other seats are found.
 pub fn usual_rides(roster: Roster, area: Area, date: time.Date) -> List<Ride> {
   claim result.size == roster.members.size
+  claim every ride in result {
+    if ride.driver is some(driver) { driver < result.size }
+  }
 
   arrive_by = area.moment(date, roster.arrive_by)
   var rides =

@@ -28,6 +28,9 @@ pub type Morning {
   pub readonly policy: Policy,
   pub readonly people: List<Person>,
 }
+  claim every person in @people {
+    if person.ride.driver is some(driver) { driver < @people.size }
+  }
   // A car never has more passengers than seats.
   // allow(slow-guard): it's tested once, on the worker's own file, for one congregation.
   claim every driver in 0..@people.size {
@@ -40,6 +43,20 @@ pub type Morning {
   // Nobody has to be ready sooner than they were told.
   claim every method {
     every at, was in (old self).people { @people[at].ride.pickup >= was.ride.pickup }
+  }
+  // A passenger is only moved to a driver who is awake, and only from one who can't take them.
+  claim every method {
+    every at, was in (old self).people {
+      now = @people[at].ride.driver
+      now == was.ride.driver
+        or ((old self).needs_seat(was)
+          and now is some(driver)
+          and @people[driver].wakeup.is_awake())
+    }
+  }
+  // Only the outcome of a call makes someone count as awake.
+  claim every method except [end_call] {
+    every at, was in (old self).people { @people[at].wakeup.is_awake() == was.wakeup.is_awake() }
   }
 
 pub Morning is Json
@@ -86,6 +103,9 @@ pub fn Morning.new(group: Group, date: time.Date) -> Morning {
   arrive_by = area.moment(date, roster.arrive_by)
   Morning { date, arrive_by, lines: roster.lines, policy: roster.policy, people }
 }
+
+// Returns the latest that a detour may bring a car to church.
+pub fn Morning.latest_arrival(self) -> Moment { @arrive_by + 1m * @policy.late_minutes }
 
 pub fn Person.is_coming(self) -> Bool { not @wakeup.is_day_off }
 pub fn Person.wake_at(self) -> Moment { @ride.pickup - 1m * @member.prep_minutes }
@@ -140,6 +160,15 @@ pub fn Morning.start_call(edit self, now: Moment) -> Size? {
 }
 
 pub fn Morning.end_call(edit self, at: Size, outcome: Outcome, now: Moment) {
+  claim every other, person in @people {
+    person.wakeup.is_awake()
+      == if other == at {
+        outcome is :confirmed
+      } else {
+        (old self).people[other].wakeup.is_awake()
+      }
+  }
+
   pause = match outcome {
     :snoozed => 1m * @policy.snooze_minutes
     :unanswered | :confirmed => 1m * @policy.retry_minutes
@@ -187,4 +216,31 @@ pub fn Morning.has_calls_left(self, now: Moment) -> Bool {
   @people.any(
     person => person.wakeup.is_on_call() or (now < @arrive_by and @next_call(person) is not none)
   )
+}
+
+// A stop to add to a driver's route. The passengers who are picked up later than `after` are put
+// back by `delay`.
+pub data Detour { driver: Size, pickup: Moment, after: Moment, delay: Duration } where delay >= 0m
+
+pub fn Morning.can_take_passenger(self, driver: Size) -> Bool {
+  driver < @people.size
+    and @people[driver].wakeup.is_awake()
+    and @people.count(person => person.ride.driver == some(driver)) < @people[driver].ride.seats
+}
+
+pub fn Morning.move(edit self, passenger: Size, detour: Detour) {
+  proved require passenger < @people.size and @needs_seat(@people[passenger])
+  proved require @can_take_passenger(detour.driver)
+  proved require detour.pickup >= @people[passenger].ride.pickup
+  claim @people[passenger].ride.driver == some(detour.driver)
+
+  for at in 0..@people.size {
+    edit ride = @people[at].ride
+    if ride.driver == some(detour.driver) and ride.pickup > detour.after {
+      ride.pickup += detour.delay
+    }
+  }
+
+  @people[passenger].ride.driver = detour.driver
+  @people[passenger].ride.pickup = detour.pickup
 }

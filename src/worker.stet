@@ -7,6 +7,7 @@ import ./area { Area }
 import ./morning { Morning, positions_where }
 import ./phone { Call, Phone }
 import ./records { Records }
+import ./rescue
 import ./wakeup { Outcome }
 import ./wording
 
@@ -87,6 +88,16 @@ fn due_jobs(edit morning: Morning, area: Area, now: Moment) -> List<Job> {
       area,
       now,
       "{morning.people[driver].member.name} is silent, and can't be counted on to drive",
+    )
+  }
+
+  for passenger in rescue.seat_passengers(edit morning, area, now) {
+    person = morning.people[passenger]
+    driver = morning.people[person.ride.driver else panic("they've just been seated")]
+    log(
+      area,
+      now,
+      "{person.member.name} now rides with {driver.member.name}, at {area.clock(person.ride.pickup)}",
     )
   }
 
