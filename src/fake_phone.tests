@@ -23,6 +23,7 @@ pub shared data FakePhone {
   off: List<Who> = [],
   call_length: Duration = 10s,
   calls: Map<Text, PlacedCall> = Map(),
+  texts: Map<Text, (Who, Text)> = Map(),
 }
 
 pub FakePhone is Peers {
@@ -30,6 +31,11 @@ pub FakePhone is Peers {
     expect request.header("authorization") == "Bearer placeholder-token"
     match request.route {
       ["POST", "calls"] => FakeResponse { body: `{"status":"` + @call_status(request) + `"}` }
+      ["POST", "texts"] => {
+        text = (@recipient(request), request.text_at("body"))
+        expect @texts.get_or_insert(request.text_at("id"), text) == text
+        FakeResponse {}
+      }
       else => FakeResponse { status: 404 }
     }
   }
@@ -71,4 +77,8 @@ pub fn FakePhone.calls_to(self, who: Who) -> List<PlacedCall> {
 // Returns the minute in which each of this member's calls began, in the example's local time.
 pub fn FakePhone.times(self, who: Who) -> List<Text> {
   @calls_to(who).map(call => "{time.time_of_day(call.started - 8h)}".first_bytes(5))
+}
+
+pub fn FakePhone.texts_to(self, who: Who) -> List<Text> {
+  @texts.values().filter(text => text.0 == who).map(text => text.1)
 }

@@ -1,9 +1,9 @@
 // These tests run the real main on a simulated machine, against a fake phone service.
 import server/scenarios {
-  CommandResult, Peers, checkpoint, main_host, power_loss, set_disk_fault, write_file, move_clock,
-  peer_address, run_command, set_peer, start_command, wait,
+  Behavior, CommandResult, Peers, checkpoint, main_host, power_loss, set_disk_fault, write_file,
+  move_clock, peer_address, run_command, set_peer, set_peer_behavior, start_command, wait,
 }
-import ./fake_phone { FakePhone, Who }
+import ./fake_phone { Answer, FakePhone, Who }
 import ./samples { at, example, example_with }
 
 with scenarios
@@ -106,7 +106,8 @@ test "everyone is called once, at their own time" {
       "Good morning, Grace Choi. Park Jiho will pick you up at 05:15. Press 1 if you're up, or 2 to snooze.",
     ]
     expect Peers.calls_to(:lee)[0].say.contains("Kim Minsu 님이 05:13에 모시러 갑니다.")
-    expect Peers.calls_to(:kim)[0].say.contains("Please leave at 05:07.")
+    expect Peers.calls_to(:kim)[0].say
+      .contains("Please leave at 05:07, and pick up Lee Soonja at Oak Street at 05:13.")
   })
 }
 
@@ -156,6 +157,69 @@ test "a missing setting is reported before anything else" {
   scenarios.run(main, autostart: false, () => {
     result = run_command(run_morning)
     expect result.exit_code == 2 and result.stderr.contains("PHONE_URL")
+  })
+}
+
+// ## Rides
+
+const never_answers: List<Answer> = [:unanswered, :unanswered, :unanswered]
+
+test "a silent driver's passenger is moved, and everyone concerned is told" {
+  Peers.answers[:kim] = never_answers
+  with_roster(example, () => {
+    result = run_command(run_morning)
+    expect result.exit_code == 1
+    expect result.stdout.contains("04:48 Lee Soonja now rides with Park Jiho, at 05:20\n")
+    expect result.stdout.ends_with("4 of 5 confirmed\nKim Minsu didn't confirm after 3 calls\n")
+    expect Peers.texts_to(:lee)
+      == ["[새벽기도] Lee Soonja 님, Park Jiho 님이 05:20에 모시러 갑니다."]
+    expect Peers.texts_to(:park) == [
+      "Dawn prayer update for Park Jiho: Please leave at 05:07, and pick up "
+        + "Grace Choi at Pine Hill at 05:15, Lee Soonja at Oak Street at 05:20.",
+    ]
+    expect Peers.texts_to(:kim)[0].contains("finding your passengers other seats")
+    expect Peers.texts.size == 3
+  })
+}
+
+test "a passenger is told when there's no seat" {
+  Peers.answers[:kim] = never_answers
+  Peers.answers[:park] = never_answers
+  with_roster(example, () => {
+    result = run_command(run_morning)
+    expect result.stdout.contains("Lee Soonja has no ride\n")
+      and result.stdout.contains("Grace Choi has no ride\n")
+    expect Peers.texts_to(:grace)[0].contains("Park Jiho isn't available")
+  })
+}
+
+test "a driver who wakes after losing their passenger is told so" {
+  Peers.answers[:kim] = [:snoozed]
+  with_roster(example_with(`"lines": 2,`, `"lines": 2, "policy": {"snooze_minutes": 18},`), () => {
+    expect run_command(run_morning).exit_code == 0
+    expect Peers.texts_to(:kim).last() is some(text) and text.ends_with("You have no passengers.")
+  })
+}
+
+test "a text waits for its reader's earliest time" {
+  Peers.answers[:park] = never_answers
+
+  // Park gets one call, at 04:47, and Grace mustn't be disturbed before 04:50.
+  with_roster(example_with(`"04:30", "max_attempts": 3`, `"04:30", "max_attempts": 1`), () => {
+    printed = run_command(run_morning).stdout
+    expect printed.contains("04:47 Grace Choi now rides with Kim Minsu, at 05:18\n")
+    expect printed.contains("04:50 texted Grace Choi\n")
+    expect Peers.calls_to(:grace)[0].say.contains("Kim Minsu will pick you up at 05:18.")
+  })
+}
+
+test "texts that don't get through hold up no call, and are reported" {
+  Peers.answers[:kim] = never_answers
+  with_roster(example, () => {
+    set_peer_behavior("phone", Behavior { path: "/texts", response: each(:stall, :status(400)) })
+    result = run_command(run_morning)
+    expect Peers.times(:grace) == ["04:50"] and Peers.times(:jung) == ["05:00"]
+    expect result.stdout.contains("Park Jiho wasn't told of a change to their ride\n")
   })
 }
 
@@ -228,5 +292,18 @@ test "whatever fails, the rules hold and everyone is called" {
     _ = simulate(() => run_command(run_morning))
     _ = run_command(run_morning)
     expect Who.all.all(who => not Peers.calls_to(who).is_empty())
+  })
+}
+
+test "whatever fails, a passenger and their new driver are told the same time" {
+  set_time_limit(120s)
+  Peers.call_length = 1s
+  Peers.answers[:kim] = never_answers
+  with_roster(example, () => {
+    move_clock(27m)
+    _ = simulate(() => run_command(run_morning))
+    _ = run_command(run_morning)
+    expect Peers.texts_to(:lee).last() is some(text) and text.contains("Park Jiho 님이 05:20에")
+    expect Peers.texts_to(:park).last() is some(text) and text.contains("Oak Street at 05:20")
   })
 }

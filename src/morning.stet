@@ -17,6 +17,16 @@ pub data Person {
   wakeup: Wakeup,
   ride: Ride,
   is_silent: Bool = false,  // This driver has been given up on, until they confirm.
+  texts: Texts = Texts {},
+}
+
+// Each text describes the whole ride, so one covers any number of changes. A person has one on its
+// way at a time, so that an old one can't arrive after a new one.
+pub data Texts {
+  has_news: Bool = false,  // The ride has changed since the last text was written.
+  started: Int = 0,
+  sending: Text? = none,
+  was_lost: Bool = false,  // The service didn't take the last one.
 }
 
 pub Person is Json
@@ -52,6 +62,21 @@ pub type Morning {
         or ((old self).needs_seat(was)
           and now is some(driver)
           and @people[driver].wakeup.is_awake())
+    }
+  }
+  // Whoever gets a new driver, a new time or a new passenger is owed a text.
+  claim every method {
+    every at, was in (old self).people {
+      now = @people[at]
+      (now.ride == was.ride or now.texts.has_news)
+        and (now.ride.driver == was.ride.driver
+          or (now.ride.driver is some(driver) and @people[driver].texts.has_news))
+    }
+  }
+  // It's owed until it has been written.
+  claim every method except [start_text] {
+    every at, was in (old self).people {
+      if was.texts.has_news { @people[at].texts.has_news }
     }
   }
   // Only the outcome of a call makes someone count as awake.
@@ -184,9 +209,22 @@ pub fn Morning.end_call(edit self, at: Size, outcome: Outcome, now: Moment) {
 fn Morning.driver_confirmed(edit self, driver: Size, now: Moment) {
   ready = now.round_down(1m) + min(1m * @people[driver].member.prep_minutes, hurried_prep)
   delay = max(ready - @people[driver].ride.pickup, 0m)
+  if delay == 0m and not @people[driver].is_silent { return }
+
   @people[driver].is_silent = false
+  @revise_car(driver, delay)
+}
+
+// Puts back the times of a driver and their passengers, and owes each of them a text.
+fn Morning.revise_car(edit self, driver: Size, delay: Duration) {
+  require delay >= 0m
+
   for at in 0..@people.size {
-    if at == driver or @people[at].ride.driver == some(driver) { @people[at].ride.pickup += delay }
+    edit person = @people[at]
+    if at == driver or person.ride.driver == some(driver) {
+      person.ride.pickup += delay
+      person.texts.has_news = true
+    }
   }
 }
 
@@ -199,11 +237,15 @@ fn Morning.has_gone_silent(self, driver: Person, now: Moment) -> Bool {
 
 // Gives up on the drivers who have gone silent since the last time, and returns them.
 pub fn Morning.give_up_on_drivers(edit self, now: Moment) -> List<Size> {
-  drivers = positions_where(@people, person => {
-    person.ride.seats > 0 and not person.is_silent and @has_gone_silent(person, now)
-  })
+  drivers = positions_where(
+    @people,
+    person => not person.is_silent and @has_gone_silent(person, now),
+  ).filter(at => @people[at].ride.seats > 0 and not @passengers_of(at).is_empty())
+  for driver in drivers {
+    @people[driver].is_silent = true
+    @revise_car(driver, 0m)
+  }
 
-  for driver in drivers { @people[driver].is_silent = true }
   drivers
 }
 
@@ -235,12 +277,39 @@ pub fn Morning.move(edit self, passenger: Size, detour: Detour) {
   claim @people[passenger].ride.driver == some(detour.driver)
 
   for at in 0..@people.size {
-    edit ride = @people[at].ride
-    if ride.driver == some(detour.driver) and ride.pickup > detour.after {
-      ride.pickup += detour.delay
+    edit person = @people[at]
+    is_later_stop = person.ride.driver == some(detour.driver) and person.ride.pickup > detour.after
+    if is_later_stop and detour.delay > 0m {
+      person.ride.pickup += detour.delay
+      person.texts.has_news = true
     }
   }
 
   @people[passenger].ride.driver = detour.driver
   @people[passenger].ride.pickup = detour.pickup
+  @people[passenger].texts.has_news = true
+  @people[detour.driver].texts.has_news = true
+}
+
+// A text could wake someone, so it keeps to their earliest time and their days off.
+pub fn Person.is_text_due(self, now: Moment) -> Bool {
+  claim if result { not @wakeup.is_day_off and now >= @wakeup.earliest }
+
+  @texts.has_news and @texts.sending is none and @is_coming() and now >= @wakeup.earliest
+}
+
+pub fn Morning.start_text(edit self, at: Size, body: Str, now: Moment) {
+  proved require at < @people.size and @people[at].is_text_due(now)
+
+  @people[at].texts = Texts { started: @people[at].texts.started + 1, sending: body }
+}
+
+pub fn Morning.end_text(edit self, at: Size, was_sent: Bool) {
+  @people[at].texts.sending = none
+  @people[at].texts.was_lost = not was_sent
+}
+
+// A text isn't waited for if its person's earliest time is after every car has arrived.
+pub fn Morning.has_texts_left(self) -> Bool {
+  @people.any(person => person.texts.sending is not none or person.is_text_due(@latest_arrival()))
 }

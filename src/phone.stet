@@ -11,6 +11,7 @@ pub const longest_call = 2m
 // How long to keep asking after that, in case the service's clock is behind or it's slow to answer.
 const grace = 20s
 const poll_interval = 2s
+const resend_interval = 5s
 
 pub type Phone { api: web.Client }
 
@@ -18,6 +19,9 @@ pub type Phone { api: web.Client }
 pub data Call { id: Text, to: Text, language: Language, say: Text, end_by: Moment }
 
 Call is Json
+
+// The service sends one text for each id, however often it's asked.
+pub data Message is Json { id: Text, to: Text, body: Text }
 
 type Status = calling | confirmed | snoozed | unanswered | expired
 data Progress is Json { status: Status }
@@ -67,6 +71,17 @@ fn Phone.ask(self, call: Call) -> Reply {
   }
 
   if is_rejection(sent) { :rejected } else if sent.shows_not_done() { :not_done } else { :unknown }
+}
+
+// Returns whether the service took the text. It's offered until `useful_until`, and at least once.
+pub fn Phone.text(self, message: Message, useful_until: Moment) -> Bool {
+  give_up_at = max(useful_until, Clock.now()) + grace
+  loop {
+    sent = @api.send("/texts", web.Request { method: "POST", body: :json(json.encode(message)) })
+    if sent.status() is some(200..=299) { return true }
+    if is_rejection(sent) or Clock.now() >= give_up_at { return false }
+    if tasks.sleep(resend_interval) is not :woke { return false }
+  }
 }
 
 fn is_rejection(sent: web.SendResult) -> Bool { sent.status() is some(400 | 422) }

@@ -51,6 +51,9 @@ pub fn problems(morning: Morning) -> List<Text> {
     }
 
     if morning.needs_seat(person) { lines.push("{person.member.name} has no ride") }
+    if person.texts.has_news or person.texts.was_lost {
+      lines.push("{person.member.name} wasn't told of a change to their ride")
+    }
   }
 
   lines

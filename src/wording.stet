@@ -1,10 +1,11 @@
 // What members hear and read, in their own language.
 import ./area { Area }
 import ./morning { Morning, Person }
+import ./roster { Language }
 
 pub fn call_script(morning: Morning, area: Area, at: Size) -> Text {
   person = morning.people[at]
-  (name, ride) = (person.member.name, ride_sentence(morning, area, person))
+  (name, ride) = (person.member.name, describe_ride(morning, area, at))
   can_snooze = person.wakeup.has_attempts_left()
   match (person.member.language, can_snooze) {
     (:en, true) => "Good morning, {name}. {ride} Press 1 if you're up, or 2 to snooze."
@@ -15,18 +16,57 @@ pub fn call_script(morning: Morning, area: Area, at: Size) -> Text {
   }
 }
 
-fn ride_sentence(morning: Morning, area: Area, person: Person) -> Text {
-  (language, clock) = (person.member.language, area.clock(person.ride.pickup))
-  driver = person.ride.driver else return match language {
-    :en => "Please leave at {clock}."
-    :ko => "{clock}에 출발해 주세요."
+pub fn text_body(morning: Morning, area: Area, at: Size) -> Text {
+  (member, ride) = (morning.people[at].member, describe_ride(morning, area, at))
+  match member.language {
+    :en => "Dawn prayer update for {member.name}: {ride}"
+    :ko => "[새벽기도] {member.name} 님, {ride}"
+  }
+}
+
+fn describe_ride(morning: Morning, area: Area, at: Size) -> Text {
+  person = morning.people[at]
+  driver = person.ride.driver else return describe_route(morning, area, at)
+  (name, clock) = (morning.people[driver].member.name, area.clock(person.ride.pickup))
+  match (person.member.language, morning.needs_seat(person)) {
+    (:en, false) => "{name} will pick you up at {clock}."
+    (:ko, false) => "{name} 님이 {clock}에 모시러 갑니다."
+    (:en, true) => "{name} isn't available, so we're looking for another seat. "
+      + "Unless we text you a new time, please find your own way."
+    (:ko, true) => "{name} 님의 차량 운행이 어려워 다른 자리를 찾고 있습니다. "
+      + "새 탑승 시간 문자가 없으면 다른 교통편을 이용해 주세요."
+  }
+}
+
+// This is for a driver, or for someone who comes alone.
+fn describe_route(morning: Morning, area: Area, at: Size) -> Text {
+  driver = morning.people[at]
+  language = driver.member.language
+  if driver.is_silent {
+    return match language {
+      :en => "We haven't heard that you're up, so we're finding your passengers other seats."
+      :ko => "기상 확인이 되지 않아 동승자분들의 다른 자리를 찾고 있습니다."
+    }
   }
 
-  name = morning.people[driver].member.name
-  match (language, not morning.needs_seat(person)) {
-    (:en, true) => "{name} will pick you up at {clock}."
-    (:ko, true) => "{name} 님이 {clock}에 모시러 갑니다."
-    (:en, false) => "{name} isn't available, so we're looking for another seat. Unless we text you a new time, please find your own way."
-    (:ko, false) => "{name} 님의 차량 운행이 어려워 다른 자리를 찾고 있습니다. 새 탑승 시간 문자가 없으면 다른 교통편을 이용해 주세요."
+  clock = area.clock(driver.ride.pickup)
+  stops = morning.passengers_of(at)
+    .map(passenger => describe_stop(area, morning.people[passenger], language))
+    .join(", ")
+  match language {
+    :en if not stops.is_empty() => "Please leave at {clock}, and pick up {stops}."
+    :en if driver.ride.seats > 0 => "Please leave at {clock}. You have no passengers."
+    :en => "Please leave at {clock}."
+    :ko if not stops.is_empty() => "{clock}에 출발해 주세요. 탑승 순서: {stops}."
+    :ko if driver.ride.seats > 0 => "{clock}에 출발해 주세요. 동승자는 없습니다."
+    :ko => "{clock}에 출발해 주세요."
+  }
+}
+
+fn describe_stop(area: Area, passenger: Person, language: Language) -> Text {
+  (member, clock) = (passenger.member, area.clock(passenger.ride.pickup))
+  match language {
+    :en => "{member.name} at {member.place} at {clock}"
+    :ko => "{clock} {member.place} {member.name} 님"
   }
 }

@@ -1,11 +1,11 @@
-// Works through one morning. One task owns the state and makes every decision, and each call has a
-// task of its own, so that a slow call holds up nothing else.
+// Works through one morning. One task owns the state and makes every decision, and each call and
+// text has a task of its own, so that a slow one holds up nothing else.
 import printf
 import queue
 import tasks
 import ./area { Area }
-import ./morning { Morning, positions_where }
-import ./phone { Call, Phone }
+import ./morning { Morning }
+import ./phone { Call, Message, Phone }
 import ./records { Records }
 import ./rescue
 import ./wakeup { Outcome }
@@ -14,8 +14,11 @@ import ./wording
 // How often to look at the clock while nothing else happens.
 const tick = 10s
 
-type Job = ring(person: Size, call: Call, was_sent: Bool)
-type Event = call_ended(person: Size, outcome: Outcome)
+type Job =
+  | ring(person: Size, call: Call, was_sent: Bool)
+  | text(person: Size, message: Message, useful_until: Moment)
+
+type Event = call_ended(person: Size, outcome: Outcome) | text_ended(person: Size, was_sent: Bool)
 
 // The tasks leave their results here for the one that owns the state.
 shared port Inbox = Events { add, is_empty, drain }
@@ -47,6 +50,7 @@ pub fn work(edit morning: Morning, area: Area, phone: Phone, records: Records) {
 fn perform(job: Job, phone: Phone) -> Event {
   match job {
     :ring(person, call, was_sent) => :call_ended(person, phone.ring(call, was_sent))
+    :text(person, message, useful_until) => :text_ended(person, phone.text(message, useful_until))
   }
 }
 
@@ -54,7 +58,9 @@ fn dispatch(edit morning: Morning, area: Area, records: Records, start: fn(take 
   var saved = copy morning, jobs = interrupted_jobs(morning, area)
   loop {
     now = Clock.now()
-    jobs.append(due_jobs(edit morning, area, now))
+    jobs.append(start_calls(edit morning, area, now))
+    rearrange_rides(edit morning, area, now)
+    jobs.append(start_texts(edit morning, area, now))
 
     // A call is on the disk before it's placed, so that no crash can leave it uncounted.
     if morning != saved {
@@ -63,7 +69,7 @@ fn dispatch(edit morning: Morning, area: Area, records: Records, start: fn(take 
     }
 
     for job in replace(edit jobs, []) { start(job) }
-    if not morning.has_calls_left(now) { return }
+    if not morning.has_calls_left(now) and not morning.has_texts_left() { return }
 
     _ = arrived.wait_until(tick, () => not Inbox.is_empty())
     for event in Inbox.drain() { apply(edit morning, area, event, Clock.now()) }
@@ -72,17 +78,26 @@ fn dispatch(edit morning: Morning, area: Area, records: Records, start: fn(take 
 
 // Returns what an earlier run was in the middle of when it stopped.
 fn interrupted_jobs(morning: Morning, area: Area) -> List<Job> {
-  positions_where(morning.people, person => person.wakeup.is_on_call())
-    .map(person => Job.ring(person, call_to(morning, area, person), true))
+  var jobs = List<Job>()
+  for at, person in morning.people {
+    if person.wakeup.is_on_call() { jobs.push(:ring(at, call_to(morning, area, at), true)) }
+    if person.texts.sending is not none { jobs.push(text_job(morning, at)) }
+  }
+
+  jobs
 }
 
-fn due_jobs(edit morning: Morning, area: Area, now: Moment) -> List<Job> {
+fn start_calls(edit morning: Morning, area: Area, now: Moment) -> List<Job> {
   var jobs = List<Job>()
   while morning.start_call(now) is some(person) {
     log(area, now, "calling {morning.people[person].member.name}")
     jobs.push(:ring(person, call_to(morning, area, person), false))
   }
 
+  jobs
+}
+
+fn rearrange_rides(edit morning: Morning, area: Area, now: Moment) {
   for driver in morning.give_up_on_drivers(now) {
     log(
       area,
@@ -100,6 +115,15 @@ fn due_jobs(edit morning: Morning, area: Area, now: Moment) -> List<Job> {
       "{person.member.name} now rides with {driver.member.name}, at {area.clock(person.ride.pickup)}",
     )
   }
+}
+
+fn start_texts(edit morning: Morning, area: Area, now: Moment) -> List<Job> {
+  var jobs = List<Job>()
+  for at in 0..morning.people.size {
+    if not morning.people[at].is_text_due(now) { continue }
+    morning.start_text(at, wording.text_body(morning, area, at), now)
+    jobs.push(text_job(morning, at))
+  }
 
   jobs
 }
@@ -109,6 +133,11 @@ fn apply(edit morning: Morning, area: Area, event: Event, now: Moment) {
     :call_ended(person, outcome) => {
       morning.end_call(person, outcome, now)
       log(area, now, "{morning.people[person].member.name} {outcome_words(outcome)}")
+    }
+    :text_ended(person, was_sent) => {
+      morning.end_text(person, was_sent)
+      verb = if was_sent { "texted" } else { "couldn't text" }
+      log(area, now, "{verb} {morning.people[person].member.name}")
     }
   }
 }
@@ -131,6 +160,14 @@ fn call_to(morning: Morning, area: Area, at: Size) -> Call {
     say: wording.call_script(morning, area, at),
     end_by: since + phone.longest_call,
   }
+}
+
+// Describes the text that's on its way to this person.
+fn text_job(morning: Morning, at: Size) -> Job {
+  (member, texts) = (morning.people[at].member, morning.people[at].texts)
+  body = texts.sending else panic("the text has been started")
+  id = "{morning.date}/{member.name}/text-{texts.started}"
+  :text(at, Message { id, to: member.phone, body }, morning.latest_arrival())
 }
 
 fn log(area: Area, now: Moment, message: Str) {
