@@ -21,6 +21,7 @@ pub shared data FakePhone {
   // How each member answers their first calls. After those, they confirm.
   answers: Map<Who, List<Answer>> = Map(),
   off: List<Who> = [],
+  days_passed: Int = 0,
   call_length: Duration = 10s,
   calls: Map<Text, PlacedCall> = Map(),
   texts: Map<Text, (Who, Text)> = Map(),
@@ -45,7 +46,7 @@ pub FakePhone is Peers {
 fn FakePhone.recipient(self, request: PeerRequest) -> Who {
   who = Who.all.first_where(who => who.number == request.text_at("to")) else panic("a wrong number")
   expect not @off.has(who)
-  expect request.at >= at(who.earliest)
+  expect request.at >= at(who.earliest) + 24h * @days_passed
   who
 }
 

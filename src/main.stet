@@ -1,5 +1,5 @@
 // dawn-caller plan ROSTER [--date DATE]
-// dawn-caller run ROSTER --state FOLDER
+// dawn-caller run ROSTER --state FOLDER [--once]
 //
 // PHONE_URL says where the phone service is, and PHONE_TOKEN is its token.
 import cli
@@ -9,6 +9,7 @@ import system
 import time
 import ./group { Group }
 import ./morning { Morning }
+import ./nights { Watch }
 import ./phone { Phone }
 import ./records { Records }
 import ./report
@@ -18,7 +19,7 @@ import ./worker
 // Places wake-up calls for a dawn prayer group.
 type Command =
   | plan(roster: cli.File, PlanOptions)  // print a morning's calls and rides
-  | run(roster: cli.File, RunOptions)    // place the next morning's calls
+  | run(roster: cli.File, RunOptions)    // place the calls, morning after morning
 
 data PlanOptions {
   date: time.Date?,  // the morning to plan, if not the next
@@ -26,6 +27,7 @@ data PlanOptions {
 
 data RunOptions {
   state: cli.File,  // the folder in which to record each morning
+  once: Bool,       // stop after the next morning
 }
 
 Command is cli.Cli
@@ -41,14 +43,17 @@ fn plan(file: Path, options: PlanOptions) -> u8 {
 
 fn run(file: Path, options: RunOptions) -> u8 {
   phone = Phone.from_env() catch e { return io.report(2, "dawn-caller: {e}") }
-  group = Group.parse(io.read(file))
+  var watch = Watch(file)
   folder = Records.open(options.state.path())
-  date = group.next_date(Clock.now())
-  (begun, area) = folder.load(date) else (Morning(group, date), group.area)
-  var morning = begun
-  worker.work(edit morning, area, phone, folder)
-  for line in report.summary(morning) { Console.print(printf.replace_control_chars(line)) }
-  if report.problems(morning).is_empty() { 0 } else { 1 }
+  loop {
+    (begun, area) = watch.next_morning(folder, skips_empty: not options.once)
+    var morning = begun
+    worker.work(edit morning, area, phone, folder)
+    for line in report.summary(morning) { Console.print(printf.replace_control_chars(line)) }
+    if options.once {
+      return if report.problems(morning).is_empty() { 0 } else { 1 }
+    }
+  }
 }
 
 fn complain(exit_code: u8, message: Str) -> u8 {

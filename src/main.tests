@@ -83,11 +83,12 @@ test "a missing roster is reported" {
 
 // ## Calls
 
-const run_morning = "run roster.json --state state"
+const run_morning = "run roster.json --state state --once"
 
 test "everyone is called once, at their own time" {
   with_roster(example, () => {
     expected = """
+      2027-03-01: first call at 04:33
       04:33 calling Lee Soonja
       04:33 Lee Soonja is up
       04:42 calling Kim Minsu
@@ -220,6 +221,50 @@ test "texts that don't get through hold up no call, and are reported" {
     result = run_command(run_morning)
     expect Peers.times(:grace) == ["04:50"] and Peers.times(:jung) == ["05:00"]
     expect result.stdout.contains("Park Jiho wasn't told of a change to their ride\n")
+  })
+}
+
+// ## Night after night
+
+test "the worker carries on to the next morning" {
+  with_roster(example, () => {
+    process = start_command("run roster.json --state state")
+    for _ in 0..4 { wait(8m) }
+    expect process.stdout().ends_with("5 of 5 confirmed\n2027-03-02: first call at 04:33\n")
+
+    Peers.calls = Map()
+    Peers.days_passed = 1
+    Peers.off = [:grace]
+    move_clock(23h + 28m)
+    for _ in 0..4 { wait(8m) }
+    expect process.stdout().contains("2027-03-02: 4 of 4 confirmed\n") and Peers.calls.size == 4
+  })
+}
+
+test "a day with no prayer has no calls" {
+  with_roster(example_with(`["sun"]`, `["mon"]`), () => {
+    expect run_command(run_morning)
+      == CommandResult { stdout: "2027-03-01: no calls\n2027-03-01: 0 of 0 confirmed\n" }
+
+    process = start_command("run roster.json --state state")
+    wait(1h)
+    expect process.stdout() == "2027-03-01: no calls\n2027-03-02: first call at 04:33\n"
+    expect Peers.calls.is_empty()
+  })
+}
+
+test "a day off that's added in the night counts, and a later slip doesn't undo it" {
+  Peers.off = [:grace]
+  with_roster(example, () => {
+    process = start_command(run_morning)
+    wait(1s)
+    write_file("roster.json", example_with("2027-03-02", "2027-03-01"))
+    wait(1m)
+    write_file("roster.json", example_with("Oak Street\",\n", "Oak St\",\n"))
+    for _ in 0..4 { wait(8m) }
+    expect process.exit_code() == 0 and process.stdout().ends_with("4 of 4 confirmed\n")
+    expect process.stderr()
+      == "dawn-caller: keeping the last good roster: no roads lead from Oak St to church\n"
   })
 }
 

@@ -157,6 +157,10 @@ pub fn Morning.next_call(self, person: Person) -> Moment? {
   if due < @arrive_by { due } else { none }
 }
 
+pub fn Morning.first_call(self) -> Moment? {
+  @people.filter_map(person => @next_call(person)).min()
+}
+
 // Returns who should be called now, if a line is free. Drivers go first, since others depend on
 // them. Members who share a phone take turns.
 fn Morning.next_to_call(self, now: Moment) -> Size? {

@@ -1,0 +1,101 @@
+// Waits through the night for the next morning, and follows edits to the roster meanwhile.
+import io
+import system
+import tasks
+import time
+import ./area { Area }
+import ./group { Group }
+import ./morning { Morning }
+import ./records { Records }
+import ./roster
+
+const reread_interval = 1m
+
+pub type Watch {
+  path: Path,
+  source: List<u8>,
+  group: Group,
+  complaint: Text? = none,  // what was last said about a bad edit
+  last_begun: time.Date? = none,
+}
+
+pub fn Watch.new(take path: Path) -> Watch {
+  source = io.read(path)
+  Watch { path, group: Group.parse(source), source }
+}
+
+// Returns the next morning once its first call is due, or at once if an earlier run began it. A
+// morning with no calls is waited out if `skips_empty`, and is otherwise returned at once.
+pub fn Watch.next_morning(edit self, records: Records, skips_empty: Bool) -> (Morning, Area) {
+  var announced = ""
+  loop {
+    @reread()
+    now = Clock.now()
+    date = @next_date(now)
+    if records.load(date) is some(begun) {
+      @last_begun = date
+      return begun
+    }
+
+    morning = Morning(@group, date)
+    first_call = morning.first_call()
+    outlook = if first_call is some(due) {
+      "first call at {@group.area.clock(due)}"
+    } else {
+      "no calls"
+    }
+
+    if announced != "{date}: {outlook}" {
+      announced = "{date}: {outlook}"
+      Console.print(announced)
+    }
+
+    pause = if first_call is some(due) {
+      due - now
+    } else if skips_empty {
+      reread_interval
+    } else {
+      0m
+    }
+
+    if pause <= 0m {
+      @last_begun = date
+      return (morning, @group.area)
+    }
+
+    if tasks.sleep(min(pause, reread_interval)) is not :woke { panic("nothing cancels the wait") }
+  }
+}
+
+// A morning's calls can be over while its time to be at church is still ahead.
+fn Watch.next_date(self, now: Moment) -> time.Date {
+  date = @group.next_date(now)
+  if @last_begun != date { return date }
+  date.plus_days(1) else panic("the clock is before the year 9999")
+}
+
+// A slip in the roster mustn't leave the whole group asleep, so the last good one stays in use.
+fn Watch.reread(edit self) {
+  @load() catch failure {
+    message = match failure {
+      roster.Invalid(invalid) => invalid.message
+      io.Error(e) => "{e}"
+    }
+
+    if @complaint != message {
+      Log.line("dawn-caller: keeping the last good roster: {system.unquoted_line(message)}")
+    }
+
+    @complaint = message
+    return
+  }
+
+  @complaint = none
+}
+
+fn Watch.load(edit self) {
+  source = io.read(@path)
+  if source == @source { return }
+  @group = Group.parse(source)
+  @source = source
+}
