@@ -16,6 +16,9 @@ import ./report
 import ./roster
 import ./worker
 
+// Only the worker's jobs reach the phone service.
+claim never uses network except [worker.perform]
+
 // Places wake-up calls for a dawn prayer group.
 type Command =
   | plan(roster: cli.File, PlanOptions)  // print a morning's calls and rides

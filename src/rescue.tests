@@ -1,4 +1,7 @@
+import json
+import time
 import ./group { Group }
+import ./roster
 import ./samples { at, date, example, example_with, grace, jung, kim, lee, park }
 import ./wakeup { Outcome }
 
@@ -76,4 +79,84 @@ test "the last seat goes to a passenger who is awake" {
   early = source.replace(`"prep_minutes": 15`, `"prep_minutes": 45`)
   expect ride(play(early, [kim, lee], "05:25"), jung).0 == park
   expect ride(play(early, [kim], "05:25"), lee).0 == park
+}
+
+// ## Generated mornings
+
+table Place | text: Str {
+  maple     | "Maple Court"
+  oak       | "Oak Street"
+  harbor    | "Harbor View"
+  pine      | "Pine Hill"
+  church    | "church"
+}
+
+type Few = Int where 0 <= it <= 3
+data Drawn { place: Place, prep: Few, earliest: Few, is_off: Bool, answers: [Outcome; 3] }
+
+// The first three members drive, and each takes two of the other six.
+fn drawn_group(people: [Drawn; 9], spare_seats: [Few; 3]) -> Group {
+  var listed = roster.parse(example)
+  listed.members = List.filled_by(9, n => roster.Member {
+    name: "m{n}",
+    phone: "+{n}",
+    place: people[n].place.text,
+    prep_minutes: people[n].prep * 15,
+    earliest: time.time_of_day(at("04:00") - 8h + 25m * people[n].earliest),
+    max_attempts: 3,
+    days_off: roster.DaysOff { weekdays: if people[n].is_off { [:mon] } else { [] } },
+  })
+
+  listed.carpools = List.filled_by(3, n => roster.Carpool {
+    driver: "m{n}",
+    seats: 2 + spare_seats[n],
+    passengers: ["m{3 + 2 * n}", "m{4 + 2 * n}"],
+  })
+
+  Group.parse(json.encode(listed))
+}
+
+// Drives the car's route, and returns when it reaches the church.
+fn arrival(morning: Morning, area: Area, driver: Size) -> Moment {
+  var previous = morning.people[driver]
+  for passenger in morning.passengers_of(driver) {
+    next = morning.people[passenger]
+    expect next.ride.pickup
+      >= previous.ride.pickup + area.drive(previous.member.place, next.member.place)
+    previous = next
+  }
+
+  previous.ride.pickup + area.drive(previous.member.place, church)
+}
+
+test "every route can be driven, and a move leaves time to read of it and to get to church" (
+  people: [Drawn; 9],
+  spare_seats: [Few; 3],
+) {
+  group = drawn_group(people, spare_seats)
+  var morning = Morning(group, date("2027-03-01"))
+  for driver in 0..3 { expect arrival(morning, group.area, driver) == at("05:25") }
+
+  for minute in 0..90 {
+    now = at("04:00") + 1m * minute
+    while morning.start_call(now) is some(who) {
+      morning.end_call(
+        who,
+        people[who].answers[(morning.people[who].wakeup.calls_started - 1) % 3],
+        now,
+      )
+    }
+
+    _ = morning.give_up_on_drivers(now)
+    for moved in seat_passengers(edit morning, group.area, now) {
+      passenger = morning.people[moved]
+      driver = passenger.ride.driver else panic("they have a driver")
+      expect not people[moved].is_off and not people[driver].is_off
+      expect morning.people[driver].ride.pickup >= now + 2m
+      expect passenger.ride.pickup >= max(now, passenger.wakeup.earliest) + 2m
+      expect arrival(morning, group.area, driver) <= at("05:40")
+    }
+
+    for driver in 0..3 { _ = arrival(morning, group.area, driver) }
+  }
 }

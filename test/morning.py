@@ -1,0 +1,107 @@
+#!/usr/bin/env python3
+# Runs the built program through a congregation's morning, over a real socket and on the real clock.
+# Every call is due at once, a third of the drivers never answer, and the worker is killed partway.
+import collections
+import datetime
+import http.server
+import json
+import os
+import subprocess
+import threading
+import time
+
+CARS = int(os.environ.get("CARS", "90"))
+LINES = 4
+SEATS = 3
+
+# Pick a zone in which it's now between 04:00 and 05:00.
+now = datetime.datetime.now(datetime.timezone.utc)
+offset = (4 - now.hour + 12) % 24 - 12
+
+
+def member(number):
+    return {
+        "name": f"member {number}", "phone": f"+1{number}", "place": f"street {number % 50}",
+        "prep_minutes": 180, "earliest": "03:00", "max_attempts": 1,
+    }
+
+
+with open("roster.json", "w") as file:
+    json.dump({
+        "time_zone": f"Etc/GMT{-offset:+d}", "arrive_by": "06:00", "lines": LINES,
+        "roads": [{"between": [f"street {n}", "church"], "minutes": 1 + n % 2} for n in range(50)],
+        "members": [member(number) for number in range(3 * CARS)],
+        "carpools": [
+            {"driver": f"member {3 * car}", "seats": SEATS,
+             "passengers": [f"member {3 * car + 1}", f"member {3 * car + 2}"]}
+            for car in range(CARS)
+        ],
+    }, file)
+
+silent = {f"+1{3 * car}" for car in range(0, CARS, 3)}
+calls, texts, ends, busiest = {}, {}, {}, 0
+lock = threading.Lock()
+partway = threading.Event()
+
+
+class PhoneService(http.server.BaseHTTPRequestHandler):
+    def do_POST(self):
+        request = json.loads(self.rfile.read(int(self.headers["Content-Length"])))
+        if self.path == "/texts":
+            texts[request["to"]] = request["body"]
+            return self.reply({})
+
+        global busiest
+        with lock:
+            if request["id"] not in calls:
+                started = time.monotonic()
+                calls[request["id"]] = request["to"]
+                ends[request["id"]] = started + 0.05
+                busiest = max(busiest, sum(end > started for end in ends.values()))
+            if len(calls) >= 2 * CARS:
+                partway.set()
+        time.sleep(max(ends[request["id"]] - time.monotonic(), 0))
+        self.reply({"status": "unanswered" if request["to"] in silent else "confirmed"})
+
+    def reply(self, value):
+        body = json.dumps(value).encode()
+        try:
+            self.send_response(200)
+            self.send_header("Content-Length", str(len(body)))
+            self.end_headers()
+            self.wfile.write(body)
+        except ConnectionError:
+            pass  # The worker has been killed.
+
+    def log_message(self, *_):
+        pass
+
+
+http.server.ThreadingHTTPServer.request_queue_size = 128
+server = http.server.ThreadingHTTPServer(("127.0.0.1", int(os.environ["PORT"])), PhoneService)
+threading.Thread(target=server.serve_forever, daemon=True).start()
+
+command = [os.environ["PROGRAM"], "run", "roster.json", "--state", "state", "--once"]
+settings = {**os.environ, "PHONE_URL": f"http://127.0.0.1:{server.server_port}", "PHONE_TOKEN": "placeholder"}
+first = subprocess.Popen(command, env=settings, stdout=subprocess.DEVNULL)
+try:
+    assert partway.wait(120), "the first run got nowhere"
+finally:
+    first.kill()
+    first.wait()
+second = subprocess.run(command, env=settings, capture_output=True, text=True, timeout=240)
+
+assert second.returncode == 1, second.stderr
+assert f"{3 * CARS - len(silent)} of {3 * CARS} confirmed" in second.stdout, second.stdout
+assert "no ride" not in second.stdout and "wasn't told" not in second.stdout, second.stdout
+assert sorted(calls.values()) == sorted(f"+1{number}" for number in range(3 * CARS))
+assert 2 <= busiest <= LINES, busiest
+
+# Each stranded passenger's last text names a driver who confirmed, and who was told of them.
+added = collections.Counter()
+for car in range(0, CARS, 3):
+    for passenger in (3 * car + 1, 3 * car + 2):
+        driver = texts[f"+1{passenger}"].split(": member ")[1].split(" will pick you up")[0]
+        assert f"+1{driver}" not in silent and f"member {passenger} at" in texts[f"+1{driver}"]
+        added[driver] += 1
+assert 2 + max(added.values()) <= SEATS, added
