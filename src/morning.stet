@@ -12,6 +12,10 @@ const redial_pause = 30s
 // A driver who confirms at the last moment gets this long to leave, unless they need less.
 const hurried_prep = 5m
 
+// Calls stop when it's time to be at church, so a first call is due at least this long before, even
+// for someone whose pickup has been put back past that time.
+const last_chance = 5m
+
 pub data Person {
   member: Member,
   wakeup: Wakeup,
@@ -150,10 +154,14 @@ pub fn Morning.passengers_of(self, driver: Size) -> List<Size> {
     .sorted_by(at => @people[at].ride.pickup)
 }
 
+fn Morning.call_from(self, person: Person) -> Moment {
+  min(person.wake_at(), @arrive_by - last_chance)
+}
+
 // Returns when this person's next call is due, or none if they won't get another. Nobody is called
 // once it's time to be at church.
 pub fn Morning.next_call(self, person: Person) -> Moment? {
-  due = try person.wakeup.next_call(person.wake_at())
+  due = try person.wakeup.next_call(@call_from(person))
   if due < @arrive_by { due } else { none }
 }
 
@@ -167,7 +175,7 @@ fn Morning.next_to_call(self, now: Moment) -> Size? {
   busy_phones =
     @people.filter(person => person.wakeup.is_on_call()).map(person => person.member.phone)
   due = positions_where(@people, person => {
-    person.wakeup.is_due(person.wake_at(), now) and not busy_phones.has(person.member.phone)
+    person.wakeup.is_due(@call_from(person), now) and not busy_phones.has(person.member.phone)
   })
 
   due.min_by(at => (@people[at].ride.seats == 0, @next_call(@people[at]) else @arrive_by))

@@ -82,3 +82,10 @@ test "a silent driver who confirms late keeps their passengers, at later times" 
   expect morning.people.map(person => person.ride.pickup)
     == [at("05:15"), at("05:21"), at("05:07"), at("05:15"), at("05:15")]
 }
+
+test "a passenger whose pickup is put back past the time to be at church is still called" {
+  var morning = monday(example_with(`"prep_minutes": 40`, `"prep_minutes": 0`))
+  morning.ring(kim, "05:19", :confirmed)
+  expect morning.people[lee].ride.pickup == at("05:30")
+  expect morning.next_call(morning.people[lee]) == at("05:20")
+}
