@@ -83,9 +83,12 @@ pub type Morning {
       if was.texts.has_news { @people[at].texts.has_news }
     }
   }
-  // Only the outcome of a call makes someone count as awake.
+  // Only the outcome of a call makes someone count as awake, or gives back an attempt.
   claim every method except [end_call] {
-    every at, was in (old self).people { @people[at].wakeup.is_awake() == was.wakeup.is_awake() }
+    every at, was in (old self).people {
+      now = @people[at].wakeup
+      now.is_awake() == was.wakeup.is_awake() and now.attempts.size >= was.wakeup.attempts.size
+    }
   }
 
 pub Morning is Json
@@ -172,6 +175,10 @@ pub fn Morning.first_call(self) -> Moment? {
 // Returns who should be called now, if a line is free. Drivers go first, since others depend on
 // them. Members who share a phone take turns.
 fn Morning.next_to_call(self, now: Moment) -> Size? {
+  claim if result is some(at) {
+    at < @people.size and @people[at].wakeup.is_due(@call_from(@people[at]), now)
+  }
+
   busy_phones =
     @people.filter(person => person.wakeup.is_on_call()).map(person => person.member.phone)
   due = positions_where(@people, person => {
@@ -197,13 +204,11 @@ pub fn Morning.start_call(edit self, now: Moment) -> Size? {
 }
 
 pub fn Morning.end_call(edit self, at: Size, outcome: Outcome, now: Moment) {
-  claim every other, person in @people {
-    person.wakeup.is_awake()
-      == if other == at {
-        outcome is :confirmed
-      } else {
-        (old self).people[other].wakeup.is_awake()
-      }
+  claim @people[at].wakeup.is_awake() == (outcome is :confirmed)
+  claim every other, was in (old self).people {
+    wakeup = @people[other].wakeup
+    (other == at or wakeup == was.wakeup)
+      and (outcome is :not_placed or wakeup.attempts == was.wakeup.attempts)
   }
 
   pause = match outcome {

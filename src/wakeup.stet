@@ -60,7 +60,7 @@ pub fn Wakeup.is_due(self, wake_at: Moment, now: Moment) -> Bool {
 }
 
 pub fn Wakeup.start_call(edit self, now: Moment) {
-  require @stage is :asleep(_) and @has_attempts_left() and now >= @earliest
+  proved require @stage is :asleep(_) and @has_attempts_left() and now >= @earliest
   claim @attempts == old @attempts + [now]
 
   @attempts.push(now)
@@ -73,6 +73,7 @@ pub fn Wakeup.end_call(edit self, outcome: Outcome, now: Moment, pause: Duration
   require @stage is :on_call(_)
   claim @is_awake() == (outcome is :confirmed)
   claim if outcome is not :not_placed { @attempts == old @attempts }
+  claim @attempts.size >= (old @attempts).size - 1
 
   @stage = if outcome is :confirmed { :awake(now) } else { :asleep(now + pause) }
   if outcome is :not_placed { _ = @attempts.pop() }
