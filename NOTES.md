@@ -21,3 +21,32 @@ The spec is a short brief. These are the guesses that its owner should look at.
 5. Passengers are moved only to a driver who has confirmed being awake.
 6. There are never more calls at once than the phone service has lines.
 7. Everyone whose ride changes is told.
+
+## Other rules
+- A member's first call is due at their pickup time less their preparation time, and at least 5
+  minutes before `arrive_by`, unless their earliest time is later. No call starts from `arrive_by` on.
+- A call may start up to 10 seconds after it's due, or later if it has to wait for a line. Drivers
+  get free lines first, and then whoever has waited longest.
+- Members who share a phone are called one at a time, each by their own earliest time and days off.
+- The last attempt says that it's the last, and offers no snooze.
+- A call lasts at most 2 minutes. One that's known not to have rung uses no attempt, and is tried
+  again after 30 seconds. One whose number is rejected, or whose outcome is unknown, is unanswered.
+- A driver who hasn't been rung at all is only given up on when it's time to leave, or at once if
+  their earliest time rules out any call. Nobody is given up on during a call.
+- A silent driver is still called while attempts remain. On confirming, they keep the passengers who
+  haven't been moved. Those who have been moved stay moved.
+- A driver who confirms gets at least 5 minutes to leave, or their preparation time if that's less.
+  Their pickups are put back to match, even beyond `late_minutes`.
+- The passengers of a driver with the day off need seats from the start, and their call says so.
+- Passengers are seated one at a time as soon as a seat is available, those who are awake first,
+  each where the car is delayed least. So one who could have fit in another arrangement may miss out.
+- A car takes no new passenger in the last 2 minutes before it leaves, and a new pickup is at least
+  2 minutes away. Someone who comes alone takes passengers only if listed as a carpool's driver.
+- A passenger with no seat is told to find their own way unless another text comes.
+- A text is offered to the service until `late_minutes` after `arrive_by`. A worker that's started
+  after `arrive_by` goes on to the next morning, and doesn't send the texts that were left.
+- A roster is refused if a carpool lists more passengers than seats, whatever their days off.
+- The roster is read every minute until the first call. If an edit is invalid, the worker says so
+  and keeps the last good one, so a day off that was added in that same edit doesn't count.
+- A local time that the clocks skip or repeat is taken as the later instant.
+- Old mornings' records are never removed. They hold members' names, phone numbers and places.
