@@ -2,7 +2,7 @@
 import json { Json }
 import time
 import ./area { Area, church }
-import ./roster { Roster }
+import ./roster { Member, Roster }
 
 // How one member gets to church. People are identified by their position among the members.
 pub data Ride {
@@ -13,10 +13,20 @@ pub data Ride {
 
 pub Ride is Json
 
+// A carpool's driver has its seats, and nobody else has any.
+pub spec fn are_listed_seats(roster: Roster, member: Member, seats: Int) -> Bool {
+  (seats == 0 or any carpool in roster.carpools { carpool.driver == member.name })
+    and every carpool in roster.carpools {
+      if carpool.driver == member.name { seats == carpool.seats }
+    }
+}
+
 // Returns a ride for each member. A passenger with the day off has none, and the car skips their
 // stop. A driver with the day off keeps their passengers until other seats are found.
 pub fn usual_rides(roster: Roster, area: Area, date: time.Date) -> List<Ride> {
+  proved require roster.is_unambiguous()
   claim result.size == roster.members.size
+  claim every at, member in roster.members { are_listed_seats(roster, member, result[at].seats) }
   claim every ride in result {
     if ride.driver is some(driver) { driver < result.size }
   }
@@ -24,7 +34,18 @@ pub fn usual_rides(roster: Roster, area: Area, date: time.Date) -> List<Ride> {
   arrive_by = area.moment(date, roster.arrive_by)
   var rides =
     roster.members.map(member => Ride { pickup: arrive_by - area.drive(member.place, church) })
-  for carpool in roster.carpools {
+  for done, carpool in roster.carpools {
+    invariant rides.size == roster.members.size
+    invariant every at, member in roster.members {
+      rides[at].seats == 0 or any listed in roster.carpools { listed.driver == member.name }
+    }
+
+    invariant every at, member in roster.members {
+      every listed in roster.carpools[..done] {
+        if listed.driver == member.name { rides[at].seats == listed.seats }
+      }
+    }
+
     driver = roster.position_of(carpool.driver)
     passengers = carpool.passengers
       .map(name => roster.position_of(name))

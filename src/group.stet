@@ -4,6 +4,7 @@ import ./area { Area }
 import ./roster { Invalid, Roster }
 
 pub type Group { pub readonly roster: Roster, pub readonly area: Area }
+  claim @roster.is_unambiguous()
 
 pub fn Group.parse(source: [u8]) -> Group {
   listed = roster.parse(source)

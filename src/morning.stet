@@ -52,7 +52,11 @@ pub type Morning {
   }
   // No more calls are in progress than there are lines.
   claim @people.count(person => person.wakeup.is_on_call()) <= @lines
-  // What each member asked for stays as it was.
+  // What the group and each member asked for stays as it was.
+  claim every method {
+    was = old self
+    (@date, @arrive_by, @lines, @policy) == (was.date, was.arrive_by, was.lines, was.policy)
+  }
   claim every method { keeps_wishes((old self).people, @people) }
   // Nobody has to be ready sooner than they were told.
   claim every method {
@@ -111,6 +115,10 @@ fn everyone_has_a_seat(people: [Person]) -> Bool {
 }
 
 pub fn Morning.new(group: Group, date: time.Date) -> Morning {
+  // The morning is held to what the group asked for.
+  claim result.date == date and result.arrive_by == group.area.moment(date, group.roster.arrive_by)
+  claim result.lines == group.roster.lines and result.policy == group.roster.policy
+
   // Each wake-up is held to what its member asked for.
   claim result.people.size == group.roster.members.size
   claim every at, member in group.roster.members {
@@ -119,6 +127,11 @@ pub fn Morning.new(group: Group, date: time.Date) -> Morning {
       and wakeup.earliest == group.area.moment(date, member.earliest)
       and wakeup.max_attempts == member.max_attempts
       and wakeup.is_day_off == (member.days_off.has(date) or group.roster.days_off.has(date))
+  }
+
+  // Each car has the seats that the roster gives it.
+  claim every at, member in group.roster.members {
+    carpools.are_listed_seats(group.roster, member, result.people[at].ride.seats)
   }
 
   (roster, area) = (group.roster, group.area)

@@ -22,6 +22,12 @@ test "when lines are short, drivers go first, and then whoever has waited longes
   }
 }
 
+test "a group with one line gets one call at a time" {
+  var morning = monday(example_with(`"lines": 2`, `"lines": 1`))
+  expect morning.start_call(at("05:00")) == kim
+  expect morning.start_call(at("05:00")) is none
+}
+
 test "members who share a phone take turns" {
   var morning = monday(example_with("+12135550102", "+12135550101"))
   expect morning.start_call(at("04:42")) == kim

@@ -90,14 +90,33 @@ pub fn Roster.position_of(self, name: Str) -> Size {
   @members.find_where(member => member.name == name) else panic("carpools only name members")
 }
 
+// A name stands for one member, who drives at most one car.
+pub spec fn Roster.is_unambiguous(self) -> Bool { @has_unique_names() and @has_unique_drivers() }
+
+spec fn Roster.has_unique_names(self) -> Bool {
+  every at, member in @members {
+    every earlier in @members[..at] { earlier.name != member.name }
+  }
+}
+
+spec fn Roster.has_unique_drivers(self) -> Bool {
+  every at, carpool in @carpools {
+    every earlier in @carpools[..at] { earlier.driver != carpool.driver }
+  }
+}
+
 // An unknown field is refused, since a misspelled `days_off` would wake someone on their day off.
 pub fn parse(source: [u8]) -> Roster {
+  claim if succeeds { result.is_unambiguous() }
+
   roster = json.decode_strict<Roster>(source) catch e { fail Invalid { message: "{e}" } }
   roster.check_carpools(roster.unique_names())
   roster
 }
 
 fn Roster.unique_names(self) -> Set<Text> {
+  claim if succeeds { @has_unique_names() }
+
   var names = Set<Text>()
   for member in @members {
     if not names.add(member.name) {
@@ -109,13 +128,26 @@ fn Roster.unique_names(self) -> Set<Text> {
 }
 
 fn Roster.check_carpools(self, members: Set<Text>) {
+  claim if succeeds { @has_unique_drivers() }
+
   var seated = Set<Text>()
-  for carpool in @carpools {
+  for done, carpool in @carpools {
+    invariant every earlier in @carpools[..done] { seated.has(earlier.driver) }
+    invariant every at in 0..done {
+      every earlier in @carpools[..at] { earlier.driver != @carpools[at].driver }
+    }
+
     if carpool.passengers.size > carpool.seats {
       fail Invalid { message: "{carpool.driver}'s car has more passengers than seats" }
     }
 
-    for name in [carpool.driver] + carpool.passengers {
+    for at, name in [carpool.driver] + carpool.passengers {
+      invariant every earlier in @carpools[..done] { seated.has(earlier.driver) }
+      invariant if at > 0 { seated.has(carpool.driver) }
+      invariant if at > 0 {
+        every earlier in @carpools[..done] { earlier.driver != carpool.driver }
+      }
+
       if not members.has(name) {
         fail Invalid { message: "{name} is in a carpool but isn't a member" }
       }
