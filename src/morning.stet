@@ -52,6 +52,12 @@ pub type Morning {
   }
   // No more calls are in progress than there are lines.
   claim @people.count(person => person.wakeup.is_on_call()) <= @lines
+  // Only a driver who hasn't confirmed can be given up on.
+  claim every person in @people {
+    if person.is_silent {
+      person.ride.seats > 0 and person.wakeup.stage is not :awake(_)
+    }
+  }
   // What the group and each member asked for stays as it was.
   claim every method {
     was = old self
@@ -69,7 +75,17 @@ pub type Morning {
       now == was.ride.driver
         or ((old self).needs_seat(was)
           and now is some(driver)
-          and @people[driver].wakeup.is_awake())
+          and @people[driver].wakeup.stage is :awake(_))
+    }
+  }
+  // Someone who has confirmed stays awake, and never loses a passenger.
+  claim every method {
+    every at, was in (old self).people {
+      (was.wakeup.stage is not :awake(_) or @people[at].wakeup == was.wakeup)
+        and if was.ride.driver is some(driver)
+            and (old self).people[driver].wakeup.stage is :awake(_) {
+              @people[at].ride.driver == some(driver)
+            }
     }
   }
   // Whoever gets a new driver, a new time or a new passenger is owed a text.
@@ -91,7 +107,8 @@ pub type Morning {
   claim every method except [end_call] {
     every at, was in (old self).people {
       now = @people[at].wakeup
-      now.is_awake() == was.wakeup.is_awake() and now.attempts.size >= was.wakeup.attempts.size
+      (now.stage is :awake(_)) == (was.wakeup.stage is :awake(_))
+        and now.attempts.size >= was.wakeup.attempts.size
     }
   }
 
@@ -127,6 +144,11 @@ pub fn Morning.new(group: Group, date: time.Date) -> Morning {
       and wakeup.earliest == group.area.moment(date, member.earliest)
       and wakeup.max_attempts == member.max_attempts
       and wakeup.is_day_off == (member.days_off.has(date) or group.roster.days_off.has(date))
+  }
+
+  // Everyone begins asleep, with no calls behind them, and nobody has been given up on.
+  claim every person in result.people {
+    person.wakeup.stage is :asleep(_) and person.wakeup.attempts.is_empty() and not person.is_silent
   }
 
   // Each car has the seats that the roster gives it.
@@ -217,7 +239,7 @@ pub fn Morning.start_call(edit self, now: Moment) -> Size? {
 }
 
 pub fn Morning.end_call(edit self, at: Size, outcome: Outcome, now: Moment) {
-  claim @people[at].wakeup.is_awake() == (outcome is :confirmed)
+  claim (@people[at].wakeup.stage is :awake(_)) == (outcome is :confirmed)
   claim every other, was in (old self).people {
     wakeup = @people[other].wakeup
     (other == at or wakeup == was.wakeup)
@@ -231,23 +253,28 @@ pub fn Morning.end_call(edit self, at: Size, outcome: Outcome, now: Moment) {
   }
 
   @people[at].wakeup.end_call(outcome, now, pause)
-  if outcome is :confirmed and @people[at].ride.seats > 0 { @driver_confirmed(at, now) }
+  if outcome is not :confirmed or @people[at].ride.seats == 0 { return }
+
+  // A driver who had been given up on keeps the passengers who haven't been moved. If it's too late
+  // to leave on time, the whole car is put back.
+  was_silent = replace(edit @people[at].is_silent, false)
+  delay = @people[at].delay_if_woken(now)
+  if was_silent or delay > 0m { @revise_car(at, delay) }
 }
 
-// A driver who had been given up on keeps the passengers who haven't been moved. If it's too late
-// to leave on time, the whole car is put back.
-fn Morning.driver_confirmed(edit self, driver: Size, now: Moment) {
-  ready = now.round_down(1m) + min(1m * @people[driver].member.prep_minutes, hurried_prep)
-  delay = max(ready - @people[driver].ride.pickup, 0m)
-  if delay == 0m and not @people[driver].is_silent { return }
-
-  @people[driver].is_silent = false
-  @revise_car(driver, delay)
+// Returns how late a driver who confirms now will leave.
+fn Person.delay_if_woken(self, now: Moment) -> Duration {
+  ready = now.round_down(1m) + min(1m * @member.prep_minutes, hurried_prep)
+  max(ready - @ride.pickup, 0m)
 }
 
 // Puts back the times of a driver and their passengers, and owes each of them a text.
 fn Morning.revise_car(edit self, driver: Size, delay: Duration) {
   require delay >= 0m
+  claim every at, was in (old self).people {
+    now = @people[at]
+    now.wakeup == was.wakeup and now.is_silent == was.is_silent
+  }
 
   for at in 0..@people.size {
     edit person = @people[at]
@@ -272,6 +299,10 @@ pub fn Morning.give_up_on_drivers(edit self, now: Moment) -> List<Size> {
     person => not person.is_silent and @has_gone_silent(person, now),
   ).filter(at => @people[at].ride.seats > 0 and not @passengers_of(at).is_empty())
   for driver in drivers {
+    invariant every at in drivers {
+      at < @people.size and @people[at].ride.seats > 0 and @people[at].wakeup.stage is :asleep(_)
+    }
+
     @people[driver].is_silent = true
     @revise_car(driver, 0m)
   }
@@ -280,6 +311,10 @@ pub fn Morning.give_up_on_drivers(edit self, now: Moment) -> List<Size> {
 }
 
 pub fn Morning.needs_seat(self, person: Person) -> Bool {
+  claim result == any driver, other in @people {
+    person.ride.driver == some(driver) and (other.is_silent or other.wakeup.is_day_off)
+  }
+
   person.ride.driver is some(driver)
     and (@people[driver].is_silent or not @people[driver].is_coming())
 }

@@ -23,6 +23,8 @@ pub type Wakeup {
   claim if @is_day_off { @attempts.is_empty() }
   claim @attempts.is_empty() or @attempts.size <= @max_attempts
   claim if @stage is :on_call(since) { @attempts.last() == some(since) }
+  // Nobody counts as awake without having been rung, so nobody does on a day off.
+  claim if @stage is :awake(_) { not @attempts.is_empty() }
 
 pub Wakeup is Json
 
