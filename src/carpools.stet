@@ -21,14 +21,26 @@ pub spec fn are_listed_seats(roster: Roster, member: Member, seats: Int) -> Bool
     }
 }
 
+// If the member has a driver, it's the one whose carpool lists them.
+pub spec fn is_listed_driver(roster: Roster, member: Member, driver: Size?) -> Bool {
+  if driver is some(at) {
+    at < roster.members.size and any carpool in roster.carpools {
+      carpool.driver == roster.members[at].name and carpool.passengers.has(member.name)
+    }
+  } else {
+    true
+  }
+}
+
 // Returns a ride for each member. A passenger with the day off has none, and the car skips their
 // stop. A driver with the day off keeps their passengers until other seats are found.
 pub fn usual_rides(roster: Roster, area: Area, date: time.Date) -> List<Ride> {
   proved require roster.is_unambiguous()
   claim result.size == roster.members.size
   claim every at, member in roster.members { are_listed_seats(roster, member, result[at].seats) }
+  claim every at, member in roster.members { is_listed_driver(roster, member, result[at].driver) }
   claim every ride in result {
-    if ride.driver is some(driver) { driver < result.size }
+    if ride.driver is some(driver) { driver < result.size and ride.seats == 0 }
   }
 
   arrive_by = area.moment(date, roster.arrive_by)
@@ -46,10 +58,19 @@ pub fn usual_rides(roster: Roster, area: Area, date: time.Date) -> List<Ride> {
       }
     }
 
+    invariant every at, member in roster.members {
+      is_listed_driver(roster, member, rides[at].driver)
+    }
+
     driver = roster.position_of(carpool.driver)
     passengers = carpool.passengers
       .map(name => roster.position_of(name))
       .filter(passenger => not roster.is_day_off(roster.members[passenger], date))
+    prove every passenger in passengers {
+      passenger < roster.members.size
+        and is_listed_driver(roster, roster.members[passenger], driver)
+    }
+
     rides[driver].seats = carpool.seats
     for passenger in passengers { rides[passenger].driver = driver }
 

@@ -194,6 +194,17 @@ test "a passenger is told when there's no seat" {
   })
 }
 
+test "a passenger who was left with no seat is told when their driver comes back" {
+  Peers.answers[:kim] = never_answers
+  Peers.answers[:park] = [:snoozed]
+  with_roster(example_with(`"lines": 2,`, `"lines": 2, "policy": {"snooze_minutes": 12},`), () => {
+    _ = run_command(run_morning)
+    [left, back] = Peers.texts_to(:grace) else { panic("Grace gets two texts") }
+    expect left.contains("Park Jiho isn't available")
+    expect back.ends_with("Park Jiho will pick you up at 05:15.")
+  })
+}
+
 test "a driver who wakes after losing their passenger is told so" {
   Peers.answers[:kim] = [:snoozed]
   with_roster(example_with(`"lines": 2,`, `"lines": 2, "policy": {"snooze_minutes": 18},`), () => {

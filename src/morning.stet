@@ -45,6 +45,8 @@ pub type Morning {
   claim every person in @people {
     if person.ride.driver is some(driver) { driver < @people.size }
   }
+  // A passenger has no passengers of their own.
+  claim every person in @people { person.ride.driver is none or person.ride.seats == 0 }
   // A car never has more passengers than seats.
   // allow(slow-guard): it's tested once, on the worker's own file, for one congregation.
   claim every driver in 0..@people.size {
@@ -88,13 +90,10 @@ pub type Morning {
             }
     }
   }
-  // Whoever gets a new driver, a new time or a new passenger is owed a text.
+  // Whoever's ride changes is owed a text.
   claim every method {
-    every at, was in (old self).people {
-      now = @people[at]
-      (now.ride == was.ride or now.texts.has_news)
-        and (now.ride.driver == was.ride.driver
-          or (now.ride.driver is some(driver) and @people[driver].texts.has_news))
+    every at in 0..@people.size {
+      if has_new_ride((old self).people, @people, at) { @people[at].texts.has_news }
     }
   }
   // It's owed until it has been written.
@@ -125,6 +124,22 @@ spec fn keeps_wishes(before: [Person], after: [Person]) -> Bool {
   }
 }
 
+// Someone's ride has changed if they have a new driver or time, if they or their driver have been
+// given up on or have come back, or if one of their passengers is new or has a new time.
+spec fn has_new_ride(before: [Person], after: [Person], at: Int) -> Bool {
+  before.size == after.size and 0 <= at < after.size and {
+    (was, now) = (before[at], after[at])
+    now.ride != was.ride
+      or now.is_silent != was.is_silent
+      or (now.ride.driver is some(driver)
+        and driver < after.size
+        and after[driver].is_silent != before[driver].is_silent)
+      or any other, passenger in after {
+        passenger.ride.driver == some(at) and passenger.ride != before[other].ride
+      }
+  }
+}
+
 fn everyone_has_a_seat(people: [Person]) -> Bool {
   every driver in 0..people.size {
     people.count(person => person.ride.driver == some(driver)) <= people[driver].ride.seats
@@ -151,9 +166,10 @@ pub fn Morning.new(group: Group, date: time.Date) -> Morning {
     person.wakeup.stage is :asleep(_) and person.wakeup.attempts.is_empty() and not person.is_silent
   }
 
-  // Each car has the seats that the roster gives it.
+  // Each car has the seats that the roster gives it, and no passenger that it doesn't.
   claim every at, member in group.roster.members {
     carpools.are_listed_seats(group.roster, member, result.people[at].ride.seats)
+      and carpools.is_listed_driver(group.roster, member, result.people[at].ride.driver)
   }
 
   (roster, area) = (group.roster, group.area)
@@ -271,9 +287,12 @@ fn Person.delay_if_woken(self, now: Moment) -> Duration {
 // Puts back the times of a driver and their passengers, and owes each of them a text.
 fn Morning.revise_car(edit self, driver: Size, delay: Duration) {
   require delay >= 0m
+  proved require driver < @people.size and @people[driver].ride.seats > 0
   claim every at, was in (old self).people {
     now = @people[at]
-    now.wakeup == was.wakeup and now.is_silent == was.is_silent
+    now.wakeup == was.wakeup
+      and now.is_silent == was.is_silent
+      and if at == driver or was.ride.driver == some(driver) { now.texts.has_news }
   }
 
   for at in 0..@people.size {
@@ -360,11 +379,20 @@ pub fn Morning.move(edit self, passenger: Size, detour: Detour) {
 pub fn Person.is_text_due(self, now: Moment) -> Bool {
   claim if result { not @wakeup.is_day_off and now >= @wakeup.earliest }
 
+  // Nothing else holds up a text that's owed, but for one that's on its way.
+  claim if @texts.has_news and not @wakeup.is_day_off and now >= @wakeup.earliest {
+    result == (@texts.sending is none)
+  }
+
   @texts.has_news and @texts.sending is none and @is_coming() and now >= @wakeup.earliest
 }
 
 pub fn Morning.start_text(edit self, at: Size, body: Str, now: Moment) {
   proved require at < @people.size and @people[at].is_text_due(now)
+
+  // It only settles what this person is owed.
+  claim @people[at].texts.sending == some(body)
+  claim every other, was in (old self).people { other == at or @people[other] == was }
 
   @people[at].texts = Texts { started: @people[at].texts.started + 1, sending: body }
 }

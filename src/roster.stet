@@ -90,8 +90,10 @@ pub fn Roster.position_of(self, name: Str) -> Size {
   @members.find_where(member => member.name == name) else panic("carpools only name members")
 }
 
-// A name stands for one member, who drives at most one car.
-pub spec fn Roster.is_unambiguous(self) -> Bool { @has_unique_names() and @has_unique_drivers() }
+// A name stands for one member, who drives at most one car and is then nobody's passenger.
+pub spec fn Roster.is_unambiguous(self) -> Bool {
+  @has_unique_names() and has_distinct_drivers(@carpools)
+}
 
 spec fn Roster.has_unique_names(self) -> Bool {
   every at, member in @members {
@@ -99,9 +101,12 @@ spec fn Roster.has_unique_names(self) -> Bool {
   }
 }
 
-spec fn Roster.has_unique_drivers(self) -> Bool {
-  every at, carpool in @carpools {
-    every earlier in @carpools[..at] { earlier.driver != carpool.driver }
+spec fn has_distinct_drivers(carpools: [Carpool]) -> Bool {
+  every at, carpool in carpools {
+    every other_at, other in carpools {
+      (other_at == at or other.driver != carpool.driver)
+        and not other.passengers.has(carpool.driver)
+    }
   }
 }
 
@@ -128,31 +133,40 @@ fn Roster.unique_names(self) -> Set<Text> {
 }
 
 fn Roster.check_carpools(self, members: Set<Text>) {
-  claim if succeeds { @has_unique_drivers() }
+  claim if succeeds { has_distinct_drivers(@carpools) }
 
   var seated = Set<Text>()
   for done, carpool in @carpools {
-    invariant every earlier in @carpools[..done] { seated.has(earlier.driver) }
-    invariant every at in 0..done {
-      every earlier in @carpools[..at] { earlier.driver != @carpools[at].driver }
+    invariant has_distinct_drivers(@carpools[..done])
+    invariant every earlier in @carpools[..done] {
+      seated.has(earlier.driver) and every name in earlier.passengers { seated.has(name) }
     }
 
-    if carpool.passengers.size > carpool.seats {
-      fail Invalid { message: "{carpool.driver}'s car has more passengers than seats" }
-    }
+    carpool.check(members, edit seated)
+  }
+}
 
-    for at, name in [carpool.driver] + carpool.passengers {
-      invariant every earlier in @carpools[..done] { seated.has(earlier.driver) }
-      invariant if at > 0 { seated.has(carpool.driver) }
-      invariant if at > 0 {
-        every earlier in @carpools[..done] { earlier.driver != carpool.driver }
-      }
-
-      if not members.has(name) {
-        fail Invalid { message: "{name} is in a carpool but isn't a member" }
-      }
-
-      if not seated.add(name) { fail Invalid { message: "{name} is in the carpools twice" } }
+// Adds the driver and the passengers to `seated`.
+fn Carpool.check(self, members: Set<Text>, edit seated: Set<Text>) {
+  claim every name in old seated { seated.has(name) }
+  claim if succeeds {
+    seated.has(@driver) and not (old seated).has(@driver) and every name in @passengers {
+      seated.has(name) and not (old seated).has(name) and name != @driver
     }
   }
+
+  if @passengers.size > @seats {
+    fail Invalid { message: "{@driver}'s car has more passengers than seats" }
+  }
+
+  seat(@driver, members, edit seated)
+  for name in @passengers { seat(name, members, edit seated) }
+}
+
+fn seat(name: Str, members: Set<Text>, edit seated: Set<Text>) {
+  if not members.has(name) {
+    fail Invalid { message: "{name} is in a carpool but isn't a member" }
+  }
+
+  if not seated.add(name) { fail Invalid { message: "{name} is in the carpools twice" } }
 }
