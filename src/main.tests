@@ -298,6 +298,27 @@ test "a restart picks up the call in progress, and repeats none" {
   })
 }
 
+test "a call that rang before a restart counts, even if the service is then down" {
+  Peers.call_length = 1m
+  Peers.answers[:grace] = [:unanswered, :unanswered]
+  with_roster(example, () => {
+    move_clock(19m)
+    _ = start_command(run_morning)
+    wait(1m + 30s)
+    expect Peers.times(:grace) == ["04:50"]
+    power_loss()
+    main_host().start()
+
+    set_peer("phone", each(:down, :status(429)))
+    second = start_command(run_morning)
+    wait(3m)
+    set_peer("phone", :ok)
+    for _ in 0..2 { wait(8m) }
+    expect Peers.times(:grace) == ["04:50", "04:55"]
+    expect second.stdout().ends_with("Grace Choi didn't confirm after 2 calls\n")
+  })
+}
+
 test "running a finished morning again calls nobody" {
   with_roster(example, () => {
     _ = run_command(run_morning)

@@ -256,6 +256,7 @@ pub fn Morning.start_call(edit self, now: Moment) -> Size? {
 
 pub fn Morning.end_call(edit self, at: Size, outcome: Outcome, now: Moment) {
   claim (@people[at].wakeup.stage is :awake(_)) == (outcome is :confirmed)
+  claim @people[at].wakeup.attempts.size >= (old self).people[at].wakeup.attempts.size - 1
   claim every other, was in (old self).people {
     wakeup = @people[other].wakeup
     (other == at or wakeup == was.wakeup)

@@ -40,6 +40,17 @@ pub fn Phone.from_env() -> Phone {
 // earlier run may have placed it already. If the outcome can't be learned, the call counts as
 // unanswered, since the phone may have rung.
 pub fn Phone.ring(self, call: Call, was_sent: Bool) -> Outcome {
+  claim before Phone.ask(_, asked) { asked == call }
+
+  // Only the service can say that someone is up.
+  claim (result is :confirmed) == Phone.ask returned :status(:confirmed)
+
+  // An attempt is only given back if the phone can't have rung.
+  claim if result is :not_placed {
+    Phone.ask returned :status(:expired)
+      or (not was_sent and every Phone.ask(_, _) returned reply { reply is :not_done })
+  }
+
   give_up_at = max(call.end_by, Clock.now()) + grace
   var may_have_rung = was_sent
   loop {

@@ -48,6 +48,18 @@ pub fn work(edit morning: Morning, area: Area, phone: Phone, records: Records) {
 }
 
 fn perform(job: Job, phone: Phone) -> Event {
+  // The service gets the job as it is, and its answer is put down to the job's person.
+  claim before Phone.ring(_, call, was_sent) {
+    job is :ring(_, wanted, may_have_rung) and call == wanted and was_sent == may_have_rung
+  }
+
+  claim match result {
+    :call_ended(person, outcome) =>
+      job is :ring(called, _, _) and person == called and last Phone.ring returned outcome
+    :text_ended(person, was_sent) =>
+      job is :text(texted, _, _) and person == texted and last Phone.text returned was_sent
+  }
+
   match job {
     :ring(person, call, was_sent) => :call_ended(person, phone.ring(call, was_sent))
     :text(person, message, useful_until) => :text_ended(person, phone.text(message, useful_until))
@@ -78,6 +90,9 @@ fn dispatch(edit morning: Morning, area: Area, records: Records, start: fn(take 
 
 // Returns what an earlier run was in the middle of when it stopped.
 fn interrupted_jobs(morning: Morning, area: Area) -> List<Job> {
+  // Any of these calls may have rung.
+  claim every job in result { job is not :ring(_, _, false) }
+
   var jobs = List<Job>()
   for at, person in morning.people {
     if person.wakeup.is_on_call() { jobs.push(:ring(at, call_to(morning, area, at), true)) }
@@ -129,6 +144,9 @@ fn start_texts(edit morning: Morning, area: Area, now: Moment) -> List<Job> {
 }
 
 fn apply(edit morning: Morning, area: Area, event: Event, now: Moment) {
+  claim before Morning.end_call(_, person, outcome, _) { event == :call_ended(person, outcome) }
+  claim before Morning.end_text(_, person, was_sent) { event == :text_ended(person, was_sent) }
+
   match event {
     :call_ended(person, outcome) => {
       morning.end_call(person, outcome, now)
