@@ -1,30 +1,35 @@
-// A phone service for the example's members, which fails the test if a call breaks a rule.
+// A phone service which fails the test if a call breaks a rule. By default it serves the example.
 import time
 import server/scenarios { FakeResponse, PeerRequest, Peers }
 import ./samples { at }
 
+// What a member has asked for. Members are identified by their position, as in the roster.
+pub data Wishes { number: Text, earliest: Moment, max_attempts: Int }
+
 // These repeat examples/roster.json, so that the program's reading of it is tested too.
-pub table Who | number: Str    | earliest: Str | max_attempts: Int {
-  kim         | "+12135550101" | "04:00"       | 3
-  lee         | "+12135550102" | "04:15"       | 4
-  park        | "+12135550103" | "04:30"       | 3
-  grace       | "+12135550104" | "04:50"       | 2
-  jung        | "+12135550105" | "04:00"       | 2
+fn example_wishes() -> List<Wishes> {
+  [
+    Wishes { number: "+12135550101", earliest: at("04:00"), max_attempts: 3 },
+    Wishes { number: "+12135550102", earliest: at("04:15"), max_attempts: 4 },
+    Wishes { number: "+12135550103", earliest: at("04:30"), max_attempts: 3 },
+    Wishes { number: "+12135550104", earliest: at("04:50"), max_attempts: 2 },
+    Wishes { number: "+12135550105", earliest: at("04:00"), max_attempts: 2 },
+  ]
 }
 
-const line_count = 2
-
 pub type Answer = confirmed | snoozed | unanswered
-pub data PlacedCall { who: Who, say: Text, started: Moment, ends: Moment, answer: Answer }
+pub data PlacedCall { who: Size, say: Text, started: Moment, ends: Moment, answer: Answer }
 
 pub shared data FakePhone {
+  members: List<Wishes> = example_wishes(),
+  lines: Int = 2,
   // How each member answers their first calls. After those, they confirm.
-  answers: Map<Who, List<Answer>> = Map(),
-  off: List<Who> = [],
+  answers: Map<Size, List<Answer>> = Map(),
+  off: List<Size> = [],
   days_passed: Int = 0,
   call_length: Duration = 10s,
   calls: Map<Text, PlacedCall> = Map(),
-  texts: Map<Text, (Who, Text)> = Map(),
+  texts: Map<Text, (Size, Text)> = Map(),
 }
 
 pub FakePhone is Peers {
@@ -43,10 +48,11 @@ pub FakePhone is Peers {
 }
 
 // Returns who the request is for, who mustn't be off or want to sleep on.
-fn FakePhone.recipient(self, request: PeerRequest) -> Who {
-  who = Who.all.first_where(who => who.number == request.text_at("to")) else panic("a wrong number")
+fn FakePhone.recipient(self, request: PeerRequest) -> Size {
+  who = @members.find_where(member => member.number == request.text_at("to"))
+    else panic("a wrong number")
   expect not @off.has(who)
-  expect request.at >= at(who.earliest) + 24h * @days_passed
+  expect request.at >= @members[who].earliest + 24h * @days_passed
   who
 }
 
@@ -61,9 +67,9 @@ fn FakePhone.call_status(edit self, request: PeerRequest) -> Text {
 
   who = @recipient(request)
   earlier = @calls_to(who)
-  expect earlier.size < who.max_attempts
+  expect earlier.size < @members[who].max_attempts
   expect earlier.all(call => call.ends <= request.at)
-  expect @calls.count((_, call) => request.at < call.ends) < line_count
+  expect @calls.count((_, call) => request.at < call.ends) < @lines
 
   answer = (@answers.get(who) else []).get(earlier.size) else :confirmed
   ends = min(request.at + @call_length, end_by)
@@ -71,15 +77,15 @@ fn FakePhone.call_status(edit self, request: PeerRequest) -> Text {
   "calling"
 }
 
-pub fn FakePhone.calls_to(self, who: Who) -> List<PlacedCall> {
+pub fn FakePhone.calls_to(self, who: Size) -> List<PlacedCall> {
   @calls.values().filter(call => call.who == who)
 }
 
 // Returns the minute in which each of this member's calls began, in the example's local time.
-pub fn FakePhone.times(self, who: Who) -> List<Text> {
+pub fn FakePhone.times(self, who: Size) -> List<Text> {
   @calls_to(who).map(call => "{time.time_of_day(call.started - 8h)}".first_bytes(5))
 }
 
-pub fn FakePhone.texts_to(self, who: Who) -> List<Text> {
+pub fn FakePhone.texts_to(self, who: Size) -> List<Text> {
   @texts.values().filter(text => text.0 == who).map(text => text.1)
 }

@@ -3,8 +3,8 @@ import server/scenarios {
   Behavior, CommandResult, Peers, checkpoint, main_host, power_loss, set_disk_fault, write_file,
   move_clock, peer_address, run_command, set_peer, set_peer_behavior, start_command, wait,
 }
-import ./fake_phone { Answer, FakePhone, Who }
-import ./samples { at, example, example_with }
+import ./fake_phone { Answer, FakePhone }
+import ./samples { everyone, example, example_with, grace, jung, kim, lee, park }
 
 with scenarios
 with Peers = FakePhone {}
@@ -103,30 +103,30 @@ test "everyone is called once, at their own time" {
 
       """
     expect run_command(run_morning) == CommandResult { stdout: expected }
-    expect Peers.calls_to(:grace).map(call => call.say) == [
+    expect Peers.calls_to(grace).map(call => call.say) == [
       "Good morning, Grace Choi. Park Jiho will pick you up at 05:15. Press 1 if you're up, or 2 to snooze.",
     ]
-    expect Peers.calls_to(:lee)[0].say.contains("Kim Minsu 님이 05:13에 모시러 갑니다.")
-    expect Peers.calls_to(:kim)[0].say
+    expect Peers.calls_to(lee)[0].say.contains("Kim Minsu 님이 05:13에 모시러 갑니다.")
+    expect Peers.calls_to(kim)[0].say
       .contains("Please leave at 05:07, and pick up Lee Soonja at Oak Street at 05:13.")
   })
 }
 
 test "snoozes and retries go on until a confirmation or the limit" {
-  Peers.answers[:lee] = [:snoozed, :unanswered]
-  Peers.answers[:grace] = [:snoozed, :snoozed]
+  Peers.answers[lee] = [:snoozed, :unanswered]
+  Peers.answers[grace] = [:snoozed, :snoozed]
   with_roster(example, () => {
     result = run_command(run_morning)
-    expect Peers.times(:lee) == ["04:33", "04:38", "04:41"]
-    expect Peers.times(:grace) == ["04:50", "04:55"]
-    expect Peers.calls_to(:grace)[1].say.contains("This is your last call.")
+    expect Peers.times(lee) == ["04:33", "04:38", "04:41"]
+    expect Peers.times(grace) == ["04:50", "04:55"]
+    expect Peers.calls_to(grace)[1].say.contains("This is your last call.")
     expect result.exit_code == 1
     expect result.stdout.ends_with("4 of 5 confirmed\nGrace Choi didn't confirm after 2 calls\n")
   })
 }
 
 test "nobody is called on their day off" {
-  Peers.off = [:grace]
+  Peers.off = [grace]
   with_roster(example_with("2027-03-02", "2027-03-01"), () => {
     expect run_command(run_morning).stdout.ends_with("4 of 4 confirmed\n")
   })
@@ -137,8 +137,19 @@ test "when everyone is due at once, the calls overlap and share the lines" {
   with_roster(example, () => {
     move_clock(30m)
     expect run_command(run_morning).exit_code == 0
-    expect Who.all.flat_map(who => Peers.times(who))
+    expect everyone.flat_map(who => Peers.times(who))
       == ["05:00", "05:01", "05:00", "05:01", "05:02"]
+  })
+}
+
+test "a group with one line gets its calls one after another" {
+  Peers.lines = 1
+  Peers.call_length = 1m
+  with_roster(example_with(`"lines": 2`, `"lines": 1`), () => {
+    move_clock(30m)
+    expect run_command(run_morning).exit_code == 0
+    expect everyone.flat_map(who => Peers.times(who))
+      == ["05:00", "05:02", "05:01", "05:03", "05:04"]
   })
 }
 
@@ -166,71 +177,71 @@ test "a missing setting is reported before anything else" {
 const never_answers: List<Answer> = [:unanswered, :unanswered, :unanswered]
 
 test "a silent driver's passenger is moved, and everyone concerned is told" {
-  Peers.answers[:kim] = never_answers
+  Peers.answers[kim] = never_answers
   with_roster(example, () => {
     result = run_command(run_morning)
     expect result.exit_code == 1
     expect result.stdout.contains("04:48 Lee Soonja now rides with Park Jiho, at 05:20\n")
     expect result.stdout.ends_with("4 of 5 confirmed\nKim Minsu didn't confirm after 3 calls\n")
-    expect Peers.texts_to(:lee)
+    expect Peers.texts_to(lee)
       == ["[새벽기도] Lee Soonja 님, Park Jiho 님이 05:20에 모시러 갑니다."]
-    expect Peers.texts_to(:park) == [
+    expect Peers.texts_to(park) == [
       "Dawn prayer update for Park Jiho: Please leave at 05:07, and pick up "
         + "Grace Choi at Pine Hill at 05:15, Lee Soonja at Oak Street at 05:20.",
     ]
-    expect Peers.texts_to(:kim)[0].contains("finding your passengers other seats")
+    expect Peers.texts_to(kim)[0].contains("finding your passengers other seats")
     expect Peers.texts.size == 3
   })
 }
 
 test "a passenger is told when there's no seat" {
-  Peers.answers[:kim] = never_answers
-  Peers.answers[:park] = never_answers
+  Peers.answers[kim] = never_answers
+  Peers.answers[park] = never_answers
   with_roster(example, () => {
     result = run_command(run_morning)
     expect result.stdout.contains("Lee Soonja has no ride\n")
       and result.stdout.contains("Grace Choi has no ride\n")
-    expect Peers.texts_to(:grace)[0].contains("Park Jiho isn't available")
+    expect Peers.texts_to(grace)[0].contains("Park Jiho isn't available")
   })
 }
 
 test "a passenger who was left with no seat is told when their driver comes back" {
-  Peers.answers[:kim] = never_answers
-  Peers.answers[:park] = [:snoozed]
+  Peers.answers[kim] = never_answers
+  Peers.answers[park] = [:snoozed]
   with_roster(example_with(`"lines": 2,`, `"lines": 2, "policy": {"snooze_minutes": 12},`), () => {
     _ = run_command(run_morning)
-    [left, back] = Peers.texts_to(:grace) else { panic("Grace gets two texts") }
+    [left, back] = Peers.texts_to(grace) else { panic("Grace gets two texts") }
     expect left.contains("Park Jiho isn't available")
     expect back.ends_with("Park Jiho will pick you up at 05:15.")
   })
 }
 
 test "a driver who wakes after losing their passenger is told so" {
-  Peers.answers[:kim] = [:snoozed]
+  Peers.answers[kim] = [:snoozed]
   with_roster(example_with(`"lines": 2,`, `"lines": 2, "policy": {"snooze_minutes": 18},`), () => {
     expect run_command(run_morning).exit_code == 0
-    expect Peers.texts_to(:kim).last() is some(text) and text.ends_with("You have no passengers.")
+    expect Peers.texts_to(kim).last() is some(text) and text.ends_with("You have no passengers.")
   })
 }
 
 test "a text waits for its reader's earliest time" {
-  Peers.answers[:park] = never_answers
+  Peers.answers[park] = never_answers
 
   // Park gets one call, at 04:47, and Grace mustn't be disturbed before 04:50.
   with_roster(example_with(`"04:30", "max_attempts": 3`, `"04:30", "max_attempts": 1`), () => {
     printed = run_command(run_morning).stdout
     expect printed.contains("04:47 Grace Choi now rides with Kim Minsu, at 05:18\n")
     expect printed.contains("04:50 texted Grace Choi\n")
-    expect Peers.calls_to(:grace)[0].say.contains("Kim Minsu will pick you up at 05:18.")
+    expect Peers.calls_to(grace)[0].say.contains("Kim Minsu will pick you up at 05:18.")
   })
 }
 
 test "texts that don't get through hold up no call, and are reported" {
-  Peers.answers[:kim] = never_answers
+  Peers.answers[kim] = never_answers
   with_roster(example, () => {
     set_peer_behavior("phone", Behavior { path: "/texts", response: each(:stall, :status(400)) })
     result = run_command(run_morning)
-    expect Peers.times(:grace) == ["04:50"] and Peers.times(:jung) == ["05:00"]
+    expect Peers.times(grace) == ["04:50"] and Peers.times(jung) == ["05:00"]
     expect result.stdout.contains("Park Jiho wasn't told of a change to their ride\n")
   })
 }
@@ -245,7 +256,7 @@ test "the worker carries on to the next morning" {
 
     Peers.calls = Map()
     Peers.days_passed = 1
-    Peers.off = [:grace]
+    Peers.off = [grace]
     move_clock(23h + 28m)
     for _ in 0..4 { wait(8m) }
     expect process.stdout().contains("2027-03-02: 4 of 4 confirmed\n") and Peers.calls.size == 4
@@ -265,7 +276,7 @@ test "a day with no prayer has no calls" {
 }
 
 test "a day off that's added in the night counts, and a later slip doesn't undo it" {
-  Peers.off = [:grace]
+  Peers.off = [grace]
   with_roster(example, () => {
     process = start_command(run_morning)
     wait(1s)
@@ -283,29 +294,29 @@ test "a day off that's added in the night counts, and a later slip doesn't undo 
 
 test "a restart picks up the call in progress, and repeats none" {
   Peers.call_length = 1m
-  Peers.answers[:lee] = [:unanswered, :unanswered, :unanswered, :unanswered]
+  Peers.answers[lee] = [:unanswered, :unanswered, :unanswered, :unanswered]
   with_roster(example, () => {
     first = start_command(run_morning)
     wait(7m + 30s)
-    expect Peers.times(:lee) == ["04:33", "04:37"] and first.exit_code() is none
+    expect Peers.times(lee) == ["04:33", "04:37"] and first.exit_code() is none
     power_loss()
     main_host().start()
 
     since = checkpoint()
     expect run_command(run_morning).stdout.ends_with("Lee Soonja didn't confirm after 4 calls\n")
-    expect Peers.times(:lee) == ["04:33", "04:37", "04:41", "04:45"]
+    expect Peers.times(lee) == ["04:33", "04:37", "04:41", "04:45"]
     expect not since.outgoing_calls("POST").any(call => call.contains("Lee Soonja/call-1"))
   })
 }
 
 test "a call that rang before a restart counts, even if the service is then down" {
   Peers.call_length = 1m
-  Peers.answers[:grace] = [:unanswered, :unanswered]
+  Peers.answers[grace] = [:unanswered, :unanswered]
   with_roster(example, () => {
     move_clock(19m)
     _ = start_command(run_morning)
     wait(1m + 30s)
-    expect Peers.times(:grace) == ["04:50"]
+    expect Peers.times(grace) == ["04:50"]
     power_loss()
     main_host().start()
 
@@ -314,7 +325,7 @@ test "a call that rang before a restart counts, even if the service is then down
     wait(3m)
     set_peer("phone", :ok)
     for _ in 0..2 { wait(8m) }
-    expect Peers.times(:grace) == ["04:50", "04:55"]
+    expect Peers.times(grace) == ["04:50", "04:55"]
     expect second.stdout().ends_with("Grace Choi didn't confirm after 2 calls\n")
   })
 }
@@ -363,24 +374,24 @@ test "a damaged record isn't taken for a fresh morning" {
 test "whatever fails, the rules hold and everyone is called" {
   set_time_limit(120s)
   Peers.call_length = 1s
-  Peers.answers[:grace] = [:unanswered, :unanswered]
+  Peers.answers[grace] = [:unanswered, :unanswered]
   with_roster(example, () => {
     move_clock(30m)
     _ = simulate(() => run_command(run_morning))
     _ = run_command(run_morning)
-    expect Who.all.all(who => not Peers.calls_to(who).is_empty())
+    expect everyone.all(who => not Peers.calls_to(who).is_empty())
   })
 }
 
 test "whatever fails, a passenger and their new driver are told the same time" {
   set_time_limit(120s)
   Peers.call_length = 1s
-  Peers.answers[:kim] = never_answers
+  Peers.answers[kim] = never_answers
   with_roster(example, () => {
     move_clock(27m)
     _ = simulate(() => run_command(run_morning))
     _ = run_command(run_morning)
-    expect Peers.texts_to(:lee).last() is some(text) and text.contains("Park Jiho 님이 05:20에")
-    expect Peers.texts_to(:park).last() is some(text) and text.contains("Oak Street at 05:20")
+    expect Peers.texts_to(lee).last() is some(text) and text.contains("Park Jiho 님이 05:20에")
+    expect Peers.texts_to(park).last() is some(text) and text.contains("Oak Street at 05:20")
   })
 }

@@ -17,6 +17,7 @@ pub const lee: Size = 1
 pub const park: Size = 2
 pub const grace: Size = 3
 pub const jung: Size = 4
+pub const everyone = [kim, lee, park, grace, jung]
 
 // Returns a time on Monday 2027-03-01 in the example's time zone.
 pub fn at(clock: Str) -> Moment {
