@@ -20,7 +20,7 @@ The spec is a short brief. These are the guesses that its owner should look at.
 4. A car never gets more passengers than seats.
 5. Passengers are moved only to a driver who has confirmed being awake.
 6. There are never more calls at once than the phone service has lines.
-7. Everyone whose ride changes is told.
+7. Everyone whose ride changes is told, and the last thing that they hear is the ride that they have.
 
 ## Other rules
 - A member's first call is due at their pickup time less their preparation time, and at least 5
@@ -43,6 +43,8 @@ The spec is a short brief. These are the guesses that its owner should look at.
 - A car takes no new passenger in the last 2 minutes before it leaves, and a new pickup is at least
   2 minutes away. Someone who comes alone takes passengers only if listed as a carpool's driver.
 - A passenger with no seat is told to find their own way unless another text comes.
+- Someone whose ride changes during a call to them, or just as it starts, is texted at once and again
+  when the call has ended, since the call may have told them the old ride.
 - A text is offered to the service until `late_minutes` after `arrive_by`. A worker that's started
   after `arrive_by` goes on to the next morning, and doesn't send the texts that were left.
 - A roster is refused if a carpool lists more passengers than seats, whatever their days off.

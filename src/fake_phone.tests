@@ -19,6 +19,7 @@ fn example_wishes() -> List<Wishes> {
 
 pub type Answer = confirmed | snoozed | unanswered
 pub data PlacedCall { who: Size, say: Text, started: Moment, ends: Moment, answer: Answer }
+pub data SentText { who: Size, body: Text, sent: Moment }
 
 pub shared data FakePhone {
   members: List<Wishes> = example_wishes(),
@@ -29,7 +30,7 @@ pub shared data FakePhone {
   days_passed: Int = 0,
   call_length: Duration = 10s,
   calls: Map<Text, PlacedCall> = Map(),
-  texts: Map<Text, (Size, Text)> = Map(),
+  texts: Map<Text, SentText> = Map(),
 }
 
 pub FakePhone is Peers {
@@ -38,8 +39,10 @@ pub FakePhone is Peers {
     match request.route {
       ["POST", "calls"] => FakeResponse { body: `{"status":"` + @call_status(request) + `"}` }
       ["POST", "texts"] => {
-        text = (@recipient(request), request.text_at("body"))
-        expect @texts.get_or_insert(request.text_at("id"), text) == text
+        (who, body) = (@recipient(request), request.text_at("body"))
+        first =
+          @texts.get_or_insert(request.text_at("id"), SentText { who, body, sent: request.at })
+        expect first.who == who and first.body == body
         FakeResponse {}
       }
       else => FakeResponse { status: 404 }
@@ -87,5 +90,14 @@ pub fn FakePhone.times(self, who: Size) -> List<Text> {
 }
 
 pub fn FakePhone.texts_to(self, who: Size) -> List<Text> {
-  @texts.values().filter(text => text.0 == who).map(text => text.1)
+  @texts.values().filter(text => text.who == who).map(text => text.body)
+}
+
+// Returns what this member has been told, and when, in that order. They may hear a call as late as
+// its end, and hear nothing of one that they don't answer.
+pub fn FakePhone.heard_by(self, who: Size) -> List<(Moment, Text)> {
+  said =
+    @calls_to(who).filter(call => call.answer is not :unanswered).map(call => (call.ends, call.say))
+  texted = @texts.values().filter(text => text.who == who).map(text => (text.sent, text.body))
+  (said + texted).sorted_by(told => told.0)
 }

@@ -1,10 +1,13 @@
 // These tests run the real main on a simulated machine, against a fake phone service.
+import json
 import server/scenarios {
-  Behavior, CommandResult, Peers, checkpoint, main_host, power_loss, set_disk_fault, write_file,
-  move_clock, peer_address, run_command, set_peer, set_peer_behavior, start_command, wait,
+  Behavior, CommandResult, PeerResponse, Peers, checkpoint, main_host, power_loss, read_file,
+  set_disk_fault, write_file, move_clock, peer_address, run_command, set_peer, set_peer_behavior,
+  start_command, wait,
 }
+import ./drawn { DrawnGroup, Few, is_stranded, recorded_people, ride_words }
 import ./fake_phone { Answer, FakePhone }
-import ./samples { everyone, example, example_with, grace, jung, kim, lee, park }
+import ./samples { date, everyone, example, example_with, grace, jung, kim, lee, park }
 
 with scenarios
 with Peers = FakePhone {}
@@ -216,6 +219,33 @@ test "a passenger who was left with no seat is told when their driver comes back
   })
 }
 
+test "a passenger whose ride changes during their call is texted at once, and again after it" {
+  // Kim's third call ends at about 04:49:30, and Lee's begins at 04:49 and ends after that.
+  Peers.call_length = 30s
+  Peers.answers[kim] = never_answers
+  with_roster(example_with(`"earliest": "04:15"`, `"earliest": "04:49:20"`), () => {
+    _ = run_command(run_morning)
+    [first, call, last] = Peers.heard_by(lee).map(told => told.1) else {
+      panic("Lee hears three things")
+    }
+
+    expect call.contains("모닝콜입니다. Kim Minsu 님이 05:13에")
+    expect first.contains("Park Jiho 님이 05:20에") and last == first
+  })
+}
+
+test "a call that takes a silent driver's line tells the new ride" {
+  Peers.lines = 1
+  Peers.call_length = 1m
+  Peers.answers[kim] = never_answers
+  source =
+    example_with(`"earliest": "04:15"`, `"earliest": "04:51"`).replace(`"lines": 2`, `"lines": 1`)
+  with_roster(source.replace("04:50", "05:00"), () => {
+    _ = run_command(run_morning)
+    expect Peers.calls_to(lee)[0].say.contains("Park Jiho 님이 05:20에")
+  })
+}
+
 test "a driver who wakes after losing their passenger is told so" {
   Peers.answers[kim] = [:snoozed]
   with_roster(example_with(`"lines": 2,`, `"lines": 2, "policy": {"snooze_minutes": 18},`), () => {
@@ -394,4 +424,94 @@ test "whatever fails, a passenger and their new driver are told the same time" {
     expect Peers.texts_to(lee).last() is some(text) and text.contains("Park Jiho 님이 05:20에")
     expect Peers.texts_to(park).last() is some(text) and text.contains("Oak Street at 05:20")
   })
+}
+
+// ## Generated mornings
+
+type Mishap = power_cut | service_down | calls_refused | texts_refused | texts_late
+type Mishaps = List<(Few, Mishap)> where it.size <= 3
+
+// Runs the morning to its end, and returns its exit code and its record, unless nothing happened.
+// The mishaps are over by 05:22.
+fn play(group: DrawnGroup, call_length: Few, mishaps: [(Few, Mishap)]) -> (Int?, Text?) {
+  Peers.members = group.wishes()
+  Peers.lines = group.line_count()
+  Peers.off = group.off()
+  Peers.call_length = 1s + 25s * call_length.value
+  for who, member in group.members { Peers.answers[who] = copy member.answers[..] }
+
+  var result: (Int?, Text?) = (none, none)
+  with_roster(json.encode(group.roster()), () => {
+    move_clock(15m)
+    var process = start_command(run_morning)
+    for (pause, mishap) in mishaps {
+      wait(10s + 3m * pause.value)
+      match mishap {
+        :power_cut => {
+          power_loss()
+          main_host().start()
+          process = start_command(run_morning)
+        }
+        :service_down => set_peer("phone", :down, optional: true)
+        :calls_refused => misbehave("/calls", :status(429))
+        :texts_refused => misbehave("/texts", :status(429))
+        :texts_late => misbehave("/texts", :late(20s))
+      }
+
+      wait(3m)
+      set_peer("phone", :ok, optional: true)
+    }
+
+    result = (process.wait_for_exit(1h), read_file("state/2027-03-01.json"))
+  })
+
+  result
+}
+
+fn misbehave(path: Str, response: PeerResponse) {
+  set_peer_behavior("phone", Behavior { path, response }, optional: true)
+}
+
+// The fake checks the earliest times, the days off, the limits and the lines at every call.
+test "the last that each member hears is the ride that they have" (
+  group: DrawnGroup,
+  call_length: Few,
+  mishaps: Mishaps,
+) {
+  set_time_limit(120s)
+  listed = group.roster()
+  planned = Morning(Group.parse(json.encode(listed)), date("2027-03-01")).people
+  (exit_code, record) = play(group, call_length, mishaps)
+  people = if record is some(text) { recorded_people(text) } else { planned }
+  for who, person in people {
+    heard = Peers.heard_by(who)
+    if heard.last() is some((_, words)) {
+      expect words.contains(ride_words(people, who))
+    } else if not group.off().has(who) {
+      expect ride_words(people, who) == ride_words(planned, who)
+    }
+
+    // A confirmation can be missed while the service is failing, but is never made up.
+    has_confirmed = Peers.calls_to(who).any(call => call.answer is :confirmed)
+    expect if person.wakeup.is_awake() {
+      has_confirmed
+    } else {
+      not has_confirmed or not mishaps.is_empty()
+    }
+
+    // Nobody hears of a new driver before that driver has confirmed.
+    if person.ride.driver is some(driver) and driver != planned[who].ride.driver {
+      confirmed = Peers.calls_to(driver).first_where(call => call.answer is :confirmed)
+      first = heard.first_where(((_, words)) => words.contains("m{driver} "))
+      expect confirmed is some(call) and first is some((told, _)) and call.ends <= told
+    }
+  }
+
+  coming = people.filter(person => not person.wakeup.is_day_off)
+  is_all_well = coming.all(person => person.wakeup.is_awake() and not is_stranded(people, person))
+  expect exit_code == if is_all_well { 0 } else { 1 }
+
+  for driver, carpool in listed.carpools {
+    expect people.count(person => person.ride.driver == some(driver)) <= carpool.seats
+  }
 }

@@ -20,7 +20,8 @@ pub data Person {
   member: Member,
   wakeup: Wakeup,
   ride: Ride,
-  is_silent: Bool = false,  // This driver has been given up on, until they confirm.
+  is_silent: Bool = false,         // This driver has been given up on, until they confirm.
+  is_call_outdated: Bool = false,  // The ride has changed since the call in progress was started.
   texts: Texts = Texts {},
 }
 
@@ -90,13 +91,22 @@ pub type Morning {
             }
     }
   }
-  // Whoever's ride changes is owed a text.
+  // Whoever's ride changes is owed a text, and any call that they're on is out of date.
   claim every method {
     every at in 0..@people.size {
-      if has_new_ride((old self).people, @people, at) { @people[at].texts.has_news }
+      if has_new_ride((old self).people, @people, at) { is_owed_news(@people[at]) }
     }
   }
-  // It's owed until it has been written.
+  // An outdated call is followed by a text, so that it's never the last that someone hears.
+  claim every method {
+    every at, was in (old self).people {
+      now = @people[at]
+      if was.is_call_outdated and was.wakeup.is_on_call() {
+        if now.wakeup.is_on_call() { now.is_call_outdated } else { now.texts.has_news }
+      }
+    }
+  }
+  // A text is owed until it has been written.
   claim every method except [start_text] {
     every at, was in (old self).people {
       if was.texts.has_news { @people[at].texts.has_news }
@@ -138,6 +148,10 @@ spec fn has_new_ride(before: [Person], after: [Person], at: Int) -> Bool {
         passenger.ride.driver == some(at) and passenger.ride != before[other].ride
       }
   }
+}
+
+spec fn is_owed_news(person: Person) -> Bool {
+  person.texts.has_news and (person.is_call_outdated or person.wakeup.stage is not :on_call(_))
 }
 
 fn everyone_has_a_seat(people: [Person]) -> Bool {
@@ -192,6 +206,13 @@ pub fn Morning.latest_arrival(self) -> Moment { @arrive_by + 1m * @policy.late_m
 
 pub fn Person.is_coming(self) -> Bool { not @wakeup.is_day_off }
 pub fn Person.wake_at(self) -> Moment { @ride.pickup - 1m * @member.prep_minutes }
+
+// The text goes at once. A call in progress can't be reworded, and may be heard after that text, so
+// another one follows the call.
+fn Person.note_new_ride(edit self) {
+  @texts.has_news = true
+  if @wakeup.is_on_call() { @is_call_outdated = true }
+}
 
 pub fn positions_where(people: [Person], matches: fn(Person) -> Bool) -> List<Size> {
   var positions = List<Size>()
@@ -270,6 +291,7 @@ pub fn Morning.end_call(edit self, at: Size, outcome: Outcome, now: Moment) {
   }
 
   @people[at].wakeup.end_call(outcome, now, pause)
+  if replace(edit @people[at].is_call_outdated, false) { @people[at].texts.has_news = true }
   if outcome is not :confirmed or @people[at].ride.seats == 0 { return }
 
   // A driver who had been given up on keeps the passengers who haven't been moved. If it's too late
@@ -293,14 +315,14 @@ fn Morning.revise_car(edit self, driver: Size, delay: Duration) {
     now = @people[at]
     now.wakeup == was.wakeup
       and now.is_silent == was.is_silent
-      and if at == driver or was.ride.driver == some(driver) { now.texts.has_news }
+      and if at == driver or was.ride.driver == some(driver) { is_owed_news(now) }
   }
 
   for at in 0..@people.size {
     edit person = @people[at]
     if at == driver or person.ride.driver == some(driver) {
       person.ride.pickup += delay
-      person.texts.has_news = true
+      person.note_new_ride()
     }
   }
 }
@@ -366,14 +388,14 @@ pub fn Morning.move(edit self, passenger: Size, detour: Detour) {
     is_later_stop = person.ride.driver == some(detour.driver) and person.ride.pickup > detour.after
     if is_later_stop and detour.delay > 0m {
       person.ride.pickup += detour.delay
-      person.texts.has_news = true
+      person.note_new_ride()
     }
   }
 
   @people[passenger].ride.driver = detour.driver
   @people[passenger].ride.pickup = detour.pickup
-  @people[passenger].texts.has_news = true
-  @people[detour.driver].texts.has_news = true
+  @people[passenger].note_new_ride()
+  @people[detour.driver].note_new_ride()
 }
 
 // A text could wake someone, so it keeps to their earliest time and their days off.

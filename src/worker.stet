@@ -70,8 +70,15 @@ fn dispatch(edit morning: Morning, area: Area, records: Records, start: fn(take 
   var saved = copy morning, jobs = interrupted_jobs(morning, area)
   loop {
     now = Clock.now()
-    jobs.append(start_calls(edit morning, area, now))
+
+    // A driver who's due gets their call before anyone is given up on, but the calls are worded
+    // afterward, so that they tell the rides as they now are.
+    called = start_calls(edit morning, area, now)
     rearrange_rides(edit morning, area, now)
+    for person in called {
+      jobs.push(:ring(person, call_to(morning, area, person), false))
+    }
+
     jobs.append(start_texts(edit morning, area, now))
 
     // A call is on the disk before it's placed, so that no crash can leave it uncounted.
@@ -102,14 +109,14 @@ fn interrupted_jobs(morning: Morning, area: Area) -> List<Job> {
   jobs
 }
 
-fn start_calls(edit morning: Morning, area: Area, now: Moment) -> List<Job> {
-  var jobs = List<Job>()
+fn start_calls(edit morning: Morning, area: Area, now: Moment) -> List<Size> {
+  var called = List<Size>()
   while morning.start_call(now) is some(person) {
     log(area, now, "calling {morning.people[person].member.name}")
-    jobs.push(:ring(person, call_to(morning, area, person), false))
+    called.push(person)
   }
 
-  jobs
+  called
 }
 
 fn rearrange_rides(edit morning: Morning, area: Area, now: Moment) {

@@ -1,0 +1,135 @@
+// Generated mornings, and what their members should have heard by the end.
+import json { Json }
+import time
+import ./fake_phone { Answer, Wishes }
+import ./morning { Morning, Person }
+import ./roster { Carpool, DaysOff, Language, Member, Policy, Roster }
+import ./samples { at, example }
+
+const places = ["Maple Court", "Oak Street", "Harbor View", "Pine Hill"]
+
+// The first members drive. Each of the others rides with one of them, or comes alone.
+const cars = 3
+
+// These are cases and not numbers, since generated numbers lean toward the ends of their range.
+pub table Few | value: Size {
+  zero        | 0
+  one         | 1
+  two         | 2
+  three       | 3
+}
+
+pub data DrawnMember {
+  place: Few,
+  prep: Few,
+  earliest: Few,
+  attempts: Few,
+  days_off: (Few, Bool),
+  language: Language,
+  answers: [Answer; 4],
+  car: Few,
+  spare_seats: Few,
+}
+
+pub data DrawnGroup { members: [DrawnMember; 8], lines: Few, retry: Few, snooze: Few, silent: Few }
+
+fn DrawnMember.is_off(self) -> Bool { @days_off == (:zero, true) }
+
+fn local_time(moment: Moment) -> time.TimeOfDay { time.time_of_day(moment - 8h) }
+fn clock(moment: Moment) -> Text { "{local_time(moment)}".first_bytes(5) }
+
+pub fn DrawnGroup.off(self) -> List<Size> { @positions(n => @members[n].is_off()) }
+pub fn DrawnGroup.line_count(self) -> Int { max(@lines.value, 1) }
+
+fn DrawnGroup.positions(self, matches: fn(Size) -> Bool) -> List<Size> {
+  List.filled_by(@members.size, n => Size(n)).filter(n => matches(n))
+}
+
+pub fn DrawnGroup.wishes(self) -> List<Wishes> {
+  List.filled_by(@members.size, n => Wishes {
+    number: "+{n}",
+    earliest: at(["04:00", "04:45", "04:55", "05:10"][@members[n].earliest.value]),
+    max_attempts: 1 + @members[n].attempts.value,
+  })
+}
+
+pub fn DrawnGroup.roster(self) -> Roster {
+  wishes = @wishes()
+  members = List.filled_by(@members.size, n => Member {
+    name: "m{n}",
+    phone: wishes[n].number,
+    place: places[@members[n].place.value],
+    prep_minutes: 10 * @members[n].prep.value,
+    earliest: local_time(wishes[n].earliest),
+    max_attempts: wishes[n].max_attempts,
+    language: @members[n].language,
+    days_off: DaysOff { weekdays: if @members[n].is_off() { [:mon] } else { [] } },
+  })
+
+  carpools = List.filled_by(cars, car => {
+    passengers = @positions(n => n >= cars and @members[n].car.value == car)
+    Carpool {
+      driver: "m{car}",
+      seats: passengers.size + @members[car].spare_seats.value,
+      passengers: passengers.map(n => "m{n}"),
+    }
+  })
+
+  policy = Policy {
+    retry_minutes: 1 + 2 * @retry.value,
+    snooze_minutes: 1 + 5 * @snooze.value,
+    silent_minutes: 5 * @silent.value,
+  }
+
+  Roster { ..roster.parse(example), lines: @line_count(), policy, members, carpools }
+}
+
+data Record is Json { morning: Morning }
+
+pub fn recorded_people(record: Str) -> List<Person> { json.decode<Record>(record).morning.people }
+
+pub fn is_stranded(people: [Person], person: Person) -> Bool {
+  person.ride.driver is some(driver)
+    and (people[driver].is_silent or people[driver].wakeup.is_day_off)
+}
+
+// Returns the words that tell this member's ride. They're written out again here, and not taken
+// from wording.stet, so that a wrong name or time there is noticed.
+pub fn ride_words(people: [Person], who: Size) -> Text {
+  person = people[who]
+  (is_english, pickup) = (person.member.language is :en, clock(person.ride.pickup))
+  if person.ride.driver is some(position) {
+    name = people[position].member.name
+    return match (is_english, is_stranded(people, person)) {
+      (true, false) => "{name} will pick you up at {pickup}."
+      (false, false) => "{name} 님이 {pickup}에 모시러 갑니다."
+      (true, true) => "{name} isn't available"
+      (false, true) => "{name} 님의 차량 운행이 어려워"
+    }
+  }
+
+  if person.is_silent {
+    return if is_english {
+      "finding your passengers other seats"
+    } else {
+      "동승자분들의 다른 자리를"
+    }
+  }
+
+  stops = people
+    .filter(other => other.ride.driver == some(who))
+    .sorted_by(other => other.ride.pickup)
+    .map(other => {
+      (name, place, stop) = (other.member.name, other.member.place, clock(other.ride.pickup))
+      if is_english { "{name} at {place} at {stop}" } else { "{stop} {place} {name} 님" }
+    })
+    .join(", ")
+  match (is_english, stops.is_empty(), person.ride.seats > 0) {
+    (true, false, _) => "leave at {pickup}, and pick up {stops}."
+    (false, false, _) => "{pickup}에 출발해 주세요. 탑승 순서: {stops}."
+    (true, true, true) => "leave at {pickup}. You have no passengers."
+    (false, true, true) => "{pickup}에 출발해 주세요. 동승자는 없습니다."
+    (true, true, false) => "leave at {pickup}."
+    (false, true, false) => "{pickup}에 출발해 주세요."
+  }
+}
