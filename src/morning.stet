@@ -120,6 +120,8 @@ pub type Morning {
         and now.attempts.size >= was.wakeup.attempts.size
     }
   }
+  // Only its own end takes a call or a text off the books.
+  claim every method except [end_call, end_text] { carries_on((old self).people, @people) }
 
 pub Morning is Json
 
@@ -131,6 +133,16 @@ spec fn keeps_wishes(before: [Person], after: [Person]) -> Bool {
       and now.wakeup.earliest == was.wakeup.earliest
       and now.wakeup.is_day_off == was.wakeup.is_day_off
       and now.wakeup.max_attempts == was.wakeup.max_attempts
+  }
+}
+
+// Each call and text that was in progress still is.
+pub spec fn carries_on(before: [Person], after: [Person]) -> Bool {
+  before.size == after.size and every at, was in before {
+    now = after[at]
+    now.member == was.member
+      and (was.wakeup.stage is not :on_call(_) or now.wakeup == was.wakeup)
+      and (was.texts.sending is none or now.texts.sending == was.texts.sending)
   }
 }
 

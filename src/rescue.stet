@@ -1,6 +1,6 @@
 // Finds spare seats for the passengers whose driver is silent or has the day off.
 import ./area { Area, church }
-import ./morning { Detour, Morning, Person, positions_where }
+import ./morning { Detour, Morning, Person, carries_on, positions_where }
 
 // The least warning that a driver or a passenger gets of a new pickup. A car that leaves sooner
 // than this is left alone, since its driver mustn't have to read a text on the road.
@@ -12,6 +12,8 @@ data Offer { detour: Detour, arrival: Moment, added: Duration }
 // Moves each passenger who needs a seat, if there is one, and returns those who were moved. Those
 // who are awake choose first, since a seat may be wasted on the others.
 pub fn seat_passengers(edit morning: Morning, area: Area, now: Moment) -> List<Size> {
+  claim carries_on((old morning).people, morning.people)
+
   waiting = positions_where(morning.people, person => morning.needs_seat(person))
     .sorted_by(at => (not morning.people[at].wakeup.is_awake(), morning.people[at].ride.pickup))
   var moved = List<Size>()

@@ -4,7 +4,7 @@ import printf
 import queue
 import tasks
 import ./area { Area }
-import ./morning { Morning }
+import ./morning { Morning, Person, carries_on }
 import ./phone { Call, Message, Phone }
 import ./records { Records }
 import ./rescue
@@ -66,9 +66,33 @@ fn perform(job: Job, phone: Phone) -> Event {
   }
 }
 
+// The morning has this call or text as in progress, and it's addressed to the right member.
+spec fn is_under_way(job: Job, people: [Person]) -> Bool {
+  match job {
+    :ring(at, call, _) => at < people.size
+      and people[at].wakeup.stage is :on_call(since)
+      and call.to == people[at].member.phone
+      and call.end_by == since + phone.longest_call
+    :text(at, message, _) => at < people.size
+      and people[at].texts.sending == some(message.body)
+      and message.to == people[at].member.phone
+  }
+}
+
 fn dispatch(edit morning: Morning, area: Area, records: Records, start: fn(take Job)) {
+  // Calls and texts are started by a time that the clock has reached.
+  claim before Morning.start_call(_, now) { Clock.now returned now }
+  claim before Morning.start_text(_, _, _, now) { Clock.now returned now }
+
+  // Nothing is sent but what the latest record has as in progress.
+  claim before hand_over(job, _) {
+    last Records.save(_, recorded, _) returned _ and is_under_way(job, recorded.people)
+  }
+
   var saved = copy morning, jobs = interrupted_jobs(morning, area)
   loop {
+    invariant every job in jobs { is_under_way(job, morning.people) }
+
     now = Clock.now()
 
     // A driver who's due gets their call before anyone is given up on, but the calls are worded
@@ -76,18 +100,21 @@ fn dispatch(edit morning: Morning, area: Area, records: Records, start: fn(take 
     called = start_calls(edit morning, area, now)
     rearrange_rides(edit morning, area, now)
     for person in called {
+      invariant every job in jobs { is_under_way(job, morning.people) }
+
       jobs.push(:ring(person, call_to(morning, area, person), false))
     }
 
     jobs.append(start_texts(edit morning, area, now))
 
-    // A call is on the disk before it's placed, so that no crash can leave it uncounted.
-    if morning != saved {
+    // A call is on the disk before it's placed, so that no crash can leave it uncounted. That goes
+    // for one that's resumed too, since the earlier run may have died before its record was synced.
+    if morning != saved or not jobs.is_empty() {
       records.save(morning, area)
       saved = morning
     }
 
-    for job in replace(edit jobs, []) { start(job) }
+    for job in replace(edit jobs, []) { hand_over(job, start) }
     if not morning.has_calls_left(now) and not morning.has_texts_left() { return }
 
     _ = arrived.wait_until(tick, () => not Inbox.is_empty())
@@ -95,10 +122,14 @@ fn dispatch(edit morning: Morning, area: Area, records: Records, start: fn(take 
   }
 }
 
+// This has a name so that a claim can speak of it.
+fn hand_over(take job: Job, start: fn(take Job)) { start(job) }
+
 // Returns what an earlier run was in the middle of when it stopped.
 fn interrupted_jobs(morning: Morning, area: Area) -> List<Job> {
   // Any of these calls may have rung.
   claim every job in result { job is not :ring(_, _, false) }
+  claim every job in result { is_under_way(job, morning.people) }
 
   var jobs = List<Job>()
   for at, person in morning.people {
@@ -110,6 +141,11 @@ fn interrupted_jobs(morning: Morning, area: Area) -> List<Job> {
 }
 
 fn start_calls(edit morning: Morning, area: Area, now: Moment) -> List<Size> {
+  claim carries_on((old morning).people, morning.people)
+  claim every at in result {
+    at < morning.people.size and morning.people[at].wakeup.is_on_call()
+  }
+
   var called = List<Size>()
   while morning.start_call(now) is some(person) {
     log(area, now, "calling {morning.people[person].member.name}")
@@ -120,6 +156,8 @@ fn start_calls(edit morning: Morning, area: Area, now: Moment) -> List<Size> {
 }
 
 fn rearrange_rides(edit morning: Morning, area: Area, now: Moment) {
+  claim carries_on((old morning).people, morning.people)
+
   for driver in morning.give_up_on_drivers(now) {
     log(
       area,
@@ -140,6 +178,9 @@ fn rearrange_rides(edit morning: Morning, area: Area, now: Moment) {
 }
 
 fn start_texts(edit morning: Morning, area: Area, now: Moment) -> List<Job> {
+  claim carries_on((old morning).people, morning.people)
+  claim every job in result { is_under_way(job, morning.people) }
+
   var jobs = List<Job>()
   for at in 0..morning.people.size {
     if not morning.people[at].is_text_due(now) { continue }
@@ -176,6 +217,11 @@ table outcome_words(outcome: Outcome) -> Str {
 
 // Describes the call that this person is on. Its id is the same whenever it's worked out.
 fn call_to(morning: Morning, area: Area, at: Size) -> Call {
+  proved require at < morning.people.size and morning.people[at].wakeup.is_on_call()
+  claim result.to == morning.people[at].member.phone
+  claim morning.people[at].wakeup.stage is :on_call(since)
+    and result.end_by == since + phone.longest_call
+
   (member, wakeup) = (morning.people[at].member, morning.people[at].wakeup)
   :on_call(since) = wakeup.stage else panic("the call has been started")
   Call {
@@ -189,6 +235,8 @@ fn call_to(morning: Morning, area: Area, at: Size) -> Call {
 
 // Describes the text that's on its way to this person.
 fn text_job(morning: Morning, at: Size) -> Job {
+  proved require at < morning.people.size and morning.people[at].texts.sending is not none
+
   (member, texts) = (morning.people[at].member, morning.people[at].texts)
   body = texts.sending else panic("the text has been started")
   id = "{morning.date}/{member.name}/text-{texts.started}"
