@@ -227,6 +227,9 @@ fn Person.note_new_ride(edit self) {
 }
 
 pub fn positions_where(people: [Person], matches: fn(Person) -> Bool) -> List<Size> {
+  claim every at in result { at < people.size and matches(people[at]) }
+  claim every at, person in people { result.has(at) or not matches(person) }
+
   var positions = List<Size>()
   for at, person in people {
     if matches(person) { positions.push(at) }
@@ -256,6 +259,13 @@ pub fn Morning.first_call(self) -> Moment? {
   @people.filter_map(person => @next_call(person)).min()
 }
 
+// This person's call is due, and nobody is on a call to their phone.
+pub spec fn Morning.is_waiting(self, person: Person, now: Moment) -> Bool {
+  person.wakeup.is_due(@call_from(person), now) and every other in @people {
+    other.wakeup.stage is not :on_call(_) or other.member.phone != person.member.phone
+  }
+}
+
 // Returns who should be called now, if a line is free. Drivers go first, since others depend on
 // them. Members who share a phone take turns.
 fn Morning.next_to_call(self, now: Moment) -> Size? {
@@ -263,8 +273,16 @@ fn Morning.next_to_call(self, now: Moment) -> Size? {
     at < @people.size and @people[at].wakeup.is_due(@call_from(@people[at]), now)
   }
 
+  claim (result is none) == every person in @people { not @is_waiting(person, now) }
+
   busy_phones =
     @people.filter(person => person.wakeup.is_on_call()).map(person => person.member.phone)
+  prove every person in @people {
+    busy_phones.has(person.member.phone) == any other in @people {
+      other.wakeup.stage is :on_call(_) and other.member.phone == person.member.phone
+    }
+  }
+
   due = positions_where(@people, person => {
     person.wakeup.is_due(@call_from(person), now) and not busy_phones.has(person.member.phone)
   })
@@ -277,6 +295,12 @@ pub fn Morning.start_call(edit self, now: Moment) -> Size? {
   claim if result is some(at) {
     @people[at].wakeup.attempts == (old self).people[at].wakeup.attempts + [now]
   }
+
+  // Until it's time to be at church, nobody is kept waiting while a line is free.
+  claim (result is not none)
+    == (now < @arrive_by
+      and (old self).people.count(person => person.wakeup.is_on_call()) < @lines
+      and any person in (old self).people { (old self).is_waiting(person, now) })
 
   if now >= @arrive_by or @people.count(person => person.wakeup.is_on_call()) >= @lines {
     return none
@@ -433,6 +457,8 @@ pub fn Morning.start_text(edit self, at: Size, body: Str, now: Moment) {
 }
 
 pub fn Morning.end_text(edit self, at: Size, was_sent: Bool) {
+  claim @people[at].texts.was_lost == not was_sent
+
   @people[at].texts.sending = none
   @people[at].texts.was_lost = not was_sent
 }

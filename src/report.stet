@@ -42,6 +42,14 @@ fn plan_row(morning: Morning, area: Area, person: Person, ride: Str) -> List<Tex
 
 // Returns a line for each thing that went wrong in a finished morning.
 pub fn problems(morning: Morning) -> List<Text> {
+  claim result.is_empty() == every person in morning.people {
+    person.wakeup.is_day_off
+      or (person.wakeup.stage is :awake(_)
+        and not morning.needs_seat(person)
+        and not person.texts.has_news
+        and not person.texts.was_lost)
+  }
+
   var lines = List<Text>()
   for person in morning.people {
     if not person.is_coming() { continue }

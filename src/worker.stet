@@ -89,6 +89,17 @@ fn dispatch(edit morning: Morning, area: Area, records: Records, start: fn(take 
     last Records.save(_, recorded, _) returned _ and is_under_way(job, recorded.people)
   }
 
+  // The morning doesn't end with a call or a text in progress, or a text that could still be sent.
+  claim if succeeds {
+    every person in morning.people {
+      person.wakeup.stage is not :on_call(_)
+        and person.texts.sending is none
+        and if person.texts.has_news {
+          person.wakeup.is_day_off or person.wakeup.earliest > morning.latest_arrival()
+        }
+    }
+  }
+
   var saved = copy morning, jobs = interrupted_jobs(morning, area)
   loop {
     invariant every job in jobs { is_under_way(job, morning.people) }
