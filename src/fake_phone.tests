@@ -30,6 +30,7 @@ pub shared data FakePhone {
   days_passed: Int = 0,
   call_length: Duration = 10s,
   calls: Map<Text, PlacedCall> = Map(),
+  expired: Set<Text> = Set(),
   texts: Map<Text, SentText> = Map(),
 }
 
@@ -66,10 +67,12 @@ fn FakePhone.call_status(edit self, request: PeerRequest) -> Text {
   }
 
   end_by = time.parse(request.text_at("end_by")) else panic("end_by is a time")
-  if request.at >= end_by { return "expired" }
+  if request.at >= end_by { _ = @expired.add(id) }
+  if @expired.has(id) { return "expired" }
 
   who = @recipient(request)
   earlier = @calls_to(who)
+  expect request.text_at("language") == if request.text_at("say").is_ascii() { "en" } else { "ko" }
   expect earlier.size < @members[who].max_attempts
   expect earlier.all(call => call.ends <= request.at)
   expect @calls.count((_, call) => request.at < call.ends) < @lines

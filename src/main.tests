@@ -168,6 +168,29 @@ test "an outage of the phone service uses up nobody's attempts" {
   })
 }
 
+test "a call that expired without ringing is placed again half a minute later" {
+  with_roster(example, () => {
+    set_peer("phone", :status(429))
+    process = start_command(run_morning)
+    wait(5m + 10s)
+    set_peer("phone", :ok)
+    expect process.wait_for_exit(1h) == 0
+    expect Peers.expired.size == 1 and Peers.times(lee) == ["04:35"]
+  })
+}
+
+test "members who share a phone each get their own calls and texts" {
+  // The fake takes all of these to be Kim's. Lee's call is the first.
+  Peers.members[kim].max_attempts = 4
+  Peers.answers[kim] = [Answer.confirmed] + never_answers
+  with_roster(example_with("+12135550102", "+12135550101"), () => {
+    _ = run_command(run_morning)
+    expect Peers.times(kim) == ["04:33", "04:42", "04:45", "04:48"]
+    expect Peers.texts_to(kim).map(text => text.contains("Lee Soonja 님,")).sorted()
+      == [false, true]
+  })
+}
+
 test "a missing setting is reported before anything else" {
   scenarios.run(main, autostart: false, () => {
     result = run_command(run_morning)
@@ -276,7 +299,37 @@ test "texts that don't get through hold up no call, and are reported" {
   })
 }
 
+test "a text is offered for as long as a car may be late" {
+  (outage, is_sent) = each((69m, true), (71m, false))  // That's 05:40, give or take a minute.
+  Peers.answers[kim] = never_answers
+  with_roster(example, () => {
+    set_peer_behavior("phone", Behavior { path: "/texts", response: :status(429) })
+    process = start_command(run_morning)
+    for _ in 0..10 { wait(outage / 10) }
+    set_peer("phone", :ok, optional: true)
+    expect process.wait_for_exit(1m) == 1
+    expect Peers.texts.size == if is_sent { 3 } else { 0 }
+    expect process.stdout().contains("Lee Soonja wasn't told") == not is_sent
+  })
+}
+
 // ## Night after night
+
+test "no id is used on two mornings, since the service would act on it only once" {
+  Peers.answers[kim] = never_answers
+  with_roster(example, () => {
+    _ = run_command(run_morning)
+    monday = Set.of(Peers.calls.keys() + Peers.texts.keys())
+
+    Peers.calls = Map()
+    Peers.texts = Map()
+    Peers.days_passed = 1
+    move_clock(23h + 28m)
+    _ = run_command(run_morning)
+    expect Peers.calls.size == 6 and Peers.texts.size == 3
+    expect not (Peers.calls.keys() + Peers.texts.keys()).any(id => monday.has(id))
+  })
+}
 
 test "the worker carries on to the next morning" {
   with_roster(example, () => {

@@ -74,6 +74,13 @@ test "a car that's about to leave takes nobody" {
   expect ride(play(sooner, [kim], "05:25"), lee) == (park, at("05:20"))
 }
 
+test "all who fit are seated at once" {
+  source = example_with(`["Lee Soonja"]`, `["Lee Soonja", "Jung Hana"]`)
+    .replace(`"seats": 2`, `"seats": 3`)
+  morning = play(source, [kim], "04:47")  // That's when Park confirms.
+  expect ride(morning, lee).0 == park and ride(morning, jung).0 == park
+}
+
 test "the last seat goes to a passenger who is awake" {
   source = example_with(`["Lee Soonja"]`, `["Lee Soonja", "Jung Hana"]`)
   early = source.replace(`"prep_minutes": 15`, `"prep_minutes": 45`)
