@@ -2,7 +2,7 @@
 import json { Json }
 import time
 import ./area { Area, church }
-import ./roster { Member, Roster }
+import ./roster { Carpool, Member, Roster }
 
 // How one member gets to church. People are identified by their position among the members.
 pub data Ride {
@@ -32,6 +32,17 @@ pub spec fn is_listed_driver(roster: Roster, member: Member, driver: Size?) -> B
   }
 }
 
+// Whether one of these carpools is to pick the member up on that date.
+pub spec fn wants_ride(
+  roster: Roster,
+  carpools: [Carpool],
+  member: Member,
+  date: time.Date,
+) -> Bool {
+  not roster.is_day_off(member, date)
+    and any carpool in carpools { carpool.passengers.has(member.name) }
+}
+
 // Returns a ride for each member. A passenger with the day off has none, and the car skips their
 // stop. A driver with the day off keeps their passengers until other seats are found.
 pub fn usual_rides(roster: Roster, area: Area, date: time.Date) -> List<Ride> {
@@ -39,6 +50,10 @@ pub fn usual_rides(roster: Roster, area: Area, date: time.Date) -> List<Ride> {
   claim result.size == roster.members.size
   claim every at, member in roster.members { are_listed_seats(roster, member, result[at].seats) }
   claim every at, member in roster.members { is_listed_driver(roster, member, result[at].driver) }
+  claim every at, member in roster.members {
+    (result[at].driver is not none) == wants_ride(roster, roster.carpools, member, date)
+  }
+
   claim every ride in result {
     if ride.driver is some(driver) { driver < result.size and ride.seats == 0 }
   }
@@ -62,25 +77,49 @@ pub fn usual_rides(roster: Roster, area: Area, date: time.Date) -> List<Ride> {
       is_listed_driver(roster, member, rides[at].driver)
     }
 
+    invariant every at, member in roster.members {
+      (rides[at].driver is not none) == wants_ride(roster, roster.carpools[..done], member, date)
+    }
+
     driver = roster.position_of(carpool.driver)
-    passengers = carpool.passengers
-      .map(name => roster.position_of(name))
-      .filter(passenger => not roster.is_day_off(roster.members[passenger], date))
-    prove every passenger in passengers {
-      passenger < roster.members.size
-        and is_listed_driver(roster, roster.members[passenger], driver)
-    }
-
-    rides[driver].seats = carpool.seats
-    for passenger in passengers { rides[passenger].driver = driver }
-
-    stops = [driver] + passengers
-    for at in reverse 1..stops.size {
-      (from, to) = (stops[at - 1], stops[at])
-      rides[from].pickup =
-        rides[to].pickup - area.drive(roster.members[from].place, roster.members[to].place)
-    }
+    passengers = passengers_coming(roster, carpool, date)
+    fill_car(edit rides, driver, carpool.seats, passengers)
+    time_stops(edit rides, [driver] + passengers, roster, area)
   }
 
   rides
+}
+
+fn passengers_coming(roster: Roster, carpool: Carpool, date: time.Date) -> List<Size> {
+  proved require roster.is_unambiguous()
+  claim every at, member in roster.members {
+    result.has(at) == (carpool.passengers.has(member.name) and not roster.is_day_off(member, date))
+  }
+
+  carpool.passengers
+    .map(name => roster.position_of(name))
+    .filter(passenger => not roster.is_day_off(roster.members[passenger], date))
+}
+
+fn fill_car(edit rides: List<Ride>, driver: Size, seats: Size, passengers: [Size]) {
+  claim rides.size == (old rides).size and every at, was in old rides {
+    rides[at].seats == (if at == driver { seats } else { was.seats })
+      and rides[at].driver == (if passengers.has(at) { some(driver) } else { was.driver })
+  }
+
+  rides[driver].seats = seats
+  for passenger in passengers { rides[passenger].driver = driver }
+}
+
+// Times each stop so that the car is on time for the next.
+fn time_stops(edit rides: List<Ride>, stops: [Size], roster: Roster, area: Area) {
+  claim rides.size == (old rides).size and every at, was in old rides {
+    rides[at].seats == was.seats and rides[at].driver == was.driver
+  }
+
+  for at in reverse 1..stops.size {
+    (from, to) = (stops[at - 1], stops[at])
+    rides[from].pickup =
+      rides[to].pickup - area.drive(roster.members[from].place, roster.members[to].place)
+  }
 }

@@ -192,10 +192,12 @@ pub fn Morning.new(group: Group, date: time.Date) -> Morning {
     person.wakeup.stage is :asleep(_) and person.wakeup.attempts.is_empty() and not person.is_silent
   }
 
-  // Each car has the seats that the roster gives it, and no passenger that it doesn't.
+  // Each car has the roster's seats, and those of its passengers who are coming.
   claim every at, member in group.roster.members {
     carpools.are_listed_seats(group.roster, member, result.people[at].ride.seats)
       and carpools.is_listed_driver(group.roster, member, result.people[at].ride.driver)
+      and (result.people[at].ride.driver is not none)
+        == carpools.wants_ride(group.roster, group.roster.carpools, member, date)
   }
 
   (roster, area) = (group.roster, group.area)
