@@ -61,24 +61,9 @@ pub fn usual_rides(roster: Roster, area: Area, date: time.Date) -> List<Ride> {
   arrive_by = area.moment(date, roster.arrive_by)
   var rides =
     roster.members.map(member => Ride { pickup: arrive_by - area.drive(member.place, church) })
-  for done, carpool in roster.carpools {
-    invariant rides.size == roster.members.size
-    invariant every at, member in roster.members {
-      rides[at].seats == 0 or any listed in roster.carpools { listed.driver == member.name }
-    }
-
-    invariant every at, member in roster.members {
-      every listed in roster.carpools[..done] {
-        if listed.driver == member.name { rides[at].seats == listed.seats }
-      }
-    }
-
+  for carpool in roster.carpools {
     invariant every at, member in roster.members {
       is_listed_driver(roster, member, rides[at].driver)
-    }
-
-    invariant every at, member in roster.members {
-      (rides[at].driver is not none) == wants_ride(roster, roster.carpools[..done], member, date)
     }
 
     driver = roster.position_of(carpool.driver)

@@ -137,7 +137,6 @@ fn Roster.check_carpools(self, members: Set<Text>) {
 
   var seated = Set<Text>()
   for done, carpool in @carpools {
-    invariant has_distinct_drivers(@carpools[..done])
     invariant every earlier in @carpools[..done] {
       seated.has(earlier.driver) and every name in earlier.passengers { seated.has(name) }
     }

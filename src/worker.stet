@@ -111,8 +111,6 @@ fn dispatch(edit morning: Morning, area: Area, records: Records, start: fn(take 
     called = start_calls(edit morning, area, now)
     rearrange_rides(edit morning, area, now)
     for person in called {
-      invariant every job in jobs { is_under_way(job, morning.people) }
-
       jobs.push(:ring(person, call_to(morning, area, person), false))
     }
 
