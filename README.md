@@ -63,23 +63,49 @@ once on each `id`, however often it's sent.
 A 400 or a 422 means that the request can never work. After any other failure it's sent again.
 
 ## What's proved
-These hold for every decision that the worker makes in a morning, in any order of events:
+A morning begins with the roster's lines, seats, carpools and each member's wishes, and with everyone
+asleep. These then hold for every decision that the worker makes in it, in any order of events:
 - No call is started before its member's earliest time, on their day off or the group's, or beyond
   their attempt limit. No text is started before that time or on such a day either.
-- A car never gets more passengers than seats. That the roster's own carpools fit is checked as
-  each morning is set up.
+- An attempt is only given back if the service said that the call expired, or turned away every
+  request for it. For a call that's resumed after a restart, only the first of those will do.
+- A car never gets more passengers than the roster gives it seats.
 - A passenger is moved only to a driver whose call ended in a confirmation, and only from one who
-  has been given up on or has the day off.
-- No more calls are counted as in progress than there are lines.
+  has been given up on or has the day off. A driver who has confirmed never loses a passenger.
+- No more calls are counted as in progress than the roster has lines. Until it's time to be at
+  church, the worker never passes over the due calls while a line and one of their phones are free.
 - Nobody's pickup is made earlier.
-- Whoever gets a new driver, time or passenger is marked for a text until one has been written.
+- A text is owed to whoever gets a new driver or time, to a driver whose passenger is new or has a
+  new time, and to a driver who's given up on or comes back, and their passengers. If they're on a
+  call at the time, one is also owed after that call.
+- The morning doesn't end until each of those texts has been offered to the service, unless its
+  member has the day off or an earliest time after the last car may arrive. The final report has a
+  problem in it just when someone who's coming is unconfirmed, has no ride, is still owed a text,
+  or had their last text not taken.
+- Each call and text is addressed to its member's phone, and is saved as in progress before it's
+  handed on to be sent. A morning is only begun afresh if no record of it was found.
+
+### Where the proofs stop
+- They take the reading of the roster's JSON, and the instant that a local time stands for, as given.
+- They follow a call or a text up to the queue of jobs, and an outcome from the service's parsed reply
+  to the worker's inbox, and from there into the morning. The queue, the inbox, HTTP and the disk
+  are outside them.
+- They're about one run. That a restarted worker reads back what was saved is only tested.
+- They say that a text is owed and offered, and not what it says or that it arrives.
+
+## What's checked as it runs
+- That the roster's own carpools fit their cars, as it's read and again as each morning is set up.
+- That a saved morning keeps to its seats, lines, earliest times, days off and attempt limits, as
+  it's read back. One that doesn't is refused as damaged.
 
 ## What's only tested
-- Turning local times into instants, timing the routes, and the wording.
-- That calls which are due do get placed, when a driver is given up on, and that a seat is found
-  on a route that can be driven in time.
-- That the requests to the phone service match those decisions, that its replies are read
-  correctly, and that texts are sent.
+- Turning local times into instants, timing the routes and the calls, and the wording.
+- When a driver is given up on, and that a seat is found on a route that can be driven in time.
+- That the requests to the phone service match those decisions and have ids of their own, that its
+  replies are read correctly, and that a call keeps its line until it has to be over.
+- That the last thing each member hears, by call or text, is the ride that they have. This is tried
+  on generated mornings of eight members, with drawn rosters, answers, outages and power cuts, while
+  a fake service checks the earliest times, days off, attempt limits and lines.
 - That the rules survive restarts, power cuts, a failing disk and a failing phone service. These
   are simulated, against a fake service. test/morning.py also kills the built program partway
   through a morning of 270 members. It has never been tried with a real provider.
