@@ -67,13 +67,13 @@ A morning begins with the roster's lines, seats, carpools and each member's wish
 asleep. These then hold for every decision that the worker makes in it, in any order of events:
 - No call is started before its member's earliest time, on their day off or the group's, or beyond
   their attempt limit. No text is started before that time or on such a day either.
-- An attempt is only given back if the service said that the call expired, or turned away every
-  request for it. For a call that's resumed after a restart, only the first of those will do.
+- An attempt is only given back if the service said that the call expired, or acted on none of the
+  requests for it. For a call that's resumed after a restart, only the first of those will do.
 - A car never gets more passengers than the roster gives it seats.
 - A passenger is moved only to a driver whose call ended in a confirmation, and only from one who
   has been given up on or has the day off. A driver who has confirmed never loses a passenger.
 - No more calls are counted as in progress than the roster has lines. Until it's time to be at
-  church, the worker never passes over the due calls while a line and one of their phones are free.
+  church, each round of starting calls goes on until no due call has a free line and a free phone.
 - Nobody's pickup is made earlier.
 - A text is owed to whoever gets a new driver or time, to a driver whose passenger is new or has a
   new time, and to a driver who's given up on or comes back, and their passengers. If they're on a

@@ -86,6 +86,7 @@ fn Phone.ask(self, call: Call) -> Reply {
 
 // Returns whether the service took the text. It's offered until `useful_until`, and at least once.
 pub fn Phone.text(self, message: Message, useful_until: Moment) -> Bool {
+  claim web.Client.send called
   claim result == any web.Client.send(_, _, _) returned sent { sent.status() is some(200..=299) }
 
   give_up_at = max(useful_until, Clock.now()) + grace

@@ -155,6 +155,9 @@ fn start_calls(edit morning: Morning, area: Area, now: Moment) -> List<Size> {
     at < morning.people.size and morning.people[at].wakeup.is_on_call()
   }
 
+  // It goes on until there's no call left to start.
+  claim last Morning.start_call returned none
+
   var called = List<Size>()
   while morning.start_call(now) is some(person) {
     log(area, now, "calling {morning.people[person].member.name}")
