@@ -413,6 +413,40 @@ test "a call that rang before a restart counts, even if the service is then down
   })
 }
 
+// Cuts the power, and leaves it off for this long.
+fn black_out(duration: Duration) {
+  power_loss()
+  move_clock(duration)
+  main_host().start()
+}
+
+// Runs the example until 04:42:20, in the middle of Kim's first call.
+fn run_until_kim_is_on_the_phone() {
+  Peers.call_length = 30s
+  _ = start_command(run_morning)
+  for _ in 0..2 { wait(6m + 10s) }
+  expect Peers.times(kim) == ["04:42"]
+}
+
+test "a driver who confirmed in time keeps their times, however late the worker learns of it" {
+  with_roster(example, () => {
+    run_until_kim_is_on_the_phone()
+    black_out(32m)
+    expect run_command(run_morning).stdout.contains("05:14 Kim Minsu is up\n")
+    expect Peers.texts_to(kim).is_empty() and Peers.texts_to(lee).is_empty()
+  })
+}
+
+test "a snooze that ran out while the worker was down is followed up at once" {
+  Peers.answers[kim] = [:snoozed]
+  with_roster(example, () => {
+    run_until_kim_is_on_the_phone()
+    black_out(12m)
+    expect run_command(run_morning).exit_code == 0
+    expect Peers.times(kim) == ["04:42", "04:54"] and Peers.texts.is_empty()
+  })
+}
+
 test "running a finished morning again calls nobody" {
   with_roster(example, () => {
     _ = run_command(run_morning)
