@@ -4,7 +4,7 @@ import time
 import ./carpools { Ride }
 import ./group { Group }
 import ./roster { Member, Policy }
-import ./wakeup { Outcome, Wakeup }
+import ./wakeup { Outcome, Wakeup, longest_call }
 
 // How soon to try again when the phone service didn't place a call.
 const redial_pause = 30s
@@ -320,6 +320,16 @@ pub fn Morning.end_call(edit self, at: Size, outcome: Outcome, now: Moment) {
     wakeup = @people[other].wakeup
     (other == at or wakeup == was.wakeup)
       and (outcome is :not_placed or wakeup.attempts == was.wakeup.attempts)
+  }
+
+  // However late the outcome is learned, it delays no call, and no car that's being counted on, by
+  // more than if it had come as the call had to end.
+  claim if (old self).people[at].wakeup.stage is :on_call(since) {
+    (was, after) = ((old self).people[at], @people[at])
+    longest_pause = 1m * max(@policy.snooze_minutes, @policy.retry_minutes)
+    (if after.wakeup.stage is :asleep(next) { next <= since + longest_call + longest_pause })
+      and (was.is_silent
+        or after.ride.pickup <= max(was.ride.pickup, since + longest_call + hurried_prep))
   }
 
   pause = match outcome {

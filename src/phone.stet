@@ -5,10 +5,8 @@ import web
 import ./roster { Language }
 import ./wakeup { Outcome }
 
-// The service hangs up this long after a call was started, if the call hasn't ended by then.
-pub const longest_call = 2m
-
-// How long to keep asking after that, in case the service's clock is behind or it's slow to answer.
+// How long to keep asking after a call has to be over, in case the service's clock is behind or
+// it's slow to answer.
 const grace = 20s
 const poll_interval = 2s
 const resend_interval = 5s

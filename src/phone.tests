@@ -1,3 +1,5 @@
+import ./wakeup { longest_call }
+
 fn status(word: Str) -> web.SendResult { web.reply(200, `{"status":"` + word + `"}`) }
 
 // Rings against a service that gives these replies in turn, and returns how many it was asked for.

@@ -1,6 +1,9 @@
 // One person's wake-up: the calls that they've had, and when the next may be made.
 import json { Json }
 
+// The phone service hangs up this long after a call was started, if the call hasn't ended by then.
+pub const longest_call = 2m
+
 pub type Stage =
   | asleep(next_call: Moment)  // A snooze or a retry puts the next call off until then.
   | on_call(since: Moment)

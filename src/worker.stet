@@ -8,7 +8,7 @@ import ./morning { Morning, Person, carries_on }
 import ./phone { Call, Message, Phone }
 import ./records { Records }
 import ./rescue
-import ./wakeup { Outcome }
+import ./wakeup { Outcome, longest_call }
 import ./wording
 
 // How often to look at the clock while nothing else happens.
@@ -72,7 +72,7 @@ spec fn is_under_way(job: Job, people: [Person]) -> Bool {
     :ring(at, call, _) => at < people.size
       and people[at].wakeup.stage is :on_call(since)
       and call.to == people[at].member.phone
-      and call.end_by == since + phone.longest_call
+      and call.end_by == since + longest_call
     :text(at, message, _) => at < people.size
       and people[at].texts.sending == some(message.body)
       and message.to == people[at].member.phone
@@ -231,8 +231,7 @@ table outcome_words(outcome: Outcome) -> Str {
 fn call_to(morning: Morning, area: Area, at: Size) -> Call {
   proved require at < morning.people.size and morning.people[at].wakeup.is_on_call()
   claim result.to == morning.people[at].member.phone
-  claim morning.people[at].wakeup.stage is :on_call(since)
-    and result.end_by == since + phone.longest_call
+  claim morning.people[at].wakeup.stage is :on_call(since) and result.end_by == since + longest_call
 
   (member, wakeup) = (morning.people[at].member, morning.people[at].wakeup)
   :on_call(since) = wakeup.stage else panic("the call has been started")
@@ -241,7 +240,7 @@ fn call_to(morning: Morning, area: Area, at: Size) -> Call {
     to: member.phone,
     language: member.language,
     say: wording.call_script(morning, area, at),
-    end_by: since + phone.longest_call,
+    end_by: since + longest_call,
   }
 }
 
