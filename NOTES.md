@@ -37,6 +37,8 @@ The spec is a short brief. These are the guesses that its owner should look at.
   haven't been moved. Those who have been moved stay moved.
 - A driver who confirms gets at least 5 minutes to leave, or their preparation time if that's less.
   Their pickups are put back to match, even beyond `late_minutes`.
+- If an outcome is learned late, as after a restart, the pause and those 5 minutes count from when
+  the call had to be over. For a driver who had been given up on, they count from when it's learned.
 - The passengers of a driver with the day off need seats from the start, and their call says so.
 - Passengers are seated one at a time as soon as a seat is available, those who are awake first,
   each where the car is delayed least. So one who could have fit in another arrangement may miss out.

@@ -338,14 +338,18 @@ pub fn Morning.end_call(edit self, at: Size, outcome: Outcome, now: Moment) {
     :not_placed => redial_pause
   }
 
-  @people[at].wakeup.end_call(outcome, now, pause)
+  // After a restart, the call may have been over for a long time.
+  :on_call(started) = @people[at].wakeup.stage else panic("only a call in progress can end")
+  ended = min(now, started + longest_call)
+  @people[at].wakeup.end_call(outcome, ended, pause)
   if replace(edit @people[at].is_call_outdated, false) { @people[at].texts.has_news = true }
   if outcome is not :confirmed or @people[at].ride.seats == 0 { return }
 
   // A driver who had been given up on keeps the passengers who haven't been moved. If it's too late
-  // to leave on time, the whole car is put back.
+  // to leave on time, the whole car is put back. Such a driver only now hears when to leave, while
+  // any other heard it on the call.
   was_silent = replace(edit @people[at].is_silent, false)
-  delay = @people[at].delay_if_woken(now)
+  delay = @people[at].delay_if_woken(if was_silent { now } else { ended })
   if was_silent or delay > 0m { @revise_car(at, delay) }
 }
 

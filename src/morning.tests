@@ -89,6 +89,15 @@ test "a silent driver who confirms late keeps their passengers, at later times" 
     == [at("05:15"), at("05:21"), at("05:07"), at("05:15"), at("05:15")]
 }
 
+test "a silent driver whose confirmation is learned late still gets time to leave" {
+  var morning = monday(example)
+  morning.ring(kim, "04:42", :snoozed)
+  expect morning.give_up_on_drivers(at("04:57")) == [kim]
+  expect morning.start_call(at("04:57")) == kim
+  morning.end_call(kim, :confirmed, at("05:10"))
+  expect morning.people[kim].ride.pickup == at("05:15")
+}
+
 test "a passenger whose pickup is put back past the time to be at church is still called" {
   var morning = monday(example_with(`"prep_minutes": 40`, `"prep_minutes": 0`))
   morning.ring(kim, "05:19", :confirmed)
