@@ -179,6 +179,17 @@ test "a call that expired without ringing is placed again half a minute later" {
   })
 }
 
+test "an outage that ends just before a call has to be over doesn't waste the attempt" {
+  with_roster(example_with(`"max_attempts": 4`, `"max_attempts": 1`), () => {
+    set_peer("phone", each(:down, :status(500)))
+    process = start_command(run_morning)
+    wait(4m + 57s)  // Lee's call is due at 04:33.
+    set_peer("phone", :ok)
+    expect process.wait_for_exit(1h) == 0
+    expect Peers.calls_to(lee).map(call => call.ends - call.started) == [Peers.call_length]
+  })
+}
+
 test "members who share a phone each get their own calls and texts" {
   // The fake takes all of these to be Kim's. Lee's call is the first.
   Peers.members[kim].max_attempts = 4
