@@ -8,6 +8,10 @@ import ./wakeup { Outcome }
 // How long to keep asking after a call has to be over, in case the service's clock is behind or
 // it's slow to answer.
 const grace = 20s
+
+// A call that has less than this left could use up an attempt without waking anyone.
+const shortest_call = 30s
+
 const poll_interval = 2s
 const resend_interval = 5s
 
@@ -40,6 +44,14 @@ pub fn Phone.from_env() -> Phone {
 pub fn Phone.ring(self, call: Call, was_sent: Bool) -> Outcome {
   claim before Phone.ask(_, asked) { asked == call }
 
+  // A request that could start the call leaves it time to be answered, or else comes too late to.
+  claim before Phone.ask(_, _) {
+    Phone.ask returned :status(:calling)
+      or (last time_until(moment) returned left
+        and moment == call.end_by
+        and (left >= shortest_call or left <= 0s))
+  }
+
   // Only the service can say that someone is up.
   claim (result is :confirmed) == Phone.ask returned :status(:confirmed)
 
@@ -65,7 +77,7 @@ pub fn Phone.ring(self, call: Call, was_sent: Bool) -> Outcome {
       :not_done => {}
     }
 
-    if Clock.now() >= give_up_at or tasks.sleep(poll_interval) is not :woke {
+    if time_until(give_up_at) <= 0s or tasks.sleep(poll_interval) is not :woke {
       Log.line("the phone service gave no outcome for the call {call.id}")
       return if may_have_rung { :unanswered } else { :not_placed }
     }
@@ -97,3 +109,6 @@ pub fn Phone.text(self, message: Message, useful_until: Moment) -> Bool {
 }
 
 fn is_rejection(sent: web.SendResult) -> Bool { sent.status() is some(400 | 422) }
+
+// This has a name so that a claim can tell it from the HTTP client's own looks at the clock.
+fn time_until(moment: Moment) -> Duration { moment - Clock.now() }
