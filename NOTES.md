@@ -31,6 +31,7 @@ The spec is a short brief. These are the guesses that its owner should look at.
 - The last attempt says that it's the last, and offers no snooze.
 - A call lasts at most 2 minutes. One that's known not to have rung uses no attempt, and is tried
   again after 30 seconds. One whose number is rejected, or whose outcome is unknown, is unanswered.
+- A call isn't offered to the service in the last 30 seconds of its 2 minutes, but is left to expire.
 - A driver who hasn't been rung at all is only given up on when it's time to leave, or at once if
   their earliest time rules out any call. Nobody is given up on during a call.
 - A silent driver is still called while attempts remain. On confirming, they keep the passengers who

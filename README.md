@@ -55,7 +55,7 @@ Both requests are JSON, and have `PHONE_TOKEN` as their bearer token. The servic
 once on each `id`, however often it's sent.
 
 - `POST /calls` has `id`, `to`, `language`, `say` and `end_by`, an RFC 3339 time at which the service
-  has to hang up. It's repeated every two seconds until the call is over. The reply is
+  has to hang up. It's repeated, usually every two seconds, until the call is over. The reply is
   `{"status": …}`, with `calling`, `confirmed` (they pressed 1), `snoozed` (they pressed 2),
   `unanswered`, or `expired` if `end_by` passed without the phone being rung.
 - `POST /texts` has `id`, `to` and `body`. Any 2xx means that the service took it. It uses no line.
@@ -69,6 +69,7 @@ asleep. These then hold for every decision that the worker makes in it, in any o
   their attempt limit. No text is started before that time or on such a day either.
 - An attempt is only given back if the service said that the call expired, or acted on none of the
   requests for it. For a call that's resumed after a restart, only the first of those will do.
+- The service isn't asked to start a call that has less than 30 seconds left in which to ring.
 - A car never gets more passengers than the roster gives it seats.
 - A passenger is moved only to a driver whose call ended in a confirmation, and only from one who
   has been given up on or has the day off. A driver who has confirmed never loses a passenger.

@@ -5,8 +5,10 @@ import web
 import ./roster { Language }
 import ./wakeup { Outcome }
 
-// How long to keep asking after a call has to be over, in case the service's clock is behind or
-// it's slow to answer.
+// How far the service's clock may be behind.
+const clock_skew = 10s
+
+// How long to keep asking after a call has to be over, in case the service is behind or slow.
 const grace = 20s
 
 // A call that has less than this left could use up an attempt without waking anyone.
@@ -62,14 +64,28 @@ pub fn Phone.ring(self, call: Call, was_sent: Bool) -> Outcome {
   }
 
   give_up_at = max(call.end_by, Clock.now()) + grace
-  var may_have_rung = was_sent
+  var may_have_rung = was_sent, is_placed = false
   loop {
+    invariant if is_placed { Phone.ask returned :status(:calling) }
+
+    // To ask about a call is also to ask for it. So unless the service is known to have it, a call
+    // that's nearly out of time is left to expire.
+    left = time_until(call.end_by)
+    if not is_placed and -clock_skew < left < shortest_call {
+      if tasks.sleep(left + clock_skew) is not :woke { return :unanswered }
+      continue
+    }
+
     match @ask(call) {
       :status(:confirmed) => return :confirmed
       :status(:snoozed) => return :snoozed
       :status(:unanswered) => return :unanswered
       :status(:expired) => return :not_placed
-      :status(:calling) | :unknown => may_have_rung = true
+      :status(:calling) => {
+        may_have_rung = true
+        is_placed = true
+      }
+      :unknown => may_have_rung = true
       :rejected => if not may_have_rung {
         Log.line("the phone service rejected the call {call.id}")
         return :unanswered

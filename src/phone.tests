@@ -21,6 +21,17 @@ test "a call is followed until it ends" {
   expect ring([status("calling"), web.reply(500), status("garbled"), status(word)]) == (outcome, 4)
 }
 
+test "a resumed call that's nearly out of time isn't asked for until it has expired" {
+  phone = Phone { api: web.Client { site: web.site("https://phone.example") } }
+  call = Call { id: "a", to: "+1", language: :en, say: "Hi", end_by: Clock.now() + each(1s, 29s) }
+  (word, outcome) = each(("confirmed", Outcome.confirmed), ("expired", Outcome.not_placed))
+  with Http = web.FakeHttp { replies: [status(word)] } {
+    expect phone.ring(call, was_sent: true) == outcome
+  }
+
+  expect Clock.now() > call.end_by
+}
+
 test "a rejected number counts as unanswered, and isn't asked for again" {
   expect ring([web.reply(each(400, 422))]) == (:unanswered, 1)
 }
