@@ -128,6 +128,20 @@ test "snoozes and retries go on until a confirmation or the limit" {
   })
 }
 
+test "a snooze that would outlast the calls isn't offered" {
+  Peers.answers[jung] = [:unanswered]
+  source = example_with(`"lines": 2,`, `"lines": 2, "policy": {"snooze_minutes": 22},`)
+    .replace(`"04:00", "max_attempts": 2`, `"04:00", "max_attempts": 3`)
+  with_roster(source, () => {
+    _ = run_command(run_morning)
+    expect Peers.times(jung) == ["05:00", "05:03"]  // Calls stop at 05:25.
+    expect Peers.calls_to(jung).map(call => call.say) == [
+      "Good morning, Jung Hana. Please leave at 05:15. Press 1 if you're up, or 2 to snooze.",
+      "Good morning, Jung Hana. Please leave at 05:15. Press 1 if you're up.",
+    ]
+  })
+}
+
 test "nobody is called on their day off" {
   Peers.off = [grace]
   with_roster(example_with("2027-03-02", "2027-03-01"), () => {
