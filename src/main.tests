@@ -7,7 +7,7 @@ import server/scenarios {
 }
 import ./drawn { DrawnGroup, Few, is_stranded, recorded_people, ride_words }
 import ./fake_phone { Answer, FakePhone }
-import ./samples { date, everyone, example, example_with, grace, jung, kim, lee, park }
+import ./samples { at, date, everyone, example, example_with, grace, jung, kim, lee, park }
 
 with scenarios
 with Peers = FakePhone {}
@@ -601,6 +601,14 @@ test "the last that each member hears is the ride that they have" (
       expect words.contains(ride_words(people, who))
     } else if not group.off().has(who) {
       expect ride_words(people, who) == ride_words(planned, who)
+    }
+
+    // A call that offers a snooze leaves an attempt and the time for another.
+    for number, call in Peers.calls_to(who) {
+      if call.say.contains("2 to snooze") or call.say.contains("2번") {
+        expect number + 1 < listed.members[who].max_attempts
+        expect call.ends + 1m * listed.policy.snooze_minutes < at("05:25")
+      }
     }
 
     // A confirmation can be missed while the service is failing, but is never made up.

@@ -257,6 +257,9 @@ pub fn Morning.next_call(self, person: Person) -> Moment? {
   if due < @arrive_by { due } else { none }
 }
 
+// Returns whether the call that this person is on should offer a snooze.
+pub fn Morning.can_snooze(self, person: Person) -> Bool { person.wakeup.has_attempts_left() }
+
 pub fn Morning.first_call(self) -> Moment? {
   @people.filter_map(person => @next_call(person)).min()
 }
@@ -320,6 +323,11 @@ pub fn Morning.end_call(edit self, at: Size, outcome: Outcome, now: Moment) {
     wakeup = @people[other].wakeup
     (other == at or wakeup == was.wakeup)
       and (outcome is :not_placed or wakeup.attempts == was.wakeup.attempts)
+  }
+
+  // Whoever takes a snooze that they were offered has another call coming.
+  claim if outcome is :snoozed and (old self).can_snooze((old self).people[at]) {
+    @next_call(@people[at]) is not none
   }
 
   // However late the outcome is learned, it delays no call, and no car that's being counted on, by

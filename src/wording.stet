@@ -6,7 +6,7 @@ import ./roster { Language }
 pub fn call_script(morning: Morning, area: Area, at: Size) -> Text {
   person = morning.people[at]
   (name, ride) = (person.member.name, describe_ride(morning, area, at))
-  can_snooze = person.wakeup.has_attempts_left()
+  can_snooze = morning.can_snooze(person)
   match (person.member.language, can_snooze) {
     (:en, true) => "Good morning, {name}. {ride} Press 1 if you're up, or 2 to snooze."
     (:en, false) => "Good morning, {name}. {ride} This is your last call. Press 1 if you're up."
