@@ -28,7 +28,8 @@ The spec is a short brief. These are the guesses that its owner should look at.
 - A call may start up to 10 seconds after it's due, or later if it has to wait for a line. Drivers
   get free lines first, and then whoever has waited longest.
 - Members who share a phone are called one at a time, each by their own earliest time and days off.
-- The last attempt says that it's the last, and offers no snooze.
+- The last attempt says that it's the last, and offers no snooze. Nor does a call offer one that
+  might not be over before `arrive_by`.
 - A call lasts at most 2 minutes. One that's known not to have rung uses no attempt, and is tried
   again after 30 seconds. One whose number is rejected, or whose outcome is unknown, is unanswered.
 - A call isn't offered to the service in the last 30 seconds of its 2 minutes, but is left to expire.

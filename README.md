@@ -70,6 +70,7 @@ asleep. These then hold for every decision that the worker makes in it, in any o
 - An attempt is only given back if the service said that the call expired, or acted on none of the
   requests for it. For a call that's resumed after a restart, only the first of those will do.
 - The service isn't asked to start a call that has less than 30 seconds left in which to ring.
+- Whoever takes a snooze that they were offered has another call due before the calls stop.
 - A car never gets more passengers than the roster gives it seats.
 - A passenger is moved only to a driver whose call ended in a confirmation, and only from one who
   has been given up on or has the day off. A driver who has confirmed never loses a passenger.

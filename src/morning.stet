@@ -257,8 +257,13 @@ pub fn Morning.next_call(self, person: Person) -> Moment? {
   if due < @arrive_by { due } else { none }
 }
 
-// Returns whether the call that this person is on should offer a snooze.
-pub fn Morning.can_snooze(self, person: Person) -> Bool { person.wakeup.has_attempts_left() }
+// Returns whether the call that this person is on should offer a snooze. That takes another
+// attempt, and time for it before the calls stop.
+pub fn Morning.can_snooze(self, person: Person) -> Bool {
+  person.wakeup.stage is :on_call(since)
+    and person.wakeup.has_attempts_left()
+    and since + longest_call + 1m * @policy.snooze_minutes < @arrive_by
+}
 
 pub fn Morning.first_call(self) -> Moment? {
   @people.filter_map(person => @next_call(person)).min()

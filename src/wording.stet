@@ -6,14 +6,24 @@ import ./roster { Language }
 pub fn call_script(morning: Morning, area: Area, at: Size) -> Text {
   person = morning.people[at]
   (name, ride) = (person.member.name, describe_ride(morning, area, at))
-  can_snooze = morning.can_snooze(person)
-  match (person.member.language, can_snooze) {
-    (:en, true) => "Good morning, {name}. {ride} Press 1 if you're up, or 2 to snooze."
-    (:en, false) => "Good morning, {name}. {ride} This is your last call. Press 1 if you're up."
-    (:ko, true) => "{name} 님, 새벽기도 모닝콜입니다. {ride} 일어나셨으면 1번, 잠시 후 다시 받으시려면 2번을 눌러 주세요."
-    (:ko, false) =>
-      "{name} 님, 새벽기도 모닝콜입니다. {ride} 마지막 전화입니다. 일어나셨으면 1번을 눌러 주세요."
+  keys = describe_keys(
+    person.member.language,
+    can_snooze: morning.can_snooze(person),
+    is_last: not person.wakeup.has_attempts_left(),
+  )
+  match person.member.language {
+    :en => "Good morning, {name}. {ride} {keys}"
+    :ko => "{name} 님, 새벽기도 모닝콜입니다. {ride} {keys}"
   }
+}
+
+table describe_keys(language: Language, can_snooze: Bool, is_last: Bool) -> Str {
+  :en | true  | _     => "Press 1 if you're up, or 2 to snooze."
+  :en | false | true  => "This is your last call. Press 1 if you're up."
+  :en | false | false => "Press 1 if you're up."
+  :ko | true  | _     => "일어나셨으면 1번, 잠시 후 다시 받으시려면 2번을 눌러 주세요."
+  :ko | false | true  => "마지막 전화입니다. 일어나셨으면 1번을 눌러 주세요."
+  :ko | false | false => "일어나셨으면 1번을 눌러 주세요."
 }
 
 pub fn text_body(morning: Morning, area: Area, at: Size) -> Text {
