@@ -338,6 +338,31 @@ test "a text is offered for as long as a car may be late" {
   })
 }
 
+test "a machine that slept through the morning texts nobody when it wakes" {
+  with_roster(example, () => {
+    process = start_command(run_morning)
+    wait(5m)
+    move_clock(each(8h, 5 * 24h + 21h))  // That's lunchtime, or 01:35 on Sunday.
+    expect process.wait_for_exit(1m) == 1
+    expect Peers.texts.is_empty()
+    expect process.stdout().contains("Lee Soonja wasn't told of a change to their ride\n")
+  })
+}
+
+test "a text isn't offered after midnight, however late a car may be" {
+  Peers.answers[kim] = never_answers
+  with_roster(example_with(`"lines": 2,`, `"lines": 2, "policy": {"late_minutes": 1440},`), () => {
+    set_peer_behavior("phone", Behavior { path: "/texts", response: :status(429) })
+    process = start_command(run_morning)
+    for _ in 0..4 { wait(8m) }
+    move_clock(18h + 56m)
+    wait(2m + 10s)
+    set_peer("phone", :ok, optional: true)
+    expect process.wait_for_exit(1m) == 1
+    expect Peers.texts.is_empty()
+  })
+}
+
 // ## Night after night
 
 test "no id is used on two mornings, since the service would act on it only once" {
