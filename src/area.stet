@@ -57,6 +57,10 @@ pub fn Area.moment(self, date: time.Date, time_of_day: time.TimeOfDay) -> Moment
   }
 }
 
+pub fn Area.end_of_day(self, date: time.Date) -> Moment {
+  @clocks.start_of_day(date.plus_days(1) else panic("the clock is before the year 9999"))
+}
+
 pub fn Area.date(self, moment: Moment) -> time.Date { @clocks.to_local(moment).date }
 
 // Returns a time such as 04:35.

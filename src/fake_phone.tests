@@ -56,7 +56,7 @@ fn FakePhone.recipient(self, request: PeerRequest) -> Size {
   who = @members.find_where(member => member.number == request.text_at("to"))
     else panic("a wrong number")
   expect not @off.has(who)
-  expect request.at >= @members[who].earliest + 24h * @days_passed
+  expect @members[who].earliest <= request.at - 24h * @days_passed < at("00:00") + 24h
   who
 }
 

@@ -113,13 +113,17 @@ fn Phone.ask(self, call: Call) -> Reply {
 // Returns whether the service took the text. It's offered until `useful_until`, and at least once.
 pub fn Phone.text(self, message: Message, useful_until: Moment) -> Bool {
   claim web.Client.send called
+  claim before web.Client.send(_, _, _) {
+    last time_until(moment) returned left and moment == useful_until and left > 0s
+  }
+
   claim result == any web.Client.send(_, _, _) returned sent { sent.status() is some(200..=299) }
 
   give_up_at = max(useful_until, Clock.now()) + grace
   loop {
     sent = @api.send("/texts", web.Request { method: "POST", body: :json(json.encode(message)) })
     if sent.status() is some(200..=299) { return true }
-    if is_rejection(sent) or Clock.now() >= give_up_at { return false }
+    if is_rejection(sent) or time_until(give_up_at) <= 0s { return false }
     if tasks.sleep(resend_interval) is not :woke { return false }
   }
 }

@@ -14,9 +14,7 @@ import ./wording
 // How often to look at the clock while nothing else happens.
 const tick = 10s
 
-type Job =
-  | ring(person: Size, call: Call, was_sent: Bool)
-  | text(person: Size, message: Message, useful_until: Moment)
+type Job = ring(person: Size, call: Call, was_sent: Bool) | text(person: Size, message: Message)
 
 type Event = call_ended(person: Size, outcome: Outcome) | text_ended(person: Size, was_sent: Bool)
 
@@ -34,35 +32,43 @@ fn Events.is_empty(self) -> Bool { @waiting.is_empty() }
 fn Events.drain(edit self) -> List<Event> { replace(edit @waiting, []) }
 
 pub fn work(edit morning: Morning, area: Area, phone: Phone, records: Records) {
+  // A text keeps to the earliest times and days off of one date, so it's never offered on the next.
+  claim before perform(_, _, until) { until <= area.end_of_day((old morning).date) }
+
+  texts_until = morning.latest_arrival()
   with Inbox = Events {} {
     queue.Queue<Job>.new(morning.people.size).feed_workers(
       max_tasks: tasks.unlimited,
       start => dispatch(edit morning, area, records, job => if not start(job) {
         panic("the queue stays open")
       }),
-      job => Inbox.add(perform(job, phone)),
+      job => Inbox.add(perform(job, phone, texts_until)),
     ) catch queue.Unfinished(unfinished) {
       panic("nothing cancels the work: {unfinished}")
     }
   }
 }
 
-fn perform(job: Job, phone: Phone) -> Event {
+fn perform(job: Job, phone: Phone, texts_until: Moment) -> Event {
   // The service gets the job as it is, and its answer is put down to the job's person.
   claim before Phone.ring(_, call, was_sent) {
     job is :ring(_, wanted, may_have_rung) and call == wanted and was_sent == may_have_rung
+  }
+
+  claim before Phone.text(_, message, until) {
+    job is :text(_, wanted) and message == wanted and until == texts_until
   }
 
   claim match result {
     :call_ended(person, outcome) =>
       job is :ring(called, _, _) and person == called and last Phone.ring returned outcome
     :text_ended(person, was_sent) =>
-      job is :text(texted, _, _) and person == texted and last Phone.text returned was_sent
+      job is :text(texted, _) and person == texted and last Phone.text returned was_sent
   }
 
   match job {
     :ring(person, call, was_sent) => :call_ended(person, phone.ring(call, was_sent))
-    :text(person, message, useful_until) => :text_ended(person, phone.text(message, useful_until))
+    :text(person, message) => :text_ended(person, phone.text(message, texts_until))
   }
 }
 
@@ -73,7 +79,7 @@ spec fn is_under_way(job: Job, people: [Person]) -> Bool {
       and people[at].wakeup.stage is :on_call(since)
       and call.to == people[at].member.phone
       and call.end_by == since + longest_call
-    :text(at, message, _) => at < people.size
+    :text(at, message) => at < people.size
       and people[at].texts.sending == some(message.body)
       and message.to == people[at].member.phone
   }
@@ -251,7 +257,7 @@ fn text_job(morning: Morning, at: Size) -> Job {
   (member, texts) = (morning.people[at].member, morning.people[at].texts)
   body = texts.sending else panic("the text has been started")
   id = "{morning.date}/{member.name}/text-{texts.started}"
-  :text(at, Message { id, to: member.phone, body }, morning.latest_arrival())
+  :text(at, Message { id, to: member.phone, body })
 }
 
 fn log(area: Area, now: Moment, message: Str) {
