@@ -66,7 +66,8 @@ A 400 or a 422 means that the request can never work. After any other failure it
 A morning begins with the roster's lines, seats, carpools and each member's wishes, and with everyone
 asleep. These then hold for every decision that the worker makes in it, in any order of events:
 - No call is started before its member's earliest time, on their day off or the group's, or beyond
-  their attempt limit. No text is started before that time or on such a day either.
+  their attempt limit. No text is started before that time or on such a day either, and none is
+  offered to the service once the morning's date is over.
 - An attempt is only given back if the service said that the call expired, or acted on none of the
   requests for it. For a call that's resumed after a restart, only the first of those will do.
 - The service isn't asked to start a call that has less than 30 seconds left in which to ring.
@@ -80,8 +81,9 @@ asleep. These then hold for every decision that the worker makes in it, in any o
 - A text is owed to whoever gets a new driver or time, to a driver whose passenger is new or has a
   new time, and to a driver who's given up on or comes back, and their passengers. If they're on a
   call at the time, one is also owed after that call.
-- The morning doesn't end until each of those texts has been offered to the service, unless its
-  member has the day off or an earliest time after the last car may arrive. The final report has a
+- The morning doesn't end until each of those texts has been offered to the service, unless the
+  last car may already have arrived or the date is over, or its member has the day off or an earliest
+  time after that car. The final report has a
   problem in it just when someone who's coming is unconfirmed, has no ride, is still owed a text,
   or had their last text not taken.
 - Each call and text is addressed to its member's phone, and is saved as in progress before it's

@@ -338,6 +338,15 @@ test "a text is offered for as long as a car may be late" {
   })
 }
 
+test "a ride that's changed by the last call is texted, even if no car may be late" {
+  Peers.call_length = 1m + 50s
+  with_roster(example_with(`"lines": 2,`, `"lines": 2, "policy": {"late_minutes": 0},`), () => {
+    move_clock(54m + 50s)
+    expect run_command(run_morning).stdout.contains("05:26 Kim Minsu is up\n")
+    expect Peers.texts_to(lee).last() is some(text) and text.contains("Kim Minsu 님이 05:37에")
+  })
+}
+
 test "a machine that slept through the morning texts nobody when it wakes" {
   with_roster(example, () => {
     process = start_command(run_morning)

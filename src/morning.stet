@@ -1,6 +1,7 @@
 // The state of one morning, and the only ways in which it can change.
 import json { Json }
 import time
+import ./area { Area }
 import ./carpools { Ride }
 import ./group { Group }
 import ./roster { Member, Policy }
@@ -15,6 +16,10 @@ const hurried_prep = 5m
 // Calls stop when it's time to be at church, so a first call is due at least this long before, even
 // for someone whose pickup has been put back past that time.
 const last_chance = 5m
+
+// The last calls can end after it's time to be at church, and can change rides. So texts go on for
+// at least this long after that time.
+const last_texts = 5m
 
 pub data Person {
   member: Member,
@@ -217,6 +222,11 @@ pub fn Morning.new(group: Group, date: time.Date) -> Morning {
 
 // Returns the latest that a detour may bring a car to church.
 pub fn Morning.latest_arrival(self) -> Moment { @arrive_by + 1m * @policy.late_minutes }
+
+// Returns when it's too late to text anyone about this morning.
+pub fn Morning.texts_until(self, area: Area) -> Moment {
+  min(max(@latest_arrival(), @arrive_by + last_texts), area.end_of_day(@date))
+}
 
 pub fn Person.is_coming(self) -> Bool { not @wakeup.is_day_off }
 pub fn Person.wake_at(self) -> Moment { @ride.pickup - 1m * @member.prep_minutes }

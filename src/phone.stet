@@ -110,22 +110,22 @@ fn Phone.ask(self, call: Call) -> Reply {
   if is_rejection(sent) { :rejected } else if sent.shows_not_done() { :not_done } else { :unknown }
 }
 
-// Returns whether the service took the text. It's offered until `useful_until`, and at least once.
+// Returns whether the service took the text. It's offered until `useful_until`, and never after.
 pub fn Phone.text(self, message: Message, useful_until: Moment) -> Bool {
-  claim web.Client.send called
+  claim web.Client.send called or (last time_until(useful_until) returned left and left <= 0s)
   claim before web.Client.send(_, _, _) {
     last time_until(moment) returned left and moment == useful_until and left > 0s
   }
 
   claim result == any web.Client.send(_, _, _) returned sent { sent.status() is some(200..=299) }
 
-  give_up_at = max(useful_until, Clock.now()) + grace
-  loop {
+  while time_until(useful_until) > 0s {
     sent = @api.send("/texts", web.Request { method: "POST", body: :json(json.encode(message)) })
     if sent.status() is some(200..=299) { return true }
-    if is_rejection(sent) or time_until(give_up_at) <= 0s { return false }
-    if tasks.sleep(resend_interval) is not :woke { return false }
+    if is_rejection(sent) or tasks.sleep(resend_interval) is not :woke { return false }
   }
+
+  false
 }
 
 fn is_rejection(sent: web.SendResult) -> Bool { sent.status() is some(400 | 422) }

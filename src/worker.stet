@@ -35,7 +35,12 @@ pub fn work(edit morning: Morning, area: Area, phone: Phone, records: Records) {
   // A text keeps to the earliest times and days off of one date, so it's never offered on the next.
   claim before perform(_, _, until) { until <= area.end_of_day((old morning).date) }
 
-  texts_until = morning.latest_arrival()
+  // Short of that, it's offered for as long as a car may be late.
+  claim before perform(_, _, until) {
+    until >= (old morning).latest_arrival() or until == area.end_of_day((old morning).date)
+  }
+
+  texts_until = morning.texts_until(area)
   with Inbox = Events {} {
     queue.Queue<Job>.new(morning.people.size).feed_workers(
       max_tasks: tasks.unlimited,
