@@ -506,6 +506,32 @@ test "a snooze that ran out while the worker was down is followed up at once" {
   })
 }
 
+test "a morning that has begun is resumed, whatever the roster has become" {
+  edited = each(example_with("05:25", "04:30"), example_with("Oak Street\",\n", "Oak St\",\n"))
+  with_roster(example, () => {
+    run_until_kim_is_on_the_phone()
+    write_file("roster.json", edited)
+    black_out(1m)
+    process = start_command(run_morning)
+    expect process.wait_for_exit(1h) == 0
+    expect process.stdout().ends_with("2027-03-01: 5 of 5 confirmed\n")
+  })
+}
+
+test "a worker that's back just after the time to be at church tells those who are still waiting" {
+  with_roster(example, () => {
+    _ = start_command(run_morning)
+    wait(5m)  // Lee has been told that Kim will come, and Kim hasn't been called.
+    black_out(51m)
+    process = start_command(each(run_morning, "run roster.json --state state"))
+    wait(1m)
+    expect Peers.texts_to(lee).last() is some(text) and text.contains("차량 운행이 어려워")
+    expect process.stdout().contains("Lee Soonja has no ride\n")
+    expect process.stdout().ends_with("2027-03-02: first call at 04:33\n")
+    expect Peers.calls.size == 1
+  })
+}
+
 test "running a finished morning again calls nobody" {
   with_roster(example, () => {
     _ = run_command(run_morning)
