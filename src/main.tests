@@ -7,6 +7,7 @@ import server/scenarios {
 }
 import ./drawn { DrawnGroup, Few, is_stranded, recorded_people, ride_words }
 import ./fake_phone { Answer, FakePhone }
+import ./roster { Roster }
 import ./samples { at, date, everyone, example, example_with, grace, jung, kim, lee, park }
 
 with scenarios
@@ -603,15 +604,18 @@ test "whatever fails, a passenger and their new driver are told the same time" {
 type Mishap = power_cut | service_down | calls_refused | texts_refused | texts_late
 type Mishaps = List<(Few, Mishap)> where it.size <= 3
 
-// Runs the morning to its end, and returns its exit code and its record, unless nothing happened.
-// The mishaps are over by 05:22.
-fn play(group: DrawnGroup, call_length: Few, mishaps: [(Few, Mishap)]) -> (Int?, Text?) {
+fn serve(group: DrawnGroup, call_length: Few) {
   Peers.members = group.wishes()
   Peers.lines = group.line_count()
   Peers.off = group.off()
   Peers.call_length = 1s + 25s * call_length.value
   for who, member in group.members { Peers.answers[who] = copy member.answers[..] }
+}
 
+// Runs the morning to its end, and returns its exit code and its record, unless nothing happened.
+// The mishaps are over by 05:22.
+fn play(group: DrawnGroup, call_length: Few, mishaps: [(Few, Mishap)]) -> (Int?, Text?) {
+  serve(group, call_length)
   var result: (Int?, Text?) = (none, none)
   with_roster(json.encode(group.roster()), () => {
     move_clock(15m)
@@ -694,4 +698,54 @@ test "the last that each member hears is the ride that they have" (
   for driver, carpool in listed.carpools {
     expect people.count(person => person.ride.driver == some(driver)) <= carpool.seats
   }
+}
+
+type RosterEdit = unchanged | earlier_arrival | other_zone | nobody_coming | cut_short
+
+fn edited_roster(listed: Roster, change: RosterEdit) -> Text {
+  source = "{json.encode(listed)}"
+  match change {
+    :unchanged => source
+    :earlier_arrival => source.replace("05:25", "04:30")
+    :other_zone => source.replace("America/Los_Angeles", "Asia/Seoul")
+    :nobody_coming => "{json.encode(Roster { ..listed, members: [], carpools: [] })}"
+    :cut_short => source.first_bytes(source.size / 2)
+  }
+}
+
+test "a morning that has begun is seen through by a worker that's back while a car may be out" (
+  group: DrawnGroup,
+  call_length: Few,
+  runs_for: Few,
+  back_at: Few,
+  change: RosterEdit,
+) {
+  set_time_limit(120s)
+  serve(group, call_length)
+  with_roster(json.encode(group.roster()), () => {
+    move_clock(15m)
+    first = start_command(run_morning)
+    for _ in 0..2 { wait(5s + 3m * runs_for.value) }
+    if first.exit_code() is not none or read_file("state/2027-03-01.json") is none { return }
+
+    write_file("roster.json", edited_roster(group.roster(), change))
+    since_04_45 = [20m, 35m, 41m, 53m][back_at.value]
+    black_out(since_04_45 - 10s - 6m * runs_for.value)
+    second = start_command(run_morning)
+    for _ in 0..4 { wait(7m) }
+    expect second.stdout()
+      .lines()
+      .any(line => line.starts_with("2027-03-01: ") and line.ends_with(" confirmed"))
+
+    people = recorded_people(read_file("state/2027-03-01.json") else panic("it was there"))
+    for who, person in people {
+      if person.ride.driver is some(driver) {
+        expect people[driver].wakeup.is_awake() or is_stranded(people, person)
+      }
+
+      if Peers.heard_by(who).last() is some((_, words)) {
+        expect words.contains(ride_words(people, who))
+      }
+    }
+  })
 }
