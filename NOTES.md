@@ -51,7 +51,9 @@ The spec is a short brief. These are the guesses that its owner should look at.
   when the call has ended, since the call may have told them the old ride.
 - A text is offered to the service until `late_minutes` after `arrive_by`, or 5 minutes after if
   that's later, and never past midnight. One that's left then is reported, and isn't sent.
-- A worker that's started after `arrive_by` goes on to the next morning, and doesn't send the texts that were left.
+- A worker that's started before then finishes the morning that has begun, whatever the roster now
+  says. If `arrive_by` had passed, `--once` goes on to the next morning too. A worker that's started
+  any later leaves the old morning unreported.
 - A roster is refused if a carpool lists more passengers than seats, whatever their days off.
 - The roster is read every minute until the first call. If an edit is invalid, the worker says so
   and keeps the last good one, so a day off that was added in that same edit doesn't count.

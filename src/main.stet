@@ -7,6 +7,7 @@ import io
 import printf
 import system
 import time
+import ./area { Area }
 import ./group { Group }
 import ./morning { Morning }
 import ./nights { Watch }
@@ -46,17 +47,33 @@ fn plan(file: Path, options: PlanOptions) -> u8 {
 
 fn run(file: Path, options: RunOptions) -> u8 {
   phone = Phone.from_env() catch e { return io.report(2, "dawn-caller: {e}") }
-  var watch = Watch(file)
   folder = Records.open(options.state.path())
+
+  // A morning that has begun no longer depends on the roster, so it's finished before that's read.
+  now = Clock.now()
+  var resumed: time.Date? = none
+  if folder.under_way(now) is some((begun, area)) {
+    exit_code = see_through(begun, area, phone, folder)
+
+    // `--once` is for the next morning whose time to be at church is still ahead.
+    if options.once and now < begun.arrive_by { return exit_code }
+    resumed = begun.date
+  }
+
+  var watch = Watch(file, last_begun: resumed)
   loop {
     (begun, area) = watch.next_morning(folder, skips_empty: not options.once)
-    var morning = begun
-    worker.work(edit morning, area, phone, folder)
-    for line in report.summary(morning) { Console.print(printf.replace_control_chars(line)) }
-    if options.once {
-      return if report.problems(morning).is_empty() { 0 } else { 1 }
-    }
+    exit_code = see_through(begun, area, phone, folder)
+    if options.once { return exit_code }
   }
+}
+
+// Works through the morning and reports on it. Returns the exit code that it has earned.
+fn see_through(begun: Morning, area: Area, phone: Phone, folder: Records) -> u8 {
+  var morning = copy begun
+  worker.work(edit morning, area, phone, folder)
+  for line in report.summary(morning) { Console.print(printf.replace_control_chars(line)) }
+  if report.problems(morning).is_empty() { 0 } else { 1 }
 }
 
 fn complain(exit_code: u8, message: Str) -> u8 {

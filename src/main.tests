@@ -6,7 +6,7 @@ import server/scenarios {
   start_command, wait,
 }
 import ./drawn { DrawnGroup, Few, is_stranded, recorded_people, ride_words }
-import ./fake_phone { Answer, FakePhone }
+import ./fake_phone { Answer, FakePhone, Wishes }
 import ./roster { Roster }
 import ./samples { at, date, everyone, example, example_with, grace, jung, kim, lee, park }
 
@@ -570,6 +570,27 @@ test "a damaged record isn't taken for a fresh morning" {
     result = run_command(run_morning)
     expect result.exit_code == 3 and result.stderr.contains("the record of 2027-03-01 is damaged")
     expect Peers.calls.is_empty()
+  })
+}
+
+test "yesterday's damaged record doesn't cost today's calls" {
+  with_roster(example, () => {
+    write_file("state/2027-02-28.json", "[")
+    result = run_command(run_morning)
+    expect result.exit_code == 0 and result.stderr.contains("the record of 2027-02-28 is damaged")
+  })
+}
+
+test "a morning is resumed in a zone whose date isn't UTC's" {
+  // It's 04:30 on Tuesday in Seoul, and still Monday in UTC.
+  Peers.members = Peers.members.map(member => Wishes { ..member, earliest: member.earliest + 7h })
+  with_roster(example_with("America/Los_Angeles", "Asia/Seoul"), () => {
+    move_clock(7h)
+    _ = start_command(run_morning)
+    wait(5m)
+    write_file("roster.json", "")
+    black_out(1m)
+    expect run_command(run_morning).stdout.ends_with("2027-03-02: 4 of 4 confirmed\n")
   })
 }
 

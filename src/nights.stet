@@ -16,12 +16,12 @@ pub type Watch {
   source: List<u8>,
   group: Group,
   complaint: Text? = none,  // what was last said about a bad edit
-  last_begun: time.Date? = none,
+  last_begun: time.Date?,
 }
 
-pub fn Watch.new(take path: Path) -> Watch {
+pub fn Watch.new(take path: Path, last_begun: time.Date?) -> Watch {
   source = io.read(path)
-  Watch { path, group: Group.parse(source), source }
+  Watch { path, group: Group.parse(source), source, last_begun }
 }
 
 // Returns the next morning once its first call is due, or at once if an earlier run began it. A

@@ -1,6 +1,7 @@
 // The state folder. It has a file for each morning, from which a restarted worker carries on.
 import io
 import json { Json }
+import system
 import time
 import ./area { Area }
 import ./morning { Morning }
@@ -39,6 +40,27 @@ pub fn Records.load(self, date: time.Date) -> (Morning, Area)? {
   record = json.decode_saved<Record>(saved) catch e { fail damaged(date, "{e}") }
   area = Area(record.time_zone, record.roads) catch e { fail damaged(date, e.message) }
   (record.morning, area)
+}
+
+// Returns the morning that an earlier run began today, unless it's too late even for its texts.
+// Only a record says which zone it's in, so this tries each date that it can be somewhere.
+pub fn Records.under_way(self, now: Moment) -> (Morning, Area)? {
+  for date in [time.date(now - 24h), time.date(now), time.date(now + 24h)] {
+    // Yesterday's damage mustn't cost today's calls. If this is the date that's to be begun next,
+    // it's read again then, and that stops the worker.
+    record = @load(date) catch e {
+      Log.line("dawn-caller: not resuming {date}: {system.unquoted_line(e.message)}")
+      continue
+    }
+
+    if record is some((morning, area))
+        and area.date(now) == date
+        and now < morning.texts_until(area) {
+      return record
+    }
+  }
+
+  none
 }
 
 fn damaged(date: time.Date, why: Str) -> Unavailable {
