@@ -117,6 +117,10 @@ pub type Morning {
       if was.texts.has_news { @people[at].texts.has_news }
     }
   }
+  // A lost text stays on the record until another is started.
+  claim every method except [start_text, end_text] {
+    every at, was in (old self).people { @people[at].texts.was_lost == was.texts.was_lost }
+  }
   // Only the outcome of a call makes someone count as awake, or gives back an attempt.
   claim every method except [end_call] {
     every at, was in (old self).people {
@@ -497,6 +501,7 @@ pub fn Morning.start_text(edit self, at: Size, body: Str, now: Moment) {
 
 pub fn Morning.end_text(edit self, at: Size, was_sent: Bool) {
   claim @people[at].texts.was_lost == not was_sent
+  claim every other, was in (old self).people { other == at or @people[other] == was }
 
   @people[at].texts.sending = none
   @people[at].texts.was_lost = not was_sent

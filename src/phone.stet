@@ -54,8 +54,9 @@ pub fn Phone.ring(self, call: Call, was_sent: Bool) -> Outcome {
         and (left >= shortest_call or left <= 0s))
   }
 
-  // Only the service can say that someone is up.
+  // Only the service can say that someone is up, or has snoozed.
   claim (result is :confirmed) == Phone.ask returned :status(:confirmed)
+  claim (result is :snoozed) == Phone.ask returned :status(:snoozed)
 
   // An attempt is only given back if the phone can't have rung.
   claim if result is :not_placed {

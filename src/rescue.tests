@@ -136,6 +136,19 @@ fn arrival(morning: Morning, area: Area, driver: Size) -> Moment {
   previous.ride.pickup + area.drive(previous.member.place, church)
 }
 
+// Returns whether this car could still fetch the passenger as its last stop, and be at church by
+// 05:40.
+fn could_fetch(morning: Morning, area: Area, driver: Size, passenger: Person, now: Moment) -> Bool {
+  (car, aboard) = (morning.people[driver], morning.passengers_of(driver))
+  last = morning.people[aboard.last() else driver]
+  reached = last.ride.pickup + area.drive(last.member.place, passenger.member.place)
+  ready = max(passenger.ride.pickup, max(now, passenger.wakeup.earliest) + 2m)
+  car.wakeup.is_awake()
+    and aboard.size < car.ride.seats
+    and car.ride.pickup >= now + 2m
+    and max(reached, ready) + area.drive(passenger.member.place, church) <= at("05:40")
+}
+
 test "every route can be driven, and a move leaves time to read of it and to get to church" (
   people: [Drawn; 9],
   spare_seats: [Few; 3],
@@ -164,6 +177,14 @@ test "every route can be driven, and a move leaves time to read of it and to get
       expect arrival(morning, group.area, driver) <= at("05:40")
     }
 
-    for driver in 0..3 { _ = arrival(morning, group.area, driver) }
+    for driver in 0..3 {
+      _ = arrival(morning, group.area, driver)
+
+      // Nobody is left without a seat while there's one that would do.
+      for person in morning.people {
+        expect not (morning.needs_seat(person)
+          and could_fetch(morning, group.area, driver, person, now))
+      }
+    }
   }
 }
