@@ -12,6 +12,24 @@ The spec is a short brief. These are the guesses that its owner should look at.
 - **Does a snooze use up an attempt?** Yes, because the limit is on how often the phone rings.
 - **Is a text a call?** It could wake someone, so it too waits for their earliest time and is never
   sent on a day off. It doesn't count as an attempt.
+- **Should a late day off count?** One that's added after the morning's first call doesn't, nor does
+  one in an edit that has a slip elsewhere, so that member is called. The alternative is to take days
+  off from every edit, which could remove a driver whose passengers have been told of their ride.
+- **Should a restart in the night survive a slip in the roster?** It exits with 2, and nobody is
+  called until the roster is mended. The alternative is to keep a copy of the last good one in the
+  state folder.
+- **Does a day off cover a shared phone?** No, it still rings for the other member, even before the
+  first one's earliest time. The alternative is the stricter wishes of the two.
+- **Should drivers always get the lines first?** They do, even once they've been given up on. With
+  one line, two drivers whose calls the service keeps failing hold it all morning, and nobody else
+  is called. The alternative is to send a failed call to the back, which delays drivers after an
+  outage.
+- **What about a passenger who never confirms?** They keep their seat, and may be given a spare one.
+  Their driver isn't told. A snooze may also run past their pickup. The alternative is to text the
+  driver.
+- **Should a move wait until the new driver has been told?** It doesn't. If the driver's text is
+  lost, the passenger waits for a car that won't come, and only the final report says so. The
+  alternative is to have the driver confirm the new stop.
 
 ## Rules that must always hold
 1. Nobody is called before their chosen earliest time.
@@ -24,7 +42,8 @@ The spec is a short brief. These are the guesses that its owner should look at.
 
 ## Other rules
 - A member's first call is due at their pickup time less their preparation time, and at least 5
-  minutes before `arrive_by`, unless their earliest time is later. No call starts from `arrive_by` on.
+  minutes before `arrive_by`, unless their earliest time is later. No call starts from `arrive_by`
+  on.
 - A call may start up to 10 seconds after it's due, or later if it has to wait for a line. Drivers
   get free lines first, and then whoever has waited longest.
 - Members who share a phone are called one at a time, each by their own earliest time and days off.

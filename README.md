@@ -25,7 +25,8 @@ after. With `--once` it stops after one morning.
     $ out/dawn-caller run examples/roster.json --state data
 
 It records each morning in the state folder, so you can stop it at any time. When it's started
-again, it carries on where it was. Have a service manager restart it if it exits.
+again, it carries on where it was, unless the morning has passed. Have a service manager restart it
+if it exits.
 
 | Exit code | Meaning |
 |-|-|
@@ -77,24 +78,26 @@ asleep. These then hold for every decision that the worker makes in it, in any o
   has been given up on or has the day off. A driver who has confirmed never loses a passenger.
 - No more calls are counted as in progress than the roster has lines. Until it's time to be at
   church, each round of starting calls goes on until no due call has a free line and a free phone.
-- Nobody's pickup is made earlier.
+- Nobody's pickup is made earlier. A driver's confirmation never puts their departure back to more
+  than 7 minutes after that call began, however late it's learned, unless they had been given up on.
 - A text is owed to whoever gets a new driver or time, to a driver whose passenger is new or has a
   new time, and to a driver who's given up on or comes back, and their passengers. If they're on a
   call at the time, one is also owed after that call.
-- The morning doesn't end until each of those texts has been offered to the service, unless the
-  last car may already have arrived or the date is over, or its member has the day off or an earliest
-  time after that car. The final report has a
-  problem in it just when someone who's coming is unconfirmed, has no ride, is still owed a text,
-  or had their last text not taken.
+- Each of those texts is offered to the service before the morning ends, unless its member has the
+  day off, or it couldn't go out before the last car may arrive, or before midnight.
+- The final report has a problem in it just when someone who's coming is unconfirmed, has no ride,
+  is still owed a text, or had their last text not taken.
 - Each call and text is addressed to its member's phone, and is saved as in progress before it's
   handed on to be sent. A morning is only begun afresh if no record of it was found.
 
 ### Where the proofs stop
-- They take the reading of the roster's JSON, and the instant that a local time stands for, as given.
-- They follow a call or a text up to the queue of jobs, and an outcome from the service's parsed reply
-  to the worker's inbox, and from there into the morning. The queue, the inbox, HTTP and the disk
-  are outside them.
+- They take the reading of the roster's JSON, and the instant that a local time or a midnight stands
+  for, as given.
+- They follow a call or a text up to the queue of jobs, and an outcome from the service's parsed
+  reply to the worker's inbox, and from there into the morning. The queue, the inbox, HTTP and the
+  disk are outside them.
 - They're about one run. That a restarted worker reads back what was saved is only tested.
+- The clock is read just before a call or a text goes out. A delay after that is outside them.
 - They say that a text is owed and offered, and not what it says or that it arrives.
 
 ## What's checked as it runs
@@ -105,6 +108,7 @@ asleep. These then hold for every decision that the worker makes in it, in any o
 ## What's only tested
 - Turning local times into instants, timing the routes and the calls, and the wording.
 - When a driver is given up on, and that a seat is found on a route that can be driven in time.
+- That a restarted worker finishes the morning that had begun, whatever the roster has become.
 - That the requests to the phone service match those decisions and have ids of their own, that its
   replies are read correctly, and that a call keeps its line until it has to be over.
 - That the last thing each member hears, by call or text, is the ride that they have. This is tried
