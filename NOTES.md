@@ -3,30 +3,13 @@
 ## Open questions
 The spec is a short brief. These are the guesses that its owner should look at.
 
-- **Which phone service?** None is named, so README.md defines a small HTTP interface. A real
-  provider needs an adapter for it, or a new src/phone.stet.
-- **When is a driver silent?** When they haven't confirmed, and their calls have run out or it's
-  nearly time to leave. A snooze isn't a confirmation.
-- **Who gives way for a detour?** Nobody who's already in the car is picked up earlier than they
-  were told. The car arrives a little late instead, up to a limit in the roster.
-- **Does a snooze use up an attempt?** Yes, because the limit is on how often the phone rings.
-- **Is a text a call?** It could wake someone, so it too waits for their earliest time and is never
-  sent on a day off. It doesn't count as an attempt.
-- **Should a late day off count?** One that's added after the morning's first call doesn't, nor does
-  one in an edit that has a slip elsewhere, so that member is called. The alternative is to take days
-  off from every edit, which could remove a driver whose passengers have been told of their ride.
 - **Should a restart in the night survive a slip in the roster?** It exits with 2, and nobody is
   called until the roster is mended. The alternative is to keep a copy of the last good one in the
   state folder.
-- **Does a day off cover a shared phone?** No, it still rings for the other member, even before the
-  first one's earliest time. The alternative is the stricter wishes of the two.
 - **Should drivers always get the lines first?** They do, even once they've been given up on. With
   one line, two drivers whose calls the service keeps failing hold it all morning, and nobody else
   is called. The alternative is to send a failed call to the back, which delays drivers after an
   outage.
-- **What about a passenger who never confirms?** They keep their seat, and may be given a spare one.
-  Their driver isn't told. A snooze may also run past their pickup. The alternative is to text the
-  driver.
 - **Should a move wait until the new driver has been told?** It doesn't. If the driver's text is
   lost, the passenger waits for a car that won't come, and only the final report says so. The
   alternative is to have the driver confirm the new stop.
@@ -41,17 +24,23 @@ The spec is a short brief. These are the guesses that its owner should look at.
 7. Everyone whose ride changes is told, and the last thing that they hear is the ride that they have.
 
 ## Other rules
+- The phone service is any that has README.md's HTTP interface. A real provider needs an adapter for
+  it, or a new src/phone.stet.
 - A member's first call is due at their pickup time less their preparation time, and at least 5
   minutes before `arrive_by`, unless their earliest time is later. No call starts from `arrive_by`
   on.
 - A call may start up to 10 seconds after it's due, or later if it has to wait for a line. Drivers
   get free lines first, and then whoever has waited longest.
 - Members who share a phone are called one at a time, each by their own earliest time and days off.
+  So it rings for the one who wants it, even on the other's day off or before their earliest time.
+- A snooze uses up an attempt, because the limit is on how often the phone rings.
 - The last attempt says that it's the last, and offers no snooze. Nor does a call offer one that
   might not be over before `arrive_by`.
 - A call lasts at most 2 minutes. One that's known not to have rung uses no attempt, and is tried
   again after 30 seconds. One whose number is rejected, or whose outcome is unknown, is unanswered.
 - A call isn't offered to the service in the last 30 seconds of its 2 minutes, but is left to expire.
+- A driver is silent when they haven't confirmed, and their calls have run out or it's
+  `silent_minutes` before it's time to leave. A snooze isn't a confirmation.
 - A driver who hasn't been rung at all is only given up on when it's time to leave, or at once if
   their earliest time rules out any call. Nobody is given up on during a call.
 - A silent driver is still called while attempts remain. On confirming, they keep the passengers who
@@ -63,11 +52,17 @@ The spec is a short brief. These are the guesses that its owner should look at.
 - The passengers of a driver with the day off need seats from the start, and their call says so.
 - Passengers are seated one at a time as soon as a seat is available, those who are awake first,
   each where the car is delayed least. So one who could have fit in another arrangement may miss out.
+- A detour never has anyone picked up earlier than they were told. The car arrives late instead, by
+  up to `late_minutes`.
+- A passenger who never confirms keeps their seat, and may be given a spare one. Their driver isn't
+  told that they haven't confirmed. A snooze may run past a passenger's pickup.
 - A car takes no new passenger in the last 2 minutes before it leaves, and a new pickup is at least
   2 minutes away. Someone who comes alone takes passengers only if listed as a carpool's driver.
 - A passenger with no seat is told to find their own way unless another text comes.
 - Someone whose ride changes during a call to them, or just as it starts, is texted at once and again
   when the call has ended, since the call may have told them the old ride.
+- A text could wake someone, so it waits for their earliest time and is never sent on their day off.
+  It doesn't count as an attempt.
 - A text is offered to the service until `late_minutes` after `arrive_by`, or 5 minutes after if
   that's later, and never past midnight. One that's left then is reported, and isn't sent.
 - A worker that's started before then finishes the morning that has begun, whatever the roster now
@@ -75,6 +70,7 @@ The spec is a short brief. These are the guesses that its owner should look at.
   any later leaves the old morning unreported.
 - A roster is refused if a carpool lists more passengers than seats, whatever their days off.
 - The roster is read every minute until the first call. If an edit is invalid, the worker says so
-  and keeps the last good one, so a day off that was added in that same edit doesn't count.
+  and keeps the last good one, so a day off that was added in that same edit doesn't count. Nor does
+  one that's added after the morning's first call.
 - A local time that the clocks skip or repeat is taken as the later instant.
 - Old mornings' records are never removed. They hold members' names, phone numbers and places.

@@ -47,7 +47,25 @@ test "plan times each call from its carpool" {
     Jung Hana   05:00  05:15  alone
 
     """
-  expect plan_for(example, "2027-03-01") == CommandResult { stdout: expected }
+  source = example_with(`"lines": 2`, each(`"lines": 2`, `"lines": 1`))
+  expect plan_for(source, "2027-03-01") == CommandResult { stdout: expected }
+}
+
+test "a day off is one member's, even if another shares their phone" {
+  (number, prep, call) = each(("+12135550105", "15", "05:00"), ("+12135550104", "35", "04:40"))
+  source = example_with("2027-03-02", "2027-03-01")
+    .replace("+12135550105", number)
+    .replace(`"prep_minutes": 15`, `"prep_minutes": ` + prep)
+  expected = """
+    2027-03-01: at church by 05:25
+    NAME        CALL   LEAVE  RIDE            NOTE
+    Kim Minsu   04:42  05:07  drives
+    Lee Soonja  04:33  05:13  with Kim Minsu
+    Park Jiho   04:47  05:07  alone
+    Jung Hana   {call}  05:15  alone
+
+    """
+  expect plan_for(source, "2027-03-01") == CommandResult { stdout: expected }
 }
 
 test "plan leaves out whoever has the day off" {
