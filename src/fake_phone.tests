@@ -26,12 +26,16 @@ pub shared data FakePhone {
   lines: Int = 2,
   // How each member answers their first calls. After those, they confirm.
   answers: Map<Size, List<Answer>> = Map(),
+  // Whether each of a member's texts is refused. The last entry goes for any later ones too.
+  refusals: Map<Size, List<Bool>> = Map(),
   off: List<Size> = [],
   days_passed: Int = 0,
   call_length: Duration = 10s,
   calls: Map<Text, PlacedCall> = Map(),
   expired: Set<Text> = Set(),
   texts: Map<Text, SentText> = Map(),
+  // The ids of each member's texts, in order, whether they were taken or refused.
+  text_ids: Map<Size, List<Text>> = Map(),
 }
 
 pub FakePhone is Peers {
@@ -39,13 +43,7 @@ pub FakePhone is Peers {
     expect request.header("authorization") == "Bearer placeholder-token"
     match request.route {
       ["POST", "calls"] => FakeResponse { body: `{"status":"` + @call_status(request) + `"}` }
-      ["POST", "texts"] => {
-        (who, body) = (@recipient(request), request.text_at("body"))
-        first =
-          @texts.get_or_insert(request.text_at("id"), SentText { who, body, sent: request.at })
-        expect first.who == who and first.body == body
-        FakeResponse {}
-      }
+      ["POST", "texts"] => FakeResponse { status: if @takes_text(request) { 200 } else { 400 } }
       else => FakeResponse { status: 404 }
     }
   }
@@ -81,6 +79,18 @@ fn FakePhone.call_status(edit self, request: PeerRequest) -> Text {
   ends = min(request.at + @call_length, end_by)
   @calls[id] = PlacedCall { who, say: request.text_at("say"), started: request.at, ends, answer }
   "calling"
+}
+
+fn FakePhone.takes_text(edit self, request: PeerRequest) -> Bool {
+  (id, who, body) = (request.text_at("id"), @recipient(request), request.text_at("body"))
+  edit ids = @text_ids.get_or_insert(who, [])
+  _ = ids.push_unique(id)
+  number = ids.find(id) else panic("it has been added")
+  if (@refusals.get(who) else []).first_items(number + 1).last() == true { return false }
+
+  first = @texts.get_or_insert(id, SentText { who, body, sent: request.at })
+  expect first.who == who and first.body == body
+  true
 }
 
 pub fn FakePhone.calls_to(self, who: Size) -> List<PlacedCall> {

@@ -391,6 +391,29 @@ test "a text isn't offered after midnight, however late a car may be" {
   })
 }
 
+// ## Drivers who can't be texted
+
+const lee_moved = "[새벽기도] Lee Soonja 님, Park Jiho 님이 05:20에 모시러 갑니다."
+
+const lee_warned = lee_moved
+  + " Park Jiho 님께 문자가 전달되지 않았습니다. +12135550103 번호로 전화해 확인해 주세요."
+
+test "a passenger is warned when their new driver's text is refused" {
+  Peers.answers[kim] = never_answers
+  Peers.refusals[park] = [true]
+  with_roster(example, () => {
+    result = run_command(run_morning)
+    expect Peers.texts_to(lee) == [lee_moved, lee_warned]
+    expect Peers.heard_by(grace).map(told => told.1) == [
+      "Good morning, Grace Choi. Park Jiho will pick you up at 05:15. Press 1 if you're up, or 2 to snooze.",
+    ]
+    expect result.exit_code == 1
+    expect result.stdout.ends_with(
+      "after 3 calls\nPark Jiho wasn't told of a change to their ride\n"
+    )
+  })
+}
+
 // ## Night after night
 
 test "no id is used on two mornings, since the service would act on it only once" {
