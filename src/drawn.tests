@@ -133,3 +133,15 @@ pub fn ride_words(people: [Person], who: Size) -> Text {
     (false, true, false) => "{pickup}에 출발해 주세요."
   }
 }
+
+pub fn warning_words(language: Language, driver: Member) -> Text {
+  (name, phone) = (driver.name, driver.phone)
+  match language {
+    :en => "We couldn't text {name} about this, so please phone {phone} to check."
+    :ko => "{name} 님께 문자가 전달되지 않았습니다. {phone} 번호로 전화해 확인해 주세요."
+  }
+}
+
+pub fn has_warning(words: Str) -> Bool {
+  words.contains("couldn't text") or words.contains("전달되지 않았습니다")
+}

@@ -106,6 +106,10 @@ pub fn FakePhone.texts_to(self, who: Size) -> List<Text> {
   @texts.values().filter(text => text.who == who).map(text => text.body)
 }
 
+pub fn FakePhone.refused_last_text(self, who: Size) -> Bool {
+  (@text_ids.get(who) else []).last() is some(id) and not @texts.has(id)
+}
+
 // Returns what this member has been told, and when, in that order. They may hear a call as late as
 // its end, and hear nothing of one that they don't answer.
 pub fn FakePhone.heard_by(self, who: Size) -> List<(Moment, Text)> {

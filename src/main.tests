@@ -5,7 +5,9 @@ import server/scenarios {
   set_disk_fault, write_file, move_clock, peer_address, run_command, set_peer, set_peer_behavior,
   start_command, wait,
 }
-import ./drawn { DrawnGroup, Few, is_stranded, recorded_people, ride_words }
+import ./drawn {
+  DrawnGroup, Few, has_warning, is_stranded, recorded_people, ride_words, warning_words,
+}
 import ./fake_phone { Answer, FakePhone, Wishes }
 import ./roster { Roster }
 import ./samples { at, date, everyone, example, example_with, grace, jung, kim, lee, park }
@@ -759,6 +761,33 @@ test "the last that each member hears is the ride that they have" (
 
   for driver, carpool in listed.carpools {
     expect people.count(person => person.ride.driver == some(driver)) <= carpool.seats
+  }
+}
+
+test "a passenger is left with a warning just if their driver may not know of their ride" (
+  group: DrawnGroup,
+  refusals: [[Bool; 3]; 3],
+  call_length: Few,
+  mishaps: Mishaps,
+) {
+  set_time_limit(120s)
+  for driver, drawn in refusals { Peers.refusals[driver] = copy drawn[..] }
+  planned = Morning(Group.parse(json.encode(group.roster())), date("2027-03-01")).people
+  (_, some(record)) = play(group, call_length, mishaps) else return
+  people = recorded_people(record)
+  for who, person in people {
+    heard = Peers.heard_by(who).map(told => told.1)
+    if person.ride.driver is some(driver) and person.ride != planned[who].ride {
+      last = heard.last() else panic("a new ride is told")
+      if people[driver].wakeup.is_awake() and Peers.refused_last_text(driver) {
+        warning = warning_words(person.member.language, people[driver].member)
+        expect last.contains("{ride_words(people, who)} {warning}")
+      } else {
+        expect last.contains(ride_words(people, who)) and not has_warning(last)
+      }
+    } else {
+      expect not heard.any(words => has_warning(words))
+    }
   }
 }
 
