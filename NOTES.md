@@ -10,9 +10,6 @@ The spec is a short brief. These are the guesses that its owner should look at.
   one line, two drivers whose calls the service keeps failing hold it all morning, and nobody else
   is called. The alternative is to send a failed call to the back, which delays drivers after an
   outage.
-- **Should a move wait until the new driver has been told?** It doesn't. If the driver's text is
-  lost, the passenger waits for a car that won't come, and only the final report says so. The
-  alternative is to have the driver confirm the new stop.
 
 ## Rules that must always hold
 1. Nobody is called before their chosen earliest time.
@@ -22,6 +19,8 @@ The spec is a short brief. These are the guesses that its owner should look at.
 5. Passengers are moved only to a driver who has confirmed being awake.
 6. There are never more calls at once than the phone service has lines.
 7. Everyone whose ride changes is told, and the last thing that they hear is the ride that they have.
+8. If a confirmed driver's last text was refused, every passenger in that car with a new driver or
+   time is warned, and the last thing that they hear says so.
 
 ## Other rules
 - The phone service is any that has README.md's HTTP interface. A real provider needs an adapter for
@@ -61,6 +60,11 @@ The spec is a short brief. These are the guesses that its owner should look at.
 - A passenger with no seat is told to find their own way unless another text comes.
 - Someone whose ride changes during a call to them, or just as it starts, is texted at once and again
   when the call has ended, since the call may have told them the old ride.
+- A move stands even if its driver's text is refused. Each passenger in that car whose driver or time
+  isn't as planned is then told to phone the driver, in every call and text, until the service takes
+  a later text to the driver. A warning that begins or ends is texted like any other change.
+- A text that was refused before its driver confirmed brings no warning. They're texted again on
+  confirming, and that text decides.
 - A text could wake someone, so it waits for their earliest time and is never sent on their day off.
   It doesn't count as an attempt.
 - A text is offered to the service until `late_minutes` after `arrive_by`, or 5 minutes after if

@@ -416,6 +416,23 @@ test "a passenger is warned when their new driver's text is refused" {
   })
 }
 
+test "a call has the warning after the ride, even if the power has failed since the refusal" {
+  Peers.answers[park] = never_answers
+  Peers.refusals[kim] = [true]
+  with_roster(example_with(`"04:30", "max_attempts": 3`, `"04:30", "max_attempts": 1`), () => {
+    _ = start_command(run_morning)
+    for _ in 0..2 { wait(9m) }
+    black_out(1m)
+    _ = run_command(run_morning)
+    ride = "Kim Minsu will pick you up at 05:18. "
+      + "We couldn't text Kim Minsu about this, so please phone +12135550101 to check."
+    expect Peers.heard_by(grace).map(told => told.1) == [
+      "Dawn prayer update for Grace Choi: {ride}",
+      "Good morning, Grace Choi. {ride} Press 1 if you're up, or 2 to snooze.",
+    ]
+  })
+}
+
 // ## Night after night
 
 test "no id is used on two mornings, since the service would act on it only once" {
@@ -660,6 +677,20 @@ test "whatever fails, a passenger and their new driver are told the same time" {
     _ = run_command(run_morning)
     expect Peers.texts_to(lee).last() is some(text) and text.contains("Park Jiho 님이 05:20에")
     expect Peers.texts_to(park).last() is some(text) and text.contains("Oak Street at 05:20")
+  })
+}
+
+test "whatever fails, the passenger of a driver who can't be texted is left with the warning" {
+  set_time_limit(120s)
+  Peers.call_length = 1s
+  Peers.answers[kim] = never_answers
+  Peers.refusals[park] = [true]
+  with_roster(example, () => {
+    move_clock(27m)
+    _ = simulate(() => run_command(run_morning))
+    _ = run_command(run_morning)
+    expect Peers.heard_by(lee).last() is some((_, words)) and has_warning(words)
+    expect Peers.texts_to(lee).last() == lee_warned
   })
 }
 

@@ -25,8 +25,10 @@ pub data Person {
   member: Member,
   wakeup: Wakeup,
   ride: Ride,
-  is_silent: Bool = false,         // This driver has been given up on, until they confirm.
+  planned: Ride? = none,  // The ride that the morning began with. Older records don't have it.
+  is_silent: Bool = false,  // This driver has been given up on, until they confirm.
   is_call_outdated: Bool = false,  // The ride has changed since the call in progress was started.
+  is_out_of_reach: Bool = false,  // A text was refused after they confirmed, and none taken since.
   texts: Texts = Texts {},
 }
 
@@ -38,6 +40,9 @@ pub data Texts {
   sending: Text? = none,
   was_lost: Bool = false,  // The service didn't take the last one.
 }
+
+// How a text ended. It's `given_up` if its time ran out before the service took or refused it.
+pub type Delivery = taken | refused | given_up
 
 pub Person is Json
 
@@ -66,12 +71,15 @@ pub type Morning {
       person.ride.seats > 0 and person.wakeup.stage is not :awake(_)
     }
   }
-  // What the group and each member asked for stays as it was.
+  // What the group and each member asked for stays as it was, and so does the plan.
   claim every method {
     was = old self
     (@date, @arrive_by, @lines, @policy) == (was.date, was.arrive_by, was.lines, was.policy)
   }
   claim every method { keeps_wishes((old self).people, @people) }
+  claim every method {
+    every at, was in (old self).people { @people[at].planned == was.planned }
+  }
   // Nobody has to be ready sooner than they were told.
   claim every method {
     every at, was in (old self).people { @people[at].ride.pickup >= was.ride.pickup }
@@ -121,6 +129,10 @@ pub type Morning {
   claim every method except [start_text, end_text] {
     every at, was in (old self).people { @people[at].texts.was_lost == was.texts.was_lost }
   }
+  // Only the end of a text puts someone out of reach, or back in it.
+  claim every method except [end_text] {
+    every at, was in (old self).people { @people[at].is_out_of_reach == was.is_out_of_reach }
+  }
   // Only the outcome of a call makes someone count as awake, or gives back an attempt.
   claim every method except [end_call] {
     every at, was in (old self).people {
@@ -156,7 +168,8 @@ pub spec fn carries_on(before: [Person], after: [Person]) -> Bool {
 }
 
 // Someone's ride has changed if they have a new driver or time, if they or their driver have been
-// given up on or have come back, or if one of their passengers is new or has a new time.
+// given up on or have come back, if a warning about their driver begins or ends, or if one of their
+// passengers is new or has a new time.
 spec fn has_new_ride(before: [Person], after: [Person], at: Int) -> Bool {
   before.size == after.size and 0 <= at < after.size and {
     (was, now) = (before[at], after[at])
@@ -164,7 +177,9 @@ spec fn has_new_ride(before: [Person], after: [Person], at: Int) -> Bool {
       or now.is_silent != was.is_silent
       or (now.ride.driver is some(driver)
         and driver < after.size
-        and after[driver].is_silent != before[driver].is_silent)
+        and (after[driver].is_silent != before[driver].is_silent
+          or (now.is_off_plan()
+            and after[driver].is_out_of_reach != before[driver].is_out_of_reach)))
       or any other, passenger in after {
         passenger.ride.driver == some(at) and passenger.ride != before[other].ride
       }
@@ -201,6 +216,11 @@ pub fn Morning.new(group: Group, date: time.Date) -> Morning {
     person.wakeup.stage is :asleep(_) and person.wakeup.attempts.is_empty() and not person.is_silent
   }
 
+  // These first rides are the plan, and no text has been refused.
+  claim every person in result.people {
+    person.planned == some(person.ride) and not person.is_out_of_reach
+  }
+
   // Each car has the roster's seats, and those of its passengers who are coming.
   claim every at, member in group.roster.members {
     carpools.are_listed_seats(group.roster, member, result.people[at].ride.seats)
@@ -215,7 +235,7 @@ pub fn Morning.new(group: Group, date: time.Date) -> Morning {
     member = roster.members[at]
     earliest = area.moment(date, member.earliest)
     wakeup = Wakeup(earliest, roster.is_day_off(member, date), member.max_attempts)
-    Person { member, wakeup, ride: rides[at] }
+    Person { member, wakeup, ride: rides[at], planned: rides[at] }
   })
 
   if not everyone_has_a_seat(people) { panic("a roster with an overfull car is refused") }
@@ -234,6 +254,12 @@ pub fn Morning.texts_until(self, area: Area) -> Moment {
 
 pub fn Person.is_coming(self) -> Bool { not @wakeup.is_day_off }
 pub fn Person.wake_at(self) -> Moment { @ride.pickup - 1m * @member.prep_minutes }
+
+// If the record has no plan, anyone who has been owed a text may have a new driver or time.
+fn Person.is_off_plan(self) -> Bool {
+  planned = @planned else return @texts.has_news or @texts.started > 0
+  @ride.driver != planned.driver or @ride.pickup != planned.pickup
+}
 
 // The text goes at once. A call in progress can't be reworded, and may be heard after that text, so
 // another one follows the call.
@@ -440,6 +466,11 @@ pub fn Morning.needs_seat(self, person: Person) -> Bool {
     and (@people[driver].is_silent or not @people[driver].is_coming())
 }
 
+// Returns whether this passenger's driver may not know of their ride.
+pub fn Morning.needs_warning(self, person: Person) -> Bool {
+  person.ride.driver is some(driver) and @people[driver].is_out_of_reach and person.is_off_plan()
+}
+
 pub fn Morning.has_calls_left(self, now: Moment) -> Bool {
   @people.any(
     person => person.wakeup.is_on_call() or (now < @arrive_by and @next_call(person) is not none)
@@ -499,12 +530,44 @@ pub fn Morning.start_text(edit self, at: Size, body: Str, now: Moment) {
   @people[at].texts = Texts { started: @people[at].texts.started + 1, sending: body }
 }
 
-pub fn Morning.end_text(edit self, at: Size, was_sent: Bool) {
-  claim @people[at].texts.was_lost == not was_sent
-  claim every other, was in (old self).people { other == at or @people[other] == was }
+pub fn Morning.end_text(edit self, at: Size, delivery: Delivery) {
+  claim @people[at].texts.was_lost == (delivery is not :taken)
+
+  // A confirmed driver's refused text warns those of their passengers whose ride isn't as planned.
+  // Only a text that's taken ends that.
+  claim every other, was in (old self).people {
+    if was.ride.driver == some(at) and was.planned is some(planned) {
+      is_new = (was.ride.driver, was.ride.pickup) != (planned.driver, planned.pickup)
+      @needs_warning(@people[other]) == match delivery {
+        :taken => false
+        :refused => is_new and @people[at].wakeup.stage is :awake(_)
+        :given_up => (old self).needs_warning(was)
+      }
+    }
+  }
+
+  // Nothing changes for anyone else, except that a warning which begins or ends is news.
+  claim every other, was in (old self).people {
+    now = @people[other]
+    other == at
+      or if @needs_warning(now) == (old self).needs_warning(was) {
+        now == was
+      } else {
+        texts = Texts { ..was.texts, has_news: true }
+        now == Person { ..was, texts, is_call_outdated: now.is_call_outdated }
+      }
+  }
 
   @people[at].texts.sending = none
-  @people[at].texts.was_lost = not was_sent
+  @people[at].texts.was_lost = delivery is not :taken
+  if delivery is :given_up { return }
+
+  is_out_of_reach = delivery is :refused and @people[at].wakeup.is_awake()
+  if replace(edit @people[at].is_out_of_reach, is_out_of_reach) == is_out_of_reach { return }
+  for other in 0..@people.size {
+    edit person = @people[other]
+    if person.ride.driver == some(at) and person.is_off_plan() { person.note_new_ride() }
+  }
 }
 
 // A text isn't waited for if its person's earliest time is after every car has arrived.

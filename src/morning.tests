@@ -104,3 +104,73 @@ test "a passenger whose pickup is put back past the time to be at church is stil
   expect morning.people[lee].ride.pickup == at("05:30")
   expect morning.next_call(morning.people[lee]) == at("05:20")
 }
+
+// ## Drivers who can't be texted
+
+// Texts whoever is owed one, and returns them. The service takes all but Park's.
+fn Morning.send_texts(edit self, to_park: Delivery) -> List<Size> {
+  owed = positions_where(@people, person => person.is_text_due(at("05:00")))
+  for who in owed { @start_text(who, "news", at("05:00")) }
+  for who in owed {
+    @end_text(who, if who == park { to_park } else { :taken })
+  }
+
+  owed
+}
+
+fn Morning.warned(self) -> List<Size> { positions_where(@people, person => @needs_warning(person)) }
+
+// Kim has been given up on. Lee has been moved to Park's car, and Jung still needs a seat.
+fn after_a_move() -> Morning {
+  source = example_with(`["Lee Soonja"]`, `["Lee Soonja", "Jung Hana"]`)
+  var morning = monday(source.replace(`"seats": 2`, `"seats": 3`))
+  morning.ring(kim, "04:57", :unanswered)
+  morning.ring(park, "04:57", :confirmed)
+  expect morning.give_up_on_drivers(at("04:57")) == [kim]
+  morning.move(lee, Detour { driver: park, pickup: at("05:20"), after: at("05:15"), delay: 0m })
+  morning
+}
+
+test "a warning lasts until a later text is taken, and covers rides that change meanwhile" {
+  var morning = after_a_move()
+  expect morning.warned().is_empty()
+  _ = morning.send_texts(to_park: :refused)
+  expect morning.warned() == [lee] and morning.send_texts(to_park: :refused) == [lee]
+
+  // Jung's stop puts Grace's back.
+  morning.move(jung, Detour { driver: park, pickup: at("05:15"), after: at("05:07"), delay: 1m })
+  expect morning.send_texts(to_park: each(:refused, :given_up)).size == 4
+  expect morning.warned() == [lee, grace, jung] and not morning.has_texts_left()
+}
+
+test "the end of a warning is texted" {
+  var morning = after_a_move()
+  _ = morning.send_texts(to_park: :refused)
+  morning.move(jung, Detour { driver: park, pickup: at("05:25"), after: at("05:20"), delay: 0m })
+  expect morning.send_texts(to_park: :taken) == [lee, park, jung]
+  expect morning.warned().is_empty() and morning.send_texts(to_park: :taken) == [lee, jung]
+}
+
+test "a text that runs out of time brings no warning" {
+  var morning = after_a_move()
+  _ = morning.send_texts(to_park: :given_up)
+  expect morning.warned().is_empty() and not morning.has_texts_left()
+}
+
+test "a driver whose text was refused before they confirmed is texted again, and that decides" {
+  var morning = monday(example)
+  morning.ring(kim, "04:42", :confirmed)
+  expect morning.give_up_on_drivers(at("05:10")) == [park]
+  _ = morning.send_texts(to_park: :refused)
+  morning.ring(park, "05:10", :confirmed)
+  expect morning.warned().is_empty()
+  expect morning.send_texts(to_park: :refused) == [park, grace]
+  expect morning.warned() == [grace]
+}
+
+test "a moved passenger is warned in a morning that was recorded without its plan" {
+  var morning = after_a_move()
+  for edit person in morning.people { person.planned = none }
+  _ = morning.send_texts(to_park: :refused)
+  expect morning.warned() == [lee] and morning.send_texts(to_park: :refused) == [lee]
+}

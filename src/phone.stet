@@ -2,6 +2,7 @@
 import json { Json }
 import tasks
 import web
+import ./morning { Delivery }
 import ./roster { Language }
 import ./wakeup { Outcome }
 
@@ -111,22 +112,26 @@ fn Phone.ask(self, call: Call) -> Reply {
   if is_rejection(sent) { :rejected } else if sent.shows_not_done() { :not_done } else { :unknown }
 }
 
-// Returns whether the service took the text. It's offered until `useful_until`, and never after.
-pub fn Phone.text(self, message: Message, useful_until: Moment) -> Bool {
+// Offers the text until the service takes or refuses it, but never after `useful_until`.
+pub fn Phone.text(self, message: Message, useful_until: Moment) -> Delivery {
   claim web.Client.send called or (last time_until(useful_until) returned left and left <= 0s)
   claim before web.Client.send(_, _, _) {
     last time_until(moment) returned left and moment == useful_until and left > 0s
   }
 
-  claim result == any web.Client.send(_, _, _) returned sent { sent.status() is some(200..=299) }
+  claim (result is :taken)
+    == any web.Client.send(_, _, _) returned sent { sent.status() is some(200..=299) }
+  claim (result is :refused)
+    == any web.Client.send(_, _, _) returned sent { sent.status() is some(400 | 422) }
 
   while time_until(useful_until) > 0s {
     sent = @api.send("/texts", web.Request { method: "POST", body: :json(json.encode(message)) })
-    if sent.status() is some(200..=299) { return true }
-    if is_rejection(sent) or tasks.sleep(resend_interval) is not :woke { return false }
+    if sent.status() is some(200..=299) { return :taken }
+    if is_rejection(sent) { return :refused }
+    if tasks.sleep(resend_interval) is not :woke { break }
   }
 
-  false
+  :given_up
 }
 
 fn is_rejection(sent: web.SendResult) -> Bool { sent.status() is some(400 | 422) }

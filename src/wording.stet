@@ -1,7 +1,7 @@
 // What members hear and read, in their own language.
 import ./area { Area }
 import ./morning { Morning, Person }
-import ./roster { Language }
+import ./roster { Language, Member }
 
 pub fn call_script(morning: Morning, area: Area, at: Size) -> Text {
   person = morning.people[at]
@@ -38,13 +38,24 @@ fn describe_ride(morning: Morning, area: Area, at: Size) -> Text {
   person = morning.people[at]
   driver = person.ride.driver else return describe_route(morning, area, at)
   (name, clock) = (morning.people[driver].member.name, area.clock(person.ride.pickup))
-  match (person.member.language, morning.needs_seat(person)) {
+  ride = match (person.member.language, morning.needs_seat(person)) {
     (:en, false) => "{name} will pick you up at {clock}."
     (:ko, false) => "{name} 님이 {clock}에 모시러 갑니다."
     (:en, true) => "{name} isn't available, so we're looking for another seat. "
       + "Unless we text you a new time, please find your own way."
     (:ko, true) => "{name} 님의 차량 운행이 어려워 다른 자리를 찾고 있습니다. "
       + "새 탑승 시간 문자가 없으면 다른 교통편을 이용해 주세요."
+  }
+
+  if not morning.needs_warning(person) { return ride }
+  "{ride} {warning_about(morning.people[driver].member, person.member.language)}"
+}
+
+fn warning_about(driver: Member, language: Language) -> Text {
+  match language {
+    :en => "We couldn't text {driver.name} about this, so please phone {driver.phone} to check."
+    :ko => "{driver.name} 님께 문자가 전달되지 않았습니다. "
+      + "{driver.phone} 번호로 전화해 확인해 주세요."
   }
 }
 

@@ -4,7 +4,7 @@ import printf
 import queue
 import tasks
 import ./area { Area }
-import ./morning { Morning, Person, carries_on }
+import ./morning { Delivery, Morning, Person, carries_on }
 import ./phone { Call, Message, Phone }
 import ./records { Records }
 import ./rescue
@@ -16,7 +16,9 @@ const tick = 10s
 
 type Job = ring(person: Size, call: Call, was_sent: Bool) | text(person: Size, message: Message)
 
-type Event = call_ended(person: Size, outcome: Outcome) | text_ended(person: Size, was_sent: Bool)
+type Event =
+  | call_ended(person: Size, outcome: Outcome)
+  | text_ended(person: Size, delivery: Delivery)
 
 // The tasks leave their results here for the one that owns the state.
 shared port Inbox = Events { add, is_empty, drain }
@@ -67,8 +69,8 @@ fn perform(job: Job, phone: Phone, texts_until: Moment) -> Event {
   claim match result {
     :call_ended(person, outcome) =>
       job is :ring(called, _, _) and person == called and last Phone.ring returned outcome
-    :text_ended(person, was_sent) =>
-      job is :text(texted, _) and person == texted and last Phone.text returned was_sent
+    :text_ended(person, delivery) =>
+      job is :text(texted, _) and person == texted and last Phone.text returned delivery
   }
 
   match job {
@@ -216,16 +218,16 @@ fn start_texts(edit morning: Morning, area: Area, now: Moment) -> List<Job> {
 
 fn apply(edit morning: Morning, area: Area, event: Event, now: Moment) {
   claim before Morning.end_call(_, person, outcome, _) { event == :call_ended(person, outcome) }
-  claim before Morning.end_text(_, person, was_sent) { event == :text_ended(person, was_sent) }
+  claim before Morning.end_text(_, person, delivery) { event == :text_ended(person, delivery) }
 
   match event {
     :call_ended(person, outcome) => {
       morning.end_call(person, outcome, now)
       log(area, now, "{morning.people[person].member.name} {outcome_words(outcome)}")
     }
-    :text_ended(person, was_sent) => {
-      morning.end_text(person, was_sent)
-      verb = if was_sent { "texted" } else { "couldn't text" }
+    :text_ended(person, delivery) => {
+      morning.end_text(person, delivery)
+      verb = if delivery is :taken { "texted" } else { "couldn't text" }
       log(area, now, "{verb} {morning.people[person].member.name}")
     }
   }
