@@ -28,6 +28,7 @@ pub shared data FakePhone {
   answers: Map<Size, List<Answer>> = Map(),
   // Whether each of a member's texts is refused. The last entry goes for any later ones too.
   refusals: Map<Size, List<Bool>> = Map(),
+  unplaceable: List<Size> = [],  // Every call for these members gets a 429.
   off: List<Size> = [],
   days_passed: Int = 0,
   call_length: Duration = 10s,
@@ -42,6 +43,10 @@ pub FakePhone is Peers {
   fn respond(edit self, request: PeerRequest) -> FakeResponse {
     expect request.header("authorization") == "Bearer placeholder-token"
     match request.route {
+      ["POST", "calls"]
+        if @unplaceable.any(who => @members[who].number == request.text_at("to")) => FakeResponse {
+          status: 429,
+        }
       ["POST", "calls"] => FakeResponse { body: `{"status":"` + @call_status(request) + `"}` }
       ["POST", "texts"] => FakeResponse { status: if @takes_text(request) { 200 } else { 400 } }
       else => FakeResponse { status: 404 }

@@ -191,6 +191,16 @@ test "a group with one line gets its calls one after another" {
   })
 }
 
+test "drivers whose calls keep failing leave the one line to the others in turn" {
+  Peers.lines = 1
+  Peers.unplaceable = [kim, park]
+  with_roster(example_with(`"lines": 2`, `"lines": 1`), () => {
+    printed = run_command(run_morning).stdout
+    expect Peers.times(grace) == ["04:54"] and Peers.times(jung) == ["05:03"]
+    expect printed.contains("Grace Choi is up\n") and printed.contains("Jung Hana is up\n")
+  })
+}
+
 test "an outage of the phone service uses up nobody's attempts" {
   with_roster(example, () => {
     move_clock(30m)
