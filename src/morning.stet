@@ -213,7 +213,10 @@ pub fn Morning.new(group: Group, date: time.Date) -> Morning {
 
   // Everyone begins asleep, with no calls behind them, and nobody has been given up on.
   claim every person in result.people {
-    person.wakeup.stage is :asleep(_) and person.wakeup.attempts.is_empty() and not person.is_silent
+    person.wakeup.stage is :asleep(_)
+      and person.wakeup.attempts.is_empty()
+      and not person.wakeup.was_not_placed
+      and not person.is_silent
   }
 
   // These first rides are the plan, and no text has been refused.
@@ -352,6 +355,20 @@ pub fn Morning.start_call(edit self, now: Moment) -> Size? {
       and (old self).people.count(person => person.wakeup.is_on_call()) < @lines
       and any person in (old self).people { (old self).is_waiting(person, now) })
 
+  // A passenger, or anyone whose last call couldn't be placed, waits their turn. They never get a
+  // line ahead of the other drivers, or of someone who has waited longer and could take it.
+  claim if result is some(at) {
+    (was, called) = (old self, (old self).people[at])
+    every other in was.people {
+      if was.is_waiting(other, now) and (called.ride.seats == 0 or called.wakeup.was_not_placed) {
+        (other.ride.seats == 0 or other.wakeup.was_not_placed)
+          and was.next_call(called) is some(due)
+          and was.next_call(other) is some(other_due)
+          and due <= other_due
+      }
+    }
+  }
+
   if now >= @arrive_by or @people.count(person => person.wakeup.is_on_call()) >= @lines {
     return none
   }
@@ -363,6 +380,7 @@ pub fn Morning.start_call(edit self, now: Moment) -> Size? {
 
 pub fn Morning.end_call(edit self, at: Size, outcome: Outcome, now: Moment) {
   claim (@people[at].wakeup.stage is :awake(_)) == (outcome is :confirmed)
+  claim @people[at].wakeup.was_not_placed == (outcome is :not_placed)
   claim @people[at].wakeup.attempts.size >= (old self).people[at].wakeup.attempts.size - 1
   claim every other, was in (old self).people {
     wakeup = @people[other].wakeup

@@ -21,6 +21,8 @@ pub type Wakeup {
   // This also counts the calls that weren't placed, so it gives each call a number of its own.
   pub readonly calls_started: Int,
   pub readonly stage: Stage,
+  // The last call that ended couldn't be placed.
+  pub readonly was_not_placed: Bool = false,
 }
   claim every attempt in @attempts { attempt >= @earliest }
   claim if @is_day_off { @attempts.is_empty() }
@@ -67,6 +69,7 @@ pub fn Wakeup.is_due(self, wake_at: Moment, now: Moment) -> Bool {
 pub fn Wakeup.start_call(edit self, now: Moment) {
   proved require @stage is :asleep(_) and @has_attempts_left() and now >= @earliest
   claim @attempts == old @attempts + [now]
+  claim @was_not_placed == old @was_not_placed
 
   @attempts.push(now)
   @calls_started += 1
@@ -79,7 +82,9 @@ pub fn Wakeup.end_call(edit self, outcome: Outcome, now: Moment, pause: Duration
   claim @is_awake() == (outcome is :confirmed)
   claim if outcome is not :not_placed { @attempts == old @attempts }
   claim @attempts.size >= (old @attempts).size - 1
+  claim @was_not_placed == (@attempts.size < (old @attempts).size)
 
   @stage = if outcome is :confirmed { :awake(now) } else { :asleep(now + pause) }
-  if outcome is :not_placed { _ = @attempts.pop() }
+  @was_not_placed = outcome is :not_placed
+  if @was_not_placed { _ = @attempts.pop() }
 }
