@@ -6,10 +6,6 @@ The spec is a short brief. These are the guesses that its owner should look at.
 - **Should a restart in the night survive a slip in the roster?** It exits with 2, and nobody is
   called until the roster is mended. The alternative is to keep a copy of the last good one in the
   state folder.
-- **Should drivers always get the lines first?** They do, even once they've been given up on. With
-  one line, two drivers whose calls the service keeps failing hold it all morning, and nobody else
-  is called. The alternative is to send a failed call to the back, which delays drivers after an
-  outage.
 
 ## Rules that must always hold
 1. Nobody is called before their chosen earliest time.
@@ -21,6 +17,8 @@ The spec is a short brief. These are the guesses that its owner should look at.
 7. Everyone whose ride changes is told, and the last thing that they hear is the ride that they have.
 8. If a confirmed driver's last text was refused, every passenger in that car with a new driver or
    time is warned, and the last thing that they hear says so.
+9. Someone whose last call couldn't be placed never gets a line ahead of a member who has waited
+   longer and could take it.
 
 ## Other rules
 - The phone service is any that has README.md's HTTP interface. A real provider needs an adapter for
@@ -29,7 +27,9 @@ The spec is a short brief. These are the guesses that its owner should look at.
   minutes before `arrive_by`, unless their earliest time is later. No call starts from `arrive_by`
   on.
 - A call may start up to 10 seconds after it's due, or later if it has to wait for a line. Drivers
-  get free lines first, and then whoever has waited longest.
+  get free lines first, and then whoever has waited longest since their call fell due.
+- A driver whose last call couldn't be placed waits their turn like a passenger. They go first again
+  after a call that counts as an attempt.
 - Members who share a phone are called one at a time, each by their own earliest time and days off.
   So it rings for the one who wants it, even on the other's day off or before their earliest time.
 - A snooze uses up an attempt, because the limit is on how often the phone rings.

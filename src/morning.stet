@@ -319,8 +319,11 @@ pub spec fn Morning.is_waiting(self, person: Person, now: Moment) -> Bool {
   }
 }
 
-// Returns who should be called now, if a line is free. Drivers go first, since others depend on
-// them. Members who share a phone take turns.
+// Drivers go first, since others depend on them. But a call that isn't placed uses no attempt, so
+// drivers whose calls keep failing would hold the lines all morning.
+fn Person.goes_first(self) -> Bool { @ride.seats > 0 and not @wakeup.was_not_placed }
+
+// Returns who should be called now, if a line is free. Members who share a phone take turns.
 fn Morning.next_to_call(self, now: Moment) -> Size? {
   claim if result is some(at) {
     at < @people.size and @people[at].wakeup.is_due(@call_from(@people[at]), now)
@@ -340,7 +343,7 @@ fn Morning.next_to_call(self, now: Moment) -> Size? {
     person.wakeup.is_due(@call_from(person), now) and not busy_phones.has(person.member.phone)
   })
 
-  due.min_by(at => (@people[at].ride.seats == 0, @next_call(@people[at]) else @arrive_by))
+  due.min_by(at => (not @people[at].goes_first(), @next_call(@people[at]) else @arrive_by))
 }
 
 // Starts the next call that's due, and returns who it's for.

@@ -2,6 +2,11 @@ import ./samples { at, date, example, example_with, grace, jung, kim, lee, park 
 
 fn monday(source: [u8]) -> Morning { Morning(Group.parse(source), date("2027-03-01")) }
 
+fn Morning.ring(edit self, who: Size, clock: Str, outcome: Outcome) {
+  expect @start_call(at(clock)) == who
+  @end_call(who, outcome, at(clock))
+}
+
 test "a call starts when it's due, and not before" {
   var morning = monday(example)
   expect morning.start_call(at("04:32")) is none
@@ -20,6 +25,16 @@ test "when lines are short, drivers go first, and then whoever has waited longes
     morning.end_call(finished, :confirmed, now)
     expect morning.start_call(now) == next
   }
+}
+
+test "a driver whose call wasn't placed waits their turn, until a call counts as an attempt" {
+  var morning = monday(example)
+  morning.ring(kim, "04:51", :not_placed)
+  for who in [park, lee, grace] { morning.ring(who, "05:01", :confirmed) }
+
+  // Jung has been due since 05:00. That's after Kim's second call fell due, and before his third.
+  morning.ring(kim, "05:01", each(:unanswered, :snoozed))
+  expect morning.start_call(at("05:06")) == kim
 }
 
 test "a group with one line gets one call at a time" {
@@ -51,11 +66,6 @@ test "calls stop when it's time to be at church" {
 }
 
 // ## Silent drivers
-
-fn Morning.ring(edit self, who: Size, clock: Str, outcome: Outcome) {
-  expect @start_call(at(clock)) == who
-  @end_call(who, outcome, at(clock))
-}
 
 test "a driver whose calls have run out is silent at once" {
   var morning = monday(example)
