@@ -704,6 +704,36 @@ test "whatever fails, the passenger of a driver who can't be texted is left with
   })
 }
 
+// ## The last good roster
+
+fn with_a_slip() -> List<u8> { example_with(`"place": "Oak Street"`, `"place": "Oak St"`) }
+
+const slip = "no roads lead from Oak St to church"
+
+test "a restart after a slip goes by the last good roster" {
+  Peers.off = [grace]
+  with_roster(example, () => {
+    _ = start_command(run_morning)
+    wait(1s)
+    write_file("roster.json", example_with("2027-03-02", "2027-03-01"))
+    wait(1m)
+    write_file("roster.json", with_a_slip())
+    wait(1m)
+    black_out(10s)
+    result = run_command(run_morning)
+    expect result.stderr == "dawn-caller: keeping the last good roster: {slip}\n"
+    expect result.exit_code == 0 and result.stdout.ends_with("2027-03-01: 4 of 4 confirmed\n")
+    expect Peers.calls.size == 4
+  })
+}
+
+test "with an empty state folder, a slip stops the worker" {
+  with_roster(with_a_slip(), () => {
+    expect run_command(run_morning)
+      == CommandResult { exit_code: 2, stderr: "dawn-caller: {slip}\n" }
+  })
+}
+
 // ## Generated mornings
 
 type Mishap = power_cut | service_down | calls_refused | texts_refused | texts_late
