@@ -2,8 +2,8 @@
 import json
 import server/scenarios {
   Behavior, CommandResult, PeerResponse, Peers, checkpoint, main_host, power_loss, read_file,
-  set_disk_fault, write_file, move_clock, peer_address, run_command, set_peer, set_peer_behavior,
-  start_command, wait,
+  remove_file, set_disk_fault, write_file, move_clock, peer_address, run_command, set_peer,
+  set_peer_behavior, start_command, wait,
 }
 import ./drawn {
   DrawnGroup, Few, has_warning, is_stranded, recorded_people, ride_words, warning_words,
@@ -731,6 +731,65 @@ test "with an empty state folder, a slip stops the worker" {
   with_roster(with_a_slip(), () => {
     expect run_command(run_morning)
       == CommandResult { exit_code: 2, stderr: "dawn-caller: {slip}\n" }
+  })
+}
+
+type NightStep = edited(Few) | mistyped | removed | minute_passes | restarted | disk_fills_up
+
+// Each version has its first call at a different minute, hours from now.
+fn roster_version(version: Few) -> List<u8> { example_with("05:25", "09:2{version.value}") }
+
+test "the worker goes by the newest valid roster that it has read, and never by an older one" (
+  steps: [NightStep; 20],
+) {
+  with_roster(roster_version(:zero), () => {
+    var in_file: Few? = Few.zero, newest: Few? = Few.zero
+    var process = start_command(run_morning)
+    wait(1s)
+    for step in steps {
+      match step {
+        :edited(version) => {
+          write_file("roster.json", roster_version(version))
+          in_file = version
+        }
+        :mistyped | :removed => {
+          if step is :removed {
+            remove_file("roster.json")
+          } else {
+            write_file("roster.json", with_a_slip())
+          }
+
+          in_file = none
+        }
+        :minute_passes => {
+          wait(1m)
+          if process.exit_code() is none { newest = in_file else newest }
+        }
+        :restarted => {
+          black_out(1s)
+          process = start_command(run_morning)
+          wait(1s)
+          newest = in_file else newest
+          if newest is none { expect process.exit_code() == 2 }
+        }
+        :disk_fills_up => {
+          set_disk_fault(:full, optional: true)
+          wait(1m)
+          set_disk_fault(:ok, optional: true)
+
+          // An edit that was read and couldn't be kept leaves nothing to go by.
+          if newest is not none and in_file is not none and in_file != newest {
+            expect process.exit_code() == 3
+            newest = none
+          }
+        }
+      }
+
+      if newest is some(version) {
+        expect process.exit_code() is none
+        expect process.stdout().ends_with("first call at 08:{28 + version.value}\n")
+      }
+    }
   })
 }
 
