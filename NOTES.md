@@ -1,12 +1,5 @@
 # Notes
 
-## Open questions
-The spec is a short brief. These are the guesses that its owner should look at.
-
-- **Should a restart in the night survive a slip in the roster?** It exits with 2, and nobody is
-  called until the roster is mended. The alternative is to keep a copy of the last good one in the
-  state folder.
-
 ## Rules that must always hold
 1. Nobody is called before their chosen earliest time.
 2. Nobody is called on a day off.
@@ -19,6 +12,7 @@ The spec is a short brief. These are the guesses that its owner should look at.
    time is warned, and the last thing that they hear says so.
 9. Someone whose last call couldn't be placed never gets a line ahead of a member who has waited
    longer and could take it.
+10. A restart goes by the newest valid roster that the worker had read, and never by an older one.
 
 ## Other rules
 - The phone service is any that has README.md's HTTP interface. A real provider needs an adapter for
@@ -76,5 +70,10 @@ The spec is a short brief. These are the guesses that its owner should look at.
 - The roster is read every minute until the first call. If an edit is invalid, the worker says so
   and keeps the last good one, so a day off that was added in that same edit doesn't count. Nor does
   one that's added after the morning's first call.
+- `run` keeps a copy of the last valid roster that it read. If the roster is invalid or can't be read
+  at a start, it says so once, and goes by the copy until the roster is mended. With no usable copy
+  it exits with 2. `plan` never writes or uses a copy.
+- If the copy can't be written, at a start or after an edit, the worker removes any older copy and
+  exits with 3.
 - A local time that the clocks skip or repeat is taken as the later instant.
 - Old mornings' records are never removed. They hold members' names, phone numbers and places.

@@ -1,4 +1,5 @@
 // A roster that has passed every check, with its map.
+import io
 import time
 import ./area { Area }
 import ./roster { Invalid, Roster }
@@ -16,6 +17,12 @@ pub fn Group.parse(source: [u8]) -> Group {
   }
 
   Group { roster: listed, area: map }
+}
+
+// Returns the group that a file describes, and the file's bytes.
+pub fn load(path: Path) -> (Group, List<u8>) {
+  source = io.read(path)
+  (Group.parse(source), source)
 }
 
 // Returns the date of the first morning whose time to be at church is still ahead.

@@ -60,7 +60,7 @@ fn run(file: Path, options: RunOptions) -> u8 {
     resumed = begun.date
   }
 
-  var watch = Watch(file, last_begun: resumed)
+  var watch = Watch(file, folder, last_begun: resumed)
   loop {
     (begun, area) = watch.next_morning(folder, skips_empty: not options.once)
     exit_code = see_through(begun, area, phone, folder)

@@ -1,9 +1,9 @@
 // These tests run the real main on a simulated machine, against a fake phone service.
 import json
 import server/scenarios {
-  Behavior, CommandResult, PeerResponse, Peers, checkpoint, main_host, power_loss, read_file,
-  remove_file, set_disk_fault, write_file, move_clock, peer_address, run_command, set_peer,
-  set_peer_behavior, start_command, wait,
+  Behavior, CommandResult, PeerResponse, Peers, checkpoint, count_files_containing, main_host,
+  power_loss, read_file, read_file_bytes, remove_file, set_disk_fault, write_file, move_clock,
+  peer_address, run_command, set_peer, set_peer_behavior, start_command, wait,
 }
 import ./drawn {
   DrawnGroup, Few, has_warning, is_stranded, recorded_people, ride_words, warning_words,
@@ -730,6 +730,65 @@ test "a restart after a slip goes by the last good roster" {
 test "with an empty state folder, a slip stops the worker" {
   with_roster(with_a_slip(), () => {
     expect run_command(run_morning)
+      == CommandResult { exit_code: 2, stderr: "dawn-caller: {slip}\n" }
+  })
+}
+
+const roster_copy = "state/last-good-roster.json"
+
+// Leaves a copy of the roster in the state folder, and no worker running.
+fn run_briefly() {
+  _ = start_command(run_morning)
+  wait(1s)
+  black_out(1s)
+}
+
+test "a worker that starts from the copy takes up the roster once it's back" {
+  Peers.off = [grace]
+  with_roster(example, () => {
+    run_briefly()
+    remove_file("roster.json")
+    process = start_command(run_morning)
+    wait(1m + 1s)
+    mended = example_with("2027-03-02", "2027-03-01")
+    write_file("roster.json", mended)
+    expect process.wait_for_exit(1h) == 0 and read_file_bytes(roster_copy) == mended
+    expect process.stderr()
+      == "dawn-caller: keeping the last good roster: \"roster.json\": no such file or folder\n"
+  })
+}
+
+test "a damaged copy isn't used, and is replaced when the roster is good" {
+  with_roster(with_a_slip(), () => {
+    write_file(roster_copy, "[")
+    result = run_command(run_morning)
+    expect result.exit_code == 2 and result.stderr.ends_with("\ndawn-caller: {slip}\n")
+    expect result.stderr.contains("dawn-caller: can't use the copy of the roster: ")
+
+    write_file("roster.json", example)
+    expect run_command(run_morning).exit_code == 0 and read_file_bytes(roster_copy) == example
+  })
+}
+
+test "a copy that can't be written stops the worker, and only one that's up to date is left" {
+  source = each(copy example, example_with("2027-03-02", "2027-03-01"))
+  with_roster(example, () => {
+    run_briefly()
+    write_file("roster.json", source)
+    set_disk_fault(:full)
+    result = run_command(run_morning)
+    expect result.exit_code == 3 and result.stderr.contains("can't keep a copy of the roster")
+    expect (read_file(roster_copy) is not none) == (source == example)
+  })
+}
+
+test "plan neither writes a copy nor uses one" {
+  with_roster(example, () => {
+    expect run_command("plan roster.json").exit_code == 0
+    expect count_files_containing("+12135550101") == 1
+    run_briefly()
+    write_file("roster.json", with_a_slip())
+    expect run_command("plan roster.json")
       == CommandResult { exit_code: 2, stderr: "dawn-caller: {slip}\n" }
   })
 }

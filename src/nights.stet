@@ -6,7 +6,7 @@ import time
 import ./area { Area }
 import ./group { Group }
 import ./morning { Morning }
-import ./records { Records }
+import ./records { Records, Unavailable }
 import ./roster
 
 const reread_interval = 1m
@@ -19,9 +19,15 @@ pub type Watch {
   last_begun: time.Date?,
 }
 
-pub fn Watch.new(take path: Path, last_begun: time.Date?) -> Watch {
-  source = io.read(path)
-  Watch { path, group: Group.parse(source), source, last_begun }
+// If the roster is no good, this starts from the copy. The first `reread` then says what's wrong.
+pub fn Watch.new(take path: Path, records: Records, last_begun: time.Date?) -> Watch {
+  claim if succeeds { Records.keep_roster(_, result.source) returned _ }
+
+  (newest, source) = group.load(path) catch failure { records.kept_roster() else fail failure }
+
+  // Even the copy is saved again, since the run that wrote it may have died before it was synced.
+  records.keep_roster(source)
+  Watch { path, group: newest, source, last_begun }
 }
 
 // Returns the next morning once its first call is due, or at once if an earlier run began it. A
@@ -32,7 +38,7 @@ pub fn Watch.next_morning(edit self, records: Records, skips_empty: Bool) -> (Mo
 
   var announced = ""
   loop {
-    @reread()
+    @reread(records)
     now = Clock.now()
     date = @next_date(now)
     if records.load(date) is some(begun) {
@@ -78,11 +84,12 @@ fn Watch.next_date(self, now: Moment) -> time.Date {
 }
 
 // A slip in the roster mustn't leave the whole group asleep, so the last good one stays in use.
-fn Watch.reread(edit self) {
-  @load() catch failure {
+fn Watch.reread(edit self, records: Records) {
+  @load(records) catch failure {
     message = match failure {
       roster.Invalid(invalid) => invalid.message
       io.Error(e) => "{e}"
+      Unavailable(unavailable) => fail unavailable
     }
 
     if @complaint != message {
@@ -96,9 +103,14 @@ fn Watch.reread(edit self) {
   @complaint = none
 }
 
-fn Watch.load(edit self) {
+fn Watch.load(edit self, records: Records) {
+  // An edit is only taken up once a restart would go by it too.
+  claim @source == old @source or Records.keep_roster(_, @source) returned _
+
   source = io.read(@path)
   if source == @source { return }
-  @group = Group.parse(source)
+  edited = Group.parse(source)
+  records.keep_roster(source)
+  @group = edited
   @source = source
 }

@@ -1,9 +1,11 @@
-// The state folder. It has a file for each morning, from which a restarted worker carries on.
+// The state folder. It has a file for each morning and a copy of the last good roster, from which a
+// restarted worker carries on.
 import io
 import json { Json }
 import system
 import time
 import ./area { Area }
+import ./group { Group }
 import ./morning { Morning }
 import ./roster { Road }
 
@@ -11,7 +13,7 @@ import ./roster { Road }
 data Record { time_zone: Text, roads: List<Road>, morning: Morning }
 Record is Json { is_saved = true }
 
-// The worker stops at this failure, since it couldn't keep to the attempt limits without a record.
+// The worker stops at this failure, since a restart could otherwise lose an attempt or a day off.
 pub data Unavailable { message: Text }
 
 // Holding this keeps other workers out of the folder.
@@ -71,5 +73,34 @@ pub fn Records.save(self, morning: Morning, area: Area) {
   record = Record { time_zone: area.time_zone, roads: area.roads, morning }
   io.save(@file(morning.date), json.encode(record)) catch e {
     fail Unavailable { message: "can't record the calls: {e}" }
+  }
+}
+
+fn Records.roster_copy(self) -> Path { "{@folder}/last-good-roster.json" }
+
+// Returns the roster that was last kept, and its source, or none if there's no usable copy.
+pub fn Records.kept_roster(self) -> (Group, List<u8>)? {
+  group.load(@roster_copy()) catch failure {
+    why = match failure {
+      io.Error { reason: :missing, .. } => return none
+      io.Error(e) => "{e}"
+      roster.Invalid(invalid) => invalid.message
+    }
+
+    Log.line("dawn-caller: can't use the copy of the roster: {system.unquoted_line(why)}")
+    return none
+  }
+}
+
+// If the copy can't be written, any older one is removed, so that a restart can't go by that.
+pub fn Records.keep_roster(self, source: [u8]) {
+  io.save_private(@roster_copy(), source) catch e {
+    message = "can't keep a copy of the roster: {e}"
+    if @kept_roster() is some((_, kept)) and kept == source { fail Unavailable { message } }
+    io.remove(@roster_copy()) catch stuck {
+      fail Unavailable { message: "{message}, or remove an older one: {stuck}" }
+    }
+
+    fail Unavailable { message }
   }
 }
