@@ -247,6 +247,20 @@ test "members who share a phone each get their own calls and texts" {
   })
 }
 
+test "a wrong token can be told from an outage" {
+  (response, reason) =
+    each((PeerResponse.status(401), "last HTTP status 401"), (PeerResponse.down, "no reply came"))
+  with_roster(example, () => {
+    set_peer("phone", response)
+    result = run_command(run_morning)
+    for id in ["2027-03-01/Lee Soonja/call-1", "2027-03-01/Lee Soonja/text-1"] {
+      expect result.stderr.lines().any(line => line.contains(id) and line.ends_with(reason))
+    }
+
+    expect not (result.stdout + result.stderr).contains("placeholder-token")
+  })
+}
+
 test "a missing setting is reported before anything else" {
   scenarios.run(main, autostart: false, () => {
     result = run_command(run_morning)
