@@ -1,3 +1,4 @@
+import system { FakeLog }
 import ./wakeup { longest_call }
 
 fn status(word: Str) -> web.SendResult { web.reply(200, `{"status":"` + word + `"}`) }
@@ -49,4 +50,49 @@ test "a call that may have rung counts, and holds its line for as long as it cou
   expect ring([web.reply(500)] + List.filled(100, web.reply(429))).0 == :unanswered
   expect Clock.now() - started > longest_call
   expect ring(List.filled(100, web.reply(429)), was_sent: true).0 == :unanswered
+}
+
+// ## The log
+
+table Drawn   | code: u16? | body: Str {
+  silence     | none       | ""
+  calling     | 200        | `{"status":"calling"}`
+  confirmed   | 200        | `{"status":"confirmed"}`
+  bad_request | 400        | ""
+  wrong_token | 401        | "placeholder-token isn't a token"
+  bad_number  | 422        | ""
+  too_many    | 429        | ""
+  broken      | 500        | ""
+}
+
+fn Drawn.sent(self) -> web.SendResult {
+  if @code is some(code) { web.reply(code, @body) } else { :timed_out }
+}
+
+test "whatever is refused or given up on is logged once, with its id and the last status" (
+  is_call: Bool,
+  first: [Drawn; 2],
+  from_then_on: Drawn,
+) with Log = FakeLog.new() {
+  phone = Phone { api: web.Client { site: web.site("https://phone.example") } }
+  (id, end_by) = ("the-id", Clock.now() + longest_call)
+  replies = first[..] + List.filled(100, from_then_on)
+  var http = web.FakeHttp { replies: replies.map(reply => reply.sent()) }, has_worked = false
+  with Http = edit http {
+    has_worked = if is_call {
+      phone.ring(Call { id, to: "+1", language: :en, say: "Hi", end_by }, false) is :confirmed
+    } else {
+      phone.text(Message { id, to: "+1", body: "Hi" }, end_by) is :taken
+    }
+  }
+
+  expect Log.lines.size == if has_worked { 0 } else { 1 }
+  given = replies[..http.sent.size]
+  for line in Log.lines {
+    expect line.contains(id) and not line.contains("placeholder-token")
+    expect line.contains("no reply came") == (given.last() == :silence)
+    if given.filter_map(reply => reply.code).last() is some(code) {
+      expect line.contains("last HTTP status {code}")
+    }
+  }
 }
