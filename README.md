@@ -63,6 +63,11 @@ once on each `id`, however often it's sent.
 
 A 400 or a 422 means that the request can never work. After any other failure it's sent again.
 
+When a call or a text is refused or given up on, standard error has its id and the last HTTP status,
+or says that no reply came. It never shows the token.
+
+    the phone service gave no outcome for the call "2027-03-01/Lee Soonja/call-1": last HTTP status 401
+
 ## What's proved
 A morning begins with the roster's lines, seats, carpools and each member's wishes, and with everyone
 asleep. These then hold for every decision that the worker makes in it, in any order of events:

@@ -430,6 +430,8 @@ test "a passenger is warned when their new driver's text is refused" {
   with_roster(example, () => {
     result = run_command(run_morning)
     expect Peers.texts_to(lee) == [lee_moved, lee_warned]
+    expect result.stderr
+      == "the phone service rejected the text \"2027-03-01/Park Jiho/text-1\": last HTTP status 400\n"
     expect Peers.heard_by(grace).map(told => told.1) == [
       "Good morning, Grace Choi. Park Jiho will pick you up at 05:15. Press 1 if you're up, or 2 to snooze.",
     ]

@@ -37,6 +37,21 @@ type Reply =
   | not_done
   | unknown  // The service may have acted on the request, or may yet.
 
+// What the log says of the requests for one call or text. A reply's body is left out, since it
+// could repeat the token.
+type Replies { last_status: u16? = none, is_silent: Bool = true }
+
+fn Replies.note(edit self, sent: web.SendResult) {
+  @last_status = sent.status() else @last_status
+  @is_silent = sent.status() is none
+}
+
+fn Replies.describe(self) -> LogLine {
+  status = @last_status else return "no reply came"
+  if @is_silent { return "last HTTP status {status}, and then no reply came" }
+  "last HTTP status {status}"
+}
+
 pub fn Phone.from_env() -> Phone {
   Phone { api: web.Client { ..web.from_env(url: "PHONE_URL", bearer: "PHONE_TOKEN"), timeout: 5s } }
 }
@@ -45,10 +60,10 @@ pub fn Phone.from_env() -> Phone {
 // earlier run may have placed it already. If the outcome can't be learned, the call counts as
 // unanswered, since the phone may have rung.
 pub fn Phone.ring(self, call: Call, was_sent: Bool) -> Outcome {
-  claim before Phone.ask(_, asked) { asked == call }
+  claim before Phone.ask(_, asked, _) { asked == call }
 
   // A request that could start the call leaves it time to be answered, or else comes too late to.
-  claim before Phone.ask(_, _) {
+  claim before Phone.ask(_, _, _) {
     Phone.ask returned :status(:calling)
       or (last time_until(moment) returned left
         and moment == call.end_by
@@ -62,11 +77,11 @@ pub fn Phone.ring(self, call: Call, was_sent: Bool) -> Outcome {
   // An attempt is only given back if the phone can't have rung.
   claim if result is :not_placed {
     Phone.ask returned :status(:expired)
-      or (not was_sent and every Phone.ask(_, _) returned reply { reply is :not_done })
+      or (not was_sent and every Phone.ask(_, _, _) returned reply { reply is :not_done })
   }
 
   give_up_at = max(call.end_by, Clock.now()) + grace
-  var may_have_rung = was_sent, is_placed = false
+  var may_have_rung = was_sent, is_placed = false, replies = Replies {}
   loop {
     invariant if is_placed { Phone.ask returned :status(:calling) }
 
@@ -78,7 +93,7 @@ pub fn Phone.ring(self, call: Call, was_sent: Bool) -> Outcome {
       continue
     }
 
-    match @ask(call) {
+    match @ask(call, edit replies) {
       :status(:confirmed) => return :confirmed
       :status(:snoozed) => return :snoozed
       :status(:unanswered) => return :unanswered
@@ -89,21 +104,22 @@ pub fn Phone.ring(self, call: Call, was_sent: Bool) -> Outcome {
       }
       :unknown => may_have_rung = true
       :rejected => if not may_have_rung {
-        Log.line("the phone service rejected the call {call.id}")
+        Log.line("the phone service rejected the call {call.id}: {replies.describe()}")
         return :unanswered
       }
       :not_done => {}
     }
 
     if time_until(give_up_at) <= 0s or tasks.sleep(poll_interval) is not :woke {
-      Log.line("the phone service gave no outcome for the call {call.id}")
+      Log.line("the phone service gave no outcome for the call {call.id}: {replies.describe()}")
       return if may_have_rung { :unanswered } else { :not_placed }
     }
   }
 }
 
-fn Phone.ask(self, call: Call) -> Reply {
+fn Phone.ask(self, call: Call, edit replies: Replies) -> Reply {
   sent = @api.send("/calls", web.Request { method: "POST", body: :json(json.encode(call)) })
+  replies.note(sent)
   if sent is :response(response) and 200 <= response.status <= 299 {
     progress = response.parse_json<Progress>() catch _ { return :unknown }
     return :status(progress.status)
@@ -124,13 +140,20 @@ pub fn Phone.text(self, message: Message, useful_until: Moment) -> Delivery {
   claim (result is :refused)
     == any web.Client.send(_, _, _) returned sent { sent.status() is some(400 | 422) }
 
+  var replies = Replies {}
   while time_until(useful_until) > 0s {
     sent = @api.send("/texts", web.Request { method: "POST", body: :json(json.encode(message)) })
+    replies.note(sent)
     if sent.status() is some(200..=299) { return :taken }
-    if is_rejection(sent) { return :refused }
+    if is_rejection(sent) {
+      Log.line("the phone service rejected the text {message.id}: {replies.describe()}")
+      return :refused
+    }
+
     if tasks.sleep(resend_interval) is not :woke { break }
   }
 
+  Log.line("time ran out for the text {message.id}: {replies.describe()}")
   :given_up
 }
 
