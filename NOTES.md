@@ -68,8 +68,8 @@
   any later leaves the old morning unreported.
 - A roster is refused if a carpool lists more passengers than seats, whatever their days off.
 - The roster is read every minute until the first call. If an edit is invalid, the worker says so
-  and keeps the last good one, so a day off that was added in that same edit doesn't count. Nor does
-  one that's added after the morning's first call.
+  and keeps the last good one, so a day off that was added in that same edit doesn't count. Nor
+  does one that's added after the morning's first call.
 - `run` keeps a copy of the last valid roster that it read. If the roster is invalid or can't be read
   at a start, it says so once, and goes by the copy until the roster is mended. With no usable copy
   it exits with 2. `plan` never writes or uses a copy.

@@ -28,11 +28,16 @@ It records each morning in the state folder, so you can stop it at any time. Whe
 again, it carries on where it was, unless the morning has passed. Have a service manager restart it
 if it exits.
 
+It also keeps the last valid roster that it read there, in last-good-roster.json, which only its own
+user can read. If the roster is invalid or can't be read, even at a start, it says so and goes by
+that one until the roster is mended. If the copy can't be written, it removes any older one and
+stops. Should it say that it couldn't remove that either, remove it yourself.
+
 | Exit code | Meaning |
 |-|-|
 | 0 | All went well |
 | 1 | With `--once`: someone didn't confirm, has no ride or wasn't told of a change. The last lines say who |
-| 2 | The command line, a setting or the roster is wrong |
+| 2 | The command line or a setting is wrong. Or the roster is, and for `run` there's no usable copy |
 | 3 | The state folder is in use, damaged or can't be written |
 
 ## The roster
@@ -63,6 +68,12 @@ once on each `id`, however often it's sent.
 
 A 400 or a 422 means that the request can never work. After any other failure it's sent again.
 
+If the service refuses a text to a driver who has confirmed, with a 400 or a 422, each passenger in
+that car whose driver or time isn't as planned is told to phone the driver and check. That warning is
+in all their calls and texts until the service takes a later text to the driver. A text that's still
+being offered brings no warning, and nor does one whose time runs out. So while a driver's text keeps
+failing in any other way, a passenger can be waiting for a driver who hasn't heard of them.
+
 When a call or a text is refused or given up on, standard error has its id and the last HTTP status,
 or says that no reply came. It never shows the token.
 
@@ -83,17 +94,25 @@ asleep. These then hold for every decision that the worker makes in it, in any o
   has been given up on or has the day off. A driver who has confirmed never loses a passenger.
 - No more calls are counted as in progress than the roster has lines. Until it's time to be at
   church, each round of starting calls goes on until no due call has a free line and a free phone.
+- A passenger, or anyone whose last call couldn't be placed, never gets a line ahead of a member who
+  could take it and has waited longer, or ahead of one of the other drivers who could.
 - Nobody's pickup is made earlier. A driver's confirmation never puts their departure back to more
   than 7 minutes after that call began, however late it's learned, unless they had been given up on.
 - A text is owed to whoever gets a new driver or time, to a driver whose passenger is new or has a
   new time, and to a driver who's given up on or comes back, and their passengers. If they're on a
   call at the time, one is also owed after that call.
+- A confirmed driver's refused text marks just those of their passengers for a warning whose driver
+  or time isn't as planned, and a text that's taken clears it. Either change owes them a text, as
+  above. That the warning's words are then in their calls and texts is only tested.
 - Each of those texts is offered to the service before the morning ends, unless its member has the
   day off, or it couldn't go out before the last car may arrive, or before midnight.
 - The final report has a problem in it just when someone who's coming is unconfirmed, has no ride,
   is still owed a text, or had their last text not taken.
 - Each call and text is addressed to its member's phone, and is saved as in progress before it's
   handed on to be sent. A morning is only begun afresh if no record of it was found.
+
+The worker only takes up a roster's text once the step that keeps a copy of it has succeeded. What
+that step writes or removes is only tested.
 
 ### Where the proofs stop
 - They take the reading of the roster's JSON, and the instant that a local time or a midnight stands
@@ -114,11 +133,15 @@ asleep. These then hold for every decision that the worker makes in it, in any o
 - Turning local times into instants, timing the routes and the calls, and the wording.
 - When a driver is given up on, and that a seat is found on a route that can be driven in time.
 - That a restarted worker finishes the morning that had begun, whatever the roster has become.
+- That a restart goes by the newest valid roster that was read, on generated nights of edits, slips,
+  power cuts and a full disk.
+- That each call or text which is refused or given up on is logged with its last status.
 - That the requests to the phone service match those decisions and have ids of their own, that its
   replies are read correctly, and that a call keeps its line until it has to be over.
 - That the last thing each member hears, by call or text, is the ride that they have. This is tried
   on generated mornings of eight members, with drawn rosters, answers, outages and power cuts, while
-  a fake service checks the earliest times, days off, attempt limits and lines.
+  a fake service checks the earliest times, days off, attempt limits and lines. With drivers' texts
+  refused too, it's checked that just the right passengers are left with a warning.
 - That the rules survive restarts, power cuts, a failing disk and a failing phone service. These
   are simulated, against a fake service. test/morning.py also kills the built program partway
   through a morning of 270 members. It has never been tried with a real provider.
