@@ -1,5 +1,13 @@
 # Notes
 
+## Open questions
+- Should `skip` drop a passenger whose number is rejected, or whose call's outcome is never learned?
+  Such a call is retried and logged like an unanswered one, but their phone may not have rung, or
+  they may have pressed 1. Rule 12 only allows it for a call that they left unanswered, so for now
+  they go missing and keep their stop.
+- Should a driver be told of a passenger whose calls can't be placed, or whose earliest time rules
+  out any call? Only a call that ends unanswered or snoozed makes someone missing, so for now not.
+
 ## Rules that must always hold
 1. Nobody is called before their chosen earliest time.
 2. Nobody is called on a day off.
@@ -13,6 +21,12 @@
 9. Someone whose last call couldn't be placed never gets a line ahead of a member who has waited
    longer and could take it.
 10. A restart goes by the newest valid roster that the worker had read, and never by an older one.
+11. Once someone has declined or been skipped, they're never rung again that morning, hold no seat
+    and are given no passenger, even after a restart.
+12. A passenger is only dropped if they declined, or chose `skip` and left a call unanswered with no
+    other due before their pickup.
+13. The last thing that a confirmed driver is told names just those of their passengers who are
+    missing as not confirmed.
 
 ## Other rules
 - The phone service is any that has README.md's HTTP interface. A real provider needs an adapter for
@@ -30,7 +44,8 @@
 - The last attempt says that it's the last, and offers no snooze. Nor does a call offer one that
   might not be over before `arrive_by`.
 - A call lasts at most 2 minutes. One that's known not to have rung uses no attempt, and is tried
-  again after 30 seconds. One whose number is rejected, or whose outcome is unknown, is unanswered.
+  again after 30 seconds. One whose number is rejected, or whose outcome is unknown, is unanswered,
+  except that it skips nobody. So someone whose decline is never reported can be rung again.
 - A call isn't offered to the service in the last 30 seconds of its 2 minutes, but is left to expire.
 - A driver is silent when they haven't confirmed, and their calls have run out or it's
   `silent_minutes` before it's time to leave. A snooze isn't a confirmation.
@@ -47,8 +62,23 @@
   each where the car is delayed least. So one who could have fit in another arrangement may miss out.
 - A detour never has anyone picked up earlier than they were told. The car arrives late instead, by
   up to `late_minutes`.
-- A passenger who never confirms keeps their seat, and may be given a spare one. Their driver isn't
-  told that they haven't confirmed. A snooze may run past a passenger's pickup.
+- Every call ends by offering 3 to decline. That uses an attempt, and is final for that morning
+  alone. Whoever declines gets one last text, after any that was already on its way.
+- A passenger who declines leaves their car at once, even a confirmed driver's, and nobody else's
+  time changes. The passengers of a driver who declines need seats at once, and are told as if the
+  driver were silent. If they had been told that already, they aren't told again.
+- A passenger goes missing when a call ends unanswered or snoozed, and no other is due before their
+  pickup. One that's due at the very moment of the pickup isn't before it. A passenger who needs a
+  seat goes by the pickup that they last had.
+- They stay missing until they confirm, decline or are skipped, even if their pickup is put back.
+  Meanwhile they keep their stop and any remaining calls, but aren't moved to another car.
+- With `if_missing` set to `skip`, a passenger who leaves such a call unanswered is treated as if
+  they had declined, even if a snooze had already made them missing. A snooze never skips anyone.
+- A driver's route is followed by who left that car by declining or being skipped, and then by who
+  in it is missing, each in the roster's order. A change to either list is texted, even if the car
+  has left. A silent driver only hears the lists on confirming, and one who has declined never does.
+- The summary counts those who declined apart, and declining isn't a problem, though a last text
+  that isn't taken is. Someone who was skipped is unconfirmed, but isn't reported as having no ride.
 - A car takes no new passenger in the last 2 minutes before it leaves, and a new pickup is at least
   2 minutes away. Someone who comes alone takes passengers only if listed as a carpool's driver.
 - A passenger with no seat is told to find their own way unless another text comes.
