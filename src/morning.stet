@@ -255,7 +255,7 @@ pub fn Morning.texts_until(self, area: Area) -> Moment {
   min(max(@latest_arrival(), @arrive_by + last_texts), area.end_of_day(@date))
 }
 
-pub fn Person.is_coming(self) -> Bool { not @wakeup.is_day_off }
+pub fn Person.is_expected(self) -> Bool { not @wakeup.is_day_off }
 pub fn Person.wake_at(self) -> Moment { @ride.pickup - 1m * @member.prep_minutes }
 
 // If the record has no plan, anyone who has been owed a text may have a new driver or time.
@@ -455,7 +455,7 @@ fn Morning.revise_car(edit self, driver: Size, delay: Duration) {
 
 // A driver who's on a call gets the chance to finish it.
 fn Morning.has_gone_silent(self, driver: Person, now: Moment) -> Bool {
-  if not driver.is_coming() or driver.wakeup.stage is not :asleep(_) { return false }
+  if not driver.is_expected() or driver.wakeup.stage is not :asleep(_) { return false }
   patience = if driver.wakeup.attempts.is_empty() { 0m } else { 1m * @policy.silent_minutes }
   @next_call(driver) is none or now >= driver.ride.pickup - patience
 }
@@ -484,7 +484,7 @@ pub fn Morning.needs_seat(self, person: Person) -> Bool {
   }
 
   person.ride.driver is some(driver)
-    and (@people[driver].is_silent or not @people[driver].is_coming())
+    and (@people[driver].is_silent or not @people[driver].is_expected())
 }
 
 // Returns whether this passenger's driver may not know of their ride.
@@ -538,7 +538,7 @@ pub fn Person.is_text_due(self, now: Moment) -> Bool {
     result == (@texts.sending is none)
   }
 
-  @texts.has_news and @texts.sending is none and @is_coming() and now >= @wakeup.earliest
+  @texts.has_news and @texts.sending is none and @is_expected() and now >= @wakeup.earliest
 }
 
 pub fn Morning.start_text(edit self, at: Size, body: Str, now: Moment) {

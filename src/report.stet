@@ -9,13 +9,13 @@ pub fn plan(morning: Morning, area: Area) -> Text {
   for at, person in morning.people {
     if person.ride.driver is not none { continue }
     passengers = morning.passengers_of(at)
-    if person.is_coming() {
+    if person.is_expected() {
       rows.push(
         plan_row(morning, area, person, if passengers.is_empty() { "alone" } else { "drives" })
       )
     }
 
-    ride = if person.is_coming() { "with {person.member.name}" } else { "needs a seat" }
+    ride = if person.is_expected() { "with {person.member.name}" } else { "needs a seat" }
     for passenger in passengers {
       rows.push(plan_row(morning, area, morning.people[passenger], ride))
     }
@@ -52,7 +52,7 @@ pub fn problems(morning: Morning) -> List<Text> {
 
   var lines = List<Text>()
   for person in morning.people {
-    if not person.is_coming() { continue }
+    if not person.is_expected() { continue }
     if not person.wakeup.is_awake() {
       calls = person.wakeup.attempts.size.with_noun("call", "calls")
       lines.push("{person.member.name} didn't confirm after {calls}")
@@ -68,7 +68,7 @@ pub fn problems(morning: Morning) -> List<Text> {
 }
 
 pub fn summary(morning: Morning) -> List<Text> {
-  coming = morning.people.count(person => person.is_coming())
+  coming = morning.people.count(person => person.is_expected())
   awake = morning.people.count(person => person.wakeup.is_awake())
   ["{morning.date}: {awake} of {coming} confirmed"] + problems(morning)
 }
