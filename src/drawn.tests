@@ -90,7 +90,9 @@ pub fn recorded_people(record: Str) -> List<Person> { json.decode<Record>(record
 
 pub fn is_stranded(people: [Person], person: Person) -> Bool {
   person.ride.driver is some(driver)
-    and (people[driver].is_silent or people[driver].wakeup.is_day_off)
+    and (people[driver].is_silent
+      or people[driver].wakeup.is_day_off
+      or people[driver].wakeup.stage is :declined)
 }
 
 // Returns the words that tell this member's ride. They're written out again here, and not taken
@@ -98,6 +100,10 @@ pub fn is_stranded(people: [Person], person: Person) -> Bool {
 pub fn ride_words(people: [Person], who: Size) -> Text {
   person = people[who]
   (is_english, pickup) = (person.member.language is :en, clock(person.ride.pickup))
+  if person.wakeup.has_dropped_out() {
+    return if is_english { "marked as not coming today" } else { "불참으로 처리되어" }
+  }
+
   if person.ride.driver is some(position) {
     name = people[position].member.name
     return match (is_english, is_stranded(people, person)) {
@@ -124,7 +130,7 @@ pub fn ride_words(people: [Person], who: Size) -> Text {
       if is_english { "{name} at {place} at {stop}" } else { "{stop} {place} {name} 님" }
     })
     .join(", ")
-  match (is_english, stops.is_empty(), person.ride.seats > 0) {
+  route = match (is_english, stops.is_empty(), person.ride.seats > 0) {
     (true, false, _) => "leave at {pickup}, and pick up {stops}."
     (false, false, _) => "{pickup}에 출발해 주세요. 탑승 순서: {stops}."
     (true, true, true) => "leave at {pickup}. You have no passengers."
@@ -132,6 +138,24 @@ pub fn ride_words(people: [Person], who: Size) -> Text {
     (true, true, false) => "leave at {pickup}."
     (false, true, false) => "{pickup}에 출발해 주세요."
   }
+
+  route + list_words(people, who)
+}
+
+// Returns the lists that follow this driver's route.
+fn list_words(people: [Person], who: Size) -> Text {
+  is_english = people[who].member.language is :en
+  title = if is_english { "" } else { " 님" }
+  gone = people
+    .filter(other => other.left_car == some(who))
+    .map(other => "{other.member.name}{title}")
+    .join(", ")
+  var words = ""
+  if not gone.is_empty() {
+    words.add(if is_english { " Not coming: {gone}." } else { " 불참: {gone}." })
+  }
+
+  words
 }
 
 pub fn warning_words(language: Language, driver: Member) -> Text {

@@ -17,7 +17,7 @@ fn example_wishes() -> List<Wishes> {
   ]
 }
 
-pub type Answer = confirmed | snoozed | unanswered
+pub type Answer = confirmed | snoozed | declined | unanswered
 pub data PlacedCall { who: Size, say: Text, started: Moment, ends: Moment, answer: Answer }
 pub data SentText { who: Size, body: Text, sent: Moment }
 
@@ -34,6 +34,7 @@ pub shared data FakePhone {
   call_length: Duration = 10s,
   calls: Map<Text, PlacedCall> = Map(),
   expired: Set<Text> = Set(),
+  declined: Set<Size> = Set(),  // The worker has been told that these members aren't coming.
   texts: Map<Text, SentText> = Map(),
   // The ids of each member's texts, in order, whether they were taken or refused.
   text_ids: Map<Size, List<Text>> = Map(),
@@ -66,7 +67,9 @@ fn FakePhone.recipient(self, request: PeerRequest) -> Size {
 fn FakePhone.call_status(edit self, request: PeerRequest) -> Text {
   id = request.text_at("id")
   if @calls.get(id) is some(call) {
-    return if request.at < call.ends { "calling" } else { call.answer.name }
+    if request.at < call.ends { return "calling" }
+    if call.answer is :declined { _ = @declined.add(call.who) }
+    return call.answer.name
   }
 
   end_by = time.parse(request.text_at("end_by")) else panic("end_by is a time")
@@ -76,7 +79,7 @@ fn FakePhone.call_status(edit self, request: PeerRequest) -> Text {
   who = @recipient(request)
   earlier = @calls_to(who)
   expect request.text_at("language") == if request.text_at("say").is_ascii() { "en" } else { "ko" }
-  expect earlier.size < @members[who].max_attempts
+  expect earlier.size < @members[who].max_attempts and not @declined.has(who)
   expect earlier.all(call => call.ends <= request.at)
   expect @calls.count((_, call) => request.at < call.ends) < @lines
 

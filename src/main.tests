@@ -108,6 +108,8 @@ test "a missing roster is reported" {
 // ## Calls
 
 const run_morning = "run roster.json --state state --once"
+const press_3 = "Press 3 if you're not coming today."
+const usual_keys = "Press 1 if you're up, or 2 to snooze. {press_3}"
 
 test "everyone is called once, at their own time" {
   with_roster(example, () => {
@@ -127,9 +129,8 @@ test "everyone is called once, at their own time" {
 
       """
     expect run_command(run_morning) == CommandResult { stdout: expected }
-    expect Peers.calls_to(grace).map(call => call.say) == [
-      "Good morning, Grace Choi. Park Jiho will pick you up at 05:15. Press 1 if you're up, or 2 to snooze.",
-    ]
+    expect Peers.calls_to(grace).map(call => call.say)
+      == ["Good morning, Grace Choi. Park Jiho will pick you up at 05:15. {usual_keys}"]
     expect Peers.calls_to(lee)[0].say.contains("Kim Minsu 님이 05:13에 모시러 갑니다.")
     expect Peers.calls_to(kim)[0].say
       .contains("Please leave at 05:07, and pick up Lee Soonja at Oak Street at 05:13.")
@@ -143,7 +144,8 @@ test "snoozes and retries go on until a confirmation or the limit" {
     result = run_command(run_morning)
     expect Peers.times(lee) == ["04:33", "04:38", "04:41"]
     expect Peers.times(grace) == ["04:50", "04:55"]
-    expect Peers.calls_to(grace)[1].say.contains("This is your last call.")
+    expect Peers.calls_to(grace)[1].say
+      .ends_with("This is your last call. Press 1 if you're up. {press_3}")
     expect result.exit_code == 1
     expect result.stdout.ends_with("4 of 5 confirmed\nGrace Choi didn't confirm after 2 calls\n")
   })
@@ -157,8 +159,8 @@ test "a snooze that would outlast the calls isn't offered" {
     _ = run_command(run_morning)
     expect Peers.times(jung) == ["05:00", "05:03"]  // Calls stop at 05:25.
     expect Peers.calls_to(jung).map(call => call.say) == [
-      "Good morning, Jung Hana. Please leave at 05:15. Press 1 if you're up, or 2 to snooze.",
-      "Good morning, Jung Hana. Please leave at 05:15. Press 1 if you're up.",
+      "Good morning, Jung Hana. Please leave at 05:15. {usual_keys}",
+      "Good morning, Jung Hana. Please leave at 05:15. Press 1 if you're up. {press_3}",
     ]
   })
 }
@@ -432,9 +434,8 @@ test "a passenger is warned when their new driver's text is refused" {
     expect Peers.texts_to(lee) == [lee_moved, lee_warned]
     expect result.stderr
       == "the phone service rejected the text \"2027-03-01/Park Jiho/text-1\": last HTTP status 400\n"
-    expect Peers.heard_by(grace).map(told => told.1) == [
-      "Good morning, Grace Choi. Park Jiho will pick you up at 05:15. Press 1 if you're up, or 2 to snooze.",
-    ]
+    expect Peers.heard_by(grace).map(told => told.1)
+      == ["Good morning, Grace Choi. Park Jiho will pick you up at 05:15. {usual_keys}"]
     expect result.exit_code == 1
     expect result.stdout.ends_with(
       "after 3 calls\nPark Jiho wasn't told of a change to their ride\n"
@@ -454,8 +455,99 @@ test "a call has the warning after the ride, even if the power has failed since 
       + "We couldn't text Kim Minsu about this, so please phone +12135550101 to check."
     expect Peers.heard_by(grace).map(told => told.1) == [
       "Dawn prayer update for Grace Choi: {ride}",
-      "Good morning, Grace Choi. {ride} Press 1 if you're up, or 2 to snooze.",
+      "Good morning, Grace Choi. {ride} {usual_keys}",
     ]
+  })
+}
+
+// ## Declining
+
+const canceled = "You're marked as not coming today, so we've canceled your calls and any ride."
+
+const lee_canceled =
+  "[새벽기도] Lee Soonja 님, 오늘은 불참으로 처리되어 모닝콜과 차량 배정을 취소했습니다."
+
+test "a passenger who declines gets one text and no other call, and leaves their car" {
+  Peers.answers[lee] = [:declined]
+  with_roster(example, () => {
+    result = run_command(run_morning)
+    expect result.stdout.contains("04:33 Lee Soonja isn't coming\n")
+    expect Peers.times(lee) == ["04:33"] and Peers.texts_to(lee) == [lee_canceled]
+    expect Peers.calls_to(lee)[0].say.ends_with("눌러 주세요. 오늘 못 오시면 3번을 눌러 주세요.")
+
+    route = "Please leave at 05:07. You have no passengers. Not coming: Lee Soonja."
+    expect Peers.calls_to(kim).map(call => call.say)
+      == ["Good morning, Kim Minsu. {route} {usual_keys}"]
+    expect Peers.texts_to(kim) == ["Dawn prayer update for Kim Minsu: {route}"]
+    expect result.stdout.ends_with("2027-03-01: 4 of 4 confirmed, 1 not coming\n")
+    expect result.exit_code == 0
+  })
+}
+
+test "a declining driver's passenger takes the seat that another gives up" {
+  Peers.answers[kim] = [:declined]
+  Peers.answers[grace] = [:declined]
+  with_roster(example_with(`"seats": 2`, `"seats": 1`), () => {
+    result = run_command(run_morning)
+    [looking, moved] = Peers.texts_to(lee) else { panic("Lee gets two texts") }
+    expect looking.contains("다른 자리를 찾고 있습니다") and moved == lee_moved
+    expect result.stdout.contains("04:42 texted Lee Soonja\n")
+    expect result.stdout.contains("04:50 Lee Soonja now rides with Park Jiho, at 05:20\n")
+    expect Peers.texts_to(kim) == ["Dawn prayer update for Kim Minsu: {canceled}"]
+    expect Peers.texts_to(park) == [
+      "Dawn prayer update for Park Jiho: Please leave at 05:07, and pick up "
+        + "Lee Soonja at Oak Street at 05:20. Not coming: Grace Choi.",
+    ]
+    expect result.stdout.ends_with("2027-03-01: 3 of 3 confirmed, 2 not coming\n")
+    expect result.exit_code == 0 and not result.stdout.contains("silent")
+  })
+}
+
+test "a silent driver only hears who isn't coming on confirming, and one who declines never does" {
+  answer = each(Answer.confirmed, Answer.declined)
+  Peers.answers[park] = [:snoozed, answer]
+  Peers.answers[grace] = [:snoozed, :declined]
+  source = example_with(`"lines": 2,`, `"lines": 2, "policy": {"snooze_minutes": 12},`)
+    .replace(`"earliest": "04:30"`, `"earliest": "04:52"`)
+    .replace(`"seats": 3`, `"seats": 1`)
+  with_roster(source, () => {
+    // Park is given up on at 04:57, Grace declines at 05:02, and he's called again at 05:04.
+    _ = run_command(run_morning)
+    [silent, last] = Peers.texts_to(park) else { panic("Park gets two texts") }
+    expect silent.ends_with("finding your passengers other seats.")
+    expect not Peers.calls_to(park).any(call => call.say.contains("Not coming"))
+    expect last.ends_with(if answer is :confirmed { "Not coming: Grace Choi." } else { canceled })
+  })
+}
+
+test "a last text that isn't taken is reported" {
+  Peers.answers[jung] = [:declined]
+  Peers.refusals[jung] = [true]
+  with_roster(example, () => {
+    result = run_command(run_morning)
+    expect result.exit_code == 1
+    expect result.stdout.ends_with(
+      "1 not coming\nJung Hana wasn't told of a change to their ride\n"
+    )
+  })
+}
+
+test "declining outlasts a restart, but not the morning" {
+  Peers.answers[lee] = [:declined]
+  with_roster(example, () => {
+    _ = start_command(run_morning)
+    wait(4m)
+    black_out(1m)
+    expect run_command(run_morning).stdout.ends_with("4 of 4 confirmed, 1 not coming\n")
+    expect Peers.times(lee) == ["04:33"] and Peers.texts_to(lee) == [lee_canceled]
+
+    Peers.calls = Map()
+    Peers.answers = Map()
+    Peers.declined = Set()
+    Peers.days_passed = 1
+    move_clock(23h + 28m)
+    expect run_command(run_morning).stdout.ends_with("2027-03-02: 4 of 4 confirmed\n")
+    expect Peers.times(lee) == ["04:33"]
   })
 }
 
@@ -952,6 +1044,14 @@ test "the last that each member hears is the ride that they have" (
       not has_confirmed or not mishaps.is_empty()
     }
 
+    // The same goes for declining, which leaves them no seat.
+    has_declined = Peers.calls_to(who).any(call => call.answer is :declined)
+    expect if person.wakeup.has_declined() {
+      has_declined and person.ride.driver is none
+    } else {
+      not has_declined or not mishaps.is_empty()
+    }
+
     // Nobody hears of a new driver before that driver has confirmed.
     if person.ride.driver is some(driver) and driver != planned[who].ride.driver {
       confirmed = Peers.calls_to(driver).first_where(call => call.answer is :confirmed)
@@ -960,7 +1060,8 @@ test "the last that each member hears is the ride that they have" (
     }
   }
 
-  coming = people.filter(person => not person.wakeup.is_day_off)
+  coming =
+    people.filter(person => not person.wakeup.is_day_off and not person.wakeup.has_declined())
   is_all_well = coming.all(person => person.wakeup.is_awake() and not is_stranded(people, person))
   expect exit_code == if is_all_well { 0 } else { 1 }
 
@@ -990,10 +1091,16 @@ test "a passenger is left with a warning just if their driver may not know of th
       } else {
         expect last.contains(ride_words(people, who)) and not has_warning(last)
       }
+    } else if person.wakeup.has_dropped_out() {
+      expect not heard.last_items(1).any(words => has_warning(words))
     } else {
       expect not heard.any(words => has_warning(words))
     }
   }
+}
+
+fn is_count(line: Str) -> Bool {
+  line.ends_with(" confirmed") or line.ends_with(" not coming")
 }
 
 type RosterEdit = unchanged | earlier_arrival | other_zone | nobody_coming | cut_short
@@ -1029,9 +1136,7 @@ test "a morning that has begun is seen through by a worker that's back while a c
     black_out(since_04_45 - 10s - 6m * runs_for.value)
     second = start_command(run_morning)
     for _ in 0..4 { wait(7m) }
-    expect second.stdout()
-      .lines()
-      .any(line => line.starts_with("2027-03-01: ") and line.ends_with(" confirmed"))
+    expect second.stdout().lines().any(line => line.starts_with("2027-03-01: ") and is_count(line))
 
     people = recorded_people(read_file("state/2027-03-01.json") else panic("it was there"))
     for who, person in people {

@@ -26,6 +26,7 @@ pub data Person {
   wakeup: Wakeup,
   ride: Ride,
   planned: Ride? = none,  // The ride that the morning began with. Older records don't have it.
+  left_car: Size? = none,  // The driver whose car they were in when they dropped out.
   is_silent: Bool = false,  // This driver has been given up on, until they confirm.
   is_call_outdated: Bool = false,  // The ride has changed since the call in progress was started.
   is_out_of_reach: Bool = false,  // A text was refused after they confirmed, and none taken since.
@@ -71,6 +72,10 @@ pub type Morning {
       person.ride.seats > 0 and person.wakeup.stage is not :awake(_)
     }
   }
+  // Someone who has dropped out holds no seat.
+  claim every person in @people {
+    if person.wakeup.has_dropped_out() { person.ride.driver is none }
+  }
   // What the group and each member asked for stays as it was, and so does the plan.
   claim every method {
     was = old self
@@ -89,25 +94,52 @@ pub type Morning {
     every at, was in (old self).people {
       now = @people[at].ride.driver
       now == was.ride.driver
+        or @people[at].wakeup.has_dropped_out()
         or ((old self).needs_seat(was)
           and now is some(driver)
           and @people[driver].wakeup.stage is :awake(_))
     }
   }
-  // Someone who has confirmed stays awake, and never loses a passenger.
+  // Someone who has confirmed stays awake, and only loses a passenger who drops out.
   claim every method {
     every at, was in (old self).people {
       (was.wakeup.stage is not :awake(_) or @people[at].wakeup == was.wakeup)
         and if was.ride.driver is some(driver)
             and (old self).people[driver].wakeup.stage is :awake(_) {
-              @people[at].ride.driver == some(driver)
+              @people[at].ride.driver == some(driver) or @people[at].wakeup.has_dropped_out()
             }
+    }
+  }
+  // Someone who has dropped out is never rung again, and is given no passenger.
+  claim every method {
+    every at, was in (old self).people {
+      if was.wakeup.has_dropped_out() {
+        @people[at].wakeup == was.wakeup and every other, passenger in @people {
+          passenger.ride.driver != some(at) or (old self).people[other].ride.driver == some(at)
+        }
+      }
     }
   }
   // Whoever's ride changes is owed a text, and any call that they're on is out of date.
   claim every method {
     every at in 0..@people.size {
       if has_new_ride((old self).people, @people, at) { is_owed_news(@people[at]) }
+    }
+  }
+  // So is a driver who's being counted on, when there's news of a passenger.
+  claim every method {
+    every at, was in (old self).people {
+      if was.ride.driver is some(driver) and @people[driver].can_drive() {
+        @people[at].wakeup.has_dropped_out() == was.wakeup.has_dropped_out()
+          or is_owed_news(@people[driver])
+      }
+    }
+  }
+  // Whoever drops out is listed for the car that they were in, and nobody else is.
+  claim every method {
+    every at, was in (old self).people {
+      has_just_left = @people[at].wakeup.has_dropped_out() and not was.wakeup.has_dropped_out()
+      @people[at].left_car == if has_just_left { was.ride.driver } else { was.left_car }
     }
   }
   // An outdated call is followed by a text, so that it's never the last that someone hears.
@@ -133,11 +165,12 @@ pub type Morning {
   claim every method except [end_text] {
     every at, was in (old self).people { @people[at].is_out_of_reach == was.is_out_of_reach }
   }
-  // Only the outcome of a call makes someone count as awake, or gives back an attempt.
+  // Only the outcome of a call makes someone count as awake, drops them or gives back an attempt.
   claim every method except [end_call] {
     every at, was in (old self).people {
       now = @people[at].wakeup
       (now.stage is :awake(_)) == (was.wakeup.stage is :awake(_))
+        and now.has_dropped_out() == was.wakeup.has_dropped_out()
         and now.attempts.size >= was.wakeup.attempts.size
     }
   }
@@ -168,16 +201,18 @@ pub spec fn carries_on(before: [Person], after: [Person]) -> Bool {
 }
 
 // Someone's ride has changed if they have a new driver or time, if they or their driver have been
-// given up on or have come back, if a warning about their driver begins or ends, or if one of their
-// passengers is new or has a new time.
+// given up on, have come back or have dropped out, if a warning about their driver begins or ends,
+// or if one of their passengers is new or has a new time.
 spec fn has_new_ride(before: [Person], after: [Person], at: Int) -> Bool {
   before.size == after.size and 0 <= at < after.size and {
     (was, now) = (before[at], after[at])
     now.ride != was.ride
       or now.is_silent != was.is_silent
+      or now.wakeup.has_dropped_out() != was.wakeup.has_dropped_out()
       or (now.ride.driver is some(driver)
         and driver < after.size
         and (after[driver].is_silent != before[driver].is_silent
+          or after[driver].can_drive() != before[driver].can_drive()
           or (now.is_off_plan()
             and after[driver].is_out_of_reach != before[driver].is_out_of_reach)))
       or any other, passenger in after {
@@ -258,6 +293,11 @@ pub fn Morning.texts_until(self, area: Area) -> Moment {
 pub fn Person.is_expected(self) -> Bool { not @wakeup.is_day_off }
 pub fn Person.wake_at(self) -> Moment { @ride.pickup - 1m * @member.prep_minutes }
 
+// Returns whether this driver is still being counted on.
+fn Person.can_drive(self) -> Bool {
+  @is_expected() and not @is_silent and not @wakeup.has_dropped_out()
+}
+
 // If the record has no plan, anyone who has been owed a text may have a new driver or time.
 fn Person.is_off_plan(self) -> Bool {
   planned = @planned else return @texts.has_news or @texts.started > 0
@@ -269,6 +309,12 @@ fn Person.is_off_plan(self) -> Bool {
 fn Person.note_new_ride(edit self) {
   @texts.has_news = true
   if @wakeup.is_on_call() { @is_call_outdated = true }
+}
+
+// Gives up any seat, and owes this person their last text.
+fn Person.drop_out(edit self) {
+  @left_car = @ride.driver.take()
+  @note_new_ride()
 }
 
 pub fn positions_where(people: [Person], matches: fn(Person) -> Bool) -> List<Size> {
@@ -383,6 +429,7 @@ pub fn Morning.start_call(edit self, now: Moment) -> Size? {
 
 pub fn Morning.end_call(edit self, at: Size, outcome: Outcome, now: Moment) {
   claim (@people[at].wakeup.stage is :awake(_)) == (outcome is :confirmed)
+  claim (@people[at].wakeup.stage is :declined) == (outcome is :declined)
   claim @people[at].wakeup.was_not_placed == (outcome is :not_placed)
   claim @people[at].wakeup.attempts.size >= (old self).people[at].wakeup.attempts.size - 1
   claim every other, was in (old self).people {
@@ -394,6 +441,11 @@ pub fn Morning.end_call(edit self, at: Size, outcome: Outcome, now: Moment) {
   // Whoever takes a snooze that they were offered has another call coming.
   claim if outcome is :snoozed and (old self).can_snooze((old self).people[at]) {
     @next_call(@people[at]) is not none
+  }
+
+  // Only a driver's confirmation changes anyone's time, so nobody's does when someone drops out.
+  claim if outcome is not :confirmed or @people[at].ride.seats == 0 {
+    every other, was in (old self).people { @people[other].ride.pickup == was.ride.pickup }
   }
 
   // However late the outcome is learned, it delays no call, and no car that's being counted on, by
@@ -408,7 +460,7 @@ pub fn Morning.end_call(edit self, at: Size, outcome: Outcome, now: Moment) {
 
   pause = match outcome {
     :snoozed => 1m * @policy.snooze_minutes
-    :unanswered | :confirmed => 1m * @policy.retry_minutes
+    :unanswered | :confirmed | :declined => 1m * @policy.retry_minutes
     :not_placed => redial_pause
   }
 
@@ -417,7 +469,16 @@ pub fn Morning.end_call(edit self, at: Size, outcome: Outcome, now: Moment) {
   ended = min(now, started + longest_call)
   @people[at].wakeup.end_call(outcome, ended, pause)
   if replace(edit @people[at].is_call_outdated, false) { @people[at].texts.has_news = true }
-  if outcome is not :confirmed or @people[at].ride.seats == 0 { return }
+  if outcome is :declined { @people[at].drop_out() }
+  if @people[at].left_car is some(driver) and @people[driver].can_drive() {
+    @people[driver].note_new_ride()
+  }
+
+  if @people[at].ride.seats == 0 { return }
+
+  // A silent driver's passengers have already been told that they need seats.
+  if outcome is :declined and not @people[at].is_silent { @revise_car(at, 0m) }
+  if outcome is not :confirmed { return }
 
   // A driver who had been given up on keeps the passengers who haven't been moved. If it's too late
   // to leave on time, the whole car is put back. Such a driver only now hears when to leave, while
@@ -480,11 +541,11 @@ pub fn Morning.give_up_on_drivers(edit self, now: Moment) -> List<Size> {
 
 pub fn Morning.needs_seat(self, person: Person) -> Bool {
   claim result == any driver, other in @people {
-    person.ride.driver == some(driver) and (other.is_silent or other.wakeup.is_day_off)
+    person.ride.driver == some(driver)
+      and (other.is_silent or other.wakeup.is_day_off or other.wakeup.has_dropped_out())
   }
 
-  person.ride.driver is some(driver)
-    and (@people[driver].is_silent or not @people[driver].is_expected())
+  person.ride.driver is some(driver) and not @people[driver].can_drive()
 }
 
 // Returns whether this passenger's driver may not know of their ride.

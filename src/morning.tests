@@ -184,3 +184,27 @@ test "a moved passenger is warned in a morning that was recorded without its pla
   _ = morning.send_texts(to_park: :refused)
   expect morning.warned() == [lee] and morning.send_texts(to_park: :refused) == [lee]
 }
+
+// ## Declining
+
+test "a passenger who declines frees their seat, and nobody's time changes" {
+  var morning = monday(example_with(`["Lee Soonja"]`, `["Lee Soonja", "Jung Hana"]`))
+  pickups = morning.people.map(person => person.ride.pickup)
+  morning.ring(kim, "04:42", :confirmed)
+  morning.ring(lee, "04:42", :declined)
+  expect morning.passengers_of(kim) == [jung]
+  expect morning.people.map(person => person.ride.pickup) == pickups
+}
+
+test "a declining driver's passengers are told that they need seats, unless they know" {
+  is_silent = each(false, true)
+  var morning = monday(example)
+  morning.ring(kim, "04:42", :snoozed)
+  if is_silent { expect morning.give_up_on_drivers(at("04:57")) == [kim] }
+  _ = morning.send_texts(to_park: :taken)
+
+  morning.ring(kim, "04:57", :declined)
+  expect morning.needs_seat(morning.people[lee]) and not morning.can_take_passenger(kim)
+  expect morning.give_up_on_drivers(at("04:57")).is_empty()
+  expect morning.send_texts(to_park: :taken) == if is_silent { [kim] } else { [kim, lee] }
+}

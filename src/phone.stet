@@ -28,7 +28,7 @@ Call is Json
 // The service sends one text for each id, however often it's asked.
 pub data Message is Json { id: Text, to: Text, body: Text }
 
-type Status = calling | confirmed | snoozed | unanswered | expired
+type Status = calling | confirmed | snoozed | declined | unanswered | expired
 data Progress is Json { status: Status }
 
 type Reply =
@@ -70,9 +70,10 @@ pub fn Phone.ring(self, call: Call, was_sent: Bool) -> Outcome {
         and (left >= shortest_call or left <= 0s))
   }
 
-  // Only the service can say that someone is up, or has snoozed.
+  // Only the service can say that someone is up, has snoozed or isn't coming.
   claim (result is :confirmed) == Phone.ask returned :status(:confirmed)
   claim (result is :snoozed) == Phone.ask returned :status(:snoozed)
+  claim (result is :declined) == Phone.ask returned :status(:declined)
 
   // An attempt is only given back if the phone can't have rung.
   claim if result is :not_placed {
@@ -96,6 +97,7 @@ pub fn Phone.ring(self, call: Call, was_sent: Bool) -> Outcome {
     match @ask(call, edit replies) {
       :status(:confirmed) => return :confirmed
       :status(:snoozed) => return :snoozed
+      :status(:declined) => return :declined
       :status(:unanswered) => return :unanswered
       :status(:expired) => return :not_placed
       :status(:calling) => {

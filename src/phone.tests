@@ -16,6 +16,7 @@ test "a call is followed until it ends" {
   (word, outcome) = each(
     ("confirmed", Outcome.confirmed),
     ("snoozed", Outcome.snoozed),
+    ("declined", Outcome.declined),
     ("unanswered", Outcome.unanswered),
     ("expired", Outcome.not_placed),
   )

@@ -44,7 +44,7 @@ fn plan_row(morning: Morning, area: Area, person: Person, ride: Str) -> List<Tex
 pub fn problems(morning: Morning) -> List<Text> {
   claim result.is_empty() == every person in morning.people {
     person.wakeup.is_day_off
-      or (person.wakeup.stage is :awake(_)
+      or (person.wakeup.stage is :awake(_) | :declined
         and not morning.needs_seat(person)
         and not person.texts.has_news
         and not person.texts.was_lost)
@@ -53,7 +53,7 @@ pub fn problems(morning: Morning) -> List<Text> {
   var lines = List<Text>()
   for person in morning.people {
     if not person.is_expected() { continue }
-    if not person.wakeup.is_awake() {
+    if not person.wakeup.is_awake() and not person.wakeup.has_declined() {
       calls = person.wakeup.attempts.size.with_noun("call", "calls")
       lines.push("{person.member.name} didn't confirm after {calls}")
     }
@@ -68,7 +68,9 @@ pub fn problems(morning: Morning) -> List<Text> {
 }
 
 pub fn summary(morning: Morning) -> List<Text> {
-  coming = morning.people.count(person => person.is_expected())
+  declined = morning.people.count(person => person.wakeup.has_declined())
+  coming = morning.people.count(person => person.is_expected()) - declined
   awake = morning.people.count(person => person.wakeup.is_awake())
-  ["{morning.date}: {awake} of {coming} confirmed"] + problems(morning)
+  not_coming = if declined > 0 { ", {declined} not coming" } else { "" }
+  ["{morning.date}: {awake} of {coming} confirmed{not_coming}"] + problems(morning)
 }

@@ -1,4 +1,4 @@
-// Finds spare seats for the passengers whose driver is silent or has the day off.
+// Finds spare seats for the passengers whose driver is silent, has declined or has the day off.
 import ./area { Area, church }
 import ./morning { Detour, Morning, Person, carries_on, positions_where }
 

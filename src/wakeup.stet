@@ -8,9 +8,10 @@ pub type Stage =
   | asleep(next_call: Moment)  // A snooze or a retry puts the next call off until then.
   | on_call(since: Moment)
   | awake(since: Moment)
+  | declined
 
 // How a call ended. `not_placed` means that the phone is known not to have rung.
-pub type Outcome = confirmed | snoozed | unanswered | not_placed
+pub type Outcome = confirmed | snoozed | declined | unanswered | not_placed
 
 pub type Wakeup {
   pub readonly earliest: Moment,
@@ -46,6 +47,8 @@ pub fn Wakeup.new(earliest: Moment, is_day_off: Bool, max_attempts: Int) -> Wake
 
 pub fn Wakeup.is_awake(self) -> Bool { @stage is :awake(_) }
 pub fn Wakeup.is_on_call(self) -> Bool { @stage is :on_call(_) }
+pub fn Wakeup.has_declined(self) -> Bool { @stage is :declined }
+pub fn Wakeup.has_dropped_out(self) -> Bool { @stage is :declined }
 pub fn Wakeup.has_attempts_left(self) -> Bool { not @is_day_off and @attempts.size < @max_attempts }
 
 // Returns when to call someone who should be up at `wake_at`, or none if no call is to be started.
@@ -80,11 +83,17 @@ pub fn Wakeup.start_call(edit self, now: Moment) {
 pub fn Wakeup.end_call(edit self, outcome: Outcome, now: Moment, pause: Duration) {
   require @stage is :on_call(_)
   claim @is_awake() == (outcome is :confirmed)
+  claim (@stage is :declined) == (outcome is :declined)
   claim if outcome is not :not_placed { @attempts == old @attempts }
   claim @attempts.size >= (old @attempts).size - 1
   claim @was_not_placed == (@attempts.size < (old @attempts).size)
 
-  @stage = if outcome is :confirmed { :awake(now) } else { :asleep(now + pause) }
+  @stage = match outcome {
+    :confirmed => :awake(now)
+    :declined => :declined
+    :snoozed | :unanswered | :not_placed => :asleep(now + pause)
+  }
+
   @was_not_placed = outcome is :not_placed
   if @was_not_placed { _ = @attempts.pop() }
 }

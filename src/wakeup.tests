@@ -38,3 +38,10 @@ test "a call that wasn't placed doesn't use an attempt" {
   wakeup.ring(6, :unanswered)
   expect wakeup.attempts == [minute(6)] and wakeup.calls_started == 2
 }
+
+test "declining uses an attempt, and ends the calls" {
+  var wakeup = Wakeup(minute(0), false, 3)
+  wakeup.ring(0, :declined)
+  expect wakeup.attempts == [minute(0)] and wakeup.next_call(minute(0)) is none
+  expect wakeup.has_declined() and not wakeup.is_awake()
+}

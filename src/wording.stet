@@ -12,8 +12,8 @@ pub fn call_script(morning: Morning, area: Area, at: Size) -> Text {
     is_last: not person.wakeup.has_attempts_left(),
   )
   match person.member.language {
-    :en => "Good morning, {name}. {ride} {keys}"
-    :ko => "{name} 님, 새벽기도 모닝콜입니다. {ride} {keys}"
+    :en => "Good morning, {name}. {ride} {keys} Press 3 if you're not coming today."
+    :ko => "{name} 님, 새벽기도 모닝콜입니다. {ride} {keys} 오늘 못 오시면 3번을 눌러 주세요."
   }
 }
 
@@ -36,6 +36,7 @@ pub fn text_body(morning: Morning, area: Area, at: Size) -> Text {
 
 fn describe_ride(morning: Morning, area: Area, at: Size) -> Text {
   person = morning.people[at]
+  if person.wakeup.has_dropped_out() { return farewell(person.member.language) }
   driver = person.ride.driver else return describe_route(morning, area, at)
   (name, clock) = (morning.people[driver].member.name, area.clock(person.ride.pickup))
   ride = match (person.member.language, morning.needs_seat(person)) {
@@ -49,6 +50,11 @@ fn describe_ride(morning: Morning, area: Area, at: Size) -> Text {
 
   if not morning.needs_warning(person) { return ride }
   "{ride} {warning_about(morning.people[driver].member, person.member.language)}"
+}
+
+table farewell(language: Language) -> Str {
+  :en => "You're marked as not coming today, so we've canceled your calls and any ride."
+  :ko => "오늘은 불참으로 처리되어 모닝콜과 차량 배정을 취소했습니다."
 }
 
 fn warning_about(driver: Member, language: Language) -> Text {
@@ -74,13 +80,37 @@ fn describe_route(morning: Morning, area: Area, at: Size) -> Text {
   stops = morning.passengers_of(at)
     .map(passenger => describe_stop(area, morning.people[passenger], language))
     .join(", ")
-  match language {
+  route = match language {
     :en if not stops.is_empty() => "Please leave at {clock}, and pick up {stops}."
     :en if driver.ride.seats > 0 => "Please leave at {clock}. You have no passengers."
     :en => "Please leave at {clock}."
     :ko if not stops.is_empty() => "{clock}에 출발해 주세요. 탑승 순서: {stops}."
     :ko if driver.ride.seats > 0 => "{clock}에 출발해 주세요. 동승자는 없습니다."
     :ko => "{clock}에 출발해 주세요."
+  }
+
+  route + describe_absences(morning, at, language)
+}
+
+// Returns the lists that follow a driver's route, each after a space.
+fn describe_absences(morning: Morning, driver: Size, language: Language) -> Text {
+  not_coming = morning.people
+    .filter(person => person.left_car == some(driver))
+    .map(person => address(person.member, language))
+  match language {
+    :en => listed("Not coming", not_coming)
+    :ko => listed("불참", not_coming)
+  }
+}
+
+fn listed(heading: Str, names: [Text]) -> Text {
+  if names.is_empty() { "" } else { " {heading}: {names.join(", ")}." }
+}
+
+fn address(member: Member, language: Language) -> Text {
+  match language {
+    :en => member.name
+    :ko => "{member.name} 님"
   }
 }
 

@@ -236,6 +236,7 @@ fn apply(edit morning: Morning, area: Area, event: Event, now: Moment) {
 table outcome_words(outcome: Outcome) -> Str {
   :confirmed  => "is up"
   :snoozed    => "snoozed"
+  :declined   => "isn't coming"
   :unanswered => "didn't answer"
   :not_placed => "couldn't be called"
 }
