@@ -150,9 +150,17 @@ fn list_words(people: [Person], who: Size) -> Text {
     .filter(other => other.left_car == some(who))
     .map(other => "{other.member.name}{title}")
     .join(", ")
+  missing = people
+    .filter(other => other.is_missing and other.ride.driver == some(who))
+    .map(other => "{other.member.name}{title} ({other.member.phone})")
+    .join(", ")
   var words = ""
   if not gone.is_empty() {
     words.add(if is_english { " Not coming: {gone}." } else { " 불참: {gone}." })
+  }
+
+  if not missing.is_empty() {
+    words.add(if is_english { " Not confirmed: {missing}." } else { " 기상 미확인: {missing}." })
   }
 
   words

@@ -551,6 +551,74 @@ test "declining outlasts a restart, but not the morning" {
   })
 }
 
+// ## Missing passengers
+
+const to_park = "Dawn prayer update for Park Jiho: Please leave at 05:07"
+const fetch_grace = "{to_park}, and pick up Grace Choi at Pine Hill at 05:15."
+const grace_missing = "{fetch_grace} Not confirmed: Grace Choi (+12135550104)."
+const grace_unconfirmed = "2027-03-01: 4 of 5 confirmed\nGrace Choi didn't confirm after 2 calls\n"
+
+fn with_slow_retries() -> List<u8> {
+  example_with(`"lines": 2,`, `"lines": 2, "policy": {"retry_minutes": 30},`)
+}
+
+test "a driver is told of a passenger who misses their last call before the pickup" {
+  Peers.answers[grace] = never_answers
+  with_roster(example, () => {
+    result = run_command(run_morning)
+    expect Peers.times(grace) == ["04:50", "04:53"] and Peers.texts_to(park) == [grace_missing]
+    expect result.stdout.contains("04:53 Grace Choi didn't answer\n04:53 texted Park Jiho\n")
+    expect result.exit_code == 1 and result.stdout.ends_with(grace_unconfirmed)
+  })
+}
+
+test "a missing passenger is still called, and their driver is told the answer on the road" {
+  (answer, news) = each(
+    (Answer.confirmed, fetch_grace),
+    (Answer.declined, "{to_park}. You have no passengers. Not coming: Grace Choi."),
+  )
+  Peers.answers[grace] = [:unanswered, answer]
+  with_roster(with_slow_retries(), () => {
+    result = run_command(run_morning)
+    expect Peers.times(grace) == ["04:50", "05:20"] and result.exit_code == 0
+    expect result.stdout.contains("04:50 texted Park Jiho\n")
+    expect Peers.texts_to(park) == [grace_missing, news]
+  })
+}
+
+test "a missing passenger isn't moved" {
+  Peers.answers[lee] = never_answers + [:unanswered]
+  Peers.answers[kim] = never_answers
+  with_roster(example, () => {
+    expect run_command(run_morning).stdout.contains("Lee Soonja has no ride\n")
+    expect Peers.texts_to(park).is_empty()
+  })
+}
+
+test "a driver's lists are in their own language, and in the roster's order" {
+  (language, lists) = each(
+    (
+      "en",
+      ". Not coming: Kim Minsu, Jung Hana. "
+        + "Not confirmed: Lee Soonja (+12135550102), Grace Choi (+12135550104).",
+    ),
+    (
+      "ko",
+      ". 불참: Kim Minsu 님, Jung Hana 님. "
+        + "기상 미확인: Lee Soonja 님 (+12135550102), Grace Choi 님 (+12135550104).",
+    ),
+  )
+  for who in [kim, jung] { Peers.answers[who] = [:declined] }
+  for who in [lee, grace] { Peers.answers[who] = never_answers + [:unanswered] }
+  var listed = roster.parse(example_with(`"04:30",`, `"04:30", "language": "` + language + `",`))
+  passengers: List<roster.Name> = ["Jung Hana", "Grace Choi", "Lee Soonja", "Kim Minsu"]
+  listed.carpools = [roster.Carpool { driver: "Park Jiho", seats: 4, passengers }]
+  with_roster(json.encode(listed), () => {
+    _ = run_command(run_morning)
+    expect Peers.texts_to(park).last() is some(text) and text.ends_with(lists)
+  })
+}
+
 // ## Night after night
 
 test "no id is used on two mornings, since the service would act on it only once" {

@@ -27,6 +27,7 @@ pub data Person {
   ride: Ride,
   planned: Ride? = none,  // The ride that the morning began with. Older records don't have it.
   left_car: Size? = none,  // The driver whose car they were in when they dropped out.
+  is_missing: Bool = false,  // This passenger's calls didn't wake them in time for their pickup.
   is_silent: Bool = false,  // This driver has been given up on, until they confirm.
   is_call_outdated: Bool = false,  // The ride has changed since the call in progress was started.
   is_out_of_reach: Bool = false,  // A text was refused after they confirmed, and none taken since.
@@ -76,6 +77,12 @@ pub type Morning {
   claim every person in @people {
     if person.wakeup.has_dropped_out() { person.ride.driver is none }
   }
+  // Only a passenger who hasn't confirmed can be missing.
+  claim every person in @people {
+    if person.is_missing {
+      person.ride.driver is not none and not person.wakeup.is_awake()
+    }
+  }
   // What the group and each member asked for stays as it was, and so does the plan.
   claim every method {
     was = old self
@@ -89,13 +96,15 @@ pub type Morning {
   claim every method {
     every at, was in (old self).people { @people[at].ride.pickup >= was.ride.pickup }
   }
-  // A passenger is only moved to a driver who is awake, and only from one who can't take them.
+  // A passenger is only moved to a driver who is awake, only from one who can't take them, and
+  // never while they're missing.
   claim every method {
     every at, was in (old self).people {
       now = @people[at].ride.driver
       now == was.ride.driver
         or @people[at].wakeup.has_dropped_out()
         or ((old self).needs_seat(was)
+          and not was.is_missing
           and now is some(driver)
           and @people[driver].wakeup.stage is :awake(_))
     }
@@ -126,11 +135,12 @@ pub type Morning {
       if has_new_ride((old self).people, @people, at) { is_owed_news(@people[at]) }
     }
   }
-  // So is a driver who's being counted on, when there's news of a passenger.
+  // So is a driver who's being counted on, when a passenger drops out, goes missing or turns up.
   claim every method {
     every at, was in (old self).people {
       if was.ride.driver is some(driver) and @people[driver].can_drive() {
-        @people[at].wakeup.has_dropped_out() == was.wakeup.has_dropped_out()
+        (@people[at].wakeup.has_dropped_out() == was.wakeup.has_dropped_out()
+            and @people[at].is_missing == was.is_missing)
           or is_owed_news(@people[driver])
       }
     }
@@ -173,6 +183,10 @@ pub type Morning {
         and now.has_dropped_out() == was.wakeup.has_dropped_out()
         and now.attempts.size >= was.wakeup.attempts.size
     }
+  }
+  // Nor does anything else make a passenger missing, or end that.
+  claim every method except [end_call] {
+    every at, was in (old self).people { @people[at].is_missing == was.is_missing }
   }
   // Only its own end takes a call or a text off the books.
   claim every method except [end_call, end_text] { carries_on((old self).people, @people) }
@@ -246,12 +260,14 @@ pub fn Morning.new(group: Group, date: time.Date) -> Morning {
       and wakeup.is_day_off == (member.days_off.has(date) or group.roster.days_off.has(date))
   }
 
-  // Everyone begins asleep, with no calls behind them, and nobody has been given up on.
+  // Everyone begins asleep, with no calls behind them, and nobody is missing or given up on.
   claim every person in result.people {
     person.wakeup.stage is :asleep(_)
       and person.wakeup.attempts.is_empty()
       and not person.wakeup.was_not_placed
       and not person.is_silent
+      and not person.is_missing
+      and person.left_car is none
   }
 
   // These first rides are the plan, and no text has been refused.
@@ -314,6 +330,7 @@ fn Person.note_new_ride(edit self) {
 // Gives up any seat, and owes this person their last text.
 fn Person.drop_out(edit self) {
   @left_car = @ride.driver.take()
+  @is_missing = false
   @note_new_ride()
 }
 
@@ -344,6 +361,12 @@ fn Morning.call_from(self, person: Person) -> Moment {
 pub fn Morning.next_call(self, person: Person) -> Moment? {
   due = try person.wakeup.next_call(@call_from(person))
   if due < @arrive_by { due } else { none }
+}
+
+// Returns whether this is a passenger who has no call due before their pickup.
+fn Morning.is_out_of_calls(self, person: Person) -> Bool {
+  person.ride.driver is not none
+    and not (@next_call(person) is some(due) and due < person.ride.pickup)
 }
 
 // Returns whether the call that this person is on should offer a snooze. That takes another
@@ -469,9 +492,18 @@ pub fn Morning.end_call(edit self, at: Size, outcome: Outcome, now: Moment) {
   ended = min(now, started + longest_call)
   @people[at].wakeup.end_call(outcome, ended, pause)
   if replace(edit @people[at].is_call_outdated, false) { @people[at].texts.has_news = true }
-  if outcome is :declined { @people[at].drop_out() }
-  if @people[at].left_car is some(driver) and @people[driver].can_drive() {
-    @people[driver].note_new_ride()
+
+  (car, was_missing) = (@people[at].ride.driver, @people[at].is_missing)
+  match outcome {
+    :confirmed => @people[at].is_missing = false
+    :declined => @people[at].drop_out()
+    :snoozed | :unanswered if @is_out_of_calls(@people[at]) => @people[at].is_missing = true
+    :snoozed | :unanswered | :not_placed => {}
+  }
+
+  if car is some(driver) {
+    is_news = @people[at].wakeup.has_dropped_out() or @people[at].is_missing != was_missing
+    if is_news and @people[driver].can_drive() { @people[driver].note_new_ride() }
   }
 
   if @people[at].ride.seats == 0 { return }
@@ -571,6 +603,7 @@ pub fn Morning.can_take_passenger(self, driver: Size) -> Bool {
 
 pub fn Morning.move(edit self, passenger: Size, detour: Detour) {
   proved require passenger < @people.size and @needs_seat(@people[passenger])
+  proved require not @people[passenger].is_missing
   proved require @can_take_passenger(detour.driver)
   proved require detour.pickup >= @people[passenger].ride.pickup
   claim @people[passenger].ride.driver == some(detour.driver)

@@ -208,3 +208,29 @@ test "a declining driver's passengers are told that they need seats, unless they
   expect morning.give_up_on_drivers(at("04:57")).is_empty()
   expect morning.send_texts(to_park: :taken) == if is_silent { [kim] } else { [kim, lee] }
 }
+
+// ## Missing passengers
+
+test "a call that's due at the very moment of the pickup isn't before it" {
+  // Lee's pickup is at 05:13.
+  (outcome, clock, is_missing) = each(
+    (Outcome.unanswered, "05:09", false),
+    (Outcome.unanswered, "05:10", true),
+    (Outcome.snoozed, "05:07", false),
+    (Outcome.snoozed, "05:08", true),
+    (Outcome.not_placed, "05:13", false),
+  )
+  var morning = monday(example)
+  for who in [kim, park] { morning.ring(who, "04:47", :confirmed) }
+  morning.ring(lee, clock, outcome)
+  expect morning.people[lee].is_missing == is_missing
+  expect morning.people[kim].texts.has_news == is_missing
+}
+
+test "a passenger stays missing when their pickup is put back past their next call" {
+  var morning = monday(example_with(`"lines": 2,`, `"lines": 2, "policy": {"retry_minutes": 41},`))
+  morning.ring(lee, "04:33", :unanswered)
+  morning.ring(kim, "05:10", :confirmed)
+  expect morning.next_call(morning.people[lee]) == at("05:14")
+  expect morning.people[lee].ride.pickup == at("05:21") and morning.people[lee].is_missing
+}

@@ -9,8 +9,8 @@ const notice = 2m
 // `added` is how much later the detour brings its car to church.
 data Offer { detour: Detour, arrival: Moment, added: Duration }
 
-// Moves each passenger who needs a seat, if there is one, and returns those who were moved. Those
-// who are awake choose first, since a seat may be wasted on the others.
+// Moves each passenger who needs a seat and isn't missing, if there is one, and returns those who
+// were moved. Those who are awake choose first, since a seat may be wasted on the others.
 pub fn seat_passengers(edit morning: Morning, area: Area, now: Moment) -> List<Size> {
   claim carries_on((old morning).people, morning.people)
 
@@ -27,6 +27,7 @@ pub fn seat_passengers(edit morning: Morning, area: Area, now: Moment) -> List<S
 fn seat_passenger(edit morning: Morning, area: Area, passenger: Size, now: Moment) -> Bool {
   require passenger < morning.people.size and morning.needs_seat(morning.people[passenger])
 
+  if morning.people[passenger].is_missing { return false }
   offer = best_offer(morning, area, morning.people[passenger], now) else return false
   morning.move(passenger, offer.detour)
   true

@@ -171,7 +171,7 @@ test "every route can be driven, and a move leaves time to read of it and to get
     for moved in seat_passengers(edit morning, group.area, now) {
       passenger = morning.people[moved]
       driver = passenger.ride.driver else panic("they have a driver")
-      expect not people[moved].is_off and not people[driver].is_off
+      expect not people[moved].is_off and not people[driver].is_off and not passenger.is_missing
       expect morning.people[driver].ride.pickup >= now + 2m
       expect passenger.ride.pickup >= max(now, passenger.wakeup.earliest) + 2m
       expect arrival(morning, group.area, driver) <= at("05:40")
@@ -180,9 +180,10 @@ test "every route can be driven, and a move leaves time to read of it and to get
     for driver in 0..3 {
       _ = arrival(morning, group.area, driver)
 
-      // Nobody is left without a seat while there's one that would do.
+      // Nobody is left without a seat while there's one that would do, unless they're missing.
       for person in morning.people {
         expect not (morning.needs_seat(person)
+          and not person.is_missing
           and could_fetch(morning, group.area, driver, person, now))
       }
     }

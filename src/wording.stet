@@ -97,9 +97,12 @@ fn describe_absences(morning: Morning, driver: Size, language: Language) -> Text
   not_coming = morning.people
     .filter(person => person.left_car == some(driver))
     .map(person => address(person.member, language))
+  missing = morning.people
+    .filter(person => person.is_missing and person.ride.driver == some(driver))
+    .map(person => "{address(person.member, language)} ({person.member.phone})")
   match language {
-    :en => listed("Not coming", not_coming)
-    :ko => listed("불참", not_coming)
+    :en => listed("Not coming", not_coming) + listed("Not confirmed", missing)
+    :ko => listed("불참", not_coming) + listed("기상 미확인", missing)
   }
 }
 
