@@ -10,7 +10,9 @@ import ./drawn {
 }
 import ./fake_phone { Answer, FakePhone, Wishes }
 import ./roster { Roster }
-import ./samples { at, date, everyone, example, example_with, grace, jung, kim, lee, park }
+import ./samples {
+  at, date, everyone, example, example_with, grace, jung, kim, lee, park, with_skip,
+}
 
 with scenarios
 with Peers = FakePhone {}
@@ -91,6 +93,62 @@ test "plan warns of an earliest time that defeats the call" {
   (earliest, warning) =
     each(("05:20", "after it's time to leave"), ("05:25", "too late for a call"))
   expect plan_for(example_with("04:50", earliest), "2027-03-01").stdout.contains(warning)
+}
+
+test "plan notes each passenger who's skipped if missing, after any other note" {
+  expected = """
+    2027-03-01: at church by 05:25
+    NAME        CALL   LEAVE  RIDE            NOTE
+    Kim Minsu   04:42  05:07  drives
+    Lee Soonja  04:33  05:13  with Kim Minsu  skipped if missing
+    Park Jiho   04:47  05:07  drives
+    Grace Choi  04:50  05:15  with Park Jiho  only 25 of 30 minutes to get ready; skipped if missing
+    Jung Hana   05:00  05:15  alone
+
+    """
+  expect plan_for(with_skip(example, ["Lee Soonja", "Grace Choi"]), "2027-03-01")
+    == CommandResult { stdout: expected }
+}
+
+test "plan has no note for stop, or for a driver or someone who comes alone" {
+  source = with_skip(example_with(`"ko"`, `"ko", "if_missing": "stop"`), ["Kim Minsu", "Jung Hana"])
+  expect plan_for(source, "2027-03-01") == plan_for(example, "2027-03-01")
+}
+
+test "plan notes skip for a passenger who needs a seat" {
+  source =
+    example_with(`"prep_minutes": 25,`, `"prep_minutes": 25, "days_off": {"weekdays": ["tue"]},`)
+  expected = """
+    2027-03-02: at church by 05:25
+    NAME        CALL   LEAVE  RIDE          NOTE
+    Lee Soonja  04:33  05:13  needs a seat  skipped if missing
+    Park Jiho   04:47  05:07  alone
+    Jung Hana   05:00  05:15  alone
+
+    """
+  expect plan_for(with_skip(source, ["Lee Soonja", "Grace Choi"]), "2027-03-02")
+    == CommandResult { stdout: expected }
+}
+
+test "plan doesn't note skip for a passenger who won't be called" {
+  source = example_with("04:15", "05:20").replace("04:50", "05:25")
+  expected = """
+    2027-03-01: at church by 05:25
+    NAME        CALL   LEAVE  RIDE            NOTE
+    Kim Minsu   04:42  05:07  drives
+    Lee Soonja  05:20  05:13  with Kim Minsu  earliest time is after it's time to leave; skipped if missing
+    Park Jiho   04:47  05:07  drives
+    Grace Choi  none   05:15  with Park Jiho  earliest time is too late for a call
+    Jung Hana   05:00  05:15  alone
+
+    """
+  expect plan_for(with_skip(source, ["Lee Soonja", "Grace Choi"]), "2027-03-01")
+    == CommandResult { stdout: expected }
+}
+
+test "any other if_missing is refused" {
+  result = plan_for(example_with(`"ko"`, `"ko", "if_missing": "wait"`), "2027-03-01")
+  expect result.exit_code == 2 and result.stdout == "" and result.stderr.contains("if_missing")
 }
 
 test "a member who can't reach the church is refused" {
@@ -556,6 +614,7 @@ test "declining outlasts a restart, but not the morning" {
 const to_park = "Dawn prayer update for Park Jiho: Please leave at 05:07"
 const fetch_grace = "{to_park}, and pick up Grace Choi at Pine Hill at 05:15."
 const grace_missing = "{fetch_grace} Not confirmed: Grace Choi (+12135550104)."
+const grace_gone = "{to_park}. You have no passengers. Not coming: Grace Choi."
 const grace_unconfirmed = "2027-03-01: 4 of 5 confirmed\nGrace Choi didn't confirm after 2 calls\n"
 
 fn with_slow_retries() -> List<u8> {
@@ -573,10 +632,7 @@ test "a driver is told of a passenger who misses their last call before the pick
 }
 
 test "a missing passenger is still called, and their driver is told the answer on the road" {
-  (answer, news) = each(
-    (Answer.confirmed, fetch_grace),
-    (Answer.declined, "{to_park}. You have no passengers. Not coming: Grace Choi."),
-  )
+  (answer, news) = each((Answer.confirmed, fetch_grace), (Answer.declined, grace_gone))
   Peers.answers[grace] = [:unanswered, answer]
   with_roster(with_slow_retries(), () => {
     result = run_command(run_morning)
@@ -616,6 +672,60 @@ test "a driver's lists are in their own language, and in the roster's order" {
   with_roster(json.encode(listed), () => {
     _ = run_command(run_morning)
     expect Peers.texts_to(park).last() is some(text) and text.ends_with(lists)
+  })
+}
+
+// ## Skipping
+
+test "a passenger with skip is dropped after their last call, and counts as unconfirmed" {
+  Peers.answers[grace] = never_answers
+  with_roster(with_skip(example, ["Grace Choi"]), () => {
+    result = run_command(run_morning)
+    expect result.stdout.contains("04:50 Grace Choi didn't answer\n")
+    expect result.stdout.contains("04:53 Grace Choi is skipped\n")
+    expect Peers.texts_to(park) == [grace_gone]
+    expect Peers.texts_to(grace) == ["Dawn prayer update for Grace Choi: {canceled}"]
+    expect result.exit_code == 1 and result.stdout.ends_with(grace_unconfirmed)
+  })
+}
+
+test "a skipped passenger loses their remaining calls, even after a restart" {
+  Peers.answers[grace] = [:unanswered]
+  with_roster(with_skip(with_slow_retries(), ["Grace Choi"]), () => {
+    _ = start_command(run_morning)
+    for _ in 0..3 { wait(7m) }
+    black_out(1m)
+    expect run_command(run_morning).stdout.ends_with("Grace Choi didn't confirm after 1 call\n")
+    expect Peers.times(grace) == ["04:50"] and Peers.texts_to(park) == [grace_gone]
+  })
+}
+
+test "a snooze never skips anyone, but a call that they miss after it does" {
+  (answer, news) = each((Answer.confirmed, fetch_grace), (Answer.unanswered, grace_gone))
+  Peers.answers[grace] = [:snoozed, answer]
+  source = example_with(`"lines": 2,`, `"lines": 2, "policy": {"snooze_minutes": 30},`)
+  with_roster(with_skip(source, ["Grace Choi"]), () => {
+    _ = run_command(run_morning)
+    expect Peers.times(grace) == ["04:50", "05:20"]
+    expect Peers.texts_to(park) == [grace_missing, news]
+  })
+}
+
+test "skip does nothing for a driver, or for someone who comes alone" {
+  for who in [kim, jung] { Peers.answers[who] = never_answers }
+  with_roster(with_skip(example, ["Kim Minsu", "Jung Hana"]), () => {
+    expect not run_command(run_morning).stdout.contains("skipped")
+    expect not Peers.texts.any((_, text) => text.body.contains(canceled))
+  })
+}
+
+test "a skipped passenger of a silent driver isn't reported as having no ride" {
+  for who in [kim, lee] { Peers.answers[who] = never_answers + [:unanswered] }
+  source = example_with("04:15", "04:45").replace(`"seats": 2`, `"seats": 1`)
+  with_roster(with_skip(source, ["Lee Soonja"]), () => {
+    printed = run_command(run_morning).stdout
+    expect printed.contains("04:48 Kim Minsu is silent") and printed.contains("Soonja is skipped")
+    expect printed.ends_with("after 3 calls\nLee Soonja didn't confirm after 4 calls\n")
   })
 }
 

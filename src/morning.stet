@@ -334,6 +334,18 @@ fn Person.drop_out(edit self) {
   @note_new_ride()
 }
 
+// This is for a passenger whose last call before their pickup has ended without a confirmation.
+fn Person.go_missing(edit self, outcome: Outcome) {
+  proved require @wakeup.stage is :asleep(_)
+
+  if outcome is :unanswered and @member.if_missing is :skip {
+    @wakeup.skip()
+    @drop_out()
+  } else {
+    @is_missing = true
+  }
+}
+
 pub fn positions_where(people: [Person], matches: fn(Person) -> Bool) -> List<Size> {
   claim every at in result { at < people.size and matches(people[at]) }
   claim every at, person in people { result.has(at) or not matches(person) }
@@ -497,7 +509,7 @@ pub fn Morning.end_call(edit self, at: Size, outcome: Outcome, now: Moment) {
   match outcome {
     :confirmed => @people[at].is_missing = false
     :declined => @people[at].drop_out()
-    :snoozed | :unanswered if @is_out_of_calls(@people[at]) => @people[at].is_missing = true
+    :snoozed | :unanswered if @is_out_of_calls(@people[at]) => @people[at].go_missing(outcome)
     :snoozed | :unanswered | :not_placed => {}
   }
 

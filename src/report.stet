@@ -29,15 +29,19 @@ fn plan_row(morning: Morning, area: Area, person: Person, ride: Str) -> List<Tex
   leave = area.clock(person.ride.pickup)
   call = morning.next_call(person)
     else return [person.member.name, "none", leave, ride, "earliest time is too late for a call"]
-  note = if call > person.ride.pickup {
-    "earliest time is after it's time to leave"
+  var notes = List<Text>()
+  if call > person.ride.pickup {
+    notes.push("earliest time is after it's time to leave")
   } else if call > person.wake_at() {
-    "only {(person.ride.pickup - call) / 1m} of {person.member.prep_minutes} minutes to get ready"
-  } else {
-    ""
+    minutes = (person.ride.pickup - call) / 1m
+    notes.push("only {minutes} of {person.member.prep_minutes} minutes to get ready")
   }
 
-  [person.member.name, area.clock(call), leave, ride, note]
+  if person.ride.driver is not none and person.member.if_missing is :skip {
+    notes.push("skipped if missing")
+  }
+
+  [person.member.name, area.clock(call), leave, ride, notes.join("; ")]
 }
 
 // Returns a line for each thing that went wrong in a finished morning.

@@ -42,11 +42,15 @@ pub data Member {
   max_attempts: Positive,
   language: Language = :en,
   days_off: DaysOff = DaysOff {},
+  if_missing: IfMissing = :stop,
 }
 
 pub Member is Json
 
 pub type Language = en | ko
+
+// What a passenger wants their car to do if they don't answer in time.
+pub type IfMissing = stop | skip
 
 // `seats` doesn't count the driver's. The passengers are in the order that they're picked up.
 pub data Carpool { driver: Name, seats: Size, passengers: List<Name> = [] }

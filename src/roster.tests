@@ -34,6 +34,12 @@ test "a bad value is refused, with where it is" {
   expect refusal(`"dates"`, `"date"`).contains("members[3].days_off")
 }
 
+test "if_missing is stop or skip, and nothing else" {
+  with_value = `"ko", "if_missing": `
+    + each(`"wait"`, `"Skip"`, `""`, "null", "true", "1", `["skip"]`, `{"skip": {}}`)
+  expect refusal(`"ko"`, with_value).contains("members[1].if_missing")
+}
+
 test "a damaged roster is read or refused, and never panics" (position: u16, byte: u8) {
   var source = copy example
   source[Int(position) % source.size] = byte

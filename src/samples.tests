@@ -23,3 +23,15 @@ pub const everyone = [kim, lee, park, grace, jung]
 pub fn at(clock: Str) -> Moment {
   time.parse("2027-03-01T{clock}:00-08:00") else panic("that's a time")
 }
+
+// Returns the roster with `if_missing` set to `skip` for these members.
+pub fn with_skip(source: [u8], names: [Str]) -> List<u8> {
+  var edited = copy source
+  for name in names {
+    field = `"name": "` + name + `",`
+    expect edited.contains(field)
+    edited = edited.replace(field, field + ` "if_missing": "skip",`)
+  }
+
+  edited
+}

@@ -9,6 +9,7 @@ pub type Stage =
   | on_call(since: Moment)
   | awake(since: Moment)
   | declined
+  | skipped  // A passenger didn't answer in time, and had asked not to be waited for.
 
 // How a call ended. `not_placed` means that the phone is known not to have rung.
 pub type Outcome = confirmed | snoozed | declined | unanswered | not_placed
@@ -48,7 +49,7 @@ pub fn Wakeup.new(earliest: Moment, is_day_off: Bool, max_attempts: Int) -> Wake
 pub fn Wakeup.is_awake(self) -> Bool { @stage is :awake(_) }
 pub fn Wakeup.is_on_call(self) -> Bool { @stage is :on_call(_) }
 pub fn Wakeup.has_declined(self) -> Bool { @stage is :declined }
-pub fn Wakeup.has_dropped_out(self) -> Bool { @stage is :declined }
+pub fn Wakeup.has_dropped_out(self) -> Bool { @stage is :declined | :skipped }
 pub fn Wakeup.has_attempts_left(self) -> Bool { not @is_day_off and @attempts.size < @max_attempts }
 
 // Returns when to call someone who should be up at `wake_at`, or none if no call is to be started.
@@ -96,4 +97,10 @@ pub fn Wakeup.end_call(edit self, outcome: Outcome, now: Moment, pause: Duration
 
   @was_not_placed = outcome is :not_placed
   if @was_not_placed { _ = @attempts.pop() }
+}
+
+pub fn Wakeup.skip(edit self) {
+  proved require @stage is :asleep(_)
+
+  @stage = :skipped
 }

@@ -223,7 +223,9 @@ fn apply(edit morning: Morning, area: Area, event: Event, now: Moment) {
   match event {
     :call_ended(person, outcome) => {
       morning.end_call(person, outcome, now)
-      log(area, now, "{morning.people[person].member.name} {outcome_words(outcome)}")
+      called = morning.people[person]
+      words = if called.wakeup.stage is :skipped { "is skipped" } else { outcome_words(outcome) }
+      log(area, now, "{called.member.name} {words}")
     }
     :text_ended(person, delivery) => {
       morning.end_text(person, delivery)
