@@ -711,6 +711,21 @@ test "a snooze never skips anyone, but a call that they miss after it does" {
   })
 }
 
+test "a passenger isn't skipped if their confirmation is lost, or their number is rejected" {
+  (since_04_47, response) = each((3m + 5s, PeerResponse.down), (2m, PeerResponse.status(400)))
+  with_roster(with_skip(with_slow_retries(), ["Grace Choi"]), () => {
+    process = start_command(run_morning)
+    for _ in 0..2 { wait(8m + 30s) }
+    wait(since_04_47)  // Grace's call is from 04:50:00 to 04:50:10.
+    set_peer("phone", response)
+    wait(3m)
+    set_peer("phone", :ok)
+    expect process.wait_for_exit(1h) == 0
+    expect Peers.texts_to(park).last() == fetch_grace and Peers.texts_to(grace).is_empty()
+    expect process.stdout().contains("Grace Choi didn't answer\n")
+  })
+}
+
 test "skip does nothing for a driver, or for someone who comes alone" {
   for who in [kim, jung] { Peers.answers[who] = never_answers }
   with_roster(with_skip(example, ["Kim Minsu", "Jung Hana"]), () => {

@@ -335,6 +335,7 @@ fn Person.drop_out(edit self) {
 }
 
 // This is for a passenger whose last call before their pickup has ended without a confirmation.
+// An unreported call skips nobody, since they may have confirmed on it, or never have been rung.
 fn Person.go_missing(edit self, outcome: Outcome) {
   proved require @wakeup.stage is :asleep(_)
 
@@ -495,7 +496,7 @@ pub fn Morning.end_call(edit self, at: Size, outcome: Outcome, now: Moment) {
 
   pause = match outcome {
     :snoozed => 1m * @policy.snooze_minutes
-    :unanswered | :confirmed | :declined => 1m * @policy.retry_minutes
+    :unanswered | :unreported | :confirmed | :declined => 1m * @policy.retry_minutes
     :not_placed => redial_pause
   }
 
@@ -509,8 +510,10 @@ pub fn Morning.end_call(edit self, at: Size, outcome: Outcome, now: Moment) {
   match outcome {
     :confirmed => @people[at].is_missing = false
     :declined => @people[at].drop_out()
-    :snoozed | :unanswered if @is_out_of_calls(@people[at]) => @people[at].go_missing(outcome)
-    :snoozed | :unanswered | :not_placed => {}
+    :snoozed | :unanswered | :unreported => if @is_out_of_calls(@people[at]) {
+      @people[at].go_missing(outcome)
+    }
+    :not_placed => {}
   }
 
   if car is some(driver) {

@@ -216,6 +216,8 @@ test "a call that's due at the very moment of the pickup isn't before it" {
   (outcome, clock, is_missing) = each(
     (Outcome.unanswered, "05:09", false),
     (Outcome.unanswered, "05:10", true),
+    (Outcome.unreported, "05:09", false),
+    (Outcome.unreported, "05:10", true),
     (Outcome.snoozed, "05:07", false),
     (Outcome.snoozed, "05:08", true),
     (Outcome.not_placed, "05:13", false),

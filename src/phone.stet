@@ -57,8 +57,8 @@ pub fn Phone.from_env() -> Phone {
 }
 
 // Places the call, and returns once it has ended and its line is free. `was_sent` says that an
-// earlier run may have placed it already. If the outcome can't be learned, the call counts as
-// unanswered, since the phone may have rung.
+// earlier run may have placed it already. If the outcome can't be learned, the call still counts
+// as an attempt, since the phone may have rung.
 pub fn Phone.ring(self, call: Call, was_sent: Bool) -> Outcome {
   claim before Phone.ask(_, asked, _) { asked == call }
 
@@ -70,10 +70,11 @@ pub fn Phone.ring(self, call: Call, was_sent: Bool) -> Outcome {
         and (left >= shortest_call or left <= 0s))
   }
 
-  // Only the service can say that someone is up, has snoozed or isn't coming.
+  // Only the service can say that someone is up, has snoozed, isn't coming or didn't answer.
   claim (result is :confirmed) == Phone.ask returned :status(:confirmed)
   claim (result is :snoozed) == Phone.ask returned :status(:snoozed)
   claim (result is :declined) == Phone.ask returned :status(:declined)
+  claim (result is :unanswered) == Phone.ask returned :status(:unanswered)
 
   // An attempt is only given back if the phone can't have rung.
   claim if result is :not_placed {
@@ -90,7 +91,7 @@ pub fn Phone.ring(self, call: Call, was_sent: Bool) -> Outcome {
     // that's nearly out of time is left to expire.
     left = time_until(call.end_by)
     if not is_placed and -clock_skew < left < shortest_call {
-      if tasks.sleep(left + clock_skew) is not :woke { return :unanswered }
+      if tasks.sleep(left + clock_skew) is not :woke { return :unreported }
       continue
     }
 
@@ -107,14 +108,14 @@ pub fn Phone.ring(self, call: Call, was_sent: Bool) -> Outcome {
       :unknown => may_have_rung = true
       :rejected => if not may_have_rung {
         Log.line("the phone service rejected the call {call.id}: {replies.describe()}")
-        return :unanswered
+        return :unreported
       }
       :not_done => {}
     }
 
     if time_until(give_up_at) <= 0s or tasks.sleep(poll_interval) is not :woke {
       Log.line("the phone service gave no outcome for the call {call.id}: {replies.describe()}")
-      return if may_have_rung { :unanswered } else { :not_placed }
+      return if may_have_rung { :unreported } else { :not_placed }
     }
   }
 }

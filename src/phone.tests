@@ -34,8 +34,8 @@ test "a resumed call that's nearly out of time isn't asked for until it has expi
   expect Clock.now() > call.end_by
 }
 
-test "a rejected number counts as unanswered, and isn't asked for again" {
-  expect ring([web.reply(each(400, 422))]) == (:unanswered, 1)
+test "a rejected number uses an attempt, and isn't asked for again" {
+  expect ring([web.reply(each(400, 422))]) == (:unreported, 1)
 }
 
 test "a rejection doesn't free the line of a call that's in progress" {
@@ -48,9 +48,9 @@ test "a call that the service never took wasn't placed" {
 
 test "a call that may have rung counts, and holds its line for as long as it could last" {
   started = Clock.now()
-  expect ring([web.reply(500)] + List.filled(100, web.reply(429))).0 == :unanswered
+  expect ring([web.reply(500)] + List.filled(100, web.reply(429))).0 == :unreported
   expect Clock.now() - started > longest_call
-  expect ring(List.filled(100, web.reply(429)), was_sent: true).0 == :unanswered
+  expect ring(List.filled(100, web.reply(429)), was_sent: true).0 == :unreported
 }
 
 // ## The log

@@ -12,7 +12,8 @@ pub type Stage =
   | skipped  // A passenger didn't answer in time, and had asked not to be waited for.
 
 // How a call ended. `not_placed` means that the phone is known not to have rung.
-pub type Outcome = confirmed | snoozed | declined | unanswered | not_placed
+// `unreported` means that the service rejected the number, or never said how the call ended.
+pub type Outcome = confirmed | snoozed | declined | unanswered | unreported | not_placed
 
 pub type Wakeup {
   pub readonly earliest: Moment,
@@ -92,7 +93,7 @@ pub fn Wakeup.end_call(edit self, outcome: Outcome, now: Moment, pause: Duration
   @stage = match outcome {
     :confirmed => :awake(now)
     :declined => :declined
-    :snoozed | :unanswered | :not_placed => :asleep(now + pause)
+    :snoozed | :unanswered | :unreported | :not_placed => :asleep(now + pause)
   }
 
   @was_not_placed = outcome is :not_placed

@@ -236,11 +236,11 @@ fn apply(edit morning: Morning, area: Area, event: Event, now: Moment) {
 }
 
 table outcome_words(outcome: Outcome) -> Str {
-  :confirmed  => "is up"
-  :snoozed    => "snoozed"
-  :declined   => "isn't coming"
-  :unanswered => "didn't answer"
-  :not_placed => "couldn't be called"
+  :confirmed                 => "is up"
+  :snoozed                   => "snoozed"
+  :declined                  => "isn't coming"
+  :unanswered or :unreported => "didn't answer"
+  :not_placed                => "couldn't be called"
 }
 
 // Describes the call that this person is on. Its id is the same whenever it's worked out.
