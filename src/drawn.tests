@@ -3,7 +3,7 @@ import json { Json }
 import time
 import ./fake_phone { Answer, Wishes }
 import ./morning { Morning, Person }
-import ./roster { Carpool, DaysOff, Language, Member, Policy, Roster }
+import ./roster { Carpool, DaysOff, IfMissing, Language, Member, Policy, Roster }
 import ./samples { at, example }
 
 const places = ["Maple Court", "Oak Street", "Harbor View", "Pine Hill"]
@@ -26,6 +26,7 @@ pub data DrawnMember {
   attempts: Few,
   days_off: (Few, Bool),
   language: Language,
+  if_missing: IfMissing,
   answers: [Answer; 4],
   car: Few,
   spare_seats: Few,
@@ -63,6 +64,7 @@ pub fn DrawnGroup.roster(self) -> Roster {
     earliest: local_time(wishes[n].earliest),
     max_attempts: wishes[n].max_attempts,
     language: @members[n].language,
+    if_missing: @members[n].if_missing,
     days_off: DaysOff { weekdays: if @members[n].is_off() { [:mon] } else { [] } },
   })
 
@@ -176,4 +178,10 @@ pub fn warning_words(language: Language, driver: Member) -> Text {
 
 pub fn has_warning(words: Str) -> Bool {
   words.contains("couldn't text") or words.contains("전달되지 않았습니다")
+}
+
+// Returns the names and numbers that these words list as not confirmed.
+pub fn unconfirmed_in(words: Str) -> List<Text> {
+  list = words.cut_text("Not confirmed: ").1 else words.cut_text("기상 미확인: ").1 else return []
+  list.cut('.').0.split_text(", ").map(entry => entry.replace(" 님", ""))
 }

@@ -6,7 +6,8 @@ import server/scenarios {
   peer_address, run_command, set_peer, set_peer_behavior, start_command, wait,
 }
 import ./drawn {
-  DrawnGroup, Few, has_warning, is_stranded, recorded_people, ride_words, warning_words,
+  DrawnGroup, Few, has_warning, is_stranded, recorded_people, ride_words, unconfirmed_in,
+  warning_words,
 }
 import ./fake_phone { Answer, FakePhone, Wishes }
 import ./roster { Roster }
@@ -1005,6 +1006,24 @@ test "whatever fails, the passenger of a driver who can't be texted is left with
   })
 }
 
+test "whatever fails, those who drop out aren't rung again, and their drivers are told" {
+  set_time_limit(120s)
+  Peers.call_length = 1s
+  Peers.answers[lee] = [:declined]
+  Peers.answers[grace] = [:unanswered]
+  with_roster(with_skip(with_slow_retries(), ["Grace Choi"]), () => {
+    move_clock(30m)
+    _ = simulate(() => run_command(run_morning))
+    _ = run_command(run_morning)
+    expect Peers.calls_to(lee).size == 1 and Peers.texts_to(lee) == [lee_canceled]
+    expect Peers.calls_to(grace).size == 1 and Peers.texts_to(grace).size == 1
+    for (driver, name) in [(kim, "Lee Soonja"), (park, "Grace Choi")] {
+      expect Peers.heard_by(driver).last() is some((_, words))
+        and words.contains("You have no passengers. Not coming: {name}.")
+    }
+  })
+}
+
 // ## The last good roster
 
 fn with_a_slip() -> List<u8> { example_with(`"place": "Oak Street"`, `"place": "Oak St"`) }
@@ -1288,6 +1307,46 @@ test "a passenger is left with a warning just if their driver may not know of th
       expect not heard.last_items(1).any(words => has_warning(words))
     } else {
       expect not heard.any(words => has_warning(words))
+    }
+  }
+}
+
+test "a passenger is only skipped as they asked, and a confirmed driver knows who's missing" (
+  group: DrawnGroup,
+  call_length: Few,
+  mishaps: Mishaps,
+) {
+  set_time_limit(120s)
+  listed = group.roster()
+  (_, some(record)) = play(group, call_length, mishaps) else return
+  people = recorded_people(record)
+  for who, person in people {
+    (member, calls, heard) = (listed.members[who], Peers.calls_to(who), Peers.heard_by(who))
+    has_had_every_call = person.wakeup.attempts.size == member.max_attempts
+    if person.wakeup.stage is :skipped {
+      expect member.if_missing is :skip and person.left_car is not none
+      last = calls.last() else panic("they were rung")
+      expect last.answer is :unanswered
+
+      // A retry's pause counts from when the outcome is learned, which an outage can delay.
+      learned = if mishaps.is_empty() { last.ends + 3s } else { last.started + 2m }
+      retry = learned + 1m * listed.policy.retry_minutes
+      expect has_had_every_call
+        or member.prep_minutes == 0
+        or retry >= min(person.ride.pickup, at("05:25"))
+    }
+
+    if person.wakeup.has_dropped_out() {
+      expect person.ride.driver is none and not person.is_missing
+      expect heard.count(((_, words)) => words.contains(ride_words(people, who))) == 1
+    } else if person.ride.driver is not none and not person.wakeup.is_awake() {
+      expect person.is_missing or not has_had_every_call
+    }
+
+    if person.wakeup.is_awake() and heard.last() is some((_, words)) {
+      missing = people.filter(other => other.ride.driver == some(who) and other.is_missing)
+      expect unconfirmed_in(words)
+        == missing.map(other => "{other.member.name} ({other.member.phone})")
     }
   }
 }
