@@ -167,6 +167,12 @@ pub type Morning {
       if was.texts.has_news { @people[at].texts.has_news }
     }
   }
+  // Someone who has dropped out is owed nothing after their last text.
+  claim every method except [revise_car] {
+    every at, was in (old self).people {
+      if was.wakeup.has_dropped_out() and not was.texts.has_news { not @people[at].texts.has_news }
+    }
+  }
   // A lost text stays on the record until another is started.
   claim every method except [start_text, end_text] {
     every at, was in (old self).people { @people[at].texts.was_lost == was.texts.was_lost }
@@ -479,6 +485,35 @@ pub fn Morning.end_call(edit self, at: Size, outcome: Outcome, now: Moment) {
     @next_call(@people[at]) is not none
   }
 
+  // A passenger whose call doesn't wake them, with no other due before their pickup, is skipped if
+  // they asked for that and didn't answer. Otherwise they're missing, until they confirm or
+  // decline.
+  claim if (old self).people[at].wakeup.stage is :on_call(since) {
+    (was, after) = ((old self).people[at], @people[at])
+    minutes = if outcome is :snoozed { @policy.snooze_minutes } else { @policy.retry_minutes }
+    due = max(
+      min(now, since + longest_call) + 1m * minutes,
+      max(@call_from(was), was.wakeup.earliest),
+    )
+    was_last = was.ride.driver is not none
+      and outcome is :snoozed | :unanswered | :unreported
+      and (was.wakeup.attempts.size >= was.wakeup.max_attempts
+        or due >= min(was.ride.pickup, @arrive_by))
+    is_skipped = was_last and outcome is :unanswered and was.member.if_missing is :skip
+    (after.wakeup.stage is :skipped) == is_skipped
+      and after.is_missing == (after.wakeup.stage is :asleep(_) and (was.is_missing or was_last))
+  }
+
+  claim every other, was in (old self).people {
+    other == at or @people[other].is_missing == was.is_missing
+  }
+
+  // Nobody loses their seat by confirming or snoozing, or for a failure of the phone service.
+  claim every other, was in (old self).people {
+    @people[other].ride.driver == was.ride.driver
+      or (other == at and outcome is :declined | :unanswered)
+  }
+
   // Only a driver's confirmation changes anyone's time, so nobody's does when someone drops out.
   claim if outcome is not :confirmed or @people[at].ride.seats == 0 {
     every other, was in (old self).people { @people[other].ride.pickup == was.ride.pickup }
@@ -522,10 +557,11 @@ pub fn Morning.end_call(edit self, at: Size, outcome: Outcome, now: Moment) {
   }
 
   if @people[at].ride.seats == 0 { return }
-
-  // A silent driver's passengers have already been told that they need seats.
-  if outcome is :declined and not @people[at].is_silent { @revise_car(at, 0m) }
-  if outcome is not :confirmed { return }
+  if outcome is not :confirmed {
+    // A silent driver's passengers have already been told that they need seats.
+    if outcome is :declined and not @people[at].is_silent { @revise_car(at, 0m) }
+    return
+  }
 
   // A driver who had been given up on keeps the passengers who haven't been moved. If it's too late
   // to leave on time, the whole car is put back. Such a driver only now hears when to leave, while
@@ -549,7 +585,12 @@ fn Morning.revise_car(edit self, driver: Size, delay: Duration) {
     now = @people[at]
     now.wakeup == was.wakeup
       and now.is_silent == was.is_silent
-      and if at == driver or was.ride.driver == some(driver) { is_owed_news(now) }
+      and now.ride.driver == was.ride.driver
+      and if at == driver or was.ride.driver == some(driver) {
+        is_owed_news(now) and now.ride.pickup == was.ride.pickup + delay
+      } else {
+        now == was
+      }
   }
 
   for at in 0..@people.size {

@@ -50,8 +50,14 @@ pub fn Wakeup.new(earliest: Moment, is_day_off: Bool, max_attempts: Int) -> Wake
 pub fn Wakeup.is_awake(self) -> Bool { @stage is :awake(_) }
 pub fn Wakeup.is_on_call(self) -> Bool { @stage is :on_call(_) }
 pub fn Wakeup.has_declined(self) -> Bool { @stage is :declined }
-pub fn Wakeup.has_dropped_out(self) -> Bool { @stage is :declined | :skipped }
 pub fn Wakeup.has_attempts_left(self) -> Bool { not @is_day_off and @attempts.size < @max_attempts }
+
+pub fn Wakeup.has_dropped_out(self) -> Bool {
+  // The morning's claims rely on this, so it's said the other way round too.
+  claim result == (@stage is not :asleep(_) | :on_call(_) | :awake(_))
+
+  @stage is :declined | :skipped
+}
 
 // Returns when to call someone who should be up at `wake_at`, or none if no call is to be started.
 pub fn Wakeup.next_call(self, wake_at: Moment) -> Moment? {
