@@ -1,6 +1,7 @@
 #!/usr/bin/env python3
 # Runs the built program through a congregation's morning, over a real socket and on the real clock.
 # Every call is due at once, a third of the drivers never answer, and the worker is killed partway.
+# In each of the other cars, the first passenger declines, goes missing, is skipped or confirms.
 import collections
 import datetime
 import http.server
@@ -18,11 +19,16 @@ SEATS = 3
 now = datetime.datetime.now(datetime.timezone.utc)
 offset = (4 - now.hour + 12) % 24 - 12
 
+declining, missing, skipped = (
+    {3 * car + 1 for car in range(CARS) if car % 3 != 0 and car % 4 == kind} for kind in range(3)
+)
+
 
 def member(number):
     return {
         "name": f"member {number}", "phone": f"+1{number}", "place": f"street {number % 50}",
         "prep_minutes": 180, "earliest": "03:00", "max_attempts": 1,
+        "if_missing": "skip" if number in skipped else "stop",
     }
 
 
@@ -39,6 +45,8 @@ with open("roster.json", "w") as file:
     }, file)
 
 silent = {f"+1{3 * car}" for car in range(0, CARS, 3)}
+answers = {phone: "unanswered" for phone in silent | {f"+1{n}" for n in missing | skipped}}
+answers.update({f"+1{n}": "declined" for n in declining})
 calls, texts, ends, busiest = {}, {}, {}, 0
 lock = threading.Lock()
 partway = threading.Event()
@@ -61,7 +69,7 @@ class PhoneService(http.server.BaseHTTPRequestHandler):
             if len(calls) >= 2 * CARS:
                 partway.set()
         time.sleep(max(ends[request["id"]] - time.monotonic(), 0))
-        self.reply({"status": "unanswered" if request["to"] in silent else "confirmed"})
+        self.reply({"status": answers.get(request["to"], "confirmed")})
 
     def reply(self, value):
         body = json.dumps(value).encode()
@@ -92,7 +100,8 @@ finally:
 second = subprocess.run(command, env=settings, capture_output=True, text=True, timeout=240)
 
 assert second.returncode == 1, second.stderr
-assert f"{3 * CARS - len(silent)} of {3 * CARS} confirmed" in second.stdout, second.stdout
+awake, coming = 3 * CARS - len(answers), 3 * CARS - len(declining)
+assert f"{awake} of {coming} confirmed, {len(declining)} not coming\n" in second.stdout, second.stdout
 assert "no ride" not in second.stdout and "wasn't told" not in second.stdout, second.stdout
 assert sorted(calls.values()) == sorted(f"+1{number}" for number in range(3 * CARS))
 assert 2 <= busiest <= LINES, busiest
@@ -104,4 +113,12 @@ for car in range(0, CARS, 3):
         driver = texts[f"+1{passenger}"].split(": member ")[1].split(" will pick you up")[0]
         assert f"+1{driver}" not in silent and f"member {passenger} at" in texts[f"+1{driver}"]
         added[driver] += 1
-assert 2 + max(added.values()) <= SEATS, added
+for driver, count in added.items():
+    assert 2 - (int(driver) + 1 in declining | skipped) + count <= SEATS, added
+
+# Each driver's last text says who isn't coming or hasn't confirmed.
+for number in declining | skipped:
+    assert "marked as not coming" in texts[f"+1{number}"]
+    assert texts[f"+1{number - 1}"].endswith(f". Not coming: member {number}.")
+for number in missing:
+    assert texts[f"+1{number - 1}"].endswith(f". Not confirmed: member {number} (+1{number}).")
