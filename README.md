@@ -3,6 +3,7 @@
 Places wake-up calls for a dawn prayer group. Each call is timed from its member's carpool, and is
 repeated after a snooze or no answer until they confirm. If a driver stays silent, their passengers
 are moved to spare seats, and everyone concerned is texted the new times, in English or Korean.
+Someone who isn't coming can say so, and drivers are told who isn't coming or hasn't confirmed.
 
 ## Running it
 Build it with `stet release -o out/dawn-caller`, and keep the files in out/ together.
@@ -35,10 +36,27 @@ stops. Should it say that it couldn't remove that either, remove it yourself.
 
 | Exit code | Meaning |
 |-|-|
-| 0 | All went well |
+| 0 | All went well. Declining isn't a problem, and the summary counts it apart |
 | 1 | With `--once`: someone didn't confirm, has no ride or wasn't told of a change. The last lines say who |
 | 2 | The command line or a setting is wrong. Or the roster is, and for `run` there's no usable copy |
 | 3 | The state folder is in use, damaged or can't be written |
+
+## When someone isn't coming
+Every call offers 3 to decline. That cancels the member's calls and ride for that morning, and they
+get one last text. A passenger's seat is free at once, and a driver's passengers are found other
+seats. Someone who has already confirmed can't decline, since they get no more calls.
+
+A passenger goes missing when a call ends unanswered or snoozed, and no other is due before their
+pickup. Until they confirm or decline, they keep their stop and their calls, but aren't moved to
+another car. If their `if_missing` is `skip` and they left that call unanswered, they're dropped as
+if they had declined, but are still reported as unconfirmed. `plan` notes `skipped if missing` for
+them. Nobody is skipped for a snooze, a rejected number or a call whose outcome is never learned.
+
+A driver's calls and texts list both kinds after the route, and each change is texted, even if the
+car has left. A call that can't be placed makes nobody missing, so such a passenger may go unlisted.
+
+    Please leave at 05:07, and pick up Grace Choi at Pine Hill at 05:15. Not coming: Lee Soonja.
+    Not confirmed: Grace Choi (+12135550104).
 
 ## The roster
 Start from [examples/roster.json](examples/roster.json). Edits count until a morning's first call.
@@ -49,7 +67,7 @@ Start from [examples/roster.json](examples/roster.json). Edits count until a mor
 | `lines` | How many calls the phone service can have in progress |
 | `days_off` | Optional. The `weekdays` (`mon` to `sun`) and `dates` that have no prayer |
 | `roads` | The driving `minutes` `between` two places, either way. The destination is named `church`. Roads between routes make for shorter detours |
-| `members` | Each has a `name`, `phone`, `place`, `prep_minutes`, an `earliest` time to be called and `max_attempts` for a morning. Their own `days_off` and `language` (`en` or `ko`) are optional |
+| `members` | Each has a `name`, `phone`, `place`, `prep_minutes`, an `earliest` time to be called and `max_attempts` for a morning. Their own `days_off`, `language` (`en` or `ko`) and `if_missing` (`stop`, the default, or `skip`, which only matters for a passenger) are optional |
 | `carpools` | Each has a `driver`, the `seats` beside the driver's, and `passengers` in pickup order. A member in no carpool comes alone |
 | `policy.retry_minutes` | The pause after an unanswered call. 3 by default |
 | `policy.snooze_minutes` | The pause after a snooze. 5 by default |
@@ -63,7 +81,8 @@ once on each `id`, however often it's sent.
 - `POST /calls` has `id`, `to`, `language`, `say` and `end_by`, an RFC 3339 time at which the service
   has to hang up. It's repeated, usually every two seconds, until the call is over. The reply is
   `{"status": …}`, with `calling`, `confirmed` (they pressed 1), `snoozed` (they pressed 2),
-  `unanswered`, or `expired` if `end_by` passed without the phone being rung.
+  `declined` (they pressed 3), `unanswered`, or `expired` if `end_by` passed without the phone being
+  rung.
 - `POST /texts` has `id`, `to` and `body`. Any 2xx means that the service took it. It uses no line.
 
 A 400 or a 422 means that the request can never work. After any other failure it's sent again.
@@ -91,7 +110,17 @@ asleep. These then hold for every decision that the worker makes in it, in any o
 - Whoever takes a snooze that they were offered has another call due before the calls stop.
 - A car never gets more passengers than the roster gives it seats.
 - A passenger is moved only to a driver whose call ended in a confirmation, and only from one who
-  has been given up on or has the day off. A driver who has confirmed never loses a passenger.
+  has been given up on, has declined or has the day off. A missing passenger is never moved. A
+  driver who has confirmed only loses a passenger who declines or is skipped.
+- Once someone has declined or been skipped, no call to them is started, they hold no seat and
+  they're given no passenger. They're owed one last text, and dropping them changes nobody's time.
+- Someone is dropped just when the service says that they declined, or that they didn't answer and
+  they're a passenger with `skip` who has no other call due before their pickup.
+- Any other passenger whose call counts as an attempt, brings no confirmation and leaves no other
+  due before their pickup is missing until they confirm or are dropped. Nobody else is.
+- When a passenger is dropped, goes missing or stops being missing, their driver is owed a text,
+  unless that driver has been given up on, has declined or has the day off. One who's dropped is
+  put down to the car that they were in. The lists in the driver's calls and texts are only tested.
 - No more calls are counted as in progress than the roster has lines. Until it's time to be at
   church, each round of starting calls goes on until no due call has a free line and a free phone.
 - A passenger, or anyone whose last call couldn't be placed, never gets a line ahead of a member who
@@ -99,15 +128,16 @@ asleep. These then hold for every decision that the worker makes in it, in any o
 - Nobody's pickup is made earlier. A driver's confirmation never puts their departure back to more
   than 7 minutes after that call began, however late it's learned, unless they had been given up on.
 - A text is owed to whoever gets a new driver or time, to a driver whose passenger is new or has a
-  new time, and to a driver who's given up on or comes back, and their passengers. If they're on a
-  call at the time, one is also owed after that call.
+  new time, and to a driver who's given up on or comes back, and their passengers. One is also owed
+  to the passengers of a driver who declines before being given up on. Anyone who's on a call at the
+  time is owed another after that call.
 - A confirmed driver's refused text marks just those of their passengers for a warning whose driver
   or time isn't as planned, and a text that's taken clears it. Either change owes them a text, as
   above. That the warning's words are then in their calls and texts is only tested.
 - Each of those texts is offered to the service before the morning ends, unless its member has the
   day off, or it couldn't go out before the last car may arrive, or before midnight.
-- The final report has a problem in it just when someone who's coming is unconfirmed, has no ride,
-  is still owed a text, or had their last text not taken.
+- The final report has a problem in it just when someone without the day off has neither confirmed
+  nor declined, has no ride, is still owed a text, or had their last text not taken.
 - Each call and text is addressed to its member's phone, and is saved as in progress before it's
   handed on to be sent. A morning is only begun afresh if no record of it was found.
 
@@ -142,6 +172,9 @@ that step writes or removes is only tested.
   on generated mornings of eight members, with drawn rosters, answers, outages and power cuts, while
   a fake service checks the earliest times, days off, attempt limits and lines. With drivers' texts
   refused too, it's checked that just the right passengers are left with a warning.
+- That the last thing a confirmed driver hears names just those of their passengers who are missing,
+  on the same generated mornings. If their last text isn't taken, the summary says so.
+- The summary's counts, and the notes in `plan`.
 - That the rules survive restarts, power cuts, a failing disk and a failing phone service. These
   are simulated, against a fake service. test/morning.py also kills the built program partway
   through a morning of 270 members. It has never been tried with a real provider.
