@@ -1,18 +1,16 @@
 # Notes
 
 ## Open questions
-- Should `skip` drop a passenger whose number is rejected, or whose call's outcome is never learned?
-  Such a call is retried and logged like an unanswered one, but their phone may not have rung, or
-  they may have pressed 1. Rule 12 only allows it for a call that they left unanswered, so for now
-  they go missing and keep their stop.
-- Should a driver be told of a passenger whose calls can't be placed, or whose earliest time rules
-  out any call? Only a call that ends unanswered or snoozed makes someone missing, so for now not.
+- What should happen when a guest doesn't fit in their member's usual car? The ticket doesn't speak
+  of seats, but rule 4 has to hold, and nothing says who would give way. So for now the roster is
+  refused, with the car and the date, like any other with an overfull car. Until it's mended or that
+  morning has passed, the worker goes by the last good roster, and no other edit counts.
 
 ## Rules that must always hold
 1. Nobody is called before their chosen earliest time.
 2. Nobody is called on a day off.
 3. Nobody is called more often than their attempt limit, even if the worker is restarted.
-4. A car never gets more passengers than seats.
+4. A car never gets more passengers than seats. A guest counts as a passenger, even the driver's own.
 5. Passengers are moved only to a driver who has confirmed being awake.
 6. There are never more calls at once than the phone service has lines.
 7. Everyone whose ride changes is told, and the last thing that they hear is the ride that they have.
@@ -27,6 +25,8 @@
     other due before their pickup.
 13. The last thing that a confirmed driver is told names just those of their passengers who are
     missing as not confirmed.
+14. A guest is always in the same car as their member.
+15. A driver's route mentions a guest for just those passengers who bring one that morning.
 
 ## Other rules
 - The phone service is any that has README.md's HTTP interface. A real provider needs an adapter for
@@ -70,10 +70,13 @@
 - A passenger goes missing when a call ends unanswered or snoozed, and no other is due before their
   pickup. One that's due at the very moment of the pickup isn't before it. A passenger who needs a
   seat goes by the pickup that they last had.
-- They stay missing until they confirm, decline or are skipped, even if their pickup is put back.
-  Meanwhile they keep their stop and any remaining calls, but aren't moved to another car.
+- A passenger who has used no attempt isn't missing. So a driver isn't told of one whose calls can't
+  be placed, or whose earliest time rules out any call.
+- A passenger stays missing until they confirm, decline or are skipped, even if their pickup is put
+  back. Meanwhile they keep their stop and any remaining calls, but aren't moved to another car.
 - With `if_missing` set to `skip`, a passenger who leaves such a call unanswered is treated as if
   they had declined, even if a snooze had already made them missing. A snooze never skips anyone.
+- A rejected number or a lost outcome skips nobody, though it can make a passenger missing.
 - A driver's route is followed by who left that car by declining or being skipped, and then by who
   in it is missing, each in the roster's order. A change to either list is texted, even if the car
   has left. A silent driver only hears the lists on confirming, and one who has declined never does.
@@ -97,6 +100,14 @@
   says. If `arrive_by` had passed, `--once` goes on to the next morning too. A worker that's started
   any later leaves the old morning unreported.
 - A roster is refused if a carpool lists more passengers than seats, whatever their days off.
+- It's also refused if guests would overfill a car on the next morning or any later one, or for
+  `plan`, from the morning that's planned. That only counts those who don't have the day off, in a
+  car whose driver doesn't. A member in no carpool needs no seat for their guest.
+- A member brings one guest on each of their `guest_dates`, unless they have the day off, decline or
+  are skipped. The guest gets no calls or texts, and adds no time to a stop.
+- A passenger with a guest is only moved to a car with two free seats. While there's none, a single
+  seat can go to someone else.
+- Only `plan` and a passenger's stop in their driver's route mention a guest.
 - The roster is read every minute until the first call. If an edit is invalid, the worker says so
   and keeps the last good one, so a day off that was added in that same edit doesn't count. Nor
   does one that's added after the morning's first call.
