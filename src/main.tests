@@ -12,7 +12,7 @@ import ./drawn {
 import ./fake_phone { Answer, FakePhone, Wishes }
 import ./roster { Roster }
 import ./samples {
-  at, date, everyone, example, example_with, grace, jung, kim, lee, park, with_skip,
+  at, date, everyone, example, example_with, grace, jung, kim, lee, park, with_guests, with_skip,
 }
 
 with scenarios
@@ -743,6 +743,81 @@ test "a skipped passenger of a silent driver isn't reported as having no ride" {
     expect printed.contains("04:48 Kim Minsu is silent") and printed.contains("Soonja is skipped")
     expect printed.ends_with("after 3 calls\nLee Soonja didn't confirm after 4 calls\n")
   })
+}
+
+// ## Guests
+
+fn with_lees_guest() -> List<u8> {
+  with_guests(example, ["Lee Soonja"], ["2027-03-01", "2027-03-02"])
+}
+
+test "plan notes who brings a guest" {
+  expected = """
+    2027-03-01: at church by 05:25
+    NAME        CALL   LEAVE  RIDE            NOTE
+    Kim Minsu   04:42  05:07  drives
+    Lee Soonja  04:33  05:13  with Kim Minsu  brings a guest
+    Park Jiho   04:47  05:07  drives
+    Grace Choi  04:50  05:15  with Park Jiho  only 25 of 30 minutes to get ready
+    Jung Hana   05:00  05:15  alone
+
+    """
+  expect plan_for(with_lees_guest(), "2027-03-01") == CommandResult { stdout: expected }
+}
+
+test "plan notes a guest last, and only on their date" {
+  var source = with_guests(with_skip(example, ["Grace Choi"]), ["Grace Choi"])
+  source = with_guests(source, ["Lee Soonja"], ["2027-03-02"])
+  source = with_guests(source, ["Jung Hana"], [])
+  expected = """
+    2027-03-01: at church by 05:25
+    NAME        CALL   LEAVE  RIDE            NOTE
+    Kim Minsu   04:42  05:07  drives
+    Lee Soonja  04:33  05:13  with Kim Minsu
+    Park Jiho   04:47  05:07  drives
+    Grace Choi  04:50  05:15  with Park Jiho  only 25 of 30 minutes to get ready; skipped if missing; brings a guest
+    Jung Hana   05:00  05:15  alone
+
+    """
+  expect plan_for(source, "2027-03-01") == CommandResult { stdout: expected }
+}
+
+test "plan notes one guest for a date that's listed twice, and one whose member won't be called" {
+  var source = example_with(`"04:00", "max_attempts": 2`, `"05:30", "max_attempts": 2`)
+  source = with_guests(source, ["Kim Minsu"], ["2027-03-01", "2027-03-01"])
+  source = with_guests(source, ["Jung Hana"])
+  expected = """
+    2027-03-01: at church by 05:25
+    NAME        CALL   LEAVE  RIDE            NOTE
+    Kim Minsu   04:42  05:07  drives          brings a guest
+    Lee Soonja  04:33  05:13  with Kim Minsu
+    Park Jiho   04:47  05:07  drives
+    Grace Choi  04:50  05:15  with Park Jiho  only 25 of 30 minutes to get ready
+    Jung Hana   none   05:15  alone           earliest time is too late for a call; brings a guest
+
+    """
+  expect plan_for(source, "2027-03-01") == CommandResult { stdout: expected }
+}
+
+test "the guest of a member with the day off doesn't come" {
+  source = with_guests(example, ["Park Jiho", "Grace Choi"], ["2027-03-02"])
+  expected = """
+    2027-03-02: at church by 05:25
+    NAME        CALL   LEAVE  RIDE            NOTE
+    Kim Minsu   04:42  05:07  drives
+    Lee Soonja  04:33  05:13  with Kim Minsu
+    Park Jiho   04:47  05:07  alone           brings a guest
+    Jung Hana   05:00  05:15  alone
+
+    """
+  expect plan_for(with_guests(source, ["Lee Soonja"]), "2027-03-02")
+    == CommandResult { stdout: expected }
+}
+
+test "guest_dates that aren't a list of dates are refused" {
+  field = `"ko", "guest_dates": ` + each(`["2027-02-30"]`, `"2027-03-01"`)
+  result = plan_for(example_with(`"ko"`, field), "2027-03-01")
+  expect result.exit_code == 2 and result.stdout == "" and result.stderr.contains("guest_dates")
 }
 
 // ## Night after night

@@ -26,9 +26,16 @@ pub fn plan(morning: Morning, area: Area) -> Text {
 }
 
 fn plan_row(morning: Morning, area: Area, person: Person, ride: Str) -> List<Text> {
-  leave = area.clock(person.ride.pickup)
   call = morning.next_call(person)
-    else return [person.member.name, "none", leave, ride, "earliest time is too late for a call"]
+  var notes = call_notes(person, call)
+  if person.member.has_guest(morning.date) { notes.push("brings a guest") }
+
+  clock = call.map(due => area.clock(due)) else "none"
+  [person.member.name, clock, area.clock(person.ride.pickup), ride, notes.join("; ")]
+}
+
+fn call_notes(person: Person, first_call: Moment?) -> List<Text> {
+  call = first_call else return ["earliest time is too late for a call"]
   var notes = List<Text>()
   if call > person.ride.pickup {
     notes.push("earliest time is after it's time to leave")
@@ -41,7 +48,7 @@ fn plan_row(morning: Morning, area: Area, person: Person, ride: Str) -> List<Tex
     notes.push("skipped if missing")
   }
 
-  [person.member.name, area.clock(call), leave, ride, notes.join("; ")]
+  notes
 }
 
 // Returns a line for each thing that went wrong in a finished morning.

@@ -43,6 +43,7 @@ pub data Member {
   language: Language = :en,
   days_off: DaysOff = DaysOff {},
   if_missing: IfMissing = :stop,
+  guest_dates: List<time.Date> = [],
 }
 
 pub Member is Json
@@ -89,6 +90,9 @@ pub fn DaysOff.has(self, date: time.Date) -> Bool {
 pub fn Roster.is_day_off(self, member: Member, date: time.Date) -> Bool {
   @days_off.has(date) or member.days_off.has(date)
 }
+
+// The guest only comes if the member does.
+pub fn Member.has_guest(self, date: time.Date) -> Bool { @guest_dates.has(date) }
 
 pub fn Roster.position_of(self, name: Str) -> Size {
   @members.find_where(member => member.name == name) else panic("carpools only name members")

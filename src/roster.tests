@@ -40,6 +40,25 @@ test "if_missing is stop or skip, and nothing else" {
   expect refusal(`"ko"`, with_value).contains("members[1].if_missing")
 }
 
+test "guest_dates is a list of dates, and nothing else" {
+  value = each(
+    `"2027-03-01"`,
+    `""`,
+    "null",
+    "true",
+    "1",
+    `{}`,
+    "[null]",
+    "[20270301]",
+    `["mon"]`,
+    `["2027-02-30"]`,
+    `["2027-03-01T05:00:00Z"]`,
+    `[["2027-03-01"]]`,
+    `["2027-03-01", ""]`,
+  )
+  expect refusal(`"ko"`, `"ko", "guest_dates": ` + value).contains("members[1].guest_dates")
+}
+
 test "a damaged roster is read or refused, and never panics" (position: u16, byte: u8) {
   var source = copy example
   source[Int(position) % source.size] = byte

@@ -24,14 +24,23 @@ pub fn at(clock: Str) -> Moment {
   time.parse("2027-03-01T{clock}:00-08:00") else panic("that's a time")
 }
 
-// Returns the roster with `if_missing` set to `skip` for these members.
-pub fn with_skip(source: [u8], names: [Str]) -> List<u8> {
+// Returns the roster with one more field for each of these members.
+fn with_field(source: [u8], names: [Str], added: Str) -> List<u8> {
   var edited = copy source
   for name in names {
     field = `"name": "` + name + `",`
     expect edited.contains(field)
-    edited = edited.replace(field, field + ` "if_missing": "skip",`)
+    edited = edited.replace(field, "{field} {added},")
   }
 
   edited
+}
+
+pub fn with_skip(source: [u8], names: [Str]) -> List<u8> {
+  with_field(source, names, `"if_missing": "skip"`)
+}
+
+pub fn with_guests(source: [u8], names: [Str], dates: [Str] = ["2027-03-01"]) -> List<u8> {
+  listed = dates.map(day => `"` + day + `"`).join(", ")
+  with_field(source, names, `"guest_dates": [` + listed + "]")
 }
