@@ -1,4 +1,4 @@
-// A roster that has passed every check, with its map.
+// A roster that has passed every check that doesn't depend on the date, with its map.
 import io
 import time
 import ./area { Area }
@@ -19,10 +19,17 @@ pub fn Group.parse(source: [u8]) -> Group {
   Group { roster: listed, area: map }
 }
 
+// A worker only takes up a roster whose guests fit on every morning that's still ahead.
+pub fn Group.parse_to_run(source: [u8]) -> Group {
+  group = Group.parse(source)
+  group.roster.check_guests(from: group.next_date(Clock.now()))
+  group
+}
+
 // Returns the group that a file describes, and the file's bytes.
 pub fn load(path: Path) -> (Group, List<u8>) {
   source = io.read(path)
-  (Group.parse(source), source)
+  (Group.parse_to_run(source), source)
 }
 
 // Returns the date of the first morning whose time to be at church is still ahead.

@@ -40,7 +40,9 @@ PlanOptions is cli.Cli { date as "--date DATE" }
 
 fn plan(file: Path, options: PlanOptions) -> u8 {
   group = Group.parse(io.read(file))
-  morning = Morning(group, options.date else group.next_date(Clock.now()))
+  date = options.date else group.next_date(Clock.now())
+  group.roster.check_guests(from: date)
+  morning = Morning(group, date)
   Console.print(report.plan(morning, group.area).trim_end())
   0
 }

@@ -820,6 +820,51 @@ test "guest_dates that aren't a list of dates are refused" {
   expect result.exit_code == 2 and result.stdout == "" and result.stderr.contains("guest_dates")
 }
 
+// Park has two seats, for Grace and two guests.
+fn overfull_on(day: Str) -> List<u8> { with_guests(example, ["Park Jiho", "Grace Choi"], [day]) }
+
+const overfull = "with guest_dates, Park Jiho's car has more passengers than seats"
+
+test "a roster is refused if guests would overfill a car on a morning that's ahead" {
+  day = each("2027-03-01", "2027-03-03", "9999-12-31")
+  with_roster(overfull_on(day), () => {
+    expect run_command(each("plan roster.json", run_morning))
+      == CommandResult { exit_code: 2, stderr: "dawn-caller: {overfull} on {day}\n" }
+  })
+}
+
+test "guests who have come and gone don't count against a car" {
+  expect plan_for(overfull_on("2027-03-03"), "2027-03-04") == plan_for(example, "2027-03-04")
+  with_roster(overfull_on("2027-02-26"), () => {
+    expect run_command("plan roster.json --date 2027-02-26").exit_code == 2
+    expect run_command(run_morning).stdout.ends_with("2027-03-01: 5 of 5 confirmed\n")
+  })
+}
+
+test "an edit that overfills a car with guests costs nobody their call, even after a restart" {
+  complaint = "dawn-caller: keeping the last good roster: {overfull} on 2027-03-01\n"
+  with_roster(example, () => {
+    first = start_command(run_morning)
+    wait(1s)
+    write_file("roster.json", overfull_on("2027-03-01"))
+    wait(1m)
+    expect first.stderr() == complaint and first.exit_code() is none
+    black_out(10s)
+    result = run_command(run_morning)
+    expect result.stderr == complaint and result.stdout.ends_with("2027-03-01: 5 of 5 confirmed\n")
+  })
+}
+
+test "a clock that's set back to a morning with an overfull car stops the worker" {
+  with_roster(overfull_on("2027-02-26"), () => {
+    process = start_command(run_morning)
+    wait(1s)
+    move_clock(-72h)
+    expect process.wait_for_exit(2m) == 2 and Peers.calls.is_empty()
+    expect process.stderr() == "dawn-caller: {overfull} on 2027-02-26\n"
+  })
+}
+
 // ## Night after night
 
 test "no id is used on two mornings, since the service would act on it only once" {

@@ -46,6 +46,8 @@ pub fn Watch.next_morning(edit self, records: Records, skips_empty: Bool) -> (Mo
       return begun
     }
 
+    // The clock may have been set back since the roster was read.
+    @group.roster.check_guests(from: date)
     morning = Morning(@group, date)
     first_call = morning.first_call()
     outlook = if first_call is some(due) {
@@ -109,7 +111,7 @@ fn Watch.load(edit self, records: Records) {
 
   source = io.read(@path)
   if source == @source { return }
-  edited = Group.parse(source)
+  edited = Group.parse_to_run(source)
   records.keep_roster(source)
   @group = edited
   @source = source

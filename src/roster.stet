@@ -177,3 +177,31 @@ fn seat(name: Str, members: Set<Text>, edit seated: Set<Text>) {
 
   if not seated.add(name) { fail Invalid { message: "{name} is in the carpools twice" } }
 }
+
+// Refuses the roster if guests would overfill a car on `from` or later. Earlier dates don't count,
+// so that a guest who has come and gone can't stand in the way of a change to the carpools.
+pub fn Roster.check_guests(self, from: time.Date) {
+  for carpool in @carpools {
+    driver = @members[@position_of(carpool.driver)]
+    passengers = carpool.passengers.map(name => @members[@position_of(name)])
+    for date, guests in @guests_by_date([driver] + passengers) {
+      if date < from or @is_day_off(driver, date) { continue }
+      if passengers.count(member => not @is_day_off(member, date)) + guests > carpool.seats {
+        fail Invalid {
+          message: "with guest_dates, {driver.name}'s car has more passengers than seats on {date}",
+        }
+      }
+    }
+  }
+}
+
+fn Roster.guests_by_date(self, members: [Member]) -> Map<time.Date, Int> {
+  var guests = Map<time.Date, Int>()
+  for member in members {
+    for date in Set.of(member.guest_dates) {
+      if not @is_day_off(member, date) { guests.increment(date) }
+    }
+  }
+
+  guests
+}

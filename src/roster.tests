@@ -1,4 +1,4 @@
-import ./samples { date, example, example_with }
+import ./samples { date, example, example_with, with_guests }
 
 fn refusal(before: Str, after: Str) -> Text {
   _ = parse(example_with(before, after)) catch e { return e.message }
@@ -63,4 +63,42 @@ test "a damaged roster is read or refused, and never panics" (position: u16, byt
   var source = copy example
   source[Int(position) % source.size] = byte
   _ = parse(source) catch Invalid(_) { return }
+}
+
+// ## Seats for guests
+
+fn guests_fit(source: [u8], from: Str = "2027-03-01") -> Bool {
+  roster = parse(source)
+  roster.check_guests(date(from)) catch Invalid(_) { return false }
+  true
+}
+
+test "a guest takes one seat, whether they're a passenger's or the driver's" {
+  name = each("Park Jiho", "Grace Choi")
+  source = with_guests(example, [name], ["2027-03-01", "2027-03-01"])
+  expect guests_fit(source) and not guests_fit(source.replace(`"seats": 2`, `"seats": 1`))
+}
+
+test "guests only compete for seats on the same date, and not once it has passed" {
+  apart = with_guests(with_guests(example, ["Park Jiho"]), ["Grace Choi"], ["2027-03-03"])
+  expect guests_fit(apart)
+
+  together = with_guests(example, ["Park Jiho", "Grace Choi"], ["2027-03-03", "2026-12-25"])
+  expect not guests_fit(together, from: each("2027-03-01", "2027-03-03"))
+  expect guests_fit(together, from: "2027-03-04")
+}
+
+test "a day off frees seats, and a car that stays at home can't be overfull" {
+  // Grace has Tuesday off, and everyone has Sunday off.
+  small = example_with(`"seats": 2`, `"seats": 1`)
+  expect guests_fit(with_guests(small, ["Park Jiho", "Grace Choi"], ["2027-03-02", "2027-03-07"]))
+
+  park_is_off = small.replace(`"04:30",`, `"04:30", "days_off": {"weekdays": ["mon"]},`)
+  expect guests_fit(with_guests(park_is_off, ["Grace Choi"]))
+}
+
+test "a guest needs no seat outside the carpools, but a carpool with no seats has none for them" {
+  source = with_guests(example, ["Jung Hana"])
+  no_seats = `"carpools": [{"driver": "Jung Hana", "seats": 0},`
+  expect guests_fit(source) and not guests_fit(source.replace(`"carpools": [`, no_seats))
 }
