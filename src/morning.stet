@@ -245,6 +245,17 @@ spec fn is_owed_news(person: Person) -> Bool {
   person.texts.has_news and (person.is_call_outdated or person.wakeup.stage is not :on_call(_))
 }
 
+fn Person.guests(self, date: time.Date) -> Int {
+  if @member.has_guest(date) { 1 } else { 0 }
+}
+
+// Counts a driver's passengers and their guests, and the driver's own guest.
+fn seats_taken(people: [Person], date: time.Date, driver: Size) -> Int {
+  people[driver].guests(date) + people.sum(person => {
+    if person.ride.driver == some(driver) { 1 + person.guests(date) } else { 0 }
+  })
+}
+
 fn everyone_has_a_seat(people: [Person]) -> Bool {
   every driver in 0..people.size {
     people.count(person => person.ride.driver == some(driver)) <= people[driver].ride.seats
@@ -651,16 +662,18 @@ pub fn Morning.has_calls_left(self, now: Moment) -> Bool {
 // back by `delay`.
 pub data Detour { driver: Size, pickup: Moment, after: Moment, delay: Duration } where delay >= 0m
 
-pub fn Morning.can_take_passenger(self, driver: Size) -> Bool {
+// A passenger and their guest are never split up, so the car needs room for both.
+pub fn Morning.can_take_passenger(self, driver: Size, passenger: Person) -> Bool {
   driver < @people.size
     and @people[driver].wakeup.is_awake()
-    and @people.count(person => person.ride.driver == some(driver)) < @people[driver].ride.seats
+    and seats_taken(@people, @date, driver) + 1 + passenger.guests(@date)
+      <= @people[driver].ride.seats
 }
 
 pub fn Morning.move(edit self, passenger: Size, detour: Detour) {
   proved require passenger < @people.size and @needs_seat(@people[passenger])
   proved require not @people[passenger].is_missing
-  proved require @can_take_passenger(detour.driver)
+  proved require @can_take_passenger(detour.driver, @people[passenger])
   proved require detour.pickup >= @people[passenger].ride.pickup
   claim @people[passenger].ride.driver == some(detour.driver)
 

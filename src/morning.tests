@@ -204,7 +204,8 @@ test "a declining driver's passengers are told that they need seats, unless they
   _ = morning.send_texts(to_park: :taken)
 
   morning.ring(kim, "04:57", :declined)
-  expect morning.needs_seat(morning.people[lee]) and not morning.can_take_passenger(kim)
+  expect morning.needs_seat(morning.people[lee])
+    and not morning.can_take_passenger(kim, morning.people[grace])
   expect morning.give_up_on_drivers(at("04:57")).is_empty()
   expect morning.send_texts(to_park: :taken) == if is_silent { [kim] } else { [kim, lee] }
 }

@@ -36,14 +36,18 @@ fn seat_passenger(edit morning: Morning, area: Area, passenger: Size, now: Momen
 // Tries every gap in the route of every car that could take the passenger.
 fn best_offer(morning: Morning, area: Area, passenger: Person, now: Moment) -> Offer? {
   claim if result is some(offer) {
-    morning.can_take_passenger(offer.detour.driver) and offer.detour.pickup >= passenger.ride.pickup
+    morning.can_take_passenger(offer.detour.driver, passenger)
+      and offer.detour.pickup >= passenger.ride.pickup
   }
 
   soonest = now.round_up(1m) + notice
   ready = max(passenger.ride.pickup, max(soonest, passenger.wakeup.earliest + notice))
   var best: Offer? = none
   for driver, person in morning.people {
-    if person.ride.pickup < soonest or not morning.can_take_passenger(driver) { continue }
+    if person.ride.pickup < soonest or not morning.can_take_passenger(driver, passenger) {
+      continue
+    }
+
     route = [driver] + morning.passengers_of(driver)
     for gap in 0..route.size {
       offer = offer_after(morning, area, route, gap, passenger, ready) else continue

@@ -2,7 +2,7 @@ import json
 import time
 import ./group { Group }
 import ./roster
-import ./samples { at, date, example, example_with, grace, jung, kim, lee, park }
+import ./samples { at, date, example, example_with, grace, jung, kim, lee, park, with_guests }
 import ./wakeup { Outcome }
 
 // Rings whoever is due, minute by minute until `until`. Those in `silent` never answer.
@@ -88,6 +88,26 @@ test "the last seat goes to a passenger who is awake" {
   expect ride(play(early, [kim], "05:25"), lee).0 == park
 }
 
+test "a move needs a seat for each guest: the passenger's, the driver's and another passenger's" {
+  source = with_guests(example, [each("Lee Soonja", "Park Jiho", "Grace Choi")])
+  expect ride(play(source, [kim], "05:25"), lee) == (kim, at("05:13"))
+
+  // A guest adds no time to a stop.
+  larger = source.replace(`"seats": 2`, `"seats": 3`)
+  expect ride(play(larger, [kim], "05:25"), lee) == (park, at("05:20"))
+}
+
+test "a guest on another date takes no seat" {
+  source = with_guests(example, ["Lee Soonja", "Park Jiho", "Grace Choi"], ["2027-03-02"])
+  expect ride(play(source, [kim], "05:25"), lee) == (park, at("05:20"))
+}
+
+test "a single seat goes past a passenger with a guest, to one without" {
+  source = example_with(`["Lee Soonja"]`, `["Lee Soonja", "Jung Hana"]`)
+  morning = play(with_guests(source, ["Lee Soonja"]), [kim], "05:25")
+  expect ride(morning, lee).0 == kim and ride(morning, jung).0 == park
+}
+
 // ## Generated mornings
 
 table Place | text: Str {
@@ -99,7 +119,17 @@ table Place | text: Str {
 }
 
 type Few = Int where 0 <= it <= 3
-data Drawn { place: Place, prep: Few, earliest: Few, is_off: Bool, answers: [Outcome; 3] }
+
+data Drawn {
+  place: Place,
+  prep: Few,
+  earliest: Few,
+  is_off: Bool,
+  has_guest: Bool,
+  answers: [Outcome; 3],
+}
+
+fn guests_of(people: [Drawn], members: [Size]) -> Int { members.count(n => people[n].has_guest) }
 
 // The first three members drive, and each takes two of the other six.
 fn drawn_group(people: [Drawn; 9], spare_seats: [Few; 3]) -> Group {
@@ -112,11 +142,12 @@ fn drawn_group(people: [Drawn; 9], spare_seats: [Few; 3]) -> Group {
     earliest: time.time_of_day(at("04:00") - 8h + 25m * people[n].earliest),
     max_attempts: 3,
     days_off: roster.DaysOff { weekdays: if people[n].is_off { [:mon] } else { [] } },
+    guest_dates: [date(if people[n].has_guest { "2027-03-01" } else { "2027-02-26" })],
   })
 
   listed.carpools = List.filled_by(3, n => roster.Carpool {
     driver: "m{n}",
-    seats: 2 + spare_seats[n],
+    seats: 2 + guests_of(people, [n, 3 + 2 * n, 4 + 2 * n]) + spare_seats[n],
     passengers: ["m{3 + 2 * n}", "m{4 + 2 * n}"],
   })
 
@@ -136,15 +167,19 @@ fn arrival(morning: Morning, area: Area, driver: Size) -> Moment {
   previous.ride.pickup + area.drive(previous.member.place, church)
 }
 
-// Returns whether this car could still fetch the passenger as its last stop, and be at church by
-// 05:40.
+fn free_seats(people: [Drawn], morning: Morning, driver: Size) -> Int {
+  aboard = morning.passengers_of(driver)
+  morning.people[driver].ride.seats - aboard.size - guests_of(people, [driver] + aboard)
+}
+
+// Returns whether this car, if it has room, could still fetch the passenger as its last stop, and
+// be at church by 05:40.
 fn could_fetch(morning: Morning, area: Area, driver: Size, passenger: Person, now: Moment) -> Bool {
   (car, aboard) = (morning.people[driver], morning.passengers_of(driver))
   last = morning.people[aboard.last() else driver]
   reached = last.ride.pickup + area.drive(last.member.place, passenger.member.place)
   ready = max(passenger.ride.pickup, max(now, passenger.wakeup.earliest) + 2m)
   car.wakeup.is_awake()
-    and aboard.size < car.ride.seats
     and car.ride.pickup >= now + 2m
     and max(reached, ready) + area.drive(passenger.member.place, church) <= at("05:40")
 }
@@ -179,11 +214,14 @@ test "every route can be driven, and a move leaves time to read of it and to get
 
     for driver in 0..3 {
       _ = arrival(morning, group.area, driver)
+      room = free_seats(people, morning, driver)
+      expect room >= 0
 
       // Nobody is left without a seat while there's one that would do, unless they're missing.
-      for person in morning.people {
+      for who, person in morning.people {
         expect not (morning.needs_seat(person)
           and not person.is_missing
+          and room >= 1 + guests_of(people, [who])
           and could_fetch(morning, group.area, driver, person, now))
       }
     }
