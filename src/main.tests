@@ -820,6 +820,74 @@ test "guest_dates that aren't a list of dates are refused" {
   expect result.exit_code == 2 and result.stdout == "" and result.stderr.contains("guest_dates")
 }
 
+test "a driver's call mentions a passenger's guest" {
+  with_roster(with_lees_guest(), () => {
+    result = run_command(run_morning)
+    expect Peers.calls_to(kim).map(call => call.say) == [
+      "Good morning, Kim Minsu. Please leave at 05:07, and pick up "
+        + "Lee Soonja and a guest at Oak Street at 05:13. {usual_keys}",
+    ]
+    expect Peers.calls.size == 5 and Peers.texts.is_empty()
+    expect result.exit_code == 0 and result.stdout.ends_with("\n2027-03-01: 5 of 5 confirmed\n")
+  })
+}
+
+test "a guest is moved with their member, and the new driver is told in their own language" {
+  (language, news) = each(
+    ("en", "{to_park}, and pick up Lee Soonja and a guest at Oak Street at 05:20."),
+    (
+      "ko",
+      "[새벽기도] Park Jiho 님, 05:07에 출발해 주세요. 탑승 순서: 05:20 Oak Street Lee Soonja 님 외 1명.",
+    ),
+  )
+  Peers.days_passed = 1
+  Peers.off = [grace]
+  Peers.answers[kim] = [:declined]
+  source = with_lees_guest().replace(`"04:30",`, `"04:30", "language": "` + language + `",`)
+  with_roster(source, () => {
+    move_clock(24h)
+    printed = run_command(run_morning).stdout
+    expect printed.contains("04:42 Kim Minsu isn't coming\n")
+    expect printed.contains("is up\n04:47 Lee Soonja now rides with Park Jiho, at 05:20\n")
+    expect Peers.texts_to(park).last() == news
+    expect printed.ends_with("\n2027-03-02: 3 of 3 confirmed, 1 not coming\n")
+  })
+}
+
+test "a member and their guest aren't squeezed into one seat, even after a restart" {
+  Peers.answers[kim] = [:declined]
+  with_roster(with_lees_guest(), () => {
+    run_until_kim_is_on_the_phone()
+    write_file("roster.json", example)
+    black_out(1m)
+    result = run_command(run_morning)
+    expect result.exit_code == 1 and result.stdout.ends_with("coming\nLee Soonja has no ride\n")
+    expect Peers.texts_to(park).is_empty()
+  })
+}
+
+test "a passenger who drops out frees their guest's seat too, and the list doesn't have the guest" {
+  Peers.answers[kim] = [:declined]
+  Peers.answers[grace] = [:unanswered, each(:declined, :unanswered)]
+  with_roster(with_guests(with_skip(with_lees_guest(), ["Grace Choi"]), ["Grace Choi"]), () => {
+    expect run_command(run_morning).stdout.contains("04:53 Lee Soonja now rides with Park Jiho")
+    expect Peers.texts_to(park) == [
+      "{to_park}, and pick up Lee Soonja and a guest at Oak Street at 05:20. "
+        + "Not coming: Grace Choi.",
+    ]
+  })
+}
+
+test "only a passenger's stop mentions a guest" {
+  Peers.answers[grace] = never_answers
+  with_roster(with_guests(example, ["Kim Minsu", "Grace Choi", "Jung Hana"]), () => {
+    printed = run_command(run_morning).stdout
+    expect printed.ends_with(grace_unconfirmed) and not printed.contains("guest")
+    expect Peers.calls.all((_, call) => call.say.contains("guest") == (call.who == park))
+    expect Peers.texts_to(park) == [grace_missing.replace("Choi at", "Choi and a guest at")]
+  })
+}
+
 // Park has two seats, for Grace and two guests.
 fn overfull_on(day: Str) -> List<u8> { with_guests(example, ["Park Jiho", "Grace Choi"], [day]) }
 

@@ -78,7 +78,7 @@ fn describe_route(morning: Morning, area: Area, at: Size) -> Text {
 
   clock = area.clock(driver.ride.pickup)
   stops = morning.passengers_of(at)
-    .map(passenger => describe_stop(area, morning.people[passenger], language))
+    .map(passenger => describe_stop(morning, area, morning.people[passenger], language))
     .join(", ")
   route = match language {
     :en if not stops.is_empty() => "Please leave at {clock}, and pick up {stops}."
@@ -117,10 +117,12 @@ fn address(member: Member, language: Language) -> Text {
   }
 }
 
-fn describe_stop(area: Area, passenger: Person, language: Language) -> Text {
+fn describe_stop(morning: Morning, area: Area, passenger: Person, language: Language) -> Text {
   (member, clock) = (passenger.member, area.clock(passenger.ride.pickup))
-  match language {
-    :en => "{member.name} at {member.place} at {clock}"
-    :ko => "{clock} {member.place} {member.name} 님"
+  match (language, member.has_guest(morning.date)) {
+    (:en, false) => "{member.name} at {member.place} at {clock}"
+    (:en, true) => "{member.name} and a guest at {member.place} at {clock}"
+    (:ko, false) => "{clock} {member.place} {member.name} 님"
+    (:ko, true) => "{clock} {member.place} {member.name} 님 외 1명"
   }
 }
