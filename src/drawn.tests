@@ -4,7 +4,7 @@ import time
 import ./fake_phone { Answer, Wishes }
 import ./morning { Morning, Person }
 import ./roster { Carpool, DaysOff, IfMissing, Language, Member, Policy, Roster }
-import ./samples { at, example }
+import ./samples { at, date, example }
 
 const places = ["Maple Court", "Oak Street", "Harbor View", "Pine Hill"]
 
@@ -27,6 +27,7 @@ pub data DrawnMember {
   days_off: (Few, Bool),
   language: Language,
   if_missing: IfMissing,
+  guest_day: Few,
   answers: [Answer; 4],
   car: Few,
   spare_seats: Few,
@@ -35,11 +36,17 @@ pub data DrawnMember {
 pub data DrawnGroup { members: [DrawnMember; 8], lines: Few, retry: Few, snooze: Few, silent: Few }
 
 fn DrawnMember.is_off(self) -> Bool { @days_off == (:zero, true) }
+fn DrawnMember.has_guest(self) -> Bool { @guest_day is :zero }
 
 fn local_time(moment: Moment) -> time.TimeOfDay { time.time_of_day(moment - 8h) }
 fn clock(moment: Moment) -> Text { "{local_time(moment)}".first_bytes(5) }
 
 pub fn DrawnGroup.off(self) -> List<Size> { @positions(n => @members[n].is_off()) }
+
+pub fn DrawnGroup.guests_of(self, members: [Size]) -> Int {
+  members.count(n => @members[n].has_guest())
+}
+
 pub fn DrawnGroup.line_count(self) -> Int { max(@lines.value, 1) }
 
 fn DrawnGroup.positions(self, matches: fn(Size) -> Bool) -> List<Size> {
@@ -66,13 +73,16 @@ pub fn DrawnGroup.roster(self) -> Roster {
     language: @members[n].language,
     if_missing: @members[n].if_missing,
     days_off: DaysOff { weekdays: if @members[n].is_off() { [:mon] } else { [] } },
+    guest_dates: [date("2027-03-01"), date("2027-02-26")][min(@members[n].guest_day.value, 2)..],
   })
 
   carpools = List.filled_by(cars, car => {
     passengers = @positions(n => n >= cars and @members[n].car.value == car)
     Carpool {
       driver: "m{car}",
-      seats: passengers.size + @members[car].spare_seats.value,
+      seats: passengers.size
+        + @guests_of([Size(car)] + passengers)
+        + @members[car].spare_seats.value,
       passengers: passengers.map(n => "m{n}"),
     }
   })
@@ -129,7 +139,12 @@ pub fn ride_words(people: [Person], who: Size) -> Text {
     .sorted_by(other => other.ride.pickup)
     .map(other => {
       (name, place, stop) = (other.member.name, other.member.place, clock(other.ride.pickup))
-      if is_english { "{name} at {place} at {stop}" } else { "{stop} {place} {name} 님" }
+      has_guest = other.member.guest_dates.has(date("2027-03-01"))
+      if is_english {
+        "{name}{if has_guest { " and a guest" } else { "" }} at {place} at {stop}"
+      } else {
+        "{stop} {place} {name} 님{if has_guest { " 외 1명" } else { "" }}"
+      }
     })
     .join(", ")
   route = match (is_english, stops.is_empty(), person.ride.seats > 0) {

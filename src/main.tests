@@ -1466,7 +1466,8 @@ test "the last that each member hears is the ride that they have" (
   expect exit_code == if is_all_well { 0 } else { 1 }
 
   for driver, carpool in listed.carpools {
-    expect people.count(person => person.ride.driver == some(driver)) <= carpool.seats
+    aboard = morning.positions_where(people, person => person.ride.driver == some(driver))
+    expect aboard.size + group.guests_of([Size(driver)] + aboard) <= carpool.seats
   }
 }
 

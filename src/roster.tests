@@ -102,3 +102,35 @@ test "a guest needs no seat outside the carpools, but a carpool with no seats ha
   no_seats = `"carpools": [{"driver": "Jung Hana", "seats": 0},`
   expect guests_fit(source) and not guests_fit(source.replace(`"carpools": [`, no_seats))
 }
+
+// These are for Monday to Wednesday.
+data Diary { is_off: [Bool; 3], has_guest: [Bool; 3] }
+type Spare = Int where 0 <= it <= 3
+type Day = Int where 0 <= it <= 2
+
+test "guests are refused just if a car would set out with more people than it holds" (
+  diaries: [Diary; 3],
+  spare: Spare,
+  first_day: Day,
+) {
+  days = date("2027-03-01").through(date("2027-03-03"))
+  var roster = parse(example)
+  passengers: List<Name> = ["Lee Soonja", "Park Jiho"]
+  roster.carpools = [Carpool { driver: "Kim Minsu", seats: 2 + spare, passengers }]
+  var is_overfull = false
+  for day in reverse 0..3 {
+    var people = 0
+    for who, diary in diaries {
+      if diary.has_guest[day] { roster.members[who].guest_dates.push(days[day]) }
+      if diary.is_off[day] {
+        roster.members[who].days_off.dates.push(days[day])
+      } else {
+        people += if diary.has_guest[day] { 2 } else { 1 }
+      }
+    }
+
+    if day >= first_day and not diaries[0].is_off[day] and people > 3 + spare { is_overfull = true }
+  }
+
+  expect guests_fit(json.encode(roster), from: "{days[first_day]}") == not is_overfull
+}

@@ -2,6 +2,7 @@
 # Runs the built program through a congregation's morning, over a real socket and on the real clock.
 # Every call is due at once, a third of the drivers never answer, and the worker is killed partway.
 # In each of the other cars, the first passenger declines, goes missing, is skipped or confirms.
+# Some drivers and passengers bring a guest.
 import collections
 import datetime
 import http.server
@@ -13,7 +14,7 @@ import time
 
 CARS = int(os.environ.get("CARS", "90"))
 LINES = 4
-SEATS = 3
+SEATS = 4
 
 # Pick a zone in which it's now between 04:00 and 05:00.
 now = datetime.datetime.now(datetime.timezone.utc)
@@ -22,6 +23,8 @@ offset = (4 - now.hour + 12) % 24 - 12
 declining, missing, skipped = (
     {3 * car + 1 for car in range(CARS) if car % 3 != 0 and car % 4 == kind} for kind in range(3)
 )
+hosts = set(range(0, 3 * CARS, 5))
+today = (now + datetime.timedelta(hours=offset)).date()
 
 
 def member(number):
@@ -29,6 +32,7 @@ def member(number):
         "name": f"member {number}", "phone": f"+1{number}", "place": f"street {number % 50}",
         "prep_minutes": 180, "earliest": "03:00", "max_attempts": 1,
         "if_missing": "skip" if number in skipped else "stop",
+        "guest_dates": [str(today)] if number in hosts else [],
     }
 
 
@@ -107,14 +111,16 @@ assert sorted(calls.values()) == sorted(f"+1{number}" for number in range(3 * CA
 assert 2 <= busiest <= LINES, busiest
 
 # Each stranded passenger's last text names a driver who confirmed, and who was told of them.
-added = collections.Counter()
+added = collections.defaultdict(set)
 for car in range(0, CARS, 3):
     for passenger in (3 * car + 1, 3 * car + 2):
         driver = texts[f"+1{passenger}"].split(": member ")[1].split(" will pick you up")[0]
-        assert f"+1{driver}" not in silent and f"member {passenger} at" in texts[f"+1{driver}"]
-        added[driver] += 1
-for driver, count in added.items():
-    assert 2 - (int(driver) + 1 in declining | skipped) + count <= SEATS, added
+        stop = f"member {passenger}{' and a guest' if passenger in hosts else ''} at"
+        assert f"+1{driver}" not in silent and stop in texts[f"+1{driver}"]
+        added[int(driver)].add(passenger)
+for driver, moved in added.items():
+    aboard = ({driver + 1, driver + 2} - declining - skipped) | moved
+    assert len(aboard) + len(hosts & (aboard | {driver})) <= SEATS, (driver, aboard)
 
 # Each driver's last text says who isn't coming or hasn't confirmed.
 for number in declining | skipped:
