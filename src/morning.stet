@@ -65,6 +65,23 @@ pub type Morning {
   claim every driver in 0..@people.size {
     @people.count(person => person.ride.driver == some(driver)) <= @people[driver].ride.seats
   }
+  // Nor does it with their guests and the driver's, unless it stays at home for a day off. Someone
+  // who comes alone has no seats, and needs none for their guest.
+  // allow(slow-guard): as above.
+  claim every at, driver in @people {
+    own_guests = if driver.member.guest_dates.has(@date) { 1 } else { 0 }
+    driver.wakeup.is_day_off
+      or driver.ride.seats == 0
+      or @people.sum(person => {
+        if person.ride.driver != some(at) {
+          0
+        } else if person.member.guest_dates.has(@date) {
+          2
+        } else {
+          1
+        }
+      }) <= driver.ride.seats - own_guests
+  }
   // No more calls are in progress than there are lines.
   claim @people.count(person => person.wakeup.is_on_call()) <= @lines
   // Only a driver who hasn't confirmed can be given up on.
@@ -262,6 +279,14 @@ fn everyone_has_a_seat(people: [Person]) -> Bool {
   }
 }
 
+fn every_guest_has_a_seat(people: [Person], date: time.Date) -> Bool {
+  every at, driver in people {
+    not driver.is_expected()
+      or driver.ride.seats == 0
+      or seats_taken(people, date, at) <= driver.ride.seats
+  }
+}
+
 pub fn Morning.new(group: Group, date: time.Date) -> Morning {
   // The morning is held to what the group asked for.
   claim result.date == date and result.arrive_by == group.area.moment(date, group.roster.arrive_by)
@@ -310,6 +335,7 @@ pub fn Morning.new(group: Group, date: time.Date) -> Morning {
   })
 
   if not everyone_has_a_seat(people) { panic("a roster with an overfull car is refused") }
+  if not every_guest_has_a_seat(people, date) { panic("this date's guests have been checked") }
 
   arrive_by = area.moment(date, roster.arrive_by)
   Morning { date, arrive_by, lines: roster.lines, policy: roster.policy, people }
