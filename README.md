@@ -58,6 +58,17 @@ car has left. A call that can't be placed makes nobody missing, so such a passen
     Please leave at 05:07, and pick up Grace Choi at Pine Hill at 05:15. Not coming: Lee Soonja.
     Not confirmed: Grace Choi (+12135550104).
 
+## Guests
+A member brings one guest on each of their `guest_dates`. The guest rides with them, gets no calls or
+texts, and only comes if they do. `plan` notes `brings a guest`, and a driver's route has it too:
+
+    Please leave at 05:07, and pick up Lee Soonja and a guest at Oak Street at 05:13.
+
+A guest takes one of a carpool's `seats`, even if they're the driver's own. So a passenger with a
+guest is only moved to a car with two free seats. The roster is invalid if guests would overfill a
+car on a morning that's still ahead, and the message names the car and the date. Run `plan` after
+adding a guest to find that out. With `--date`, it checks from that date on.
+
 ## The roster
 Start from [examples/roster.json](examples/roster.json). Edits count until a morning's first call.
 
@@ -67,7 +78,7 @@ Start from [examples/roster.json](examples/roster.json). Edits count until a mor
 | `lines` | How many calls the phone service can have in progress |
 | `days_off` | Optional. The `weekdays` (`mon` to `sun`) and `dates` that have no prayer |
 | `roads` | The driving `minutes` `between` two places, either way. The destination is named `church`. Roads between routes make for shorter detours |
-| `members` | Each has a `name`, `phone`, `place`, `prep_minutes`, an `earliest` time to be called and `max_attempts` for a morning. Their own `days_off`, `language` (`en` or `ko`) and `if_missing` (`stop`, the default, or `skip`, which only matters for a passenger) are optional |
+| `members` | Each has a `name`, `phone`, `place`, `prep_minutes`, an `earliest` time to be called and `max_attempts` for a morning. Their own `days_off`, `language` (`en` or `ko`), `guest_dates` (such as `["2027-03-01"]`) and `if_missing` (`stop`, the default, or `skip`, which only matters for a passenger) are optional |
 | `carpools` | Each has a `driver`, the `seats` beside the driver's, and `passengers` in pickup order. A member in no carpool comes alone |
 | `policy.retry_minutes` | The pause after an unanswered call. 3 by default |
 | `policy.snooze_minutes` | The pause after a snooze. 5 by default |
@@ -108,7 +119,9 @@ asleep. These then hold for every decision that the worker makes in it, in any o
   requests for it. For a call that's resumed after a restart, only the first of those will do.
 - The service isn't asked to start a call that has less than 30 seconds left in which to ring.
 - Whoever takes a snooze that they were offered has another call due before the calls stop.
-- A car never gets more passengers than the roster gives it seats.
+- A car never gets more passengers than the roster gives it seats. If it has any seats, and its
+  driver doesn't have the day off, that holds with the passengers' guests and the driver's counted
+  too. A guest has no ride of their own, and is counted in whichever car their member is in.
 - A passenger is moved only to a driver whose call ended in a confirmation, and only from one who
   has been given up on, has declined or has the day off. A missing passenger is never moved. A
   driver who has confirmed only loses a passenger who declines or is skipped.
@@ -156,6 +169,7 @@ that step writes or removes is only tested.
 
 ## What's checked as it runs
 - That the roster's own carpools fit their cars, as it's read and again as each morning is set up.
+  That includes their guests, and a driver's guest in a carpool with no seats.
 - That a saved morning keeps to its seats, lines, earliest times, days off and attempt limits, as
   it's read back. One that doesn't is refused as damaged.
 
@@ -174,6 +188,8 @@ that step writes or removes is only tested.
   refused too, it's checked that just the right passengers are left with a warning.
 - That the last thing a confirmed driver hears names just those of their passengers who are missing,
   on the same generated mornings. If their last text isn't taken, the summary says so.
+- That a driver's route mentions just the guests of that morning's passengers, on those mornings too.
+- That guests only get a roster refused, or keep a passenger from a move, when they really don't fit.
 - The summary's counts, and the notes in `plan`.
 - That the rules survive restarts, power cuts, a failing disk and a failing phone service. These
   are simulated, against a fake service. test/morning.py also kills the built program partway
