@@ -111,61 +111,80 @@ or says that no reply came. It never shows the token.
 
 ## What's proved
 A morning begins with the roster's lines, seats, carpools and each member's wishes, and with everyone
-asleep. These then hold for every decision that the worker makes in it, in any order of events:
+asleep. These rules then hold for every decision that the worker makes, in any order of events. To be
+*dropped* is to have declined or been skipped. Someone is *owed a text* until one about their ride
+is started.
+
+### Calls
 - No call is started before its member's earliest time, on their day off or the group's, or beyond
-  their attempt limit. No text is started before that time or on such a day either, and none is
-  offered to the service once the morning's date is over.
+  their attempt limit.
 - An attempt is only given back if the service said that the call expired, or acted on none of the
-  requests for it. For a call that's resumed after a restart, only the first of those will do.
+  requests for it. If the worker was restarted during the call, it has to have expired.
 - The service isn't asked to start a call that has less than 30 seconds left in which to ring.
 - Whoever takes a snooze that they were offered has another call due before the calls stop.
-- A car never gets more passengers than the roster gives it seats. If it has any seats, and its
-  driver doesn't have the day off, that holds with the passengers' guests and the driver's counted
-  too. A guest has no ride of their own, and is counted in whichever car their member is in.
-- A passenger is moved only to a driver whose call ended in a confirmation, and only from one who
-  has been given up on, has declined or has the day off. A missing passenger is never moved. A
-  driver who has confirmed only loses a passenger who declines or is skipped.
-- Once someone has declined or been skipped, no call to them is started, they hold no seat and
-  they're given no passenger. They're owed one last text, and dropping them changes nobody's time.
-- Someone is dropped just when the service says that they declined, or that they didn't answer and
-  they're a passenger with `skip` who has no other call due before their pickup.
-- Any other passenger whose call counts as an attempt, brings no confirmation and leaves no other
-  due before their pickup is missing until they confirm or are dropped. Nobody else is.
-- When a passenger is dropped, goes missing or stops being missing, their driver is owed a text,
-  unless that driver has been given up on, has declined or has the day off. One who's dropped is
-  put down to the car that they were in. The lists in the driver's calls and texts are only tested.
-- No more calls are counted as in progress than the roster has lines. Until it's time to be at
-  church, each round of starting calls goes on until no due call has a free line and a free phone.
-- A passenger, or anyone whose last call couldn't be placed, never gets a line ahead of a member who
-  could take it and has waited longer, or ahead of one of the other drivers who could.
-- Nobody's pickup is made earlier. A driver's confirmation never puts their departure back to more
-  than 7 minutes after that call began, however late it's learned, unless they had been given up on.
-- A text is owed to whoever gets a new driver or time, to a driver whose passenger is new or has a
-  new time, and to a driver who's given up on or comes back, and their passengers. One is also owed
-  to the passengers of a driver who declines before being given up on. Anyone who's on a call at the
-  time is owed another after that call.
-- A confirmed driver's refused text marks just those of their passengers for a warning whose driver
-  or time isn't as planned, and a text that's taken clears it. Either change owes them a text, as
-  above. That the warning's words are then in their calls and texts is only tested.
-- Each of those texts is offered to the service before the morning ends, unless its member has the
-  day off, or it couldn't go out before the last car may arrive, or before midnight.
-- The final report has a problem in it just when someone without the day off has neither confirmed
-  nor declined, has no ride, is still owed a text, or had their last text not taken.
-- Each call and text is addressed to its member's phone, and is saved as in progress before it's
-  handed on to be sent. A morning is only begun afresh if no record of it was found.
+- The worker never has more calls in progress than the roster has lines.
+- Until it's time to be at church, whenever the worker looks for calls to start, it starts every due
+  call that has a free line and a free phone.
+- Passengers never get a line ahead of a waiting driver, or of anyone who has waited longer. A driver
+  whose last call couldn't be placed waits like a passenger.
 
-The worker only takes up a roster's text once the step that keeps a copy of it has succeeded. What
-that step writes or removes is only tested.
+### Rides
+- A car never has more passengers than the roster gives it seats. Guests count too, even the
+  driver's own, and are always in their member's car. That the roster's own carpools fit to begin
+  with is [checked as it runs](#whats-checked-as-it-runs).
+- A passenger is only moved to a driver who has confirmed, and only from one who has been given up
+  on, has declined or has the day off. A missing passenger is never moved.
+- A driver who has confirmed only loses a passenger who is dropped.
+- Nobody's pickup is made earlier.
+- If confirming makes a driver leave later, it's no more than 7 minutes after that call began. This
+  doesn't cover a driver who had been given up on.
+
+### Who isn't coming
+- Someone is dropped if they decline. So is a passenger with `skip` who doesn't answer, and has no
+  other call due before their pickup. Nobody else is.
+- Whoever is dropped gets no more calls, holds no seat and is given no passenger. Dropping them
+  changes nobody's time.
+- Any other passenger who uses an attempt without confirming, and has no call due before their
+  pickup, is missing until they confirm or are dropped. Nobody else is.
+
+### Texts
+- No text is started before its member's earliest time or on a day off. None is offered to the
+  service once the morning's date is over.
+- These people are owed a text, and another after any call that they're on at the time:
+  - anyone who gets a new driver or time, or is dropped
+  - a driver whose passenger is new or has a new time
+  - a driver who's given up on or comes back, and their passengers
+  - the passengers of a driver who declines before being given up on
+  - a driver who's still being counted on, when a passenger is dropped, goes missing or turns up
+- Whoever is owed a text has one offered to the service, unless they have the day off or time runs
+  out, which isn't before the last car may arrive or midnight comes. One text can cover several
+  changes. A member's texts go one at a time, so one that keeps failing holds up the next.
+- If a confirmed driver's text is refused, each of their passengers whose driver or time isn't as
+  planned is due a warning, until the service takes a later text to the driver. They're owed a text
+  when that begins and ends. No other passenger is due one, not even of a driver who was given up on
+  and came back in time.
+
+### Records and the summary
+- Each call and text is addressed to its member's phone, and is saved before it's sent.
+- A morning is only begun afresh if no record of it was found.
+- The worker only notes a roster as read once it has kept a copy. That it then goes by that roster,
+  and what's in the copy, are only tested.
+- The summary has a problem to report just when someone without the day off has neither confirmed
+  nor declined, has no ride, is still owed a text, or had their last text not taken.
 
 ### Where the proofs stop
+- They rule out a wrong call, but don't promise a call. That the worker begins a morning on time, and
+  keeps going until everyone has had their calls, is only tested.
+- The roster means the last valid one that was read before the morning's first call. A day off that's
+  added later, or in an invalid edit, doesn't count.
+- The rules are for each member, and not each phone. A shared phone can ring on one member's day off.
+- They say that a text is owed, and not that it arrives. No call stands in for one that's lost. What
+  calls and texts say is only tested, and that includes warnings and drivers' lists.
 - They take the reading of the roster's JSON, and the instant that a local time or a midnight stands
   for, as given.
-- They follow a call or a text up to the queue of jobs, and an outcome from the service's parsed
-  reply to the worker's inbox, and from there into the morning. The queue, the inbox, HTTP and the
-  disk are outside them.
+- They leave out HTTP, the disk, and the queues that carry calls, texts and their outcomes inside the
+  worker. They also leave out any delay between reading the clock and sending.
 - They're about one run. That a restarted worker reads back what was saved is only tested.
-- The clock is read just before a call or a text goes out. A delay after that is outside them.
-- They say that a text is owed and offered, and not what it says or that it arrives.
 
 ## What's checked as it runs
 - That the roster's own carpools fit their cars, as it's read and again as each morning is set up.
@@ -185,12 +204,12 @@ that step writes or removes is only tested.
 - That the last thing each member hears, by call or text, is the ride that they have. This is tried
   on generated mornings of eight members, with drawn rosters, answers, outages and power cuts, while
   a fake service checks the earliest times, days off, attempt limits and lines. With drivers' texts
-  refused too, it's checked that just the right passengers are left with a warning.
+  refused too, it's checked that just the passengers who are due a warning are left with one.
 - That the last thing a confirmed driver hears names just those of their passengers who are missing,
   on the same generated mornings. If their last text isn't taken, the summary says so.
 - That a driver's route mentions just the guests of that morning's passengers, on those mornings too.
 - That guests only get a roster refused, or keep a passenger from a move, when they really don't fit.
-- The summary's counts, and the notes in `plan`.
+- The summary's counts and words, the exit codes, and the notes in `plan`.
 - That the rules survive restarts, power cuts, a failing disk and a failing phone service. These
   are simulated, against a fake service. test/morning.py also kills the built program partway
   through a morning of 270 members. It has never been tried with a real provider.
