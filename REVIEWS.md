@@ -78,3 +78,97 @@ I saw each of these. README.md or NOTES.md allows them, but they could hurt a me
 - **Others on the machine may be able to read the records.** They hold names, phones and places, and
   are never removed. In a state folder that was already there with mode 755, they have mode 644. The
   worker does warn about the folder.
+
+## 2027-01-07, at dc02cc4
+The code is as it was for the review above, so its bugs and gaps still stand. I looked where it
+didn't, again with the built program, the real clock and a fake phone service. Times below are those
+of examples/roster.json, which is the roster but for the changes that are named.
+
+- 150 drawn mornings of 14 members, with 2,503 calls and 134 moves. Half had stray 429s and 500s, and
+  a third had kills. Going only by what the service was sent, I checked the earliest times, days off,
+  attempts, lines and seats, that moves went to confirmed drivers, that routes could be driven, and
+  that drivers and passengers last heard the same ride. None of that failed.
+- A slip in the roster that's then mended, an edit after a morning, late starts, cars that are already
+  late or have lost a stop, and snoozes that run past a deadline.
+- A worker that's frozen for 3 minutes, a state folder that's removed, the worker's own copy as its
+  roster, output to a full disk, odd names and huge limits across a restart, and 10,000 places.
+- The service: 402, 403, 404 and 409, slow replies, extra fields, a path in `PHONE_URL`, two groups on
+  one service, and texts that hang for 400 members with a limit of 256 open files.
+
+I saw five bugs, which are numbered on from the four above. The last two are small.
+
+### 5. After `--once` has met a slip in the roster, mending it doesn't bring back the calls
+**Input.** `arrive_by` is mistyped as 03:25, which is before everyone's earliest time. At 15:09 the
+day before, `run --once` says "2027-01-08: no calls" and ends, having sent nothing. `arrive_by` is put
+back to 05:25, and `run` is started with the same state folder, with or without `--once`.
+
+**Right answer.** The five calls that `plan` now shows, from 04:33. README.md says "Edits count until
+a morning's first call", and there has been none.
+
+**What it did.** It printed "2027-01-08: 0 of 5 confirmed" at once, 13 hours early, and then exited or
+went on to 2027-01-09. So nobody is woken. Earliest times typed as 16:00 and so on did the same, and
+there I waited past 04:33 and no call came. Removing that date's record by hand brought the morning
+back.
+
+### 6. A passenger is refused a free seat in a late car that stops at her door anyway
+**Input.** Lee lives at Pine Hill, as Grace does, and `late_minutes` is 0. The worker starts at 05:03.
+Kim declines. Park, who has a free seat, confirms at 05:03:11, so his car is put back by a minute.
+
+**Right answer.** Lee rides with Park at 05:16. SPEC.md moves passengers to spare seats, and README.md
+says that `late_minutes` is "How late a detour may make a car". She needs no detour, and adds no time.
+
+**What it did.** Park was told to pick up only Grace at Pine Hill at 05:16. Lee was told to find her
+own way, and the summary said that she had no ride. With a start at 05:01, she got the seat. With the
+default `late_minutes`, she's left behind in the same way if the worker starts at 05:18.
+
+### 7. A car that has lost a stop is made late for church, though it has time to spare
+**Input.** The members are Kim, Jung and Lee. Jung lives at Far Farm, whose one road is 15 minutes
+from Maple Court. Kim is to leave at 04:37, and pick up Jung at 04:52 and Lee at 05:13. The worker
+starts at 04:40. Lee confirms, Jung declines, and Kim snoozes and then confirms at 04:45.
+
+**Right answer.** Lee is still picked up at 05:13, and they're at church by 05:25. Kim can leave at
+04:50, and she's 6 minutes away. NOTES.md does say that a late driver's pickups are "put back to
+match", but no owner would want that for a pickup that he can reach 17 minutes early.
+
+**What it did.** Kim was texted "Please leave at 04:50, and pick up Lee Soonja at Oak Street at 05:26",
+and Lee was texted 05:26 too. So he waits for half an hour, and both are 13 minutes late.
+
+### 8. A later `arrive_by` makes `--once` report a finished morning again, and stop
+**Input.** `late_minutes` is 0, and everyone has confirmed. At 05:31, when even that morning's texts
+are over, `arrive_by` is changed to 06:30 for the next day, and `run --once` is started.
+
+**Right answer.** It waits for the next morning, as it does without the edit. NOTES.md says "A worker
+that's started any later leaves the old morning unreported."
+
+**What it did.** It printed the old "5 of 5 confirmed" and exited with 0, which leaves no worker for
+the next morning.
+
+### 9. A text isn't sent, though there's time for it
+**Input.** `late_minutes` is 0, and Lee's earliest time is 05:26. The worker starts at 05:23. Kim
+confirms, which puts her pickup back to 05:34.
+
+**Right answer.** She's texted at 05:26. NOTES.md says that a text waits for the earliest time, and
+is offered until at least 5 minutes after `arrive_by`, which is 05:30.
+
+**What it did.** It ended at 05:23:59 without texting her, and reported that she wasn't told.
+
+### For the owner to decide
+I saw each of these. README.md and NOTES.md allow them or don't say, but they could hurt a member.
+- **A call can promise a pickup that has passed.** Lee, with 8 minutes to get ready, took the two
+  snoozes that she was offered. At 05:15 she heard "Kim Minsu will pick you up at 05:13" and confirmed.
+  Kim was texted the same time, on the road, and the summary had no problem. She could be left waiting
+  outside for a car that has gone.
+- **A driver is offered a snooze that costs him his passengers.** With the example unchanged, Park
+  snoozed twice. Grace was moved at 04:57, 20 seconds before his next call. Should the call say so?
+- **A missing passenger is told "we're looking for another seat", when nobody is.** Kim declined and
+  Lee missed her only call. She got that text, and wasn't given Park's free seat.
+- **A service that takes 6 seconds to reply is never heard.** Everyone pressed 1 on every call, but was
+  rung up to their limit, and both drivers were given up on. README.md gives no time limit for a reply.
+- **A restart can lose a confirmation that the service still has.** After 2½ minutes down, the worker
+  got 429s for 25 seconds, and stopped asking after 20. Kim, who had confirmed his only call, was
+  given up on and lost his passenger.
+- **Two groups can't share a phone service.** Each had its own roster and state folder, and a Kim Minsu
+  with his own number. Their calls had the same id, so the second Kim was never rung. He was counted as
+  up, and his passenger was told that he'd come.
+- **A morning that the worker was down for leaves no warning.** It was killed during its first calls,
+  and started again once the time for texts was over. It printed only the next day's first call.
