@@ -933,6 +933,149 @@ test "a clock that's set back to a morning with an overfull car stops the worker
   })
 }
 
+// ## Guests who don't fit
+
+fn warning_for(driver: Str, day: Str) -> Text {
+  "dawn-caller: with guest_dates, {driver}'s car has more passengers than seats on {day}\n"
+}
+
+test "plan warns of a guest who won't fit on a later morning, and plans this one as usual" {
+  day = each("2027-03-03", "2027-06-01", "9999-12-31")
+  usual = plan_for(example, "2027-03-01")
+  expect plan_for(overfull_on(day), "2027-03-01")
+    == CommandResult { ..usual, stderr: warning_for("Park Jiho", day) }
+}
+
+test "the last seat goes to the driver's guest" {
+  expected = """
+    2027-06-01: at church by 05:25
+    NAME        CALL   LEAVE  RIDE            NOTE
+    Kim Minsu   04:42  05:07  drives
+    Lee Soonja  04:33  05:13  with Kim Minsu  brings a guest
+    Park Jiho   04:47  05:07  drives          brings a guest
+    Grace Choi  04:50  05:15  with Park Jiho  only 25 of 30 minutes to get ready; no seat for a guest
+    Jung Hana   05:00  05:15  alone
+
+    """
+  source = with_guests(overfull_on("2027-06-01"), ["Lee Soonja"], ["2027-06-01"])
+  expect plan_for(source, "2027-06-01")
+    == CommandResult { stdout: expected, stderr: warning_for("Park Jiho", "2027-06-01") }
+}
+
+test "passengers' guests get seats in the carpool's order" {
+  expected = """
+    2027-03-01: at church by 05:25
+    NAME        CALL   LEAVE  RIDE            NOTE
+    Kim Minsu   04:32  04:57  drives
+    Jung Hana   04:53  05:08  with Kim Minsu  brings a guest
+    Lee Soonja  04:33  05:13  with Kim Minsu  no seat for a guest
+    Park Jiho   04:47  05:07  drives
+    Grace Choi  04:50  05:15  with Park Jiho  only 25 of 30 minutes to get ready
+
+    """
+  source = example_with(`["Lee Soonja"]`, `["Jung Hana", "Lee Soonja"]`)
+  expect plan_for(with_guests(source, ["Lee Soonja", "Jung Hana"]), "2027-03-01")
+    == CommandResult { stdout: expected, stderr: warning_for("Kim Minsu", "2027-03-01") }
+}
+
+test "a carpool with no seats has none for its driver's guest" {
+  expected = """
+    2027-03-01: at church by 05:25
+    NAME        CALL   LEAVE  RIDE            NOTE
+    Kim Minsu   04:42  05:07  drives
+    Lee Soonja  04:33  05:13  with Kim Minsu
+    Park Jiho   04:47  05:07  drives
+    Grace Choi  04:50  05:15  with Park Jiho  only 25 of 30 minutes to get ready
+    Jung Hana   05:00  05:15  alone           no seat for a guest
+
+    """
+  source = example_with(`"carpools": [`, `"carpools": [{"driver": "Jung Hana", "seats": 0},`)
+  expect plan_for(with_guests(source, ["Jung Hana"]), "2027-03-01")
+    == CommandResult { stdout: expected, stderr: warning_for("Jung Hana", "2027-03-01") }
+}
+
+test "a passenger whose driver is off keeps their guest, however small that car is" {
+  expected = """
+    2027-03-01: at church by 05:25
+    NAME        CALL   LEAVE  RIDE            NOTE
+    Lee Soonja  04:33  05:13  needs a seat    brings a guest
+    Park Jiho   04:47  05:07  drives
+    Grace Choi  04:50  05:15  with Park Jiho  only 25 of 30 minutes to get ready
+    Jung Hana   05:00  05:15  alone
+
+    """
+  source = with_guests(example, ["Lee Soonja"])
+    .replace(`"prep_minutes": 25,`, `"prep_minutes": 25, "days_off": {"dates": ["2027-03-01"]},`)
+    .replace(`"seats": 3`, `"seats": 1`)
+  expect plan_for(source, "2027-03-01") == CommandResult { stdout: expected }
+}
+
+test "a car that's too small for its members is still refused" {
+  expect plan_for(example_with(`"seats": 2`, `"seats": 0`), "2027-03-01") == CommandResult {
+    exit_code: 2,
+    stderr: "dawn-caller: Park Jiho's car has more passengers than seats\n",
+  }
+}
+
+const grace_rides = "Park Jiho will pick you up at 05:15. {usual_keys}"
+
+test "everyone is called though a guest doesn't fit, and their member is told on the day" {
+  (day, news) = each(("2027-03-01", "There's no seat for your guest today. "), ("2027-06-01", ""))
+  with_roster(overfull_on(day), () => {
+    result = run_command(run_morning)
+    expect result.stderr == warning_for("Park Jiho", day)
+    expect result.exit_code == 0 and result.stdout.ends_with("\n2027-03-01: 5 of 5 confirmed\n")
+    expect Peers.calls_to(grace).map(call => call.say)
+      == ["Good morning, Grace Choi. {news}{grace_rides}"]
+    expect Peers.calls.all((_, call) => call.who == grace or not call.say.contains("guest"))
+    expect Peers.calls.size == 5 and Peers.texts.is_empty()
+  })
+}
+
+test "a guest with no seat stays behind when their member is moved, even after a restart" {
+  Peers.answers[kim] = [:declined]
+  Peers.answers[lee] = [:snoozed]
+  source = with_lees_guest().replace(`"seats": 3`, `"seats": 1`)
+  with_roster(source.replace(`"seats": 2`, each(`"seats": 2`, `"seats": 3`)), () => {
+    run_until_kim_is_on_the_phone()
+    black_out(1m)
+    expect run_command(run_morning).exit_code == 0
+    opening =
+      "Lee Soonja 님, 새벽기도 모닝콜입니다. 오늘은 동행하시는 분의 자리가 없습니다. Kim Minsu 님이"
+    expect Peers.calls_to(lee).map(call => call.say.starts_with(opening)) == [true, true]
+    expect Peers.texts_to(lee).last() == lee_moved
+    expect Peers.texts_to(park)
+      == [fetch_grace.replace("15.", "15, Lee Soonja at Oak Street at 05:20.")]
+  })
+}
+
+test "a guest who doesn't fit holds up no edit, and is warned of once for each roster" {
+  Peers.off = [grace]
+  warning = warning_for("Park Jiho", "2027-06-01")
+  with_roster(example, () => {
+    move_clock(-10m)
+    process = start_command(run_morning)
+    wait(1s)
+    write_file("roster.json", overfull_on("2027-06-01"))
+    wait(5m)
+    expect process.stderr() == warning
+    write_file("roster.json", overfull_on("2027-06-01").replace("2027-03-02", "2027-03-01"))
+    expect process.wait_for_exit(1h) == 0 and process.stdout().ends_with("4 of 4 confirmed\n")
+    expect process.stderr() == warning + warning
+  })
+}
+
+test "a roster that's taken up after a morning's calls brings no warning for that morning" {
+  with_roster(example, () => {
+    process = start_command("run roster.json --state state")
+    for _ in 0..4 { wait(8m) }
+    days: [Str] = ["2027-03-01", "2027-03-03"]
+    write_file("roster.json", with_guests(example, ["Park Jiho", "Grace Choi"], days))
+    wait(2m)
+    expect process.stderr() == warning_for("Park Jiho", "2027-03-03")
+  })
+}
+
 // ## Night after night
 
 test "no id is used on two mornings, since the service would act on it only once" {
