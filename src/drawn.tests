@@ -31,6 +31,7 @@ pub data DrawnMember {
   answers: [Answer; 4],
   car: Few,
   spare_seats: Few,
+  allows_for_guests: Bool,  // Their car has a seat for each guest, besides the spare ones.
 }
 
 pub data DrawnGroup { members: [DrawnMember; 8], lines: Few, retry: Few, snooze: Few, silent: Few }
@@ -44,7 +45,27 @@ fn clock(moment: Moment) -> Text { "{local_time(moment)}".first_bytes(5) }
 pub fn DrawnGroup.off(self) -> List<Size> { @positions(n => @members[n].is_off()) }
 
 pub fn DrawnGroup.guests_of(self, members: [Size]) -> Int {
-  members.count(n => @members[n].has_guest())
+  members.count(n => @members[n].has_guest() and not @has_unseated_guest(n))
+}
+
+// Returns the driver and then the passengers.
+fn DrawnGroup.carpool(self, car: Size) -> List<Size> {
+  [car] + @positions(n => n >= cars and @members[n].car.value == car)
+}
+
+fn DrawnGroup.seats(self, car: Size) -> Size {
+  (driver, listed) = (@members[car], @carpool(car))
+  guests = if driver.allows_for_guests { listed.count(n => @members[n].has_guest()) } else { 0 }
+  listed.size - 1 + guests + driver.spare_seats.value
+}
+
+// Returns whether the members and the guests ahead of this one's have filled their usual car.
+pub fn DrawnGroup.has_unseated_guest(self, who: Size) -> Bool {
+  car = if who < cars { who } else { @members[who].car.value }
+  if car == cars or @members[car].is_off() or @members[who].is_off() { return false }
+  coming = @carpool(car).filter(n => not @members[n].is_off())
+  guests_ahead = coming.count(n => n < who and @members[n].has_guest())
+  @members[who].has_guest() and coming.size - 1 + guests_ahead >= @seats(car)
 }
 
 pub fn DrawnGroup.line_count(self) -> Int { max(@lines.value, 1) }
@@ -76,15 +97,10 @@ pub fn DrawnGroup.roster(self) -> Roster {
     guest_dates: [date("2027-03-01"), date("2027-02-26")][min(@members[n].guest_day.value, 2)..],
   })
 
-  carpools = List.filled_by(cars, car => {
-    passengers = @positions(n => n >= cars and @members[n].car.value == car)
-    Carpool {
-      driver: "m{car}",
-      seats: passengers.size
-        + @guests_of([Size(car)] + passengers)
-        + @members[car].spare_seats.value,
-      passengers: passengers.map(n => "m{n}"),
-    }
+  carpools = List.filled_by(cars, car => Carpool {
+    driver: "m{car}",
+    seats: @seats(car),
+    passengers: @carpool(car)[1..].map(n => "m{n}"),
   })
 
   policy = Policy {
@@ -189,6 +205,10 @@ pub fn warning_words(language: Language, driver: Member) -> Text {
     :en => "We couldn't text {name} about this, so please phone {phone} to check."
     :ko => "{name} 님께 문자가 전달되지 않았습니다. {phone} 번호로 전화해 확인해 주세요."
   }
+}
+
+pub fn says_guest_has_no_seat(words: Str) -> Bool {
+  words.contains("no seat for your guest") or words.contains("동행하시는 분의 자리가 없습니다")
 }
 
 pub fn has_warning(words: Str) -> Bool {

@@ -6,8 +6,8 @@ import server/scenarios {
   peer_address, run_command, set_peer, set_peer_behavior, start_command, wait,
 }
 import ./drawn {
-  DrawnGroup, Few, has_warning, is_stranded, recorded_people, ride_words, unconfirmed_in,
-  warning_words,
+  DrawnGroup, Few, has_warning, is_stranded, recorded_people, ride_words, says_guest_has_no_seat,
+  unconfirmed_in, warning_words,
 }
 import ./fake_phone { Answer, FakePhone, Wishes }
 import ./roster { Roster }
@@ -1076,6 +1076,72 @@ test "a roster that's taken up after a morning's calls brings no warning for tha
   })
 }
 
+// These are for Monday to Wednesday.
+data Diary { is_off: [Bool; 3], has_guest: [Bool; 3] }
+type Day = Int where 0 <= it <= 2
+
+// Seats a car's members, and then their guests one by one. Returns those whose guests are left
+// over.
+fn left_over(diaries: [Diary], car: [Size], seats: Int, day: Int) -> List<Size> {
+  if diaries[car[0]].is_off[day] { return [] }
+  coming = car.filter(who => not diaries[who].is_off[day])
+  var aboard = coming.size - 1, hosts = List<Size>()
+  for who in coming.filter(member => diaries[member].has_guest[day]) {
+    if aboard < seats { aboard += 1 } else { hosts.push(who) }
+  }
+
+  hosts
+}
+
+test "guests change nothing in a plan but their own notes, and a warning for each overfull car" (
+  diaries: [Diary; 5],
+  spare: [Few; 2],
+  day: Day,
+) {
+  days = date("2027-03-01").through(date("2027-03-03"))
+  cars: List<List<Size>> = [[kim, jung, lee], [park, grace]]
+  var listed = roster.parse(example)
+  names = listed.members.map(member => member.name)
+  listed.carpools = List.filled_by(2, n => roster.Carpool {
+    driver: names[cars[n][0]],
+    seats: cars[n].size - 1 + spare[n].value,
+    passengers: cars[n][1..].map(who => names[who]),
+  })
+
+  for who, diary in diaries {
+    listed.members[who].days_off.dates = days.filter(other => diary.is_off[other.weekday() - 1])
+  }
+
+  usual = plan_for(json.encode(listed), "{days[day]}").stdout.lines().map(line => "{line}")
+  for who, diary in diaries {
+    listed.members[who].guest_dates =
+      days.reversed().filter(other => diary.has_guest[other.weekday() - 1])
+  }
+
+  var warnings = "", unseated = List<Size>()
+  for n, carpool in listed.carpools {
+    unseated.append(left_over(diaries, cars[n], carpool.seats, day))
+    for later in day..3 {
+      if left_over(diaries, cars[n], carpool.seats, later).is_empty() { continue }
+      warnings.add(warning_for(carpool.driver, "{days[later]}"))
+    }
+  }
+
+  result = plan_for(json.encode(listed), "{days[day]}")
+  expect result.exit_code == 0 and result.stderr == warnings
+  expect result.stdout.lines().size == usual.size
+  for row, line in result.stdout.lines() {
+    rest = line.strip_prefix(usual[row]) else panic("\"{line}\" has changed")
+    note = match names.find_where(name => line.starts_with(name)) {
+      some(who) if unseated.has(who) => "no seat for a guest"
+      some(who) if diaries[who].has_guest[day] => "brings a guest"
+      else => ""
+    }
+
+    expect rest.trim_prefix(";").trim() == note
+  }
+}
+
 // ## Night after night
 
 test "no id is used on two mornings, since the service would act on it only once" {
@@ -1578,6 +1644,9 @@ test "the last that each member hears is the ride that they have" (
         expect call.ends + 1m * listed.policy.snooze_minutes < at("05:25")
       }
     }
+
+    expect Peers.calls_to(who)
+      .all(call => says_guest_has_no_seat(call.say) == group.has_unseated_guest(who))
 
     // A confirmation can be missed while the service is failing, but is never made up.
     has_confirmed = Peers.calls_to(who).any(call => call.answer is :confirmed)
