@@ -1,11 +1,5 @@
 # Notes
 
-## Open questions
-- What should happen when a guest doesn't fit in their member's usual car? The ticket doesn't speak
-  of seats, but rule 4 has to hold, and nothing says who would give way. So for now the roster is
-  refused, with the car and the date, like any other with an overfull car. Until it's mended or that
-  morning has passed, the worker goes by the last good roster, and no other edit counts.
-
 ## Rules that must always hold
 1. Nobody is called before their chosen earliest time.
 2. Nobody is called on a day off.
@@ -27,6 +21,7 @@
     missing as not confirmed.
 14. A guest is always in the same car as their member.
 15. A driver's route mentions a guest for just those passengers who bring one that morning.
+16. A guest who doesn't fit changes no other date and no other car's plan.
 
 ## Other rules
 - The phone service is any that has README.md's HTTP interface. A real provider needs an adapter for
@@ -100,14 +95,16 @@
   says. If `arrive_by` had passed, `--once` goes on to the next morning too. A worker that's started
   any later leaves the old morning unreported.
 - A roster is refused if a carpool lists more passengers than seats, whatever their days off.
-- It's also refused if guests would overfill a car on the next morning or any later one, or for
-  `plan`, from the morning that's planned. That only counts those who don't have the day off, in a
-  car whose driver doesn't. A member in no carpool needs no seat for their guest.
 - A member brings one guest on each of their `guest_dates`, unless they have the day off, decline or
-  are skipped. The guest gets no calls or texts, and adds no time to a stop.
+  are skipped, or the guest has no seat. The guest gets no calls or texts, and adds no time to a stop.
+- Spare seats are counted without those who have the day off. No guest is left out of a car whose
+  driver has the day off, and a member in no carpool needs no seat for their guest.
+- Warnings about guests come in the carpools' order, and then by date. A worker that only finishes a
+  morning that had begun takes up no roster, so it gives none.
 - A passenger with a guest is only moved to a car with two free seats. While there's none, a single
   seat can go to someone else.
-- Only `plan` and a passenger's stop in their driver's route mention a guest.
+- Only `plan` and a passenger's stop in their driver's route mention a guest who's coming. No text
+  mentions one who has no seat.
 - The roster is read every minute until the first call. If an edit is invalid, the worker says so
   and keeps the last good one, so a day off that was added in that same edit doesn't count. Nor
   does one that's added after the morning's first call.

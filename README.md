@@ -65,9 +65,15 @@ texts, and only comes if they do. `plan` notes `brings a guest`, and a driver's 
     Please leave at 05:07, and pick up Lee Soonja and a guest at Oak Street at 05:13.
 
 A guest takes one of a carpool's `seats`, even if they're the driver's own. So a passenger with a
-guest is only moved to a car with two free seats. The roster is invalid if guests would overfill a
-car on a morning that's still ahead, and the message names the car and the date. Run `plan` after
-adding a guest to find that out. With `--date`, it checks from that date on.
+guest is only moved to a car with two free seats.
+
+If a car can't hold all its guests, the members keep their seats. The spare ones go to the driver's
+guest, and then to the passengers' in the carpool's order. Any other guest doesn't come, even if a
+seat comes free or their member is moved. `plan` notes `no seat for a guest`, and that member's calls
+say so. Standard error has a warning for each such car and date, which changes no exit code. `plan`
+gives those from the planned morning on, and `run` from the next, once for each roster that it takes up.
+
+    dawn-caller: with guest_dates, Park Jiho's car has more passengers than seats on 2027-06-01
 
 ## The roster
 Start from [examples/roster.json](examples/roster.json). Edits count until a morning's first call.

@@ -155,7 +155,7 @@ pub fn ride_words(people: [Person], who: Size) -> Text {
     .sorted_by(other => other.ride.pickup)
     .map(other => {
       (name, place, stop) = (other.member.name, other.member.place, clock(other.ride.pickup))
-      has_guest = other.member.guest_dates.has(date("2027-03-01"))
+      has_guest = other.member.guest_dates.has(date("2027-03-01")) and not other.has_unseated_guest
       if is_english {
         "{name}{if has_guest { " and a guest" } else { "" }} at {place} at {stop}"
       } else {

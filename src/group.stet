@@ -1,5 +1,6 @@
-// A roster that has passed every check that doesn't depend on the date, with its map.
+// A roster that has passed every check, with its map.
 import io
+import system
 import time
 import ./area { Area }
 import ./roster { Invalid, Roster }
@@ -19,17 +20,10 @@ pub fn Group.parse(source: [u8]) -> Group {
   Group { roster: listed, area: map }
 }
 
-// A worker only takes up a roster whose guests fit on every morning that's still ahead.
-pub fn Group.parse_to_run(source: [u8]) -> Group {
-  group = Group.parse(source)
-  group.roster.check_guests(from: group.next_date(Clock.now()))
-  group
-}
-
 // Returns the group that a file describes, and the file's bytes.
 pub fn load(path: Path) -> (Group, List<u8>) {
   source = io.read(path)
-  (Group.parse_to_run(source), source)
+  (Group.parse(source), source)
 }
 
 // Returns the date of the first morning whose time to be at church is still ahead.
@@ -37,4 +31,10 @@ pub fn Group.next_date(self, now: Moment) -> time.Date {
   today = @area.date(now)
   if now < @area.moment(today, @roster.arrive_by) { return today }
   today.plus_days(1) else panic("the clock is before the year 9999")
+}
+
+pub fn Group.warn_of_guests(self, from: time.Date) {
+  for warning in @roster.guest_warnings(from) {
+    Log.line("dawn-caller: {system.unquoted_line(warning)}")
+  }
 }

@@ -888,52 +888,10 @@ test "only a passenger's stop mentions a guest" {
   })
 }
 
+// ## Guests who don't fit
+
 // Park has two seats, for Grace and two guests.
 fn overfull_on(day: Str) -> List<u8> { with_guests(example, ["Park Jiho", "Grace Choi"], [day]) }
-
-const overfull = "with guest_dates, Park Jiho's car has more passengers than seats"
-
-test "a roster is refused if guests would overfill a car on a morning that's ahead" {
-  day = each("2027-03-01", "2027-03-03", "9999-12-31")
-  with_roster(overfull_on(day), () => {
-    expect run_command(each("plan roster.json", run_morning))
-      == CommandResult { exit_code: 2, stderr: "dawn-caller: {overfull} on {day}\n" }
-  })
-}
-
-test "guests who have come and gone don't count against a car" {
-  expect plan_for(overfull_on("2027-03-03"), "2027-03-04") == plan_for(example, "2027-03-04")
-  with_roster(overfull_on("2027-02-26"), () => {
-    expect run_command("plan roster.json --date 2027-02-26").exit_code == 2
-    expect run_command(run_morning).stdout.ends_with("2027-03-01: 5 of 5 confirmed\n")
-  })
-}
-
-test "an edit that overfills a car with guests costs nobody their call, even after a restart" {
-  complaint = "dawn-caller: keeping the last good roster: {overfull} on 2027-03-01\n"
-  with_roster(example, () => {
-    first = start_command(run_morning)
-    wait(1s)
-    write_file("roster.json", overfull_on("2027-03-01"))
-    wait(1m)
-    expect first.stderr() == complaint and first.exit_code() is none
-    black_out(10s)
-    result = run_command(run_morning)
-    expect result.stderr == complaint and result.stdout.ends_with("2027-03-01: 5 of 5 confirmed\n")
-  })
-}
-
-test "a clock that's set back to a morning with an overfull car stops the worker" {
-  with_roster(overfull_on("2027-02-26"), () => {
-    process = start_command(run_morning)
-    wait(1s)
-    move_clock(-72h)
-    expect process.wait_for_exit(2m) == 2 and Peers.calls.is_empty()
-    expect process.stderr() == "dawn-caller: {overfull} on 2027-02-26\n"
-  })
-}
-
-// ## Guests who don't fit
 
 fn warning_for(driver: Str, day: Str) -> Text {
   "dawn-caller: with guest_dates, {driver}'s car has more passengers than seats on {day}\n"
@@ -1073,6 +1031,45 @@ test "a roster that's taken up after a morning's calls brings no warning for tha
     write_file("roster.json", with_guests(example, ["Park Jiho", "Grace Choi"], days))
     wait(2m)
     expect process.stderr() == warning_for("Park Jiho", "2027-03-03")
+  })
+}
+
+test "guests who have come and gone bring no warning" {
+  expect plan_for(overfull_on("2027-03-03"), "2027-03-04") == plan_for(example, "2027-03-04")
+  with_roster(overfull_on("2027-02-26"), () => {
+    expect run_command("plan roster.json --date 2027-02-26").stderr
+      == warning_for("Park Jiho", "2027-02-26")
+    result = run_command(run_morning)
+    expect result.stderr == "" and result.stdout.ends_with("2027-03-01: 5 of 5 confirmed\n")
+  })
+}
+
+test "an edit that overfills a car with guests costs nobody their call, even after a restart" {
+  warning = warning_for("Park Jiho", "2027-03-01")
+  with_roster(example, () => {
+    first = start_command(run_morning)
+    wait(1s)
+    write_file("roster.json", overfull_on("2027-03-01"))
+    wait(1m)
+    expect first.stderr() == warning and first.exit_code() is none
+
+    // The restart goes by the copy.
+    write_file("roster.json", with_a_slip())
+    black_out(10s)
+    result = run_command(run_morning)
+    expect result.stderr == "{warning}dawn-caller: keeping the last good roster: {slip}\n"
+    expect result.stdout.ends_with("2027-03-01: 5 of 5 confirmed\n")
+  })
+}
+
+test "a clock that's set back to a morning with an overfull car doesn't stop the worker" {
+  Peers.days_passed = -3
+  with_roster(overfull_on("2027-02-26"), () => {
+    process = start_command(run_morning)
+    wait(1s)
+    move_clock(-72h)
+    expect process.wait_for_exit(1h) == 0 and Peers.calls.size == 5
+    expect says_guest_has_no_seat(Peers.calls_to(grace)[0].say)
   })
 }
 
@@ -1645,6 +1642,7 @@ test "the last that each member hears is the ride that they have" (
       }
     }
 
+    expect person.has_unseated_guest == group.has_unseated_guest(who)
     expect Peers.calls_to(who)
       .all(call => says_guest_has_no_seat(call.say) == group.has_unseated_guest(who))
 

@@ -26,6 +26,7 @@ pub data Person {
   wakeup: Wakeup,
   ride: Ride,
   planned: Ride? = none,  // The ride that the morning began with. Older records don't have it.
+  has_unseated_guest: Bool = false,  // Their guest didn't fit in the usual car, and isn't coming.
   left_car: Size? = none,  // The driver whose car they were in when they dropped out.
   is_missing: Bool = false,  // This passenger's calls didn't wake them in time for their pickup.
   is_silent: Bool = false,  // This driver has been given up on, until they confirm.
@@ -69,13 +70,18 @@ pub type Morning {
   // who comes alone has no seats, and needs none for their guest.
   // allow(slow-guard): as above.
   claim every at, driver in @people {
-    own_guests = if driver.member.guest_dates.has(@date) { 1 } else { 0 }
+    own_guests = if driver.member.guest_dates.has(@date) and not driver.has_unseated_guest {
+      1
+    } else {
+      0
+    }
+
     driver.wakeup.is_day_off
       or driver.ride.seats == 0
       or @people.sum(person => {
         if person.ride.driver != some(at) {
           0
-        } else if person.member.guest_dates.has(@date) {
+        } else if person.member.guest_dates.has(@date) and not person.has_unseated_guest {
           2
         } else {
           1
@@ -108,6 +114,10 @@ pub type Morning {
   claim every method { keeps_wishes((old self).people, @people) }
   claim every method {
     every at, was in (old self).people { @people[at].planned == was.planned }
+  }
+  // A guest who had no seat to begin with never gets one, and no other guest is left behind.
+  claim every method {
+    every at, was in (old self).people { @people[at].has_unseated_guest == was.has_unseated_guest }
   }
   // Nobody has to be ready sooner than they were told.
   claim every method {
@@ -262,8 +272,13 @@ spec fn is_owed_news(person: Person) -> Bool {
   person.texts.has_news and (person.is_call_outdated or person.wakeup.stage is not :on_call(_))
 }
 
+// The guest only comes if the member does.
+pub fn Person.brings_guest(self, date: time.Date) -> Bool {
+  @member.guest_dates.has(date) and not @has_unseated_guest
+}
+
 fn Person.guests(self, date: time.Date) -> Int {
-  if @member.has_guest(date) { 1 } else { 0 }
+  if @brings_guest(date) { 1 } else { 0 }
 }
 
 // Counts a driver's passengers and their guests, and the driver's own guest.
@@ -327,15 +342,17 @@ pub fn Morning.new(group: Group, date: time.Date) -> Morning {
 
   (roster, area) = (group.roster, group.area)
   rides = carpools.usual_rides(roster, area, date)
+  hosts_without_seats = roster.hosts_without_seats(date)
   people = List.filled_by(rides.size, at => {
     member = roster.members[at]
     earliest = area.moment(date, member.earliest)
     wakeup = Wakeup(earliest, roster.is_day_off(member, date), member.max_attempts)
-    Person { member, wakeup, ride: rides[at], planned: rides[at] }
+    has_unseated_guest = hosts_without_seats.has(member.name)
+    Person { member, wakeup, ride: rides[at], planned: rides[at], has_unseated_guest }
   })
 
   if not everyone_has_a_seat(people) { panic("a roster with an overfull car is refused") }
-  if not every_guest_has_a_seat(people, date) { panic("this date's guests have been checked") }
+  if not every_guest_has_a_seat(people, date) { panic("guests only get spare seats") }
 
   arrive_by = area.moment(date, roster.arrive_by)
   Morning { date, arrive_by, lines: roster.lines, policy: roster.policy, people }

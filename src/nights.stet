@@ -27,7 +27,9 @@ pub fn Watch.new(take path: Path, records: Records, last_begun: time.Date?) -> W
 
   // Even the copy is saved again, since the run that wrote it may have died before it was synced.
   records.keep_roster(source)
-  Watch { path, group: newest, source, last_begun }
+  watch = Watch { path, group: newest, source, last_begun }
+  watch.warn_of_guests()
+  watch
 }
 
 // Returns the next morning once its first call is due, or at once if an earlier run began it. A
@@ -46,8 +48,6 @@ pub fn Watch.next_morning(edit self, records: Records, skips_empty: Bool) -> (Mo
       return begun
     }
 
-    // The clock may have been set back since the roster was read.
-    @group.roster.check_guests(from: date)
     morning = Morning(@group, date)
     first_call = morning.first_call()
     outlook = if first_call is some(due) {
@@ -111,8 +111,11 @@ fn Watch.load(edit self, records: Records) {
 
   source = io.read(@path)
   if source == @source { return }
-  edited = Group.parse_to_run(source)
+  edited = Group.parse(source)
   records.keep_roster(source)
   @group = edited
   @source = source
+  @warn_of_guests()
 }
+
+fn Watch.warn_of_guests(self) { @group.warn_of_guests(from: @next_date(Clock.now())) }

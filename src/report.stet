@@ -28,7 +28,8 @@ pub fn plan(morning: Morning, area: Area) -> Text {
 fn plan_row(morning: Morning, area: Area, person: Person, ride: Str) -> List<Text> {
   call = morning.next_call(person)
   var notes = call_notes(person, call)
-  if person.member.has_guest(morning.date) { notes.push("brings a guest") }
+  if person.brings_guest(morning.date) { notes.push("brings a guest") }
+  if person.has_unseated_guest { notes.push("no seat for a guest") }
 
   clock = call.map(due => area.clock(due)) else "none"
   [person.member.name, clock, area.clock(person.ride.pickup), ride, notes.join("; ")]

@@ -91,9 +91,6 @@ pub fn Roster.is_day_off(self, member: Member, date: time.Date) -> Bool {
   @days_off.has(date) or member.days_off.has(date)
 }
 
-// The guest only comes if the member does.
-pub fn Member.has_guest(self, date: time.Date) -> Bool { @guest_dates.has(date) }
-
 pub fn Roster.position_of(self, name: Str) -> Size {
   @members.find_where(member => member.name == name) else panic("carpools only name members")
 }
@@ -178,30 +175,42 @@ fn seat(name: Str, members: Set<Text>, edit seated: Set<Text>) {
   if not seated.add(name) { fail Invalid { message: "{name} is in the carpools twice" } }
 }
 
-// Refuses the roster if guests would overfill a car on `from` or later. Earlier dates don't count,
-// so that a guest who has come and gone can't stand in the way of a change to the carpools.
-pub fn Roster.check_guests(self, from: time.Date) {
-  for carpool in @carpools {
-    driver = @members[@position_of(carpool.driver)]
-    passengers = carpool.passengers.map(name => @members[@position_of(name)])
-    for date, guests in @guests_by_date([driver] + passengers) {
-      if date < from or @is_day_off(driver, date) { continue }
-      if passengers.count(member => not @is_day_off(member, date)) + guests > carpool.seats {
-        fail Invalid {
-          message: "with guest_dates, {driver.name}'s car has more passengers than seats on {date}",
-        }
-      }
-    }
-  }
+// Returns the members whose guests have no seat on that date.
+pub fn Roster.hosts_without_seats(self, date: time.Date) -> Set<Text> {
+  Set.of(@carpools.flat_map(carpool => @overflow(carpool).get(date) else []))
 }
 
-fn Roster.guests_by_date(self, members: [Member]) -> Map<time.Date, Int> {
-  var guests = Map<time.Date, Int>()
+// Returns a line for each car and date, from `from` on, that has a guest with no seat.
+pub fn Roster.guest_warnings(self, from: time.Date) -> List<Text> {
+  @carpools.flat_map(carpool => {
+    @overflow(carpool).keys().filter(date => date >= from).sorted().map(date => {
+      "with guest_dates, {carpool.driver}'s car has more passengers than seats on {date}"
+    })
+  })
+}
+
+// For each date on which this car sets out and can't hold every guest, returns the members whose
+// guests are left out. The spare seats go to the driver's guest first, and then in pickup order.
+fn Roster.overflow(self, carpool: Carpool) -> Map<time.Date, List<Text>> {
+  driver = @members[@position_of(carpool.driver)]
+  passengers = carpool.passengers.map(name => @members[@position_of(name)])
+  var left_out = Map<time.Date, List<Text>>()
+  for date, hosts in @hosts_by_date([driver] + passengers) {
+    if @is_day_off(driver, date) { continue }
+    spare = carpool.seats - passengers.count(member => not @is_day_off(member, date))
+    if hosts.size > spare { left_out[date] = copy hosts[spare..] }
+  }
+
+  left_out
+}
+
+fn Roster.hosts_by_date(self, members: [Member]) -> Map<time.Date, List<Text>> {
+  var hosts = Map<time.Date, List<Text>>()
   for member in members {
     for date in Set.of(member.guest_dates) {
-      if not @is_day_off(member, date) { guests.increment(date) }
+      if not @is_day_off(member, date) { hosts.get_or_insert(date, []).push(member.name) }
     }
   }
 
-  guests
+  hosts
 }

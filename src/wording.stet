@@ -6,15 +6,26 @@ import ./roster { Language, Member }
 pub fn call_script(morning: Morning, area: Area, at: Size) -> Text {
   person = morning.people[at]
   (name, ride) = (person.member.name, describe_ride(morning, area, at))
+  news = if person.has_unseated_guest {
+    "{no_guest_seat(person.member.language)} {ride}"
+  } else {
+    ride
+  }
+
   keys = describe_keys(
     person.member.language,
     can_snooze: morning.can_snooze(person),
     is_last: not person.wakeup.has_attempts_left(),
   )
   match person.member.language {
-    :en => "Good morning, {name}. {ride} {keys} Press 3 if you're not coming today."
-    :ko => "{name} 님, 새벽기도 모닝콜입니다. {ride} {keys} 오늘 못 오시면 3번을 눌러 주세요."
+    :en => "Good morning, {name}. {news} {keys} Press 3 if you're not coming today."
+    :ko => "{name} 님, 새벽기도 모닝콜입니다. {news} {keys} 오늘 못 오시면 3번을 눌러 주세요."
   }
+}
+
+table no_guest_seat(language: Language) -> Str {
+  :en => "There's no seat for your guest today."
+  :ko => "오늘은 동행하시는 분의 자리가 없습니다."
 }
 
 table describe_keys(language: Language, can_snooze: Bool, is_last: Bool) -> Str {
@@ -119,7 +130,7 @@ fn address(member: Member, language: Language) -> Text {
 
 fn describe_stop(morning: Morning, area: Area, passenger: Person, language: Language) -> Text {
   (member, clock) = (passenger.member, area.clock(passenger.ride.pickup))
-  match (language, member.has_guest(morning.date)) {
+  match (language, passenger.brings_guest(morning.date)) {
     (:en, false) => "{member.name} at {member.place} at {clock}"
     (:en, true) => "{member.name} and a guest at {member.place} at {clock}"
     (:ko, false) => "{clock} {member.place} {member.name} 님"
