@@ -1199,6 +1199,51 @@ test "a day off that's added in the night counts, and a later slip doesn't undo 
   })
 }
 
+// ## Mornings with no calls
+
+const usual_times: List<Text> = ["04:42", "04:33", "04:47", "04:50", "05:00"]
+
+test "mending a roster that had no calls brings them back" {
+  // At 03:55, a car may still be out by Kim's earliest time, so he could be texted.
+  with_roster(example_with("05:25", each("03:25", "03:55")), () => {
+    move_clock(-150m)
+    first = start_command(run_morning)
+    expect first.wait_for_exit(1s) == 1 and Peers.calls.is_empty() and Peers.texts.is_empty()
+    expect first.stdout().starts_with("2027-03-01: no calls\n2027-03-01: 0 of 5 confirmed\n")
+
+    write_file("roster.json", example)
+    second = start_command(run_morning)
+    wait(1s)
+    move_clock(150m)
+    expect second.wait_for_exit(1h) == 0
+    expect second.stdout().ends_with("\n2027-03-01: 5 of 5 confirmed\n")
+    expect everyone.flat_map(who => Peers.times(who)) == usual_times
+  })
+}
+
+data OldRecord is json.Json { time_zone: Text, roads: List<roster.Road>, morning: Morning }
+
+test "the record that an earlier release left of a morning with no calls holds up no call" {
+  group = Group.parse(example_with("05:25", "03:25"))
+  var empty = Morning(group, date("2027-03-01"))
+  _ = empty.give_up_on_drivers(at("02:00"))
+  record = OldRecord {
+    time_zone: group.roster.time_zone,
+    roads: group.roster.roads,
+    morning: empty,
+  }
+
+  with_roster(example, () => {
+    write_file("state/2027-03-01.json", json.encode(record))
+    move_clock(-70m)  // That's 03:20, when the recorded morning would still be under way.
+    process = start_command(run_morning)
+    wait(1s)
+    move_clock(70m)
+    expect process.wait_for_exit(1h) == 0
+    expect everyone.flat_map(who => Peers.times(who)) == usual_times
+  })
+}
+
 // ## Restarts and failures
 
 test "a restart picks up the call in progress, and repeats none" {
