@@ -1244,6 +1244,44 @@ test "the record that an earlier release left of a morning with no calls holds u
   })
 }
 
+// All but the last of these leave the morning with no calls.
+type Mistake = far_too_early | just_too_early | afternoon_calls | no_prayer | no_members | too_late
+
+fn with_mistake(mistake: Mistake) -> List<u8> {
+  match mistake {
+    :far_too_early => example_with("05:25", "03:25")
+    :just_too_early => example_with("05:25", "03:55")
+    :afternoon_calls => example_with(`"earliest": "04`, `"earliest": "16`)
+    :no_prayer => example_with(`["sun"]`, `["mon"]`)
+    :no_members => {
+      copy json.encode(Roster { ..roster.parse(example), members: [], carpools: [] }).bytes
+    }
+    :too_late => example_with("05:25", "09:25")
+  }
+}
+
+data NightRun { mistake: Mistake, is_once: Bool, length: Few }
+
+test "whatever was run before a morning's first call, it goes by the roster as it is by then" (
+  runs: [NightRun; 3],
+) {
+  with_roster(example, () => {
+    move_clock(-75m)
+    for earlier in runs {
+      write_file("roster.json", with_mistake(earlier.mistake))
+      _ = start_command(if earlier.is_once { run_morning } else { "run roster.json --state state" })
+      for _ in 0..earlier.length.value { wait(8m) }
+      wait(1s)
+      black_out(24m - 8m * earlier.length.value)
+      expect Peers.calls.is_empty() and Peers.texts.is_empty()
+    }
+
+    write_file("roster.json", example)
+    expect run_command(run_morning).stdout.ends_with("\n2027-03-01: 5 of 5 confirmed\n")
+    expect everyone.flat_map(who => Peers.times(who)) == usual_times and Peers.texts.is_empty()
+  })
+}
+
 // ## Restarts and failures
 
 test "a restart picks up the call in progress, and repeats none" {
