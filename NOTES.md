@@ -22,6 +22,7 @@
 14. A guest is always in the same car as their member.
 15. A driver's route mentions a guest for just those passengers who bring one that morning.
 16. A guest who doesn't fit changes no other date and no other car's plan.
+17. Edits count until a morning's first call.
 
 ## Other rules
 - The phone service is any that has README.md's HTTP interface. A real provider needs an adapter for
@@ -91,9 +92,11 @@
   It doesn't count as an attempt.
 - A text is offered to the service until `late_minutes` after `arrive_by`, or 5 minutes after if
   that's later, and never past midnight. One that's left then is reported, and isn't sent.
-- A worker that's started before then finishes the morning that has begun, whatever the roster now
-  says. If `arrive_by` had passed, `--once` goes on to the next morning too. A worker that's started
-  any later leaves the old morning unreported.
+- A morning begins with its first call, even one that can't be placed. One with no calls never does.
+  `--once` reports it at once, with everyone who was expected as unconfirmed, and sends nothing.
+- A worker that's started while texts are still offered finishes the morning that has begun,
+  whatever the roster now says. If `arrive_by` had passed, `--once` goes on to the next morning too.
+  A worker that's started any later leaves the old morning unreported.
 - A roster is refused if a carpool lists more passengers than seats, whatever their days off.
 - A member brings one guest on each of their `guest_dates`, unless they have the day off, decline or
   are skipped, or the guest has no seat. The guest gets no calls or texts, and adds no time to a stop.

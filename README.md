@@ -20,7 +20,8 @@ Build it with `stet release -o out/dawn-caller`, and keep the files in out/ toge
     Jung Hana   05:00  05:15  alone
 
 `run` waits for the next morning, places its calls, prints what happens, and waits for the one
-after. With `--once` it stops after one morning.
+after. With `--once` it stops after one morning. If that has no calls, it reports it at once and sends
+nothing, so you can mend the roster and run it again.
 
     $ export PHONE_URL=http://127.0.0.1:8080 PHONE_TOKEN=placeholder
     $ out/dawn-caller run examples/roster.json --state data

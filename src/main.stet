@@ -73,7 +73,12 @@ fn run(file: Path, options: RunOptions) -> u8 {
 // Works through the morning and reports on it. Returns the exit code that it has earned.
 fn see_through(begun: Morning, area: Area, phone: Phone, folder: Records) -> u8 {
   var morning = copy begun
-  worker.work(edit morning, area, phone, folder)
+
+  // A morning with no calls is only reported, so that it's left open to an edit of the roster.
+  if morning.has_begun() or morning.first_call() is not none {
+    worker.work(edit morning, area, phone, folder)
+  }
+
   for line in report.summary(morning) { Console.print(printf.replace_control_chars(line)) }
   if report.problems(morning).is_empty() { 0 } else { 1 }
 }

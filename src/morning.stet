@@ -454,6 +454,8 @@ pub fn Morning.first_call(self) -> Moment? {
   @people.filter_map(person => @next_call(person)).min()
 }
 
+pub fn Morning.has_begun(self) -> Bool { @people.any(person => person.wakeup.calls_started > 0) }
+
 // This person's call is due, and nobody is on a call to their phone.
 pub spec fn Morning.is_waiting(self, person: Person, now: Moment) -> Bool {
   person.wakeup.is_due(@call_from(person), now) and every other in @people {

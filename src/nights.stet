@@ -35,7 +35,7 @@ pub fn Watch.new(take path: Path, records: Records, last_begun: time.Date?) -> W
 // Returns the next morning once its first call is due, or at once if an earlier run began it. A
 // morning with no calls is waited out if `skips_empty`, and is otherwise returned at once.
 pub fn Watch.next_morning(edit self, records: Records, skips_empty: Bool) -> (Morning, Area) {
-  // A morning is only begun afresh if there's no record of it.
+  // A morning is only begun afresh if there's no record that it has begun.
   claim before Morning.new(_, date) { last Records.load(_, date) returned none }
 
   var announced = ""

@@ -40,6 +40,9 @@ pub fn Records.load(self, date: time.Date) -> (Morning, Area)? {
   }
 
   record = json.decode_saved<Record>(saved) catch e { fail damaged(date, "{e}") }
+
+  // Earlier releases recorded even a morning with no calls.
+  if not record.morning.has_begun() { return none }
   area = Area(record.time_zone, record.roads) catch e { fail damaged(date, e.message) }
   (record.morning, area)
 }
