@@ -519,6 +519,30 @@ test "a call has the warning after the ride, even if the power has failed since 
   })
 }
 
+fn in_english() -> List<u8> { example_with(`"ko"`, `"en"`) }
+
+const kim_comes = "Kim Minsu will pick you up at 05:13."
+
+const check_with_kim =
+  "We couldn't text Kim Minsu about this, so please phone +12135550101 to check."
+
+test "a passenger is warned if their driver comes back in time, but can't be told so" {
+  (is_refused, warning) = each((true, " {check_with_kim}"), (false, ""))
+  Peers.members[kim].max_attempts = 4
+  Peers.answers[kim] = [:snoozed, :snoozed, :snoozed]
+  Peers.refusals[kim] = [is_refused]
+  source = in_english()
+    .replace(`"seats": 2`, `"seats": 1`)
+    .replace(`"04:00", "max_attempts": 3`, `"04:00", "max_attempts": 4`)
+  with_roster(source, () => {
+    printed = run_command(run_morning).stdout
+    expect printed.contains("04:57 Kim Minsu is silent")
+      and printed.contains("04:57 Kim Minsu is up")
+    expect Peers.texts_to(lee).last() == "Dawn prayer update for Lee Soonja: {kim_comes}{warning}"
+    expect Peers.texts_to(lee).any(text => has_warning(text)) == is_refused
+  })
+}
+
 // ## Declining
 
 const canceled = "You're marked as not coming today, so we've canceled your calls and any ride."
