@@ -153,15 +153,7 @@ pub fn ride_words(people: [Person], who: Size) -> Text {
   stops = people
     .filter(other => other.ride.driver == some(who))
     .sorted_by(other => other.ride.pickup)
-    .map(other => {
-      (name, place, stop) = (other.member.name, other.member.place, clock(other.ride.pickup))
-      has_guest = other.member.guest_dates.has(date("2027-03-01")) and not other.has_unseated_guest
-      if is_english {
-        "{name}{if has_guest { " and a guest" } else { "" }} at {place} at {stop}"
-      } else {
-        "{stop} {place} {name} 님{if has_guest { " 외 1명" } else { "" }}"
-      }
-    })
+    .map(other => stop_words(other, person.member.language))
     .join(", ")
   route = match (is_english, stops.is_empty(), person.ride.seats > 0) {
     (true, false, _) => "leave at {pickup}, and pick up {stops}."
@@ -173,6 +165,15 @@ pub fn ride_words(people: [Person], who: Size) -> Text {
   }
 
   route + list_words(people, who)
+}
+
+pub fn stop_words(passenger: Person, language: Language) -> Text {
+  (member, stop) = (passenger.member, clock(passenger.ride.pickup))
+  has_guest = member.guest_dates.has(date("2027-03-01")) and not passenger.has_unseated_guest
+  match language {
+    :en => "{member.name}{if has_guest { " and a guest" } else { "" }} at {member.place} at {stop}"
+    :ko => "{stop} {member.place} {member.name} 님{if has_guest { " 외 1명" } else { "" }}"
+  }
 }
 
 // Returns the lists that follow this driver's route.

@@ -7,7 +7,7 @@ import server/scenarios {
 }
 import ./drawn {
   DrawnGroup, Few, has_warning, is_stranded, recorded_people, ride_words, says_guest_has_no_seat,
-  unconfirmed_in, warning_words,
+  stop_words, unconfirmed_in, warning_words,
 }
 import ./fake_phone { Answer, FakePhone, Wishes }
 import ./roster { Roster }
@@ -1814,6 +1814,33 @@ test "a passenger is left with a warning just if their driver may not know of th
     } else {
       expect not heard.any(words => has_warning(words))
     }
+  }
+}
+
+// This goes by what was heard, and not by the rule for warnings. Each driver snoozes until their
+// last call and then confirms, so that many are given up on and come back.
+test "nobody waits unwarned for a confirmed driver who doesn't expect them then" (
+  group: DrawnGroup,
+  refusals: [[Bool; 3]; 3],
+  call_length: Few,
+  mishaps: Mishaps,
+) {
+  set_time_limit(120s)
+  var sleepy = copy group
+  for driver, drawn in refusals {
+    Peers.refusals[driver] = copy drawn[..]
+    sleepy.members[driver].answers = [:snoozed; 4]
+    sleepy.members[driver].answers[group.members[driver].attempts.value] = :confirmed
+  }
+
+  (_, some(record)) = play(sleepy, call_length, mishaps) else return
+  people = recorded_people(record)
+  for who, person in people {
+    driver = person.ride.driver else continue
+    if not people[driver].wakeup.is_awake() { continue }
+    (_, route) = Peers.heard_by(driver).last() else panic("they confirmed on a call")
+    expect route.contains(stop_words(person, people[driver].member.language))
+      or (Peers.heard_by(who).last() is some((_, words)) and has_warning(words))
   }
 }
 
