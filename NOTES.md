@@ -9,7 +9,8 @@
 6. There are never more calls at once than the phone service has lines.
 7. Everyone whose ride changes is told, and the last thing that they hear is the ride that they have.
 8. If a confirmed driver's last text was refused, every passenger in that car with a new driver or
-   time is warned, and the last thing that they hear says so.
+   time is warned, and the last thing that they hear says so. Once a driver has been given up on,
+   they count as a new driver to all their passengers for the rest of that morning.
 9. Someone whose last call couldn't be placed never gets a line ahead of a member who has waited
    longer and could take it.
 10. A restart goes by the newest valid roster that the worker had read, and never by an older one.
@@ -83,8 +84,8 @@
 - A passenger with no seat is told to find their own way unless another text comes.
 - Someone whose ride changes during a call to them, or just as it starts, is texted at once and again
   when the call has ended, since the call may have told them the old ride.
-- A move stands even if its driver's text is refused. Each passenger in that car whose driver or time
-  isn't as planned is then told to phone the driver, in every call and text, until the service takes
+- A move stands even if its driver's text is refused. Each passenger in that car who has a new driver
+  or time is then told to phone the driver, in every call and text, until the service takes
   a later text to the driver. A warning that begins or ends is texted like any other change.
 - A text that was refused before its driver confirmed brings no warning. They're texted again on
   confirming, and that text decides.

@@ -106,10 +106,11 @@ once on each `id`, however often it's sent.
 A 400 or a 422 means that the request can never work. After any other failure it's sent again.
 
 If the service refuses a text to a driver who has confirmed, with a 400 or a 422, each passenger in
-that car whose driver or time isn't as planned is told to phone the driver and check. That warning is
-in all their calls and texts until the service takes a later text to the driver. A text that's still
-being offered brings no warning, and nor does one whose time runs out. So while a driver's text keeps
-failing in any other way, a passenger can be waiting for a driver who hasn't heard of them.
+that car whose driver or time isn't as planned is told to phone the driver and check. If the driver had
+been given up on that morning, they all are. That warning is in all their calls and texts until the
+service takes a later text to the driver. A text that's still being offered brings no warning, and nor
+does one whose time runs out. So while a driver's text keeps failing in any other way, a passenger can
+be waiting for a driver who hasn't heard of them.
 
 When a call or a text is refused or given up on, standard error has its id and the last HTTP status,
 or says that no reply came. It never shows the token.
@@ -167,9 +168,9 @@ is started.
   out, which isn't before the last car may arrive or midnight comes. One text can cover several
   changes. A member's texts go one at a time, so one that keeps failing holds up the next.
 - If a confirmed driver's text is refused, each of their passengers whose driver or time isn't as
-  planned is due a warning, until the service takes a later text to the driver. They're owed a text
-  when that begins and ends. No other passenger is due one, not even of a driver who was given up on
-  and came back in time.
+  planned is due a warning, until the service takes a later text to the driver. If the driver had
+  been given up on, they all are. They're owed a text when that begins and ends. No other passenger
+  is due one.
 
 ### Records and the summary
 - Each call and text is addressed to its member's phone, and is saved before it's sent.
@@ -211,7 +212,8 @@ is started.
 - That the last thing each member hears, by call or text, is the ride that they have. This is tried
   on generated mornings of eight members, with drawn rosters, answers, outages and power cuts, while
   a fake service checks the earliest times, days off, attempt limits and lines. With drivers' texts
-  refused too, it's checked that just the passengers who are due a warning are left with one.
+  refused too, it's checked that just the passengers who are due a warning are left with one, and
+  that a confirmed driver's passenger is either warned or in the last route that the driver heard.
 - That the last thing a confirmed driver hears names just those of their passengers who are missing,
   on the same generated mornings. If their last text isn't taken, the summary says so.
 - That a driver's route mentions just the guests of that morning's passengers, on those mornings too.

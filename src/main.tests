@@ -1801,7 +1801,8 @@ test "a passenger is left with a warning just if their driver may not know of th
   people = recorded_people(record)
   for who, person in people {
     heard = Peers.heard_by(who).map(told => told.1)
-    if person.ride.driver is some(driver) and person.ride != planned[who].ride {
+    if person.ride.driver is some(driver)
+        and (person.ride != planned[who].ride or people[driver].has_come_back) {
       last = heard.last() else panic("a new ride is told")
       if people[driver].wakeup.is_awake() and Peers.refused_last_text(driver) {
         warning = warning_words(person.member.language, people[driver].member)

@@ -30,6 +30,7 @@ pub data Person {
   left_car: Size? = none,  // The driver whose car they were in when they dropped out.
   is_missing: Bool = false,  // This passenger's calls didn't wake them in time for their pickup.
   is_silent: Bool = false,  // This driver has been given up on, until they confirm.
+  has_come_back: Bool = false,  // This driver confirmed after being given up on.
   is_call_outdated: Bool = false,  // The ride has changed since the call in progress was started.
   is_out_of_reach: Bool = false,  // A text was refused after they confirmed, and none taken since.
   texts: Texts = Texts {},
@@ -118,6 +119,13 @@ pub type Morning {
   // A guest who had no seat to begin with never gets one, and no other guest is left behind.
   claim every method {
     every at, was in (old self).people { @people[at].has_unseated_guest == was.has_unseated_guest }
+  }
+  // It's never forgotten that a driver was given up on, and nobody else counts as having come back.
+  claim every method {
+    every at, was in (old self).people {
+      now = @people[at]
+      now.has_come_back == (was.has_come_back or (was.is_silent and not now.is_silent))
+    }
   }
   // Nobody has to be ready sooner than they were told.
   claim every method {
@@ -260,7 +268,7 @@ spec fn has_new_ride(before: [Person], after: [Person], at: Int) -> Bool {
         and driver < after.size
         and (after[driver].is_silent != before[driver].is_silent
           or after[driver].can_drive() != before[driver].can_drive()
-          or (now.is_off_plan()
+          or (now.is_new_to(after[driver])
             and after[driver].is_out_of_reach != before[driver].is_out_of_reach)))
       or any other, passenger in after {
         passenger.ride.driver == some(at) and passenger.ride != before[other].ride
@@ -323,6 +331,7 @@ pub fn Morning.new(group: Group, date: time.Date) -> Morning {
       and person.wakeup.attempts.is_empty()
       and not person.wakeup.was_not_placed
       and not person.is_silent
+      and not person.has_come_back
       and not person.is_missing
       and person.left_car is none
   }
@@ -379,6 +388,9 @@ fn Person.is_off_plan(self) -> Bool {
   planned = @planned else return @texts.has_news or @texts.started > 0
   @ride.driver != planned.driver or @ride.pickup != planned.pickup
 }
+
+// A driver who was given up on has heard that their passengers are leaving, so they're all new.
+fn Person.is_new_to(self, driver: Person) -> Bool { driver.has_come_back or @is_off_plan() }
 
 // The text goes at once. A call in progress can't be reworded, and may be heard after that text, so
 // another one follows the call.
@@ -623,6 +635,7 @@ pub fn Morning.end_call(edit self, at: Size, outcome: Outcome, now: Moment) {
   // to leave on time, the whole car is put back. Such a driver only now hears when to leave, while
   // any other heard it on the call.
   was_silent = replace(edit @people[at].is_silent, false)
+  if was_silent { @people[at].has_come_back = true }
   delay = @people[at].delay_if_woken(if was_silent { now } else { ended })
   if was_silent or delay > 0m { @revise_car(at, delay) }
 }
@@ -694,7 +707,9 @@ pub fn Morning.needs_seat(self, person: Person) -> Bool {
 
 // Returns whether this passenger's driver may not know of their ride.
 pub fn Morning.needs_warning(self, person: Person) -> Bool {
-  person.ride.driver is some(driver) and @people[driver].is_out_of_reach and person.is_off_plan()
+  person.ride.driver is some(driver)
+    and @people[driver].is_out_of_reach
+    and person.is_new_to(@people[driver])
 }
 
 pub fn Morning.has_calls_left(self, now: Moment) -> Bool {
@@ -762,11 +777,12 @@ pub fn Morning.start_text(edit self, at: Size, body: Str, now: Moment) {
 pub fn Morning.end_text(edit self, at: Size, delivery: Delivery) {
   claim @people[at].texts.was_lost == (delivery is not :taken)
 
-  // A confirmed driver's refused text warns those of their passengers whose ride isn't as planned.
-  // Only a text that's taken ends that.
+  // A confirmed driver's refused text warns those of their passengers whose ride isn't as planned,
+  // or all of them if the driver had been given up on. Only a text that's taken ends that.
   claim every other, was in (old self).people {
     if was.ride.driver == some(at) and was.planned is some(planned) {
       is_new = (was.ride.driver, was.ride.pickup) != (planned.driver, planned.pickup)
+        or @people[at].has_come_back
       @needs_warning(@people[other]) == match delivery {
         :taken => false
         :refused => is_new and @people[at].wakeup.stage is :awake(_)
@@ -794,8 +810,9 @@ pub fn Morning.end_text(edit self, at: Size, delivery: Delivery) {
   is_out_of_reach = delivery is :refused and @people[at].wakeup.is_awake()
   if replace(edit @people[at].is_out_of_reach, is_out_of_reach) == is_out_of_reach { return }
   for other in 0..@people.size {
-    edit person = @people[other]
-    if person.ride.driver == some(at) and person.is_off_plan() { person.note_new_ride() }
+    if @people[other].ride.driver == some(at) and @people[other].is_new_to(@people[at]) {
+      @people[other].note_new_ride()
+    }
   }
 }
 
