@@ -543,6 +543,45 @@ test "a passenger is warned if their driver comes back in time, but can't be tol
   })
 }
 
+// ## Pickups that have passed
+
+const kim_came =
+  "Your pickup with Kim Minsu was at 05:13. Please phone +12135550101 before you go out."
+
+test "a call after the pickup doesn't promise it, and no text is sent about that" {
+  Peers.answers[lee] = [:snoozed, :snoozed]
+  with_roster(in_english().replace(`"prep_minutes": 40`, `"prep_minutes": 8`), () => {
+    _ = run_command(run_morning)
+    expect Peers.times(lee) == ["05:05", "05:10", "05:15"] and Peers.texts_to(lee).is_empty()
+    expect Peers.calls_to(lee).map(call => call.say) == [kim_comes, kim_comes, kim_came].map(
+      ride => "Good morning, Lee Soonja. {ride} {usual_keys}"
+    )
+  })
+}
+
+test "a pickup has only passed once its minute is over" {
+  passed = "Kim Minsu 님 차량의 탑승 시간(05:13)이 지났습니다. 나가시기 전에 +12135550101 번호로 전화해 주세요."
+  (earliest, ride) = each(("05:13:50", "Kim Minsu 님이 05:13에 모시러 갑니다."), ("05:14", passed))
+  with_roster(example_with("04:15", earliest), () => {
+    _ = run_command(run_morning)
+    expect Peers.calls_to(lee)[0].say.contains("모닝콜입니다. {ride} 일어나셨으면")
+  })
+}
+
+test "a text after the pickup doesn't promise it either, and any warning follows" {
+  // Kim is given up on at 04:42 and confirms at 04:47, but Lee can't be told until 05:14.
+  Peers.answers[kim] = [:snoozed]
+  Peers.refusals[kim] = [true]
+  source = in_english()
+    .replace("04:15", "05:14")
+    .replace(`"seats": 2`, `"seats": 1`)
+    .replace(`"lines": 2,`, `"lines": 2, "policy": {"silent_minutes": 25},`)
+  with_roster(source, () => {
+    _ = run_command(run_morning)
+    expect Peers.texts_to(lee) == ["Dawn prayer update for Lee Soonja: {kim_came} {check_with_kim}"]
+  })
+}
+
 // ## Declining
 
 const canceled = "You're marked as not coming today, so we've canceled your calls and any ride."
