@@ -208,6 +208,17 @@ pub fn warning_words(language: Language, driver: Member) -> Text {
   }
 }
 
+pub fn promised_pickup(words: Str) -> Moment? {
+  if words.cut_text("will pick you up at ").1 is some(rest) { return at(rest.first_bytes(5)) }
+  (start, some(_)) = words.cut_text("에 모시러 갑니다") else return none
+  at(start.last_bytes(5))
+}
+
+pub fn passed_pickup(words: Str) -> Moment? {
+  rest = words.cut_text(" was at ").1 else words.cut_text("탑승 시간(").1 else return none
+  at(rest.first_bytes(5))
+}
+
 pub fn says_guest_has_no_seat(words: Str) -> Bool {
   words.contains("no seat for your guest") or words.contains("동행하시는 분의 자리가 없습니다")
 }

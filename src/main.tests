@@ -6,8 +6,8 @@ import server/scenarios {
   peer_address, run_command, set_peer, set_peer_behavior, start_command, wait,
 }
 import ./drawn {
-  DrawnGroup, Few, has_warning, is_stranded, recorded_people, ride_words, says_guest_has_no_seat,
-  stop_words, unconfirmed_in, warning_words,
+  DrawnGroup, Few, has_warning, is_stranded, passed_pickup, promised_pickup, recorded_people,
+  ride_words, says_guest_has_no_seat, stop_words, unconfirmed_in, warning_words,
 }
 import ./fake_phone { Answer, FakePhone, Wishes }
 import ./roster { Roster }
@@ -1881,6 +1881,20 @@ test "nobody waits unwarned for a confirmed driver who doesn't expect them then"
     (_, route) = Peers.heard_by(driver).last() else panic("they confirmed on a call")
     expect route.contains(stop_words(person, people[driver].member.language))
       or (Peers.heard_by(who).last() is some((_, words)) and has_warning(words))
+  }
+}
+
+test "a pickup is promised until its minute is over, and only then said to have passed" (
+  group: DrawnGroup,
+  call_length: Few,
+) {
+  set_time_limit(120s)
+  _ = play(group, call_length, [])
+  said = Peers.calls.values().map(call => (call.started, call.say))
+  for (arrived, words) in said + Peers.texts.values().map(text => (text.sent, text.body)) {
+    // A request reaches the service a moment after it's worded.
+    if promised_pickup(words) is some(pickup) { expect arrived < pickup + 1m + 1s }
+    if passed_pickup(words) is some(pickup) { expect arrived >= pickup + 1m }
   }
 }
 
