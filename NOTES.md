@@ -81,6 +81,8 @@
   that isn't taken is. Someone who was skipped is unconfirmed, but isn't reported as having no ride.
 - A car takes no new passenger in the last 2 minutes before it leaves, and a new pickup is at least
   2 minutes away. Someone who comes alone takes passengers only if listed as a carpool's driver.
+- A call or a text is worded as it's started. One that the service is slow to take still promises a
+  pickup that passes meanwhile.
 - A passenger with no seat is told to find their own way unless another text comes.
 - Someone whose ride changes during a call to them, or just as it starts, is texted at once and again
   when the call has ended, since the call may have told them the old ride.

@@ -59,6 +59,12 @@ car has left. A call that can't be placed makes nobody missing, so such a passen
     Please leave at 05:07, and pick up Grace Choi at Pine Hill at 05:15. Not coming: Lee Soonja.
     Not confirmed: Grace Choi (+12135550104).
 
+## When a pickup has passed
+A call or a text that starts in a later minute than a passenger's pickup says so, and gives the
+driver's phone. Any warning still follows. A pickup's passing sends no text by itself.
+
+    Your pickup with Kim Minsu was at 05:13. Please phone +12135550101 before you go out.
+
 ## Guests
 A member brings one guest on each of their `guest_dates`. The guest rides with them, gets no calls or
 texts, and only comes if they do. `plan` notes `brings a guest`, and a driver's route has it too:
@@ -216,6 +222,7 @@ is started.
   that a confirmed driver's passenger is either warned or in the last route that the driver heard.
 - That the last thing a confirmed driver hears names just those of their passengers who are missing,
   on the same generated mornings. If their last text isn't taken, the summary says so.
+- That a pickup is promised until its minute is over, and only then said to have passed.
 - That a driver's route mentions just the guests of that morning's passengers, on those mornings too.
 - That guests only get a roster refused, or keep a passenger from a move, when they really don't fit.
 - The summary's counts and words, the exit codes, and the notes in `plan`.

@@ -125,7 +125,7 @@ pub fn is_stranded(people: [Person], person: Person) -> Bool {
 
 // Returns the words that tell this member's ride. They're written out again here, and not taken
 // from wording.stet, so that a wrong name or time there is noticed.
-pub fn ride_words(people: [Person], who: Size) -> Text {
+pub fn ride_words(people: [Person], who: Size, has_passed: Bool = false) -> Text {
   person = people[who]
   (is_english, pickup) = (person.member.language is :en, clock(person.ride.pickup))
   if person.wakeup.has_dropped_out() {
@@ -133,8 +133,11 @@ pub fn ride_words(people: [Person], who: Size) -> Text {
   }
 
   if person.ride.driver is some(position) {
-    name = people[position].member.name
+    (name, phone) = (people[position].member.name, people[position].member.phone)
     return match (is_english, is_stranded(people, person)) {
+      (true, false) if has_passed =>
+        "Your pickup with {name} was at {pickup}. Please phone {phone} before you go out."
+      (false, false) if has_passed => "{name} 님 차량의 탑승 시간({pickup})이 지났습니다. 나가시기 전에 {phone} 번호로 전화해 주세요."
       (true, false) => "{name} will pick you up at {pickup}."
       (false, false) => "{name} 님이 {pickup}에 모시러 갑니다."
       (true, true) => "{name} isn't available"
@@ -165,6 +168,12 @@ pub fn ride_words(people: [Person], who: Size) -> Text {
   }
 
   route + list_words(people, who)
+}
+
+// Returns whether these words tell this member's ride, followed by `rest`. Another test checks when
+// a pickup is said to have passed.
+pub fn tells_ride(words: Str, people: [Person], who: Size, rest: Str = "") -> Bool {
+  words.contains(ride_words(people, who, has_passed: passed_pickup(words) is not none) + rest)
 }
 
 pub fn stop_words(passenger: Person, language: Language) -> Text {

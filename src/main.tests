@@ -7,7 +7,7 @@ import server/scenarios {
 }
 import ./drawn {
   DrawnGroup, Few, has_warning, is_stranded, passed_pickup, promised_pickup, recorded_people,
-  ride_words, says_guest_has_no_seat, stop_words, unconfirmed_in, warning_words,
+  ride_words, says_guest_has_no_seat, stop_words, tells_ride, unconfirmed_in, warning_words,
 }
 import ./fake_phone { Answer, FakePhone, Wishes }
 import ./roster { Roster }
@@ -1775,7 +1775,7 @@ test "the last that each member hears is the ride that they have" (
   for who, person in people {
     heard = Peers.heard_by(who)
     if heard.last() is some((_, words)) {
-      expect words.contains(ride_words(people, who))
+      expect tells_ride(words, people, who)
     } else if not group.off().has(who) {
       expect ride_words(people, who) == ride_words(planned, who)
     }
@@ -1845,9 +1845,9 @@ test "a passenger is left with a warning just if their driver may not know of th
       last = heard.last() else panic("a new ride is told")
       if people[driver].wakeup.is_awake() and Peers.refused_last_text(driver) {
         warning = warning_words(person.member.language, people[driver].member)
-        expect last.contains("{ride_words(people, who)} {warning}")
+        expect tells_ride(last, people, who, rest: " {warning}")
       } else {
-        expect last.contains(ride_words(people, who)) and not has_warning(last)
+        expect tells_ride(last, people, who) and not has_warning(last)
       }
     } else if person.wakeup.has_dropped_out() {
       expect not heard.last_items(1).any(words => has_warning(words))
@@ -1983,9 +1983,7 @@ test "a morning that has begun is seen through by a worker that's back while a c
         expect people[driver].wakeup.is_awake() or is_stranded(people, person)
       }
 
-      if Peers.heard_by(who).last() is some((_, words)) {
-        expect words.contains(ride_words(people, who))
-      }
+      if Peers.heard_by(who).last() is some((_, words)) { expect tells_ride(words, people, who) }
     }
   })
 }

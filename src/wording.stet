@@ -3,9 +3,9 @@ import ./area { Area }
 import ./morning { Morning, Person }
 import ./roster { Language, Member }
 
-pub fn call_script(morning: Morning, area: Area, at: Size) -> Text {
+pub fn call_script(morning: Morning, area: Area, at: Size, started: Moment) -> Text {
   person = morning.people[at]
-  (name, ride) = (person.member.name, describe_ride(morning, area, at))
+  (name, ride) = (person.member.name, describe_ride(morning, area, at, started))
   news = if person.has_unseated_guest {
     "{no_guest_seat(person.member.language)} {ride}"
   } else {
@@ -37,20 +37,27 @@ table describe_keys(language: Language, can_snooze: Bool, is_last: Bool) -> Str 
   :ko | false | false => "일어나셨으면 1번을 눌러 주세요."
 }
 
-pub fn text_body(morning: Morning, area: Area, at: Size) -> Text {
-  (member, ride) = (morning.people[at].member, describe_ride(morning, area, at))
+pub fn text_body(morning: Morning, area: Area, at: Size, started: Moment) -> Text {
+  (member, ride) = (morning.people[at].member, describe_ride(morning, area, at, started))
   match member.language {
     :en => "Dawn prayer update for {member.name}: {ride}"
     :ko => "[새벽기도] {member.name} 님, {ride}"
   }
 }
 
-fn describe_ride(morning: Morning, area: Area, at: Size) -> Text {
+fn describe_ride(morning: Morning, area: Area, at: Size, now: Moment) -> Text {
   person = morning.people[at]
-  if person.wakeup.has_dropped_out() { return farewell(person.member.language) }
-  driver = person.ride.driver else return describe_route(morning, area, at)
-  (name, clock) = (morning.people[driver].member.name, area.clock(person.ride.pickup))
-  ride = match (person.member.language, morning.needs_seat(person)) {
+  language = person.member.language
+  if person.wakeup.has_dropped_out() { return farewell(language) }
+  car = person.ride.driver else return describe_route(morning, area, at)
+  driver = morning.people[car].member
+  (name, clock) = (driver.name, area.clock(person.ride.pickup))
+  has_passed = now.round_down(1m) > person.ride.pickup
+  ride = match (language, morning.needs_seat(person)) {
+    (:en, false) if has_passed =>
+      "Your pickup with {name} was at {clock}. " + "Please phone {driver.phone} before you go out."
+    (:ko, false) if has_passed => "{name} 님 차량의 탑승 시간({clock})이 지났습니다. "
+      + "나가시기 전에 {driver.phone} 번호로 전화해 주세요."
     (:en, false) => "{name} will pick you up at {clock}."
     (:ko, false) => "{name} 님이 {clock}에 모시러 갑니다."
     (:en, true) => "{name} isn't available, so we're looking for another seat. "
@@ -60,7 +67,7 @@ fn describe_ride(morning: Morning, area: Area, at: Size) -> Text {
   }
 
   if not morning.needs_warning(person) { return ride }
-  "{ride} {warning_about(morning.people[driver].member, person.member.language)}"
+  "{ride} {warning_about(driver, language)}"
 }
 
 table farewell(language: Language) -> Str {

@@ -209,7 +209,7 @@ fn start_texts(edit morning: Morning, area: Area, now: Moment) -> List<Job> {
   var jobs = List<Job>()
   for at in 0..morning.people.size {
     if not morning.people[at].is_text_due(now) { continue }
-    morning.start_text(at, wording.text_body(morning, area, at), now)
+    morning.start_text(at, wording.text_body(morning, area, at, now), now)
     jobs.push(text_job(morning, at))
   }
 
@@ -255,7 +255,7 @@ fn call_to(morning: Morning, area: Area, at: Size) -> Call {
     id: "{morning.date}/{member.name}/call-{wakeup.calls_started}",
     to: member.phone,
     language: member.language,
-    say: wording.call_script(morning, area, at),
+    say: wording.call_script(morning, area, at, since),
     end_by: since + longest_call,
   }
 }
