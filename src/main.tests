@@ -673,6 +673,48 @@ test "declining outlasts a restart, but not the morning" {
   })
 }
 
+// ## Late drivers
+
+// Kim is to leave at 04:37, and pick up Jung at 04:52 and Lee at 05:13. Park has no seat to spare.
+fn with_far_farm() -> List<u8> {
+  in_english()
+    .replace(`"roads": [`, `"roads": [{"between": ["Far Farm", "Maple Court"], "minutes": 15},`)
+    .replace(`"+12135550105", "place": "Pine Hill"`, `"+12135550105", "place": "Far Farm"`)
+    .replace(`["Lee Soonja"]`, `["Jung Hana", "Lee Soonja"]`)
+    .replace(`"seats": 2`, `"seats": 1`)
+}
+
+fn fetch_lee(leave: Str, pickup: Str) -> Text {
+  "Dawn prayer update for Kim Minsu: Please leave at {leave}, and pick up "
+    + "Lee Soonja at Oak Street at {pickup}. Not coming: Jung Hana."
+}
+
+test "a late driver's pickup is only put back as far as the drive needs" {
+  (snooze, leave, pickup) = each(("5", "04:50", "05:13"), ("25", "05:10", "05:16"))
+  Peers.answers[jung] = [:declined]
+  Peers.answers[kim] = [:snoozed]
+  policy = `"lines": 2, "policy": {"snooze_minutes": ` + snooze + "},"
+  with_roster(with_far_farm().replace(`"lines": 2,`, policy), () => {
+    move_clock(10m)
+    expect run_command(run_morning).exit_code == 0
+    expect Peers.texts_to(kim).last() == fetch_lee(leave, pickup)
+    expect Peers.texts_to(lee).last()
+      == "Dawn prayer update for Lee Soonja: Kim Minsu will pick you up at {pickup}."
+  })
+}
+
+test "a passenger whose time stays isn't texted, if their late driver was never given up on" {
+  Peers.answers[jung] = [:declined]
+  source = with_far_farm()
+    .replace(`"04:00", "max_attempts": 3`, `"04:36", "max_attempts": 3`)
+    .replace(`"prep_minutes": 15`, `"prep_minutes": 20`)
+  with_roster(source, () => {
+    expect run_command(run_morning).exit_code == 0
+    expect Peers.texts_to(kim).last() == fetch_lee("04:41", "05:13")
+    expect Peers.texts_to(lee).is_empty()
+  })
+}
+
 // ## Missing passengers
 
 const to_park = "Dawn prayer update for Park Jiho: Please leave at 05:07"

@@ -2,7 +2,9 @@ import json
 import time
 import ./group { Group }
 import ./roster
-import ./samples { at, date, example, example_with, grace, jung, kim, lee, park, with_guests }
+import ./samples {
+  at, date, example, example_with, grace, jung, kim, lee, park, with_guests, with_skip,
+}
 import ./wakeup { Outcome }
 
 // Rings whoever is due, minute by minute until `until`. Those in `silent` never answer.
@@ -47,6 +49,24 @@ test "a detour puts back the stops after it" {
   )
   expect ride(morning, lee) == (park, at("05:14"))
   expect ride(morning, grace) == (park, at("05:16"))
+}
+
+test "a detour doesn't put back a stop that the car still reaches in time" {
+  // Park is to pick up Grace at 05:09, Jung at 05:12, and Yoon at Grace's place at 05:15.
+  var listed = roster.parse(with_skip(example, ["Jung Hana"]))
+  yoon = listed.members.size
+  listed.members.push(roster.Member { ..listed.members[jung], name: "Yoon", phone: "+1" })
+  listed.members[jung].place = "Far Farm"
+  listed.members[jung].prep_minutes = 45
+  listed.members[lee].place = "Dock"
+  listed.roads.push(roster.Road { between: ("Far Farm", "Pine Hill"), minutes: 3 })
+  listed.roads.push(roster.Road { between: ("Dock", "Harbor View"), minutes: 1 })
+  listed.carpools[1].seats = 3
+  listed.carpools[1].passengers = ["Grace Choi", "Jung Hana", "Yoon"]
+
+  morning = play(json.encode(listed), [kim, jung], "04:50")
+  expect [lee, grace, yoon].map(who => ride(morning, who))
+    == [(park, at("05:06")), (park, at("05:15")), (park, at("05:15"))]
 }
 
 test "a passenger waits for a driver to confirm" {
