@@ -151,8 +151,12 @@ data Drawn {
 
 fn guests_of(people: [Drawn], members: [Size]) -> Int { members.count(n => people[n].has_guest) }
 
-// The first three members drive, and each takes two of the other six.
-fn drawn_group(people: [Drawn; 9], spare_seats: [Few; 3]) -> Group {
+// The first three members drive, and each takes a run of the other six.
+fn drawn_group(
+  people: [Drawn; 9],
+  spare_seats: [Few; 3],
+  passengers: [Size; 3] = [2, 2, 2],
+) -> Group {
   var listed = roster.parse(example)
   listed.members = List.filled_by(9, n => roster.Member {
     name: "m{n}",
@@ -165,10 +169,13 @@ fn drawn_group(people: [Drawn; 9], spare_seats: [Few; 3]) -> Group {
     guest_dates: [date(if people[n].has_guest { "2027-03-01" } else { "2027-02-26" })],
   })
 
-  listed.carpools = List.filled_by(3, n => roster.Carpool {
-    driver: "m{n}",
-    seats: 2 + guests_of(people, [n, 3 + 2 * n, 4 + 2 * n]) + spare_seats[n],
-    passengers: ["m{3 + 2 * n}", "m{4 + 2 * n}"],
+  listed.carpools = List.filled_by(3, n => {
+    aboard = List.filled_by(passengers[n], stop => Size(3 + passengers[..n].sum() + stop))
+    roster.Carpool {
+      driver: "m{n}",
+      seats: aboard.size + guests_of(people, [Size(n)] + aboard) + spare_seats[n],
+      passengers: aboard.map(who => "m{who}"),
+    }
   })
 
   Group.parse(json.encode(listed))
@@ -245,5 +252,60 @@ test "every route can be driven, and a move leaves time to read of it and to get
           and could_fetch(morning, group.area, driver, person, now))
       }
     }
+  }
+}
+
+// Each passenger whose pickup has been put back is reached without a wait from the stop before.
+fn expect_no_needless_delay(before: Morning, after: Morning, area: Area) {
+  for driver in 0..3 {
+    var previous = after.people[driver]
+
+    // Of those who share a stop, one who has just been moved there comes first, and sets its time.
+    route = after.passengers_of(driver)
+      .sorted_by(who => (after.people[who].ride.pickup, before.people[who].ride.driver == driver))
+    for who in route {
+      (was, next) = (before.people[who].ride, after.people[who])
+      if next.ride.driver == was.driver and next.ride.pickup != was.pickup {
+        expect next.ride.pickup
+          == previous.ride.pickup + area.drive(previous.member.place, next.member.place)
+      }
+
+      previous = next
+    }
+  }
+}
+
+// One car has five stops, so that it often has time to spare once someone has declined.
+test "neither a late driver nor a detour puts a pickup back further than the drive needs" (
+  people: [Drawn; 9],
+  declines: [Bool; 5],
+) {
+  group = drawn_group(people, spare_seats: [2, 2, 2], passengers: [5, 1, 0])
+  var morning = Morning(group, date("2027-03-01"))
+  for minute in 0..90 {
+    now = at("04:00") + 1m * minute
+    while morning.start_call(now) is some(who) {
+      before = copy morning
+      answer = people[who].answers[(morning.people[who].wakeup.calls_started - 1) % 3]
+      morning.end_call(who, if declines.get(who - 3) == true { :declined } else { answer }, now)
+      expect_no_needless_delay(before, morning, group.area)
+    }
+
+    _ = morning.give_up_on_drivers(now)
+    for driver in 0..3 { _ = arrival(morning, group.area, driver) }
+  }
+
+  // The other car's passenger is tried in every gap of the long route, and not just the best.
+  stranded = morning.people[8]
+  if not morning.needs_seat(stranded) or stranded.is_missing { return }
+  if not morning.can_take_passenger(0, stranded) { return }
+  route = [Size(0)] + morning.passengers_of(0)
+  for gap in 0..route.size {
+    offer =
+      offer_after(morning, group.area, route, gap, stranded, stranded.ride.pickup) else continue
+    var moved = copy morning
+    moved.move(8, offer.detour)
+    expect_no_needless_delay(morning, moved, group.area)
+    expect offer.arrival == arrival(moved, group.area, 0)
   }
 }
