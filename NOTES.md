@@ -24,6 +24,7 @@
 15. A driver's route mentions a guest for just those passengers who bring one that morning.
 16. A guest who doesn't fit changes no other date and no other car's plan.
 17. Edits count until a morning's first call.
+18. A late driver's pickups are put back no further than the drive needs.
 
 ## Other rules
 - The phone service is any that has README.md's HTTP interface. A real provider needs an adapter for
@@ -51,14 +52,16 @@
 - A silent driver is still called while attempts remain. On confirming, they keep the passengers who
   haven't been moved. Those who have been moved stay moved.
 - A driver who confirms gets at least 5 minutes to leave, or their preparation time if that's less.
-  Their pickups are put back to match, even beyond `late_minutes`.
+  Each pickup, in order, becomes the later of its own time and when the car can get there from the
+  stop before, even beyond `late_minutes`. A passenger whose time stays is only texted if the driver
+  had been given up on.
 - If an outcome is learned late, as after a restart, the pause and those 5 minutes count from when
   the call had to be over. For a driver who had been given up on, they count from when it's learned.
 - The passengers of a driver with the day off need seats from the start, and their call says so.
 - Passengers are seated one at a time as soon as a seat is available, those who are awake first,
   each where the car is delayed least. So one who could have fit in another arrangement may miss out.
 - A detour never has anyone picked up earlier than they were told. The car arrives late instead, by
-  up to `late_minutes`.
+  up to `late_minutes`. The stops after a detour are put back as a late driver's are.
 - Every call ends by offering 3 to decline. That uses an attempt, and is final for that morning
   alone. Whoever declines gets one last text, after any that was already on its way.
 - A passenger who declines leaves their car at once, even a confirmed driver's, and nobody else's

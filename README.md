@@ -150,6 +150,8 @@ is started.
   on, has declined or has the day off. A missing passenger is never moved.
 - A driver who has confirmed only loses a passenger who is dropped.
 - Nobody's pickup is made earlier.
+- Confirming changes no ride outside a driver's own car. It owes no text to a passenger whose time
+  stays, unless the driver had been given up on.
 - If confirming makes a driver leave later, it's no more than 7 minutes after that call began. This
   doesn't cover a driver who had been given up on.
 
@@ -209,6 +211,7 @@ is started.
 ## What's only tested
 - Turning local times into instants, timing the routes and the calls, and the wording.
 - When a driver is given up on, and that a seat is found on a route that can be driven in time.
+- That neither a late driver nor a detour puts a pickup back further than the drive needs.
 - That a restarted worker finishes the morning that had begun, whatever the roster has become.
 - That a restart goes by the newest valid roster that was read, on generated nights of edits, slips,
   power cuts and a full disk.

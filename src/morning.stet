@@ -203,7 +203,7 @@ pub type Morning {
     }
   }
   // Someone who has dropped out is owed nothing after their last text.
-  claim every method except [revise_car] {
+  claim every method except [notify_car] {
     every at, was in (old self).people {
       if was.wakeup.has_dropped_out() and not was.texts.has_news { not @people[at].texts.has_news }
     }
@@ -433,6 +433,10 @@ pub fn positions_where(people: [Person], matches: fn(Person) -> Bool) -> List<Si
 
 // Returns the passengers in the order that they're picked up.
 pub fn Morning.passengers_of(self, driver: Size) -> List<Size> {
+  claim every at in result {
+    at < @people.size and @people[at].ride.driver == some(driver)
+  }
+
   positions_where(@people, person => person.ride.driver == some(driver))
     .sorted_by(at => @people[at].ride.pickup)
 }
@@ -537,7 +541,7 @@ pub fn Morning.start_call(edit self, now: Moment) -> Size? {
   at
 }
 
-pub fn Morning.end_call(edit self, at: Size, outcome: Outcome, now: Moment) {
+pub fn Morning.end_call(edit self, area: Area, at: Size, outcome: Outcome, now: Moment) {
   claim (@people[at].wakeup.stage is :awake(_)) == (outcome is :confirmed)
   claim (@people[at].wakeup.stage is :declined) == (outcome is :declined)
   claim @people[at].wakeup.was_not_placed == (outcome is :not_placed)
@@ -587,6 +591,18 @@ pub fn Morning.end_call(edit self, at: Size, outcome: Outcome, now: Moment) {
     every other, was in (old self).people { @people[other].ride.pickup == was.ride.pickup }
   }
 
+  // It only changes times in that driver's car. Unless they had been given up on, it's no news to a
+  // passenger whose time stays.
+  claim if outcome is :confirmed {
+    every other, was in (old self).people {
+      if other != at and was.ride.driver != some(at) {
+        @people[other].ride == was.ride
+      } else if other != at and not (old self).people[at].is_silent {
+        @people[other].ride.pickup != was.ride.pickup or @people[other] == was
+      }
+    }
+  }
+
   // However late the outcome is learned, it delays no call, and no car that's being counted on, by
   // more than if it had come as the call had to end.
   claim if (old self).people[at].wakeup.stage is :on_call(since) {
@@ -627,17 +643,24 @@ pub fn Morning.end_call(edit self, at: Size, outcome: Outcome, now: Moment) {
   if @people[at].ride.seats == 0 { return }
   if outcome is not :confirmed {
     // A silent driver's passengers have already been told that they need seats.
-    if outcome is :declined and not @people[at].is_silent { @revise_car(at, 0m) }
+    if outcome is :declined and not @people[at].is_silent { @notify_car(at) }
     return
   }
 
-  // A driver who had been given up on keeps the passengers who haven't been moved. If it's too late
-  // to leave on time, the whole car is put back. Such a driver only now hears when to leave, while
-  // any other heard it on the call.
+  // A driver who had been given up on keeps the passengers who haven't been moved. Such a driver
+  // only now hears when to leave, while any other heard it on the call.
   was_silent = replace(edit @people[at].is_silent, false)
-  if was_silent { @people[at].has_come_back = true }
+  if was_silent {
+    @people[at].has_come_back = true
+    @notify_car(at)
+  }
+
   delay = @people[at].delay_if_woken(if was_silent { now } else { ended })
-  if was_silent or delay > 0m { @revise_car(at, delay) }
+  if delay == 0m { return }
+  @people[at].ride.pickup += delay
+  @people[at].note_new_ride()
+  stops = @passengers_of(at)
+  put_back(edit @people, area, at, stops)
 }
 
 // Returns how late a driver who confirms now will leave.
@@ -646,17 +669,48 @@ fn Person.delay_if_woken(self, now: Moment) -> Duration {
   max(ready - @ride.pickup, 0m)
 }
 
-// Puts back the times of a driver and their passengers, and owes each of them a text.
-fn Morning.revise_car(edit self, driver: Size, delay: Duration) {
-  require delay >= 0m
+// Returns when this passenger is picked up by a car that leaves `place` at `leaves`.
+pub fn Person.pickup_after(self, area: Area, place: Str, leaves: Moment) -> Moment {
+  max(@ride.pickup, leaves + area.drive(place, @member.place))
+}
+
+// This passenger has a later pickup and is owed news of it, and is otherwise as they were.
+spec fn is_put_back(was: Person, now: Person) -> Bool {
+  ride = Ride { ..was.ride, pickup: now.ride.pickup }
+  texts = Texts { ..was.texts, has_news: true }
+  is_call_outdated = was.is_call_outdated or was.wakeup.is_on_call()
+  now.ride.pickup > was.ride.pickup and now == Person { ..was, ride, texts, is_call_outdated }
+}
+
+// Puts back each of these stops that a car can't reach in time, as it goes on from `start`'s.
+fn put_back(edit people: List<Person>, area: Area, start: Size, stops: [Size]) {
+  claim people.size == (old people).size and every at, was in old people {
+    people[at] == was or (stops.has(at) and is_put_back(was, people[at]))
+  }
+
+  var previous = start
+  for at in stops {
+    pickup =
+      people[at].pickup_after(area, people[previous].member.place, people[previous].ride.pickup)
+    if pickup > people[at].ride.pickup {
+      people[at].ride.pickup = pickup
+      people[at].note_new_ride()
+    }
+
+    previous = at
+  }
+}
+
+// Owes a driver and each of their passengers a text.
+fn Morning.notify_car(edit self, driver: Size) {
   proved require driver < @people.size and @people[driver].ride.seats > 0
   claim every at, was in (old self).people {
     now = @people[at]
     now.wakeup == was.wakeup
       and now.is_silent == was.is_silent
-      and now.ride.driver == was.ride.driver
+      and now.ride == was.ride
       and if at == driver or was.ride.driver == some(driver) {
-        is_owed_news(now) and now.ride.pickup == was.ride.pickup + delay
+        is_owed_news(now)
       } else {
         now == was
       }
@@ -664,10 +718,7 @@ fn Morning.revise_car(edit self, driver: Size, delay: Duration) {
 
   for at in 0..@people.size {
     edit person = @people[at]
-    if at == driver or person.ride.driver == some(driver) {
-      person.ride.pickup += delay
-      person.note_new_ride()
-    }
+    if at == driver or person.ride.driver == some(driver) { person.note_new_ride() }
   }
 }
 
@@ -690,7 +741,7 @@ pub fn Morning.give_up_on_drivers(edit self, now: Moment) -> List<Size> {
     }
 
     @people[driver].is_silent = true
-    @revise_car(driver, 0m)
+    @notify_car(driver)
   }
 
   drivers
@@ -718,9 +769,8 @@ pub fn Morning.has_calls_left(self, now: Moment) -> Bool {
   )
 }
 
-// A stop to add to a driver's route. The passengers who are picked up later than `after` are put
-// back by `delay`.
-pub data Detour { driver: Size, pickup: Moment, after: Moment, delay: Duration } where delay >= 0m
+// A stop to add to a driver's route, ahead of the passengers who are picked up later than `after`.
+pub data Detour { driver: Size, pickup: Moment, after: Moment }
 
 // A passenger and their guest are never split up, so the car needs room for both.
 pub fn Morning.can_take_passenger(self, driver: Size, passenger: Person) -> Bool {
@@ -730,24 +780,17 @@ pub fn Morning.can_take_passenger(self, driver: Size, passenger: Person) -> Bool
       <= @people[driver].ride.seats
 }
 
-pub fn Morning.move(edit self, passenger: Size, detour: Detour) {
+pub fn Morning.move(edit self, area: Area, passenger: Size, detour: Detour) {
   proved require passenger < @people.size and @needs_seat(@people[passenger])
   proved require not @people[passenger].is_missing
   proved require @can_take_passenger(detour.driver, @people[passenger])
   proved require detour.pickup >= @people[passenger].ride.pickup
   claim @people[passenger].ride.driver == some(detour.driver)
 
-  for at in 0..@people.size {
-    edit person = @people[at]
-    is_later_stop = person.ride.driver == some(detour.driver) and person.ride.pickup > detour.after
-    if is_later_stop and detour.delay > 0m {
-      person.ride.pickup += detour.delay
-      person.note_new_ride()
-    }
-  }
-
-  @people[passenger].ride.driver = detour.driver
+  later_stops = @passengers_of(detour.driver).filter(at => @people[at].ride.pickup > detour.after)
   @people[passenger].ride.pickup = detour.pickup
+  put_back(edit @people, area, passenger, later_stops)
+  @people[passenger].ride.driver = detour.driver
   @people[passenger].note_new_ride()
   @people[detour.driver].note_new_ride()
 }

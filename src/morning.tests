@@ -2,9 +2,11 @@ import ./samples { at, date, example, example_with, grace, jung, kim, lee, park 
 
 fn monday(source: [u8]) -> Morning { Morning(Group.parse(source), date("2027-03-01")) }
 
+fn example_area() -> Area { Group.parse(example).area }
+
 fn Morning.ring(edit self, who: Size, clock: Str, outcome: Outcome) {
   expect @start_call(at(clock)) == who
-  @end_call(who, outcome, at(clock))
+  @end_call(example_area(), who, outcome, at(clock))
 }
 
 test "a call starts when it's due, and not before" {
@@ -22,7 +24,7 @@ test "when lines are short, drivers go first, and then whoever has waited longes
   expect morning.start_call(now) is none
 
   for (finished, next) in [(kim, lee), (park, grace), (lee, jung)] {
-    morning.end_call(finished, :confirmed, now)
+    morning.end_call(example_area(), finished, :confirmed, now)
     expect morning.start_call(now) == next
   }
 }
@@ -47,7 +49,7 @@ test "members who share a phone take turns" {
   var morning = monday(example_with("+12135550102", "+12135550101"))
   expect morning.start_call(at("04:42")) == kim
   expect morning.start_call(at("04:42")) is none
-  morning.end_call(kim, :confirmed, at("04:43"))
+  morning.end_call(example_area(), kim, :confirmed, at("04:43"))
   expect morning.start_call(at("04:43")) == lee
 }
 
@@ -55,7 +57,7 @@ test "a snooze and a retry each have their own pause" {
   (outcome, next) = each((Outcome.snoozed, "04:39"), (Outcome.unanswered, "04:37"))
   var morning = monday(example)
   expect morning.start_call(at("04:33")) == lee
-  morning.end_call(lee, outcome, at("04:34"))
+  morning.end_call(example_area(), lee, outcome, at("04:34"))
   expect morning.next_call(morning.people[lee]) == at(next)
 }
 
@@ -75,7 +77,7 @@ test "a driver whose calls have run out is silent at once" {
   morning.ring(park, "04:47", :confirmed)
   expect morning.start_call(at("04:48")) == kim
   expect morning.give_up_on_drivers(at("04:48")).is_empty()
-  morning.end_call(kim, :unanswered, at("04:48"))
+  morning.end_call(example_area(), kim, :unanswered, at("04:48"))
   expect morning.give_up_on_drivers(at("04:48")) == [kim]
   expect morning.give_up_on_drivers(at("04:48")).is_empty()
   expect morning.needs_seat(morning.people[lee]) and not morning.needs_seat(morning.people[grace])
@@ -104,7 +106,7 @@ test "a silent driver whose confirmation is learned late still gets time to leav
   morning.ring(kim, "04:42", :snoozed)
   expect morning.give_up_on_drivers(at("04:57")) == [kim]
   expect morning.start_call(at("04:57")) == kim
-  morning.end_call(kim, :confirmed, at("05:10"))
+  morning.end_call(example_area(), kim, :confirmed, at("05:10"))
   expect morning.people[kim].ride.pickup == at("05:15")
 }
 
@@ -137,7 +139,12 @@ fn after_a_move() -> Morning {
   morning.ring(kim, "04:57", :unanswered)
   morning.ring(park, "04:57", :confirmed)
   expect morning.give_up_on_drivers(at("04:57")) == [kim]
-  morning.move(lee, Detour { driver: park, pickup: at("05:20"), after: at("05:15"), delay: 0m })
+  morning.move(example_area(), lee, Detour {
+    driver: park,
+    pickup: at("05:20"),
+    after: at("05:15"),
+  })
+
   morning
 }
 
@@ -148,7 +155,12 @@ test "a warning lasts until a later text is taken, and covers rides that change 
   expect morning.warned() == [lee] and morning.send_texts(to_park: :refused) == [lee]
 
   // Jung's stop puts Grace's back.
-  morning.move(jung, Detour { driver: park, pickup: at("05:15"), after: at("05:07"), delay: 1m })
+  morning.move(example_area(), jung, Detour {
+    driver: park,
+    pickup: at("05:16"),
+    after: at("05:07"),
+  })
+
   expect morning.send_texts(to_park: each(:refused, :given_up)).size == 4
   expect morning.warned() == [lee, grace, jung] and not morning.has_texts_left()
 }
@@ -156,7 +168,12 @@ test "a warning lasts until a later text is taken, and covers rides that change 
 test "the end of a warning is texted" {
   var morning = after_a_move()
   _ = morning.send_texts(to_park: :refused)
-  morning.move(jung, Detour { driver: park, pickup: at("05:25"), after: at("05:20"), delay: 0m })
+  morning.move(example_area(), jung, Detour {
+    driver: park,
+    pickup: at("05:25"),
+    after: at("05:20"),
+  })
+
   expect morning.send_texts(to_park: :taken) == [lee, park, jung]
   expect morning.warned().is_empty() and morning.send_texts(to_park: :taken) == [lee, jung]
 }

@@ -29,7 +29,7 @@ fn seat_passenger(edit morning: Morning, area: Area, passenger: Size, now: Momen
 
   if morning.people[passenger].is_missing { return false }
   offer = best_offer(morning, area, morning.people[passenger], now) else return false
-  morning.move(passenger, offer.detour)
+  morning.move(area, passenger, offer.detour)
   true
 }
 
@@ -83,16 +83,18 @@ fn offer_after(
   pickup = max(after + area.drive(previous.member.place, place), ready)
   usual_arrival = last.ride.pickup + area.drive(last.member.place, church)
 
-  var delay = 0m, arrival = pickup + area.drive(place, church)
-  if route.get(gap + 1) is some(at) {
-    next = morning.people[at]
-    if next.ride.pickup == after { return none }
-    delay = max(pickup + area.drive(place, next.member.place) - next.ride.pickup, 0m)
-    arrival = usual_arrival + delay
+  later_stops = route[gap + 1..]
+  if later_stops.first() is some(next) and morning.people[next].ride.pickup == after { return none }
+
+  var from = place[..], leaves = pickup
+  for at in later_stops {
+    leaves = morning.people[at].pickup_after(area, from, leaves)
+    from = morning.people[at].member.place
   }
 
+  arrival = leaves + area.drive(from, church)
   Offer {
-    detour: Detour { driver: route[0], pickup, after, delay },
+    detour: Detour { driver: route[0], pickup, after },
     arrival,
     added: arrival - usual_arrival,
   }

@@ -13,7 +13,12 @@ fn play(source: [u8], silent: [Size], until: Str) -> Morning {
   var morning = Morning(group, date("2027-03-01")), now = at("04:00")
   while now <= at(until) {
     while morning.start_call(now) is some(who) {
-      morning.end_call(who, if silent.has(who) { Outcome.unanswered } else { :confirmed }, now)
+      morning.end_call(
+        group.area,
+        who,
+        if silent.has(who) { Outcome.unanswered } else { :confirmed },
+        now,
+      )
     }
 
     _ = morning.give_up_on_drivers(now)
@@ -223,6 +228,7 @@ test "every route can be driven, and a move leaves time to read of it and to get
     now = at("04:00") + 1m * minute
     while morning.start_call(now) is some(who) {
       morning.end_call(
+        group.area,
         who,
         people[who].answers[(morning.people[who].wakeup.calls_started - 1) % 3],
         now,
@@ -280,14 +286,22 @@ test "neither a late driver nor a detour puts a pickup back further than the dri
   people: [Drawn; 9],
   declines: [Bool; 5],
 ) {
-  group = drawn_group(people, spare_seats: [2, 2, 2], passengers: [5, 1, 0])
+  // Its driver is coming, and so is the one passenger of a driver who isn't.
+  var members = people
+  for (who, is_off) in [(0, false), (1, true), (8, false)] { members[who].is_off = is_off }
+  group = drawn_group(members, spare_seats: [2, 2, 2], passengers: [5, 1, 0])
   var morning = Morning(group, date("2027-03-01"))
   for minute in 0..90 {
     now = at("04:00") + 1m * minute
     while morning.start_call(now) is some(who) {
       before = copy morning
       answer = people[who].answers[(morning.people[who].wakeup.calls_started - 1) % 3]
-      morning.end_call(who, if declines.get(who - 3) == true { :declined } else { answer }, now)
+      morning.end_call(
+        group.area,
+        who,
+        if declines.get(who - 3) == true { :declined } else { answer },
+        now,
+      )
       expect_no_needless_delay(before, morning, group.area)
     }
 
@@ -304,7 +318,7 @@ test "neither a late driver nor a detour puts a pickup back further than the dri
     offer =
       offer_after(morning, group.area, route, gap, stranded, stranded.ride.pickup) else continue
     var moved = copy morning
-    moved.move(8, offer.detour)
+    moved.move(group.area, 8, offer.detour)
     expect_no_needless_delay(morning, moved, group.area)
     expect offer.arrival == arrival(moved, group.area, 0)
   }

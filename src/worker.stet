@@ -217,12 +217,12 @@ fn start_texts(edit morning: Morning, area: Area, now: Moment) -> List<Job> {
 }
 
 fn apply(edit morning: Morning, area: Area, event: Event, now: Moment) {
-  claim before Morning.end_call(_, person, outcome, _) { event == :call_ended(person, outcome) }
+  claim before Morning.end_call(_, _, person, outcome, _) { event == :call_ended(person, outcome) }
   claim before Morning.end_text(_, person, delivery) { event == :text_ended(person, delivery) }
 
   match event {
     :call_ended(person, outcome) => {
-      morning.end_call(person, outcome, now)
+      morning.end_call(area, person, outcome, now)
       called = morning.people[person]
       words = if called.wakeup.stage is :skipped { "is skipped" } else { outcome_words(outcome) }
       log(area, now, "{called.member.name} {words}")
