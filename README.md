@@ -143,15 +143,17 @@ is started.
   whose last call couldn't be placed waits like a passenger.
 
 ### Rides
-- A car never has more passengers than the roster gives it seats. Guests count too, even the
-  driver's own, and are always in their member's car. That the roster's own carpools fit to begin
-  with is [checked as it runs](#whats-checked-as-it-runs).
+- A car never has more passengers than the roster gives it seats. Guests who are coming count too,
+  even the driver's own, and are always in their member's car. That the roster's own carpools fit to
+  begin with is [checked as it runs](#whats-checked-as-it-runs).
+- Whose guest has no seat is settled as the morning begins, and never changes. Choosing them is only
+  tested.
 - A passenger is only moved to a driver who has confirmed, and only from one who has been given up
   on, has declined or has the day off. A missing passenger is never moved.
 - A driver who has confirmed only loses a passenger who is dropped.
 - Nobody's pickup is made earlier.
-- Confirming changes no ride outside a driver's own car. It owes no text to a passenger whose time
-  stays, unless the driver had been given up on.
+- A driver's confirmation changes no ride outside their own car. Unless they had been given up on, it
+  brings no text to a passenger in that car whose time stays.
 - If confirming makes a driver leave later, it's no more than 7 minutes after that call began. This
   doesn't cover a driver who had been given up on.
 
@@ -182,7 +184,8 @@ is started.
 
 ### Records and the summary
 - Each call and text is addressed to its member's phone, and is saved before it's sent.
-- A morning is only begun afresh if no record of it was found.
+- A morning is only begun afresh if no record of it was found. That just a record with no calls is
+  passed over is only tested.
 - The worker only notes a roster as read once it has kept a copy. That it then goes by that roster,
   and what's in the copy, are only tested.
 - The summary has a problem to report just when someone without the day off has neither confirmed
@@ -204,7 +207,7 @@ is started.
 
 ## What's checked as it runs
 - That the roster's own carpools fit their cars, as it's read and again as each morning is set up.
-  That includes their guests, and a driver's guest in a carpool with no seats.
+  The second check includes the guests who are coming, except in a carpool with no seats.
 - That a saved morning keeps to its seats, lines, earliest times, days off and attempt limits, as
   it's read back. One that doesn't is refused as damaged.
 
@@ -227,7 +230,10 @@ is started.
   on the same generated mornings. If their last text isn't taken, the summary says so.
 - That a pickup is promised until its minute is over, and only then said to have passed.
 - That a driver's route mentions just the guests of that morning's passengers, on those mornings too.
-- That guests only get a roster refused, or keep a passenger from a move, when they really don't fit.
+- That guests get a car's spare seats in order, and none in a carpool with no seats. One who doesn't
+  fit brings a warning, and changes nothing else in any plan.
+- That guests only keep a passenger from a move when they really don't fit.
+- That nothing is sent for a morning with no calls, and that mending its roster brings the calls back.
 - The summary's counts and words, the exit codes, and the notes in `plan`.
 - That the rules survive restarts, power cuts, a failing disk and a failing phone service. These
   are simulated, against a fake service. test/morning.py also kills the built program partway
