@@ -1865,6 +1865,11 @@ test "the last that each member hears is the ride that they have" (
 
   for driver, carpool in listed.carpools {
     aboard = morning.positions_where(people, person => person.ride.driver == some(driver))
+    expect aboard.size <= carpool.seats
+
+    // If the driver is off, the car stays at home, and its guests wait for seats with their
+    // members.
+    if group.off().has(driver) { continue }
     expect aboard.size + group.guests_of([Size(driver)] + aboard) <= carpool.seats
   }
 }
