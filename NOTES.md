@@ -30,8 +30,8 @@
 - The phone service is any that has README.md's HTTP interface. A real provider needs an adapter for
   it, or a new src/phone.stet.
 - A member's first call is due at their pickup time less their preparation time, and at least 5
-  minutes before `arrive_by`, unless their earliest time is later. No call starts from `arrive_by`
-  on.
+  minutes before `arrive_by`, unless their earliest time is later. The worker begins no call from
+  `arrive_by` on, but one that it began before, and that the service takes late, can ring after it.
 - A call may start up to 10 seconds after it's due, or later if it has to wait for a line. Drivers
   get free lines first, and then whoever has waited longest since their call fell due.
 - A driver whose last call couldn't be placed waits their turn like a passenger. They go first again
@@ -51,17 +51,18 @@
   their earliest time rules out any call. Nobody is given up on during a call.
 - A silent driver is still called while attempts remain. On confirming, they keep the passengers who
   haven't been moved. Those who have been moved stay moved.
-- A driver who confirms gets at least 5 minutes to leave, or their preparation time if that's less.
-  Each pickup, in order, becomes the later of its own time and when the car can get there from the
-  stop before, even beyond `late_minutes`. A passenger whose time stays is only texted if the driver
-  had been given up on.
+- A driver who confirms gets 5 minutes to leave, or their preparation time if that's less, counted
+  from the start of the minute in which they confirm. Each pickup, in order, becomes the later of
+  its own time and when the car can get there from the stop before, even beyond `late_minutes`. A
+  passenger whose time stays is only texted if the driver had been given up on.
 - If an outcome is learned late, as after a restart, the pause and those 5 minutes count from when
   the call had to be over. For a driver who had been given up on, they count from when it's learned.
 - The passengers of a driver with the day off need seats from the start, and their call says so.
 - Passengers are seated one at a time as soon as a seat is available, those who are awake first,
   each where the car is delayed least. So one who could have fit in another arrangement may miss out.
 - A detour never has anyone picked up earlier than they were told. The car arrives late instead, by
-  up to `late_minutes`. The stops after a detour are put back as a late driver's are.
+  up to `late_minutes`. A car that's already later than that takes nobody, even with no detour. The
+  stops after a detour are put back as a late driver's are.
 - Every call ends by offering 3 to decline. That uses an attempt, and is final for that morning
   alone. Whoever declines gets one last text, after any that was already on its way.
 - A passenger who declines leaves their car at once, even a confirmed driver's, and nobody else's
@@ -92,17 +93,20 @@
 - A move stands even if its driver's text is refused. Each passenger in that car who has a new driver
   or time is then told to phone the driver, in every call and text, until the service takes
   a later text to the driver. A warning that begins or ends is texted like any other change.
-- A text that was refused before its driver confirmed brings no warning. They're texted again on
-  confirming, and that text decides.
+- A text that was refused before its driver confirmed brings no warning. Confirming only brings
+  another text if the driver had been given up on, has to leave later or had news during the call.
+  With no later text, the summary says that they weren't told, even if their call told them.
 - A text could wake someone, so it waits for their earliest time and is never sent on their day off.
   It doesn't count as an attempt.
 - A text is offered to the service until `late_minutes` after `arrive_by`, or 5 minutes after if
-  that's later, and never past midnight. One that's left then is reported, and isn't sent.
+  that's later, and never past midnight. One that's left then is reported, and isn't sent. A text
+  isn't waited for if its member's earliest time is more than `late_minutes` after `arrive_by`.
 - A morning begins with its first call, even one that can't be placed. One with no calls never does.
   `--once` reports it at once, with everyone who was expected as unconfirmed, and sends nothing.
 - A worker that's started while texts are still offered finishes the morning that has begun,
   whatever the roster now says. If `arrive_by` had passed, `--once` goes on to the next morning too.
-  A worker that's started any later leaves the old morning unreported.
+  A worker that's started any later leaves the old morning unreported, unless `arrive_by` has been
+  made later and is still ahead that day. Then it reports that morning again, and `--once` stops.
 - A roster is refused if a carpool lists more passengers than seats, whatever their days off.
 - A member brings one guest on each of their `guest_dates`, unless they have the day off, decline or
   are skipped, or the guest has no seat. The guest gets no calls or texts, and adds no time to a stop.
