@@ -33,8 +33,8 @@ pub fn Group.next_date(self, now: Moment) -> time.Date {
   today.plus_days(1) else panic("the clock is before the year 9999")
 }
 
-pub fn Group.warn_of_guests(self, from: time.Date) {
-  for warning in @roster.guest_warnings(from) {
-    Log.line("dawn-caller: {system.unquoted_line(warning)}")
+pub fn Group.log_unseated_guests(self, from: time.Date) {
+  for line in @roster.unseated_guest_lines(from) {
+    Log.line("dawn-caller: {system.unquoted_line(line)}")
   }
 }

@@ -41,7 +41,7 @@ PlanOptions is cli.Cli { date as "--date DATE" }
 fn plan(file: Path, options: PlanOptions) -> u8 {
   group = Group.parse(io.read(file))
   date = options.date else group.next_date(Clock.now())
-  group.warn_of_guests(from: date)
+  group.log_unseated_guests(from: date)
   morning = Morning(group, date)
   Console.print(report.plan(morning, group.area).trim_end())
   0

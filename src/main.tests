@@ -90,10 +90,9 @@ test "plan shows a passenger whose driver has the day off" {
   expect not printed.contains("Kim") and printed.contains("Lee Soonja  04:33  05:13  needs a seat")
 }
 
-test "plan warns of an earliest time that defeats the call" {
-  (earliest, warning) =
-    each(("05:20", "after it's time to leave"), ("05:25", "too late for a call"))
-  expect plan_for(example_with("04:50", earliest), "2027-03-01").stdout.contains(warning)
+test "plan notes an earliest time that defeats the call" {
+  (earliest, note) = each(("05:20", "after it's time to leave"), ("05:25", "too late for a call"))
+  expect plan_for(example_with("04:50", earliest), "2027-03-01").stdout.contains(note)
 }
 
 test "plan notes each passenger who's skipped if missing, after any other note" {
@@ -998,15 +997,15 @@ test "only a passenger's stop mentions a guest" {
 // Park has two seats, for Grace and two guests.
 fn overfull_on(day: Str) -> List<u8> { with_guests(example, ["Park Jiho", "Grace Choi"], [day]) }
 
-fn warning_for(driver: Str, day: Str) -> Text {
+fn unseated_line(driver: Str, day: Str) -> Text {
   "dawn-caller: with guest_dates, {driver}'s car has more passengers than seats on {day}\n"
 }
 
-test "plan warns of a guest who won't fit on a later morning, and plans this one as usual" {
+test "plan logs a guest who won't fit on a later morning, and plans this one as usual" {
   day = each("2027-03-03", "2027-06-01", "9999-12-31")
   usual = plan_for(example, "2027-03-01")
   expect plan_for(overfull_on(day), "2027-03-01")
-    == CommandResult { ..usual, stderr: warning_for("Park Jiho", day) }
+    == CommandResult { ..usual, stderr: unseated_line("Park Jiho", day) }
 }
 
 test "the last seat goes to the driver's guest" {
@@ -1022,7 +1021,7 @@ test "the last seat goes to the driver's guest" {
     """
   source = with_guests(overfull_on("2027-06-01"), ["Lee Soonja"], ["2027-06-01"])
   expect plan_for(source, "2027-06-01")
-    == CommandResult { stdout: expected, stderr: warning_for("Park Jiho", "2027-06-01") }
+    == CommandResult { stdout: expected, stderr: unseated_line("Park Jiho", "2027-06-01") }
 }
 
 test "passengers' guests get seats in the carpool's order" {
@@ -1038,7 +1037,7 @@ test "passengers' guests get seats in the carpool's order" {
     """
   source = example_with(`["Lee Soonja"]`, `["Jung Hana", "Lee Soonja"]`)
   expect plan_for(with_guests(source, ["Lee Soonja", "Jung Hana"]), "2027-03-01")
-    == CommandResult { stdout: expected, stderr: warning_for("Kim Minsu", "2027-03-01") }
+    == CommandResult { stdout: expected, stderr: unseated_line("Kim Minsu", "2027-03-01") }
 }
 
 test "a carpool with no seats has none for its driver's guest" {
@@ -1054,7 +1053,7 @@ test "a carpool with no seats has none for its driver's guest" {
     """
   source = example_with(`"carpools": [`, `"carpools": [{"driver": "Jung Hana", "seats": 0},`)
   expect plan_for(with_guests(source, ["Jung Hana"]), "2027-03-01")
-    == CommandResult { stdout: expected, stderr: warning_for("Jung Hana", "2027-03-01") }
+    == CommandResult { stdout: expected, stderr: unseated_line("Jung Hana", "2027-03-01") }
 }
 
 test "a passenger whose driver is off keeps their guest, however small that car is" {
@@ -1086,7 +1085,7 @@ test "everyone is called though a guest doesn't fit, and their member is told on
   (day, news) = each(("2027-03-01", "There's no seat for your guest today. "), ("2027-06-01", ""))
   with_roster(overfull_on(day), () => {
     result = run_command(run_morning)
-    expect result.stderr == warning_for("Park Jiho", day)
+    expect result.stderr == unseated_line("Park Jiho", day)
     expect result.exit_code == 0 and result.stdout.ends_with("\n2027-03-01: 5 of 5 confirmed\n")
     expect Peers.calls_to(grace).map(call => call.say)
       == ["Good morning, Grace Choi. {news}{grace_rides}"]
@@ -1112,57 +1111,57 @@ test "a guest with no seat stays behind when their member is moved, even after a
   })
 }
 
-test "a guest who doesn't fit holds up no edit, and is warned of once for each roster" {
+test "a guest who doesn't fit holds up no edit, and is logged once for each roster" {
   Peers.off = [grace]
-  warning = warning_for("Park Jiho", "2027-06-01")
+  logged = unseated_line("Park Jiho", "2027-06-01")
   with_roster(example, () => {
     move_clock(-10m)
     process = start_command(run_morning)
     wait(1s)
     write_file("roster.json", overfull_on("2027-06-01"))
     wait(5m)
-    expect process.stderr() == warning
+    expect process.stderr() == logged
     write_file("roster.json", overfull_on("2027-06-01").replace("2027-03-02", "2027-03-01"))
     expect process.wait_for_exit(1h) == 0 and process.stdout().ends_with("4 of 4 confirmed\n")
-    expect process.stderr() == warning + warning
+    expect process.stderr() == logged + logged
   })
 }
 
-test "a roster that's taken up after a morning's calls brings no warning for that morning" {
+test "a roster that's taken up after a morning's calls has no guest logged for that morning" {
   with_roster(example, () => {
     process = start_command("run roster.json --state state")
     for _ in 0..4 { wait(8m) }
     days: [Str] = ["2027-03-01", "2027-03-03"]
     write_file("roster.json", with_guests(example, ["Park Jiho", "Grace Choi"], days))
     wait(2m)
-    expect process.stderr() == warning_for("Park Jiho", "2027-03-03")
+    expect process.stderr() == unseated_line("Park Jiho", "2027-03-03")
   })
 }
 
-test "guests who have come and gone bring no warning" {
+test "guests who have come and gone aren't logged" {
   expect plan_for(overfull_on("2027-03-03"), "2027-03-04") == plan_for(example, "2027-03-04")
   with_roster(overfull_on("2027-02-26"), () => {
     expect run_command("plan roster.json --date 2027-02-26").stderr
-      == warning_for("Park Jiho", "2027-02-26")
+      == unseated_line("Park Jiho", "2027-02-26")
     result = run_command(run_morning)
     expect result.stderr == "" and result.stdout.ends_with("2027-03-01: 5 of 5 confirmed\n")
   })
 }
 
 test "an edit that overfills a car with guests costs nobody their call, even after a restart" {
-  warning = warning_for("Park Jiho", "2027-03-01")
+  logged = unseated_line("Park Jiho", "2027-03-01")
   with_roster(example, () => {
     first = start_command(run_morning)
     wait(1s)
     write_file("roster.json", overfull_on("2027-03-01"))
     wait(1m)
-    expect first.stderr() == warning and first.exit_code() is none
+    expect first.stderr() == logged and first.exit_code() is none
 
     // The restart goes by the copy.
     write_file("roster.json", with_a_slip())
     black_out(10s)
     result = run_command(run_morning)
-    expect result.stderr == "{warning}dawn-caller: keeping the last good roster: {slip}\n"
+    expect result.stderr == "{logged}dawn-caller: keeping the last good roster: {slip}\n"
     expect result.stdout.ends_with("2027-03-01: 5 of 5 confirmed\n")
   })
 }
@@ -1195,7 +1194,7 @@ fn left_over(diaries: [Diary], car: [Size], seats: Int, day: Int) -> List<Size> 
   hosts
 }
 
-test "guests change nothing in a plan but their own notes, and a warning for each overfull car" (
+test "guests change nothing in a plan but their own notes, and a line for each overfull car" (
   diaries: [Diary; 5],
   spare: [Few; 2],
   day: Day,
@@ -1220,17 +1219,17 @@ test "guests change nothing in a plan but their own notes, and a warning for eac
       days.reversed().filter(other => diary.has_guest[other.weekday() - 1])
   }
 
-  var warnings = "", unseated = List<Size>()
+  var logged = "", unseated = List<Size>()
   for n, carpool in listed.carpools {
     unseated.append(left_over(diaries, cars[n], carpool.seats, day))
     for later in day..3 {
       if left_over(diaries, cars[n], carpool.seats, later).is_empty() { continue }
-      warnings.add(warning_for(carpool.driver, "{days[later]}"))
+      logged.add(unseated_line(carpool.driver, "{days[later]}"))
     }
   }
 
   result = plan_for(json.encode(listed), "{days[day]}")
-  expect result.exit_code == 0 and result.stderr == warnings
+  expect result.exit_code == 0 and result.stderr == logged
   expect result.stdout.lines().size == usual.size
   for row, line in result.stdout.lines() {
     rest = line.strip_prefix(usual[row]) else panic("\"{line}\" has changed")

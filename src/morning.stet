@@ -296,13 +296,14 @@ fn seats_taken(people: [Person], date: time.Date, driver: Size) -> Int {
   })
 }
 
-fn everyone_has_a_seat(people: [Person]) -> Bool {
+fn passengers_fit(people: [Person]) -> Bool {
   every driver in 0..people.size {
     people.count(person => person.ride.driver == some(driver)) <= people[driver].ride.seats
   }
 }
 
-fn every_guest_has_a_seat(people: [Person], date: time.Date) -> Bool {
+// An unseated guest isn't coming, and so isn't counted.
+fn coming_guests_fit(people: [Person], date: time.Date) -> Bool {
   every at, driver in people {
     not driver.is_expected()
       or driver.ride.seats == 0
@@ -351,17 +352,17 @@ pub fn Morning.new(group: Group, date: time.Date) -> Morning {
 
   (roster, area) = (group.roster, group.area)
   rides = carpools.usual_rides(roster, area, date)
-  hosts_without_seats = roster.hosts_without_seats(date)
+  with_unseated_guests = roster.members_with_unseated_guests(date)
   people = List.filled_by(rides.size, at => {
     member = roster.members[at]
     earliest = area.moment(date, member.earliest)
     wakeup = Wakeup(earliest, roster.is_day_off(member, date), member.max_attempts)
-    has_unseated_guest = hosts_without_seats.has(member.name)
+    has_unseated_guest = with_unseated_guests.has(member.name)
     Person { member, wakeup, ride: rides[at], planned: rides[at], has_unseated_guest }
   })
 
-  if not everyone_has_a_seat(people) { panic("a roster with an overfull car is refused") }
-  if not every_guest_has_a_seat(people, date) { panic("guests only get spare seats") }
+  if not passengers_fit(people) { panic("a roster with an overfull car is refused") }
+  if not coming_guests_fit(people, date) { panic("guests only get spare seats") }
 
   arrive_by = area.moment(date, roster.arrive_by)
   Morning { date, arrive_by, lines: roster.lines, policy: roster.policy, people }

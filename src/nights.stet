@@ -28,7 +28,7 @@ pub fn Watch.new(take path: Path, records: Records, last_begun: time.Date?) -> W
   // Even the copy is saved again, since the run that wrote it may have died before it was synced.
   records.keep_roster(source)
   watch = Watch { path, group: newest, source, last_begun }
-  watch.warn_of_guests()
+  watch.log_unseated_guests()
   watch
 }
 
@@ -115,7 +115,7 @@ fn Watch.load(edit self, records: Records) {
   records.keep_roster(source)
   @group = edited
   @source = source
-  @warn_of_guests()
+  @log_unseated_guests()
 }
 
-fn Watch.warn_of_guests(self) { @group.warn_of_guests(from: @next_date(Clock.now())) }
+fn Watch.log_unseated_guests(self) { @group.log_unseated_guests(from: @next_date(Clock.now())) }

@@ -2,7 +2,7 @@
 import ./area { Area, church }
 import ./morning { Detour, Morning, Person, carries_on, positions_where }
 
-// The least warning that a driver or a passenger gets of a new pickup. A car that leaves sooner
+// The least notice that a driver or a passenger gets of a new pickup. A car that leaves sooner
 // than this is left alone, since its driver mustn't have to read a text on the road.
 const notice = 2m
 

@@ -175,33 +175,32 @@ fn seat(name: Str, members: Set<Text>, edit seated: Set<Text>) {
   if not seated.add(name) { fail Invalid { message: "{name} is in the carpools twice" } }
 }
 
-// Returns the members whose guests have no seat on that date.
-pub fn Roster.hosts_without_seats(self, date: time.Date) -> Set<Text> {
-  Set.of(@carpools.flat_map(carpool => @overflow(carpool).get(date) else []))
+pub fn Roster.members_with_unseated_guests(self, date: time.Date) -> Set<Text> {
+  Set.of(@carpools.flat_map(carpool => @unseated_by_date(carpool).get(date) else []))
 }
 
 // Returns a line for each car and date, from `from` on, that has a guest with no seat.
-pub fn Roster.guest_warnings(self, from: time.Date) -> List<Text> {
+pub fn Roster.unseated_guest_lines(self, from: time.Date) -> List<Text> {
   @carpools.flat_map(carpool => {
-    @overflow(carpool).keys().filter(date => date >= from).sorted().map(date => {
+    @unseated_by_date(carpool).keys().filter(date => date >= from).sorted().map(date => {
       "with guest_dates, {carpool.driver}'s car has more passengers than seats on {date}"
     })
   })
 }
 
 // For each date on which this car sets out and can't hold every guest, returns the members whose
-// guests are left out. The spare seats go to the driver's guest first, and then in pickup order.
-fn Roster.overflow(self, carpool: Carpool) -> Map<time.Date, List<Text>> {
+// guests are unseated. The spare seats go to the driver's guest first, and then in pickup order.
+fn Roster.unseated_by_date(self, carpool: Carpool) -> Map<time.Date, List<Text>> {
   driver = @members[@position_of(carpool.driver)]
   passengers = carpool.passengers.map(name => @members[@position_of(name)])
-  var left_out = Map<time.Date, List<Text>>()
+  var unseated = Map<time.Date, List<Text>>()
   for date, hosts in @hosts_by_date([driver] + passengers) {
     if @is_day_off(driver, date) { continue }
     spare = carpool.seats - passengers.count(member => not @is_day_off(member, date))
-    if hosts.size > spare { left_out[date] = copy hosts[spare..] }
+    if hosts.size > spare { unseated[date] = copy hosts[spare..] }
   }
 
-  left_out
+  unseated
 }
 
 fn Roster.hosts_by_date(self, members: [Member]) -> Map<time.Date, List<Text>> {

@@ -68,7 +68,7 @@ test "a damaged roster is read or refused, and never panics" (position: u16, byt
 // ## Seats for guests
 
 fn guests_fit(source: [u8], from: Str = "2027-03-01") -> Bool {
-  parse(source).guest_warnings(date(from)).is_empty()
+  parse(source).unseated_guest_lines(date(from)).is_empty()
 }
 
 test "a guest takes one seat, whether they're a passenger's or the driver's" {
@@ -106,7 +106,7 @@ data Diary { is_off: [Bool; 3], has_guest: [Bool; 3] }
 type Spare = Int where 0 <= it <= 3
 type Day = Int where 0 <= it <= 2
 
-test "guests are warned of just if a car would set out with more people than it holds" (
+test "an unseated guest is logged just if a car would set out with more people than it holds" (
   diaries: [Diary; 3],
   spare: Spare,
   first_day: Day,
