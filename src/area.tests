@@ -21,7 +21,7 @@ test "a place with no road to the church is noticed" {
 }
 
 test "an unknown time zone is refused" {
-  expect Area("Korea/Seoul", []) fails Invalid { message: "Korea/Seoul isn't a time zone" }
+  expect Area("Korea/Seoul", []) fails Invalid { message: "Korea/Seoul isn't a time zone", .. }
 }
 
 fn utc(day: Str, clock: Str) -> Text {

@@ -4,6 +4,7 @@ import system
 import time
 import ./area { Area }
 import ./roster { Invalid, Roster }
+import ./stderr
 
 pub type Group { pub readonly roster: Roster, pub readonly area: Area }
   claim @roster.is_unambiguous()
@@ -20,9 +21,15 @@ pub fn Group.parse(source: [u8]) -> Group {
   Group { roster: listed, area: map }
 }
 
+pub fn read_source(path: Path) -> List<u8> {
+  io.read(path) catch e {
+    fail Invalid { message: "{e}", is_missing: e.reason is :missing }
+  }
+}
+
 // Returns the group that a file describes, and the file's bytes.
 pub fn load(path: Path) -> (Group, List<u8>) {
-  source = io.read(path)
+  source = read_source(path)
   (Group.parse(source), source)
 }
 
@@ -34,7 +41,5 @@ pub fn Group.next_date(self, now: Moment) -> time.Date {
 }
 
 pub fn Group.log_unseated_guests(self, from: time.Date) {
-  for line in @roster.unseated_guest_lines(from) {
-    Log.line("dawn-caller: {system.unquoted_line(line)}")
-  }
+  for line in @roster.unseated_guest_lines(from) { stderr.say(system.unquoted_line(line)) }
 }

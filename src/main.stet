@@ -3,18 +3,17 @@
 //
 // PHONE_URL says where the phone service is, and PHONE_TOKEN is its token.
 import cli
-import io
 import printf
-import system
 import time
 import ./area { Area }
-import ./group { Group }
+import ./group
 import ./morning { Morning }
 import ./nights { Watch }
 import ./phone { Phone }
 import ./records { Records }
 import ./report
 import ./roster
+import ./stderr
 import ./worker
 
 // Only the worker's jobs reach the phone service.
@@ -39,7 +38,7 @@ RunOptions is cli.Cli { state as "--state FOLDER" }
 PlanOptions is cli.Cli { date as "--date DATE" }
 
 fn plan(file: Path, options: PlanOptions) -> u8 {
-  group = Group.parse(io.read(file))
+  (group, _) = group.load(file)
   date = options.date else group.next_date(Clock.now())
   group.log_unseated_guests(from: date)
   morning = Morning(group, date)
@@ -48,7 +47,7 @@ fn plan(file: Path, options: PlanOptions) -> u8 {
 }
 
 fn run(file: Path, options: RunOptions) -> u8 {
-  phone = Phone.from_env() catch e { return io.report(2, "dawn-caller: {e}") }
+  phone = Phone.from_env() catch e { return stop(2, "{e}") }
   folder = Records.open(options.state.path())
 
   // A morning that has begun no longer depends on the roster, so it's finished before that's read.
@@ -83,8 +82,9 @@ fn see_through(begun: Morning, area: Area, phone: Phone, folder: Records) -> u8 
   if report.problems(morning).is_empty() { 0 } else { 1 }
 }
 
-fn complain(exit_code: u8, message: Str) -> u8 {
-  io.report(exit_code, "dawn-caller: {system.unquoted_line(message)}")
+fn stop(exit_code: u8, reason: LogLine) -> u8 {
+  stderr.say(reason)
+  exit_code
 }
 
 fn main() -> u8 {
@@ -96,9 +96,8 @@ fn main() -> u8 {
     }
   } catch failure {
     match failure {
-      roster.Invalid(invalid) => complain(2, invalid.message)
-      records.Unavailable(unavailable) => complain(3, unavailable.message)
-      io.Error(e) => complain(2, "{e}")
+      roster.Invalid(invalid) => stop(2, "{invalid}")
+      records.Unavailable(unavailable) => stop(3, "{unavailable}")
     }
   }
 }

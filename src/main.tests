@@ -10,6 +10,7 @@ import ./drawn {
   ride_words, says_guest_has_no_seat, stop_words, tells_ride, unconfirmed_in, warning_words,
 }
 import ./fake_phone { Answer, FakePhone, Wishes }
+import ./group { Group }
 import ./roster { Roster }
 import ./samples {
   at, date, everyone, example, example_with, grace, jung, kim, lee, park, with_guests, with_skip,

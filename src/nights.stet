@@ -1,13 +1,12 @@
 // Waits through the night for the next morning, and follows edits to the roster meanwhile.
-import io
-import system
 import tasks
 import time
 import ./area { Area }
 import ./group { Group }
 import ./morning { Morning }
-import ./records { Records, Unavailable }
-import ./roster
+import ./records { Records }
+import ./roster { Invalid }
+import ./stderr
 
 const reread_interval = 1m
 
@@ -87,18 +86,9 @@ fn Watch.next_date(self, now: Moment) -> time.Date {
 
 // A slip in the roster mustn't leave the whole group asleep, so the last good one stays in use.
 fn Watch.reread(edit self, records: Records) {
-  @load(records) catch failure {
-    message = match failure {
-      roster.Invalid(invalid) => invalid.message
-      io.Error(e) => "{e}"
-      Unavailable(unavailable) => fail unavailable
-    }
-
-    if @complaint != message {
-      Log.line("dawn-caller: keeping the last good roster: {system.unquoted_line(message)}")
-    }
-
-    @complaint = message
+  @load(records) catch Invalid(invalid) {
+    if @complaint != invalid.message { stderr.say("keeping the last good roster: {invalid}") }
+    @complaint = invalid.message
     return
   }
 
@@ -109,7 +99,7 @@ fn Watch.load(edit self, records: Records) {
   // An edit is only taken up once a restart would go by it too.
   claim @source == old @source or Records.keep_roster(_, @source) returned _
 
-  source = io.read(@path)
+  source = group.read_source(@path)
   if source == @source { return }
   edited = Group.parse(source)
   records.keep_roster(source)

@@ -8,6 +8,7 @@ import ./area { Area }
 import ./group { Group }
 import ./morning { Morning }
 import ./roster { Road }
+import ./stderr
 
 // The map is saved too, so that an edit of the roster can't pull it from under a morning.
 data Record { time_zone: Text, roads: List<Road>, morning: Morning }
@@ -15,6 +16,10 @@ Record is Json { is_saved = true }
 
 // The worker stops at this failure, since a restart could otherwise lose an attempt or a day off.
 pub data Unavailable { message: Text }
+
+pub Unavailable is Shown {
+  fn text(self) -> LogLine { system.unquoted_line(@message) }
+}
 
 // Holding this keeps other workers out of the folder.
 pub type Records { folder: Path, lock: io.Lock }
@@ -54,7 +59,7 @@ pub fn Records.under_way(self, now: Moment) -> (Morning, Area)? {
     // Yesterday's damage mustn't cost today's calls. If this is the date that's to be begun next,
     // it's read again then, and that stops the worker.
     record = @load(date) catch e {
-      Log.line("dawn-caller: not resuming {date}: {system.unquoted_line(e.message)}")
+      stderr.say("not resuming {date}: {e}")
       continue
     }
 
@@ -83,14 +88,8 @@ fn Records.roster_copy(self) -> Path { "{@folder}/last-good-roster.json" }
 
 // Returns the roster that was last kept, and its source, or none if there's no usable copy.
 pub fn Records.kept_roster(self) -> (Group, List<u8>)? {
-  group.load(@roster_copy()) catch failure {
-    why = match failure {
-      io.Error { reason: :missing, .. } => return none
-      io.Error(e) => "{e}"
-      roster.Invalid(invalid) => invalid.message
-    }
-
-    Log.line("dawn-caller: can't use the copy of the roster: {system.unquoted_line(why)}")
+  group.load(@roster_copy()) catch invalid {
+    if not invalid.is_missing { stderr.say("can't use the copy of the roster: {invalid}") }
     return none
   }
 }

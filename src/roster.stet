@@ -1,5 +1,6 @@
 // The roster file: the members, their wishes, the carpools and the roads.
 import json { Json }
+import system
 import time
 
 // Everything happens within one morning, so no span is longer than a day.
@@ -63,8 +64,12 @@ pub Road is Json
 pub type Weekday = mon | tue | wed | thu | fri | sat | sun
 pub data DaysOff { weekdays: List<Weekday> = [], dates: List<time.Date> = [] }
 
-// The message is for whoever keeps the roster.
-pub data Invalid { message: Text }
+// Why a roster can't be read or used. The message is for whoever keeps the roster.
+pub data Invalid { message: Text, is_missing: Bool = false }
+
+pub Invalid is Shown {
+  fn text(self) -> LogLine { system.unquoted_line(@message) }
+}
 
 fn is_phone_number(text: Str) -> Bool {
   digits = text.strip_prefix("+") else return false
