@@ -61,23 +61,28 @@ fn run(file: Path, options: RunOptions) -> u8 {
     resumed = begun.date
   }
 
-  var watch = Watch(file, folder, last_begun: resumed)
+  var watch = Watch(file, folder, last_due: resumed)
   loop {
-    (begun, area) = watch.next_morning(folder, skips_empty: not options.once)
-    exit_code = see_through(begun, area, phone, folder)
-    if options.once { return exit_code }
+    match watch.next_morning(folder, skips_empty: not options.once) {
+      :due(morning, area) => {
+        exit_code = see_through(morning, area, phone, folder)
+        if options.once { return exit_code }
+      }
+      // Nothing is sent or recorded, so that the morning is left open to an edit of the roster.
+      :without_calls(morning) => return summarize(morning)
+    }
   }
 }
 
-// Works through the morning and reports on it. Returns the exit code that it has earned.
-fn see_through(begun: Morning, area: Area, phone: Phone, folder: Records) -> u8 {
-  var morning = copy begun
+// Works through the morning, and returns the exit code that it has earned.
+fn see_through(due: Morning, area: Area, phone: Phone, folder: Records) -> u8 {
+  var morning = copy due
+  worker.work(edit morning, area, phone, folder)
+  summarize(morning)
+}
 
-  // A morning with no calls is only reported, so that it's left open to an edit of the roster.
-  if morning.has_begun() or morning.first_call() is not none {
-    worker.work(edit morning, area, phone, folder)
-  }
-
+// Prints how the morning went, and returns its exit code.
+fn summarize(morning: Morning) -> u8 {
   for line in report.summary(morning) { Console.print(printf.replace_control_chars(line)) }
   if report.problems(morning).is_empty() { 0 } else { 1 }
 }

@@ -15,25 +15,29 @@ pub type Watch {
   source: List<u8>,
   group: Group,
   complaint: Text? = none,  // what was last said about a bad edit
-  last_begun: time.Date?,
+  last_due: time.Date?,     // the last morning that fell due in this run, so that it isn't repeated
 }
 
+pub type NextMorning =
+  | due(Morning, Area)  // Its first call is due, or an earlier run began it.
+  | without_calls(Morning)
+
 // If the roster is no good, this starts from the copy. The first `reread` then says what's wrong.
-pub fn Watch.new(take path: Path, records: Records, last_begun: time.Date?) -> Watch {
+pub fn Watch.new(take path: Path, records: Records, last_due: time.Date?) -> Watch {
   claim if succeeds { Records.keep_roster(_, result.source) returned _ }
 
   (newest, source) = group.load(path) catch failure { records.kept_roster() else fail failure }
 
   // Even the copy is saved again, since the run that wrote it may have died before it was synced.
   records.keep_roster(source)
-  watch = Watch { path, group: newest, source, last_begun }
+  watch = Watch { path, group: newest, source, last_due }
   watch.log_unseated_guests()
   watch
 }
 
-// Returns the next morning once its first call is due, or at once if an earlier run began it. A
-// morning with no calls is waited out if `skips_empty`, and is otherwise returned at once.
-pub fn Watch.next_morning(edit self, records: Records, skips_empty: Bool) -> (Morning, Area) {
+// Waits until a morning is due. One with no calls is waited out if `skips_empty`, and is otherwise
+// returned at once.
+pub fn Watch.next_morning(edit self, records: Records, skips_empty: Bool) -> NextMorning {
   // A morning is only begun afresh if there's no record that it has begun.
   claim before Morning.new(_, date) { last Records.load(_, date) returned none }
 
@@ -42,9 +46,9 @@ pub fn Watch.next_morning(edit self, records: Records, skips_empty: Bool) -> (Mo
     @reread(records)
     now = Clock.now()
     date = @next_date(now)
-    if records.load(date) is some(begun) {
-      @last_begun = date
-      return begun
+    if records.load(date) is some((begun, area)) {
+      @last_due = date
+      return :due(begun, area)
     }
 
     morning = Morning(@group, date)
@@ -60,27 +64,24 @@ pub fn Watch.next_morning(edit self, records: Records, skips_empty: Bool) -> (Mo
       Console.print(announced)
     }
 
-    pause = if first_call is some(due) {
-      due - now
-    } else if skips_empty {
-      reread_interval
-    } else {
-      0m
+    pause = match first_call {
+      some(due) if due <= now => {
+        @last_due = date
+        return :due(morning, @group.area)
+      }
+      some(due) => min(due - now, reread_interval)
+      none if skips_empty => reread_interval
+      none => return :without_calls(morning)
     }
 
-    if pause <= 0m {
-      @last_begun = date
-      return (morning, @group.area)
-    }
-
-    if tasks.sleep(min(pause, reread_interval)) is not :woke { panic("nothing cancels the wait") }
+    if tasks.sleep(pause) is not :woke { panic("nothing cancels the wait") }
   }
 }
 
 // A morning's calls can be over while its time to be at church is still ahead.
 fn Watch.next_date(self, now: Moment) -> time.Date {
   date = @group.next_date(now)
-  if @last_begun != date { return date }
+  if @last_due != date { return date }
   date.plus_days(1) else panic("the clock is before the year 9999")
 }
 

@@ -37,7 +37,8 @@ pub fn Records.open(folder: Path) -> Records {
 
 fn Records.file(self, date: time.Date) -> Path { "{@folder}/{date}.json" }
 
-// Returns none if that morning hasn't begun.
+// Returns none if that morning hasn't begun. This is the one place that decides it: a morning has
+// begun once a call of it is on record.
 pub fn Records.load(self, date: time.Date) -> (Morning, Area)? {
   saved = io.read(@file(date)) catch e {
     if e.reason is :missing { return none }
