@@ -670,9 +670,23 @@ fn Person.delay_if_woken(self, now: Moment) -> Duration {
   max(ready - @ride.pickup, 0m)
 }
 
-// Returns when this passenger is picked up by a car that leaves `place` at `leaves`.
-pub fn Person.pickup_after(self, area: Area, place: Str, leaves: Moment) -> Moment {
-  max(@ride.pickup, leaves + area.drive(place, @member.place))
+// Returns when each of `stops` is picked up by a car that leaves `place` at `leaves`. That's the
+// later of their own time and when the car can get there from the stop before.
+pub fn pickups_after(
+  people: [Person],
+  area: Area,
+  place: Str,
+  leaves: Moment,
+  stops: [Size],
+) -> List<Moment> {
+  var pickups = List<Moment>(), from = place, pickup = leaves
+  for at in stops {
+    pickup = max(people[at].ride.pickup, pickup + area.drive(from, people[at].member.place))
+    from = people[at].member.place
+    pickups.push(pickup)
+  }
+
+  pickups
 }
 
 // This passenger has a later pickup and is owed news of it, and is otherwise as they were.
@@ -689,16 +703,13 @@ fn put_back(edit people: List<Person>, area: Area, start: Size, stops: [Size]) {
     people[at] == was or (stops.has(at) and is_put_back(was, people[at]))
   }
 
-  var previous = start
-  for at in stops {
-    pickup =
-      people[at].pickup_after(area, people[previous].member.place, people[previous].ride.pickup)
-    if pickup > people[at].ride.pickup {
-      people[at].ride.pickup = pickup
+  pickups =
+    pickups_after(people, area, people[start].member.place, people[start].ride.pickup, stops)
+  for stop, at in stops {
+    if pickups[stop] > people[at].ride.pickup {
+      people[at].ride.pickup = pickups[stop]
       people[at].note_new_ride()
     }
-
-    previous = at
   }
 }
 
@@ -770,8 +781,8 @@ pub fn Morning.has_calls_left(self, now: Moment) -> Bool {
   )
 }
 
-// A stop to add to a driver's route, ahead of the passengers who are picked up later than `after`.
-pub data Detour { driver: Size, pickup: Moment, after: Moment }
+// A stop to add to a driver's route, after the first `stops_before` of their passengers.
+pub data Detour { driver: Size, stops_before: Size, pickup: Moment }
 
 // A passenger and their guest are never split up, so the car needs room for both.
 pub fn Morning.can_take_passenger(self, driver: Size, passenger: Person) -> Bool {
@@ -788,9 +799,9 @@ pub fn Morning.move(edit self, area: Area, passenger: Size, detour: Detour) {
   proved require detour.pickup >= @people[passenger].ride.pickup
   claim @people[passenger].ride.driver == some(detour.driver)
 
-  later_stops = @passengers_of(detour.driver).filter(at => @people[at].ride.pickup > detour.after)
+  stops = @passengers_of(detour.driver)
   @people[passenger].ride.pickup = detour.pickup
-  put_back(edit @people, area, passenger, later_stops)
+  put_back(edit @people, area, passenger, stops[detour.stops_before..])
   @people[passenger].ride.driver = detour.driver
   @people[passenger].note_new_ride()
   @people[detour.driver].note_new_ride()

@@ -139,11 +139,7 @@ fn after_a_move() -> Morning {
   morning.ring(kim, "04:57", :unanswered)
   morning.ring(park, "04:57", :confirmed)
   expect morning.give_up_on_drivers(at("04:57")) == [kim]
-  morning.move(example_area(), lee, Detour {
-    driver: park,
-    pickup: at("05:20"),
-    after: at("05:15"),
-  })
+  morning.move(example_area(), lee, Detour { driver: park, stops_before: 1, pickup: at("05:20") })
 
   morning
 }
@@ -155,11 +151,7 @@ test "a warning lasts until a later text is taken, and covers rides that change 
   expect morning.warned() == [lee] and morning.send_texts(to_park: :refused) == [lee]
 
   // Jung's stop puts Grace's back.
-  morning.move(example_area(), jung, Detour {
-    driver: park,
-    pickup: at("05:16"),
-    after: at("05:07"),
-  })
+  morning.move(example_area(), jung, Detour { driver: park, stops_before: 0, pickup: at("05:16") })
 
   expect morning.send_texts(to_park: each(:refused, :given_up)).size == 4
   expect morning.warned() == [lee, grace, jung] and not morning.has_texts_left()
@@ -168,11 +160,7 @@ test "a warning lasts until a later text is taken, and covers rides that change 
 test "the end of a warning is texted" {
   var morning = after_a_move()
   _ = morning.send_texts(to_park: :refused)
-  morning.move(example_area(), jung, Detour {
-    driver: park,
-    pickup: at("05:25"),
-    after: at("05:20"),
-  })
+  morning.move(example_area(), jung, Detour { driver: park, stops_before: 2, pickup: at("05:25") })
 
   expect morning.send_texts(to_park: :taken) == [lee, park, jung]
   expect morning.warned().is_empty() and morning.send_texts(to_park: :taken) == [lee, jung]

@@ -1,6 +1,6 @@
 // Finds spare seats for the passengers whose driver is silent, has declined or has the day off.
 import ./area { Area, church }
-import ./morning { Detour, Morning, Person, carries_on, positions_where }
+import ./morning { Detour, Morning, Person, carries_on, pickups_after, positions_where }
 
 // The least notice that a driver or a passenger gets of a new pickup. A car that leaves sooner
 // than this is left alone, since its driver mustn't have to read a text on the road.
@@ -79,22 +79,22 @@ fn offer_after(
 
   place = passenger.member.place
   (previous, last) = (morning.people[route[gap]], morning.people[route[route.size - 1]])
-  after = previous.ride.pickup
-  pickup = max(after + area.drive(previous.member.place, place), ready)
+  pickup = max(previous.ride.pickup + area.drive(previous.member.place, place), ready)
   usual_arrival = last.ride.pickup + area.drive(last.member.place, church)
 
   later_stops = route[gap + 1..]
-  if later_stops.first() is some(next) and morning.people[next].ride.pickup == after { return none }
-
-  var from = place[..], leaves = pickup
-  for at in later_stops {
-    leaves = morning.people[at].pickup_after(area, from, leaves)
-    from = morning.people[at].member.place
+  if later_stops.first() is some(next)
+      and morning.people[next].ride.pickup == previous.ride.pickup {
+    return none
   }
 
-  arrival = leaves + area.drive(from, church)
+  arrival = match pickups_after(morning.people, area, place, pickup, later_stops).last() {
+    some(last_pickup) => last_pickup + area.drive(last.member.place, church)
+    none => pickup + area.drive(place, church)
+  }
+
   Offer {
-    detour: Detour { driver: route[0], pickup, after },
+    detour: Detour { driver: route[0], stops_before: gap, pickup },
     arrival,
     added: arrival - usual_arrival,
   }
