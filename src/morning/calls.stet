@@ -204,7 +204,7 @@ pub fn Morning.end_call(edit self, area: Area, at: Size, outcome: Outcome, now: 
 
   if car is some(driver) {
     is_news = @people[at].wakeup.has_dropped_out() or @people[at].is_missing != was_missing
-    if is_news and @people[driver].can_drive() { @people[driver].note_new_ride() }
+    if is_news and @people[driver].can_drive() { @people[driver].note_news() }
   }
 
   if @people[at].ride.seats == 0 { return }
@@ -225,7 +225,7 @@ pub fn Morning.end_call(edit self, area: Area, at: Size, outcome: Outcome, now: 
   delay = @people[at].delay_if_woken(if was_silent { now } else { ended })
   if delay == 0m { return }
   @people[at].ride.pickup += delay
-  @people[at].note_new_ride()
+  @people[at].note_news()
   stops = @passengers_of(at)
   put_back(edit @people, area, at, stops)
 }
@@ -240,7 +240,7 @@ fn Morning.is_out_of_calls(self, person: Person) -> Bool {
 fn Person.drop_out(edit self) {
   @left_car = @ride.driver.take()
   @is_missing = false
-  @note_new_ride()
+  @note_news()
 }
 
 // This is for a passenger whose last call before their pickup has ended without a confirmation.

@@ -11,15 +11,18 @@ pub data Person {
   is_missing: Bool = false,  // This passenger's calls didn't wake them in time for their pickup.
   is_silent: Bool = false,  // This driver has been given up on, until they confirm.
   has_come_back: Bool = false,  // This driver confirmed after being given up on.
-  is_call_outdated: Bool = false,  // The ride has changed since the call in progress was started.
+  is_call_outdated: Bool = false,  // News has come since the call in progress was started.
   is_out_of_reach: Bool = false,  // A text was refused after they confirmed, and none taken since.
   texts: Texts = Texts {},
 }
 
-// Each text describes the whole ride, so one covers any number of changes. A person has one on its
-// way at a time, so that an old one can't arrive after a new one.
+// News is any change to what a person would be told: their ride, a warning about their driver, or a
+// driver's lists of who isn't coming or hasn't confirmed.
+//
+// Each text tells all of that, so one covers any amount of news. A person has one on its way at a
+// time, so that an old one can't arrive after a new one.
 pub data Texts {
-  has_news: Bool = false,  // The ride has changed since the last text was written.
+  has_news: Bool = false,  // News has come since the last text was written.
   started: Int = 0,
   sending: Text? = none,
   was_lost: Bool = false,  // The service didn't take the last one.
@@ -45,9 +48,9 @@ fn Person.guests(self, date: time.Date) -> Int {
   if @brings_guest(date) { 1 } else { 0 }
 }
 
-// The text goes at once. A call in progress can't be reworded, and may be heard after that text, so
-// another one follows the call.
-fn Person.note_new_ride(edit self) {
+// Owes this person a text, which goes at once. A call in progress can't be reworded, and may be
+// heard after that text, so another one follows the call.
+fn Person.note_news(edit self) {
   @texts.has_news = true
   if @wakeup.is_on_call() { @is_call_outdated = true }
 }

@@ -95,8 +95,8 @@ pub fn Morning.move(edit self, area: Area, passenger: Size, detour: Detour) {
   @people[passenger].ride.pickup = detour.pickup
   put_back(edit @people, area, passenger, stops[detour.stops_before..])
   @people[passenger].ride.driver = detour.driver
-  @people[passenger].note_new_ride()
-  @people[detour.driver].note_new_ride()
+  @people[passenger].note_news()
+  @people[detour.driver].note_news()
 }
 
 // Returns how late a driver who confirms now will leave.
@@ -143,7 +143,7 @@ fn put_back(edit people: List<Person>, area: Area, start: Size, stops: [Size]) {
   for stop, at in stops {
     if pickups[stop] > people[at].ride.pickup {
       people[at].ride.pickup = pickups[stop]
-      people[at].note_new_ride()
+      people[at].note_news()
     }
   }
 }

@@ -25,7 +25,7 @@ fn Morning.notify_car(edit self, driver: Size) {
 
   for at in 0..@people.size {
     edit person = @people[at]
-    if at == driver or person.ride.driver == some(driver) { person.note_new_ride() }
+    if at == driver or person.ride.driver == some(driver) { person.note_news() }
   }
 }
 
@@ -98,7 +98,7 @@ pub fn Morning.end_text(edit self, at: Size, delivery: Delivery) {
   if replace(edit @people[at].is_out_of_reach, is_out_of_reach) == is_out_of_reach { return }
   for other in 0..@people.size {
     if @people[other].ride.driver == some(at) and @people[other].is_new_to(@people[at]) {
-      @people[other].note_new_ride()
+      @people[other].note_news()
     }
   }
 }
