@@ -194,8 +194,9 @@ pub type Morning {
 
 pub Morning is Json
 
-// allow(unread): an `every method` claim uses it, which check misses as the methods are in parts.
-spec fn keeps_wishes(before: [Person], after: [Person]) -> Bool {
+// This and `has_new_ride` are only pub because check would otherwise take them to be unused. It
+// overlooks an `every method` claim whose methods are all in parts, though the prover doesn't.
+pub spec fn keeps_wishes(before: [Person], after: [Person]) -> Bool {
   before.size == after.size and every at, was in before {
     now = after[at]
     now.member == was.member
@@ -219,8 +220,7 @@ pub spec fn carries_on(before: [Person], after: [Person]) -> Bool {
 // Someone's ride has changed if they have a new driver or time, if they or their driver have been
 // given up on, have come back or have dropped out, if a warning about their driver begins or ends,
 // or if one of their passengers is new or has a new time.
-// allow(unread): as for `keeps_wishes`.
-spec fn has_new_ride(before: [Person], after: [Person], at: Int) -> Bool {
+pub spec fn has_new_ride(before: [Person], after: [Person], at: Int) -> Bool {
   before.size == after.size and 0 <= at < after.size and {
     (was, now) = (before[at], after[at])
     now.ride != was.ride
