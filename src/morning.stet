@@ -1,6 +1,6 @@
 // The state of one morning, and the rules that every change to it keeps. Its parts have the only
 // ways in which it can change.
-part morning/person, morning/calls, morning/rides, morning/texts
+part morning/person, morning/calls, morning/absences, morning/rides, morning/texts
 
 import json { Json }
 import time
@@ -163,7 +163,7 @@ pub type Morning {
     }
   }
   // Someone who has dropped out is owed nothing after their last text.
-  claim every method except [notify_car] {
+  claim every method {
     every at, was in (old self).people {
       if was.wakeup.has_dropped_out() and not was.texts.has_news { not @people[at].texts.has_news }
     }

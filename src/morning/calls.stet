@@ -180,78 +180,40 @@ pub fn Morning.end_call(edit self, area: Area, at: Size, outcome: Outcome, now: 
         or after.ride.pickup <= max(was.ride.pickup, since + longest_call + hurried_prep))
   }
 
-  pause = match outcome {
-    :snoozed => 1m * @policy.snooze_minutes
-    :unanswered | :unreported | :confirmed | :declined => 1m * @policy.retry_minutes
-    :not_placed => redial_pause
-  }
-
   // After a restart, the call may have been over for a long time.
   :on_call(started) = @people[at].wakeup.stage else panic("only a call in progress can end")
   ended = min(now, started + longest_call)
-  @people[at].wakeup.end_call(outcome, ended, pause)
-  if replace(edit @people[at].is_call_outdated, false) { @people[at].texts.has_news = true }
+  @people[at].hang_up(outcome, ended, pause_after(outcome, @policy))
 
-  (car, was_missing) = (@people[at].ride.driver, @people[at].is_missing)
+  is_driver = @people[at].ride.seats > 0
   match outcome {
-    :confirmed => @people[at].is_missing = false
-    :declined => @people[at].drop_out()
+    :confirmed if is_driver => confirm_driver(edit @people, area, at, ended, now)
+    :confirmed => set_missing(edit @people, at, false)
+    :declined if is_driver => withdraw_driver(edit @people, at)
+    :declined => drop_out(edit @people, at)
     :snoozed | :unanswered | :unreported => if @is_out_of_calls(@people[at]) {
-      @people[at].go_missing(outcome)
+      miss_last_call(edit @people, at, outcome)
     }
     :not_placed => {}
   }
+}
 
-  if car is some(driver) {
-    is_news = @people[at].wakeup.has_dropped_out() or @people[at].is_missing != was_missing
-    if is_news and @people[driver].can_drive() { @people[driver].note_news() }
+// Returns how long any next call has to wait.
+fn pause_after(outcome: Outcome, policy: Policy) -> Duration {
+  match outcome {
+    :snoozed => 1m * policy.snooze_minutes
+    :unanswered | :unreported | :confirmed | :declined => 1m * policy.retry_minutes
+    :not_placed => redial_pause
   }
+}
 
-  if @people[at].ride.seats == 0 { return }
-  if outcome is not :confirmed {
-    // A silent driver's passengers have already been told that they need seats.
-    if outcome is :declined and not @people[at].is_silent { @notify_car(at) }
-    return
-  }
-
-  // A driver who had been given up on keeps the passengers who haven't been moved. Such a driver
-  // only now hears when to leave, while any other heard it on the call.
-  was_silent = replace(edit @people[at].is_silent, false)
-  if was_silent {
-    @people[at].has_come_back = true
-    @notify_car(at)
-  }
-
-  delay = @people[at].delay_if_woken(if was_silent { now } else { ended })
-  if delay == 0m { return }
-  @people[at].ride.pickup += delay
-  @people[at].note_news()
-  stops = @passengers_of(at)
-  put_back(edit @people, area, at, stops)
+fn Person.hang_up(edit self, outcome: Outcome, ended: Moment, pause: Duration) {
+  @wakeup.end_call(outcome, ended, pause)
+  if replace(edit @is_call_outdated, false) { @texts.has_news = true }
 }
 
 // Returns whether this is a passenger who has no call due before their pickup.
 fn Morning.is_out_of_calls(self, person: Person) -> Bool {
   person.ride.driver is not none
     and not (@next_call(person) is some(due) and due < person.ride.pickup)
-}
-
-// Gives up any seat, and owes this person their last text.
-fn Person.drop_out(edit self) {
-  @left_car = @ride.driver.take()
-  @is_missing = false
-  @note_news()
-}
-
-// This is for a passenger whose last call before their pickup has ended without a confirmation.
-// An unreported call skips nobody, since they may have confirmed on it, or never have been rung.
-fn Person.go_missing(edit self, outcome: Outcome) {
-  proved require @wakeup.stage is :asleep(_)
-
-  if outcome is :unanswered and @member.if_missing is :skip {
-    @wakeup.skip()
-    @drop_out()
-  } else {
-    @is_missing = true
-  }
 }

@@ -13,8 +13,12 @@ pub fn Morning.passengers_of(self, driver: Size) -> List<Size> {
     at < @people.size and @people[at].ride.driver == some(driver)
   }
 
-  positions_where(@people, person => person.ride.driver == some(driver))
-    .sorted_by(at => @people[at].ride.pickup)
+  stops_of(@people, driver)
+}
+
+fn stops_of(people: [Person], driver: Size) -> List<Size> {
+  positions_where(people, person => person.ride.driver == some(driver))
+    .sorted_by(at => people[at].ride.pickup)
 }
 
 // Counts a driver's passengers and their guests, and the driver's own guest.
@@ -58,7 +62,7 @@ pub fn Morning.give_up_on_drivers(edit self, now: Moment) -> List<Size> {
     }
 
     @people[driver].is_silent = true
-    @notify_car(driver)
+    notify_car(edit @people, driver)
   }
 
   drivers
@@ -97,6 +101,31 @@ pub fn Morning.move(edit self, area: Area, passenger: Size, detour: Detour) {
   @people[passenger].ride.driver = detour.driver
   @people[passenger].note_news()
   @people[detour.driver].note_news()
+}
+
+// This is for a driver whose confirmation is learned `now`, from a call that had `ended` by then.
+fn confirm_driver(edit people: List<Person>, area: Area, driver: Size, ended: Moment, now: Moment) {
+  proved require driver < people.size and people[driver].ride.seats > 0
+  claim people.size == (old people).size and every at, was in old people {
+    people[at].wakeup == was.wakeup
+      and people[at].is_missing == was.is_missing
+      and people[at].ride.driver == was.ride.driver
+  }
+
+  // A driver who had been given up on keeps the passengers who haven't been moved. Such a driver
+  // only now hears when to leave, while any other heard it on the call.
+  was_silent = replace(edit people[driver].is_silent, false)
+  if was_silent {
+    people[driver].has_come_back = true
+    notify_car(edit people, driver)
+  }
+
+  delay = people[driver].delay_if_woken(if was_silent { now } else { ended })
+  if delay == 0m { return }
+  people[driver].ride.pickup += delay
+  people[driver].note_news()
+  stops = stops_of(people, driver)
+  put_back(edit people, area, driver, stops)
 }
 
 // Returns how late a driver who confirms now will leave.

@@ -9,10 +9,10 @@ const last_texts = 5m
 pub type Delivery = taken | refused | given_up
 
 // Owes a driver and each of their passengers a text.
-fn Morning.notify_car(edit self, driver: Size) {
-  proved require driver < @people.size and @people[driver].ride.seats > 0
-  claim every at, was in (old self).people {
-    now = @people[at]
+fn notify_car(edit people: List<Person>, driver: Size) {
+  proved require driver < people.size and people[driver].ride.seats > 0
+  claim people.size == (old people).size and every at, was in old people {
+    now = people[at]
     now.wakeup == was.wakeup
       and now.is_silent == was.is_silent
       and now.ride == was.ride
@@ -23,9 +23,16 @@ fn Morning.notify_car(edit self, driver: Size) {
       }
   }
 
-  for at in 0..@people.size {
-    edit person = @people[at]
+  for at in 0..people.size {
+    edit person = people[at]
     if at == driver or person.ride.driver == some(driver) { person.note_news() }
+  }
+}
+
+// Owes this person's driver a text, if they have one who's still being counted on.
+fn notify_driver_of(edit people: List<Person>, at: Size) {
+  if people[at].ride.driver is some(driver) and people[driver].can_drive() {
+    people[driver].note_news()
   }
 }
 
