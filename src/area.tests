@@ -1,10 +1,4 @@
-import ./roster
-import ./samples { date, example }
-
-fn example_area() -> Area {
-  group = roster.parse(example)
-  Area(group.time_zone, group.roads)
-}
+import ./samples { date, example_area, time_of_day }
 
 test "a drive takes the quickest roads, in either direction" {
   area = example_area()
@@ -24,10 +18,7 @@ test "an unknown time zone is refused" {
   expect Area("Korea/Seoul", []) fails Invalid { message: "Korea/Seoul isn't a time zone", .. }
 }
 
-fn utc(day: Str, clock: Str) -> Text {
-  time_of_day = time.TimeOfDay.parse(clock) else panic("that's a time")
-  "{example_area().moment(date(day), time_of_day)}"
-}
+fn utc(day: Str, clock: Str) -> Text { "{example_area().moment(date(day), time_of_day(clock))}" }
 
 test "a local time is never read too early when the clocks change" {
   expect utc("2027-03-13", "04:30") == "2027-03-13T12:30:00.000Z"

@@ -109,7 +109,7 @@ pub fn DrawnGroup.roster(self) -> Roster {
     silent_minutes: 5 * @silent.value,
   }
 
-  Roster { ..roster.parse(example), lines: @line_count(), policy, members, carpools }
+  Roster { ..example, lines: @line_count(), policy, members, carpools }
 }
 
 data Record is Json { morning: Morning }

@@ -12,8 +12,35 @@ import ./drawn {
 import ./fake_phone { Answer, FakePhone, Wishes }
 import ./group { Group }
 import ./roster { Roster }
-import ./samples {
-  at, date, everyone, example, example_with, grace, jung, kim, lee, park, with_guests, with_skip,
+import ./samples { at, date, everyone, grace, jung, kim, lee, park }
+
+const example: [u8] = embed "../examples/roster.json"
+
+// Returns the example roster with one piece of its text replaced.
+fn example_with(before: Str, after: Str) -> List<u8> {
+  expect example.contains(before)
+  example.replace(before, after)
+}
+
+// Returns the roster with one more field for each of these members.
+fn with_field(source: [u8], names: [Str], added: Str) -> List<u8> {
+  var edited = copy source
+  for name in names {
+    field = `"name": "` + name + `",`
+    expect edited.contains(field)
+    edited = edited.replace(field, "{field} {added},")
+  }
+
+  edited
+}
+
+fn with_skip(source: [u8], names: [Str]) -> List<u8> {
+  with_field(source, names, `"if_missing": "skip"`)
+}
+
+fn with_guests(source: [u8], names: [Str], dates: [Str] = ["2027-03-01"]) -> List<u8> {
+  listed = dates.map(day => `"` + day + `"`).join(", ")
+  with_field(source, names, `"guest_dates": [` + listed + "]")
 }
 
 with scenarios

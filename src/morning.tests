@@ -1,8 +1,10 @@
-import ./samples { at, date, example, example_with, grace, jung, kim, lee, park }
+import ./roster { Roster }
+import ./samples {
+  at, date, example, example_area, grace, group_of, jung, kim, kims_car, lee, park, parks_car,
+  with_passengers, with_policy, with_seats,
+}
 
-fn monday(source: [u8]) -> Morning { Morning(Group.parse(source), date("2027-03-01")) }
-
-fn example_area() -> Area { Group.parse(example).area }
+fn monday(listed: Roster) -> Morning { Morning(group_of(listed), date("2027-03-01")) }
 
 fn Morning.ring(edit self, who: Size, clock: Str, outcome: Outcome) {
   expect @start_call(at(clock)) == who
@@ -40,13 +42,15 @@ test "a driver whose call wasn't placed waits their turn, until a call counts as
 }
 
 test "a group with one line gets one call at a time" {
-  var morning = monday(example_with(`"lines": 2`, `"lines": 1`))
+  var morning = monday(Roster { ..example, lines: 1 })
   expect morning.start_call(at("05:00")) == kim
   expect morning.start_call(at("05:00")) is none
 }
 
 test "members who share a phone take turns" {
-  var morning = monday(example_with("+12135550102", "+12135550101"))
+  var listed = copy example
+  listed.members[lee].phone = example.members[kim].phone
+  var morning = monday(listed)
   expect morning.start_call(at("04:42")) == kim
   expect morning.start_call(at("04:42")) is none
   morning.end_call(example_area(), kim, :confirmed, at("04:43"))
@@ -111,7 +115,9 @@ test "a silent driver whose confirmation is learned late still gets time to leav
 }
 
 test "a passenger whose pickup is put back past the time to be at church is still called" {
-  var morning = monday(example_with(`"prep_minutes": 40`, `"prep_minutes": 0`))
+  var listed = copy example
+  listed.members[lee].prep_minutes = 0
+  var morning = monday(listed)
   morning.ring(kim, "05:19", :confirmed)
   expect morning.people[lee].ride.pickup == at("05:30")
   expect morning.next_call(morning.people[lee]) == at("05:20")
@@ -134,8 +140,8 @@ fn Morning.warned(self) -> List<Size> { positions_where(@people, person => @need
 
 // Kim has been given up on. Lee has been moved to Park's car, and Jung still needs a seat.
 fn after_a_move() -> Morning {
-  source = example_with(`["Lee Soonja"]`, `["Lee Soonja", "Jung Hana"]`)
-  var morning = monday(source.replace(`"seats": 2`, `"seats": 3`))
+  listed = with_passengers(example, kims_car, [lee, jung])
+  var morning = monday(with_seats(listed, parks_car, 3))
   morning.ring(kim, "04:57", :unanswered)
   morning.ring(park, "04:57", :confirmed)
   expect morning.give_up_on_drivers(at("04:57")) == [kim]
@@ -193,7 +199,7 @@ test "a moved passenger is warned in a morning that was recorded without its pla
 // ## Declining
 
 test "a passenger who declines frees their seat, and nobody's time changes" {
-  var morning = monday(example_with(`["Lee Soonja"]`, `["Lee Soonja", "Jung Hana"]`))
+  var morning = monday(with_passengers(example, kims_car, [lee, jung]))
   pickups = morning.people.map(person => person.ride.pickup)
   morning.ring(kim, "04:42", :confirmed)
   morning.ring(lee, "04:42", :declined)
@@ -236,7 +242,7 @@ test "a call that's due at the very moment of the pickup isn't before it" {
 }
 
 test "a passenger stays missing when their pickup is put back past their next call" {
-  var morning = monday(example_with(`"lines": 2,`, `"lines": 2, "policy": {"retry_minutes": 41},`))
+  var morning = monday(with_policy(Policy { retry_minutes: 41 }))
   morning.ring(lee, "04:33", :unanswered)
   morning.ring(kim, "05:10", :confirmed)
   expect morning.next_call(morning.people[lee]) == at("05:14")

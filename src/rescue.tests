@@ -1,15 +1,15 @@
-import json
 import time
 import ./group { Group }
-import ./roster
+import ./roster { Member, Policy, Road, Roster }
 import ./samples {
-  at, date, example, example_with, grace, jung, kim, lee, park, with_guests, with_skip,
+  at, date, example, grace, group_of, jung, kim, kims_car, lee, park, parks_car, with_day_off,
+  with_guests, with_passengers, with_policy, with_seats, with_skip,
 }
 import ./wakeup { Outcome }
 
 // Rings whoever is due, minute by minute until `until`. Those in `silent` never answer.
-fn play(source: [u8], silent: [Size], until: Str) -> Morning {
-  group = Group.parse(source)
+fn play(listed: Roster, silent: [Size], until: Str) -> Morning {
+  group = group_of(listed)
   var morning = Morning(group, date("2027-03-01")), now = at("04:00")
   while now <= at(until) {
     while morning.start_call(now) is some(who) {
@@ -40,96 +40,83 @@ test "a silent driver's passenger is added where the detour is shortest" {
 }
 
 test "a detour puts back the stops after it" {
-  morning = play(
-    example_with(
-      `"Pine Hill", "Oak Street"], "minutes": 5`,
-      `"Pine Hill", "Oak Street"], "minutes": 2`,
-    )
-      .replace(
-        `"Oak Street", "church"], "minutes": 12`,
-        `"Oak Street", "Harbor View"], "minutes": 7`,
-      ),
-    [kim],
-    "04:48",
-  )
+  var listed = copy example
+  listed.roads.retain(road => road.between != ("Oak Street", "church"))
+  listed.roads.push(Road { between: ("Oak Street", "Harbor View"), minutes: 7 })
+  listed.roads.push(Road { between: ("Pine Hill", "Oak Street"), minutes: 2 })
+  morning = play(listed, [kim], "04:48")
   expect ride(morning, lee) == (park, at("05:14"))
   expect ride(morning, grace) == (park, at("05:16"))
 }
 
 test "a detour doesn't put back a stop that the car still reaches in time" {
   // Park is to pick up Grace at 05:09, Jung at 05:12, and Yoon at Grace's place at 05:15.
-  var listed = roster.parse(with_skip(example, ["Jung Hana"]))
+  var listed = with_skip(example, [jung])
   yoon = listed.members.size
-  listed.members.push(roster.Member { ..listed.members[jung], name: "Yoon", phone: "+1" })
+  listed.members.push(Member { ..listed.members[jung], name: "Yoon", phone: "+1" })
   listed.members[jung].place = "Far Farm"
   listed.members[jung].prep_minutes = 45
   listed.members[lee].place = "Dock"
-  listed.roads.push(roster.Road { between: ("Far Farm", "Pine Hill"), minutes: 3 })
-  listed.roads.push(roster.Road { between: ("Dock", "Harbor View"), minutes: 1 })
-  listed.carpools[1].seats = 3
-  listed.carpools[1].passengers = ["Grace Choi", "Jung Hana", "Yoon"]
+  listed.roads.push(Road { between: ("Far Farm", "Pine Hill"), minutes: 3 })
+  listed.roads.push(Road { between: ("Dock", "Harbor View"), minutes: 1 })
+  listed.carpools[parks_car].seats = 3
+  listed.carpools[parks_car].passengers = ["Grace Choi", "Jung Hana", "Yoon"]
 
-  morning = play(json.encode(listed), [kim, jung], "04:50")
+  morning = play(listed, [kim, jung], "04:50")
   expect [lee, grace, yoon].map(who => ride(morning, who))
     == [(park, at("05:06")), (park, at("05:15")), (park, at("05:15"))]
 }
 
 test "a passenger waits for a driver to confirm" {
-  source =
-    example_with(`"prep_minutes": 25,`, `"prep_minutes": 25, "days_off": {"weekdays": ["mon"]},`)
-  expect ride(play(source, [], "04:46"), lee) == (kim, at("05:13"))
-  expect ride(play(source, [], "04:47"), lee) == (park, at("05:20"))
-  expect ride(play(source, [park], "05:25"), lee) == (kim, at("05:13"))
+  listed = with_day_off(example, kim)
+  expect ride(play(listed, [], "04:46"), lee) == (kim, at("05:13"))
+  expect ride(play(listed, [], "04:47"), lee) == (park, at("05:20"))
+  expect ride(play(listed, [park], "05:25"), lee) == (kim, at("05:13"))
 }
 
 test "a full car, or one that would be too late, takes nobody" {
-  source = each(
-    example_with(`"seats": 2`, `"seats": 1`),
-    example_with(`"lines": 2,`, `"lines": 2, "policy": {"late_minutes": 6},`),
-  )
-  expect ride(play(source, [kim], "05:25"), lee) == (kim, at("05:13"))
+  listed = each(with_seats(example, parks_car, 1), with_policy(Policy { late_minutes: 6 }))
+  expect ride(play(listed, [kim], "05:25"), lee) == (kim, at("05:13"))
 }
 
 test "a car that's about to leave takes nobody" {
   // Kim is given up on at 05:06, and Park leaves at 05:07.
-  source =
-    example_with(`"lines": 2,`, `"lines": 2, "policy": {"silent_minutes": 1, "retry_minutes": 20},`)
-  expect ride(play(source, [kim], "05:25"), lee) == (kim, at("05:13"))
-  sooner = source.replace(`"silent_minutes": 1`, `"silent_minutes": 2`)
-  expect ride(play(sooner, [kim], "05:25"), lee) == (park, at("05:20"))
+  var listed = with_policy(Policy { silent_minutes: 1, retry_minutes: 20 })
+  expect ride(play(listed, [kim], "05:25"), lee) == (kim, at("05:13"))
+  listed.policy.silent_minutes = 2
+  expect ride(play(listed, [kim], "05:25"), lee) == (park, at("05:20"))
 }
 
 test "all who fit are seated at once" {
-  source = example_with(`["Lee Soonja"]`, `["Lee Soonja", "Jung Hana"]`)
-    .replace(`"seats": 2`, `"seats": 3`)
-  morning = play(source, [kim], "04:47")  // That's when Park confirms.
+  listed = with_seats(with_passengers(example, kims_car, [lee, jung]), parks_car, 3)
+  morning = play(listed, [kim], "04:47")  // That's when Park confirms.
   expect ride(morning, lee).0 == park and ride(morning, jung).0 == park
 }
 
 test "the last seat goes to a passenger who is awake" {
-  source = example_with(`["Lee Soonja"]`, `["Lee Soonja", "Jung Hana"]`)
-  early = source.replace(`"prep_minutes": 15`, `"prep_minutes": 45`)
-  expect ride(play(early, [kim, lee], "05:25"), jung).0 == park
-  expect ride(play(early, [kim], "05:25"), lee).0 == park
+  var listed = with_passengers(example, kims_car, [lee, jung])
+  listed.members[jung].prep_minutes = 45
+  expect ride(play(listed, [kim, lee], "05:25"), jung).0 == park
+  expect ride(play(listed, [kim], "05:25"), lee).0 == park
 }
 
 test "a move needs a seat for each guest: the passenger's, the driver's and another passenger's" {
-  source = with_guests(example, [each("Lee Soonja", "Park Jiho", "Grace Choi")])
-  expect ride(play(source, [kim], "05:25"), lee) == (kim, at("05:13"))
+  listed = with_guests(example, [each(lee, park, grace)])
+  expect ride(play(listed, [kim], "05:25"), lee) == (kim, at("05:13"))
 
   // A guest adds no time to a stop.
-  larger = source.replace(`"seats": 2`, `"seats": 3`)
+  larger = with_seats(listed, parks_car, 3)
   expect ride(play(larger, [kim], "05:25"), lee) == (park, at("05:20"))
 }
 
 test "a guest on another date takes no seat" {
-  source = with_guests(example, ["Lee Soonja", "Park Jiho", "Grace Choi"], ["2027-03-02"])
-  expect ride(play(source, [kim], "05:25"), lee) == (park, at("05:20"))
+  listed = with_guests(example, [lee, park, grace], ["2027-03-02"])
+  expect ride(play(listed, [kim], "05:25"), lee) == (park, at("05:20"))
 }
 
 test "a single seat goes past a passenger with a guest, to one without" {
-  source = example_with(`["Lee Soonja"]`, `["Lee Soonja", "Jung Hana"]`)
-  morning = play(with_guests(source, ["Lee Soonja"]), [kim], "05:25")
+  listed = with_passengers(example, kims_car, [lee, jung])
+  morning = play(with_guests(listed, [lee]), [kim], "05:25")
   expect ride(morning, lee).0 == kim and ride(morning, jung).0 == park
 }
 
@@ -162,8 +149,8 @@ fn drawn_group(
   spare_seats: [Few; 3],
   passengers: [Size; 3] = [2, 2, 2],
 ) -> Group {
-  var listed = roster.parse(example)
-  listed.members = List.filled_by(9, n => roster.Member {
+  var listed = copy example
+  listed.members = List.filled_by(9, n => Member {
     name: "m{n}",
     phone: "+{n}",
     place: people[n].place.text,
@@ -183,7 +170,7 @@ fn drawn_group(
     }
   })
 
-  Group.parse(json.encode(listed))
+  group_of(listed)
 }
 
 // Drives the car's route, and returns when it reaches the church.

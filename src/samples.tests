@@ -1,46 +1,73 @@
-// What several files of tests share.
+// The example roster, and the ways in which tests vary it.
+import json
 import time
+import ./area { Area }
+import ./group { Group }
+import ./roster { Policy, Roster }
 
-pub const example: [u8] = embed "../examples/roster.json"
+pub const example_file: [u8] = embed "../examples/roster.json"
+pub const example: Roster = roster.parse(example_file)
 
-// Returns the example roster with one piece of its text replaced.
-pub fn example_with(before: Str, after: Str) -> List<u8> {
-  expect example.contains(before)
-  example.replace(before, after)
-}
-
-pub fn date(text: Str) -> time.Date { time.Date.parse(text) else panic("that's a date") }
-
-// The example's members, by position.
+// The example's members and carpools, by position.
 pub const kim: Size = 0
 pub const lee: Size = 1
 pub const park: Size = 2
 pub const grace: Size = 3
 pub const jung: Size = 4
 pub const everyone = [kim, lee, park, grace, jung]
+pub const kims_car: Size = 0
+pub const parks_car: Size = 1
+
+pub fn date(text: Str) -> time.Date { time.Date.parse(text) else panic("that's a date") }
+
+pub fn time_of_day(clock: Str) -> time.TimeOfDay {
+  time.TimeOfDay.parse(clock) else panic("that's a time")
+}
 
 // Returns a time on Monday 2027-03-01 in the example's time zone.
 pub fn at(clock: Str) -> Moment {
   time.parse("2027-03-01T{clock}:00-08:00") else panic("that's a time")
 }
 
-// Returns the roster with one more field for each of these members.
-fn with_field(source: [u8], names: [Str], added: Str) -> List<u8> {
-  var edited = copy source
-  for name in names {
-    field = `"name": "` + name + `",`
-    expect edited.contains(field)
-    edited = edited.replace(field, "{field} {added},")
-  }
+pub fn group_of(listed: Roster) -> Group { Group.parse(json.encode(listed)) }
+pub fn example_area() -> Area { Group.parse(example_file).area }
 
-  edited
+pub fn with_policy(policy: Policy) -> Roster { Roster { ..example, policy } }
+
+pub fn with_seats(take listed: Roster, car: Size, seats: Size) -> Roster {
+  listed.carpools[car].seats = seats
+  listed
 }
 
-pub fn with_skip(source: [u8], names: [Str]) -> List<u8> {
-  with_field(source, names, `"if_missing": "skip"`)
+pub fn with_passengers(take listed: Roster, car: Size, passengers: [Size]) -> Roster {
+  names = passengers.map(who => listed.members[who].name)
+  listed.carpools[car].passengers = names
+  listed
 }
 
-pub fn with_guests(source: [u8], names: [Str], dates: [Str] = ["2027-03-01"]) -> List<u8> {
-  listed = dates.map(day => `"` + day + `"`).join(", ")
-  with_field(source, names, `"guest_dates": [` + listed + "]")
+pub fn with_day_off(take listed: Roster, who: Size, day: Str = "2027-03-01") -> Roster {
+  listed.members[who].days_off.dates.push(date(day))
+  listed
+}
+
+pub fn with_skip(take listed: Roster, members: [Size]) -> Roster {
+  for who in members { listed.members[who].if_missing = :skip }
+  listed
+}
+
+pub fn with_guests(take listed: Roster, members: [Size], days: [Str] = ["2027-03-01"]) -> Roster {
+  for who in members { listed.members[who].guest_dates = days.map(day => date(day)) }
+  listed
+}
+
+// Returns the example's file with `value`, which is JSON, at `path`. This is for what a Roster
+// can't hold, and for how its fields are spelled.
+pub fn file_with(path: [Str], value: Str) -> Text {
+  var tree = json.decode<json.Tree>(example_file)
+  expect tree.put_at(path, json.decode<json.Tree>(value))
+  tree.json()
+}
+
+pub fn file_with_member(who: Size, field: Str, value: Str) -> Text {
+  file_with(["members", "{who}", field], value)
 }
