@@ -2,8 +2,8 @@
 import json
 import server/scenarios {
   Behavior, CommandResult, PeerResponse, Peers, checkpoint, count_files_containing, main_host,
-  power_loss, read_file, read_file_bytes, remove_file, set_disk_fault, write_file, move_clock,
-  peer_address, run_command, set_peer, set_peer_behavior, start_command, wait,
+  move_clock, power_loss, read_file, read_file_bytes, remove_file, run_command, set_disk_fault,
+  set_peer, set_peer_behavior, start_command, wait, write_file,
 }
 import ./drawn {
   DrawnGroup, Few, has_warning, is_stranded, passed_pickup, promised_pickup, recorded_people,
@@ -12,7 +12,14 @@ import ./drawn {
 import ./fake_phone { Answer, FakePhone, Wishes }
 import ./group { Group }
 import ./roster { Roster }
-import ./samples { at, date, everyone, grace, jung, kim, lee, park }
+import ./samples { at, date, everyone, grace, jung, kim, lee, park, slip }
+import ./scenes/scene {
+  black_out, never_answers, run_morning, run_until_kim_is_on_the_phone, with_file,
+}
+import ./scenes/words {
+  canceled, fetch_grace, grace_gone, grace_missing, grace_unconfirmed, lee_canceled, lee_moved,
+  lee_warned, press_3, to_park, unseated_line, usual_keys,
+}
 
 const example: [u8] = embed "../examples/roster.json"
 
@@ -46,20 +53,7 @@ fn with_guests(source: [u8], names: [Str], dates: [Str] = ["2027-03-01"]) -> Lis
 with scenarios
 with Peers = FakePhone {}
 
-// The scene begins at 04:30 on Monday 2027-03-01, just before the example's first call.
-fn with_roster(source: [u8], scene: fn()) {
-  settings: [Str] = ["PHONE_URL={peer_address("phone")}", "PHONE_TOKEN=placeholder-token"]
-  scenarios.run(
-    main,
-    autostart: false,
-    settings: settings,
-    files: [("roster.json", source)],
-    () => {
-      move_clock(3h + 30m)
-      scene()
-    },
-  )
-}
+fn with_roster(source: [u8], scene: fn()) { with_file(source, scene) }
 
 // ## Plans
 
@@ -192,10 +186,6 @@ test "a missing roster is reported" {
 }
 
 // ## Calls
-
-const run_morning = "run roster.json --state state --once"
-const press_3 = "Press 3 if you're not coming today."
-const usual_keys = "Press 1 if you're up, or 2 to snooze. {press_3}"
 
 test "everyone is called once, at their own time" {
   with_roster(example, () => {
@@ -358,8 +348,6 @@ test "a missing setting is reported before anything else" {
 
 // ## Rides
 
-const never_answers: List<Answer> = [:unanswered, :unanswered, :unanswered]
-
 test "a silent driver's passenger is moved, and everyone concerned is told" {
   Peers.answers[kim] = never_answers
   with_roster(example, () => {
@@ -507,11 +495,6 @@ test "a text isn't offered after midnight, however late a car may be" {
 
 // ## Drivers who can't be texted
 
-const lee_moved = "[새벽기도] Lee Soonja 님, Park Jiho 님이 05:20에 모시러 갑니다."
-
-const lee_warned = lee_moved
-  + " Park Jiho 님께 문자가 전달되지 않았습니다. +12135550103 번호로 전화해 확인해 주세요."
-
 test "a passenger is warned when their new driver's text is refused" {
   Peers.answers[kim] = never_answers
   Peers.refusals[park] = [true]
@@ -610,11 +593,6 @@ test "a text after the pickup doesn't promise it either, and any warning follows
 }
 
 // ## Declining
-
-const canceled = "You're marked as not coming today, so we've canceled your calls and any ride."
-
-const lee_canceled =
-  "[새벽기도] Lee Soonja 님, 오늘은 불참으로 처리되어 모닝콜과 차량 배정을 취소했습니다."
 
 test "a passenger who declines gets one text and no other call, and leaves their car" {
   Peers.answers[lee] = [:declined]
@@ -743,12 +721,6 @@ test "a passenger whose time stays isn't texted, if their late driver was never 
 }
 
 // ## Missing passengers
-
-const to_park = "Dawn prayer update for Park Jiho: Please leave at 05:07"
-const fetch_grace = "{to_park}, and pick up Grace Choi at Pine Hill at 05:15."
-const grace_missing = "{fetch_grace} Not confirmed: Grace Choi (+12135550104)."
-const grace_gone = "{to_park}. You have no passengers. Not coming: Grace Choi."
-const grace_unconfirmed = "2027-03-01: 4 of 5 confirmed\nGrace Choi didn't confirm after 2 calls\n"
 
 fn with_slow_retries() -> List<u8> {
   example_with(`"lines": 2,`, `"lines": 2, "policy": {"retry_minutes": 30},`)
@@ -1025,10 +997,6 @@ test "only a passenger's stop mentions a guest" {
 // Park has two seats, for Grace and two guests.
 fn overfull_on(day: Str) -> List<u8> { with_guests(example, ["Park Jiho", "Grace Choi"], [day]) }
 
-fn unseated_line(driver: Str, day: Str) -> Text {
-  "dawn-caller: with guest_dates, {driver}'s car has more passengers than seats on {day}\n"
-}
-
 test "plan logs a guest who won't fit on a later morning, and plans this one as usual" {
   day = each("2027-03-03", "2027-06-01", "9999-12-31")
   usual = plan_for(example, "2027-03-01")
@@ -1207,6 +1175,7 @@ test "a clock that's set back to a morning with an overfull car doesn't stop the
 
 // These are for Monday to Wednesday.
 data Diary { is_off: [Bool; 3], has_guest: [Bool; 3] }
+
 type Day = Int where 0 <= it <= 2
 
 // Seats a car's members, and then their guests one by one. Returns those whose guests are left
@@ -1454,21 +1423,6 @@ test "a call that rang before a restart counts, even if the service is then down
   })
 }
 
-// Cuts the power, and leaves it off for this long.
-fn black_out(duration: Duration) {
-  power_loss()
-  move_clock(duration)
-  main_host().start()
-}
-
-// Runs the example until 04:42:20, in the middle of Kim's first call.
-fn run_until_kim_is_on_the_phone() {
-  Peers.call_length = 30s
-  _ = start_command(run_morning)
-  for _ in 0..2 { wait(6m + 10s) }
-  expect Peers.times(kim) == ["04:42"]
-}
-
 test "a driver who confirmed in time keeps their times, however late the worker learns of it" {
   with_roster(example, () => {
     run_until_kim_is_on_the_phone()
@@ -1636,8 +1590,6 @@ test "whatever fails, those who drop out aren't rung again, and their drivers ar
 // ## The last good roster
 
 fn with_a_slip() -> List<u8> { example_with(`"place": "Oak Street"`, `"place": "Oak St"`) }
-
-const slip = "no roads lead from Oak St to church"
 
 test "a restart after a slip goes by the last good roster" {
   Peers.off = [grace]

@@ -60,6 +60,15 @@ pub fn with_guests(take listed: Roster, members: [Size], days: [Str] = ["2027-03
   listed
 }
 
+// Returns the example with Lee's street mistyped, which is refused with the message `slip`.
+pub fn with_a_slip() -> Roster {
+  var listed = copy example
+  listed.members[lee].place = "Oak St"
+  listed
+}
+
+pub const slip = "no roads lead from Oak St to church"
+
 // Returns the example's file with `value`, which is JSON, at `path`. This is for what a Roster
 // can't hold, and for how its fields are spelled.
 pub fn file_with(path: [Str], value: Str) -> Text {
