@@ -55,136 +55,6 @@ with Peers = FakePhone {}
 
 fn with_roster(source: [u8], scene: fn()) { with_file(source, scene) }
 
-// ## Plans
-
-fn plan_for(source: [u8], date: Str) -> CommandResult {
-  var result = CommandResult {}
-  with_roster(source, () => result = run_command("plan roster.json --date {date}"))
-  result
-}
-
-test "plan times each call from its carpool" {
-  expected = """
-    2027-03-01: at church by 05:25
-    NAME        CALL   LEAVE  RIDE            NOTE
-    Kim Minsu   04:42  05:07  drives
-    Lee Soonja  04:33  05:13  with Kim Minsu
-    Park Jiho   04:47  05:07  drives
-    Grace Choi  04:50  05:15  with Park Jiho  only 25 of 30 minutes to get ready
-    Jung Hana   05:00  05:15  alone
-
-    """
-  source = example_with(`"lines": 2`, each(`"lines": 2`, `"lines": 1`))
-  expect plan_for(source, "2027-03-01") == CommandResult { stdout: expected }
-}
-
-test "a day off is one member's, even if another shares their phone" {
-  (number, prep, call) = each(("+12135550105", "15", "05:00"), ("+12135550104", "35", "04:40"))
-  source = example_with("2027-03-02", "2027-03-01")
-    .replace("+12135550105", number)
-    .replace(`"prep_minutes": 15`, `"prep_minutes": ` + prep)
-  expected = """
-    2027-03-01: at church by 05:25
-    NAME        CALL   LEAVE  RIDE            NOTE
-    Kim Minsu   04:42  05:07  drives
-    Lee Soonja  04:33  05:13  with Kim Minsu
-    Park Jiho   04:47  05:07  alone
-    Jung Hana   {call}  05:15  alone
-
-    """
-  expect plan_for(source, "2027-03-01") == CommandResult { stdout: expected }
-}
-
-test "plan leaves out whoever has the day off" {
-  printed = plan_for(example, each("2027-03-02", "2027-03-06")).stdout
-  expect not printed.contains("Grace") and printed.contains("Park Jiho   04:47  05:07  alone")
-}
-
-test "plan says when there's no prayer" {
-  expect plan_for(example, "2027-03-07")
-    == CommandResult { stdout: "2027-03-07: nobody is coming\n" }
-}
-
-test "plan shows a passenger whose driver has the day off" {
-  source =
-    example_with(`"prep_minutes": 25,`, `"prep_minutes": 25, "days_off": {"weekdays": ["mon"]},`)
-  printed = plan_for(source, "2027-03-01").stdout
-  expect not printed.contains("Kim") and printed.contains("Lee Soonja  04:33  05:13  needs a seat")
-}
-
-test "plan notes an earliest time that defeats the call" {
-  (earliest, note) = each(("05:20", "after it's time to leave"), ("05:25", "too late for a call"))
-  expect plan_for(example_with("04:50", earliest), "2027-03-01").stdout.contains(note)
-}
-
-test "plan notes each passenger who's skipped if missing, after any other note" {
-  expected = """
-    2027-03-01: at church by 05:25
-    NAME        CALL   LEAVE  RIDE            NOTE
-    Kim Minsu   04:42  05:07  drives
-    Lee Soonja  04:33  05:13  with Kim Minsu  skipped if missing
-    Park Jiho   04:47  05:07  drives
-    Grace Choi  04:50  05:15  with Park Jiho  only 25 of 30 minutes to get ready; skipped if missing
-    Jung Hana   05:00  05:15  alone
-
-    """
-  expect plan_for(with_skip(example, ["Lee Soonja", "Grace Choi"]), "2027-03-01")
-    == CommandResult { stdout: expected }
-}
-
-test "plan has no note for stop, or for a driver or someone who comes alone" {
-  source = with_skip(example_with(`"ko"`, `"ko", "if_missing": "stop"`), ["Kim Minsu", "Jung Hana"])
-  expect plan_for(source, "2027-03-01") == plan_for(example, "2027-03-01")
-}
-
-test "plan notes skip for a passenger who needs a seat" {
-  source =
-    example_with(`"prep_minutes": 25,`, `"prep_minutes": 25, "days_off": {"weekdays": ["tue"]},`)
-  expected = """
-    2027-03-02: at church by 05:25
-    NAME        CALL   LEAVE  RIDE          NOTE
-    Lee Soonja  04:33  05:13  needs a seat  skipped if missing
-    Park Jiho   04:47  05:07  alone
-    Jung Hana   05:00  05:15  alone
-
-    """
-  expect plan_for(with_skip(source, ["Lee Soonja", "Grace Choi"]), "2027-03-02")
-    == CommandResult { stdout: expected }
-}
-
-test "plan doesn't note skip for a passenger who won't be called" {
-  source = example_with("04:15", "05:20").replace("04:50", "05:25")
-  expected = """
-    2027-03-01: at church by 05:25
-    NAME        CALL   LEAVE  RIDE            NOTE
-    Kim Minsu   04:42  05:07  drives
-    Lee Soonja  05:20  05:13  with Kim Minsu  earliest time is after it's time to leave; skipped if missing
-    Park Jiho   04:47  05:07  drives
-    Grace Choi  none   05:15  with Park Jiho  earliest time is too late for a call
-    Jung Hana   05:00  05:15  alone
-
-    """
-  expect plan_for(with_skip(source, ["Lee Soonja", "Grace Choi"]), "2027-03-01")
-    == CommandResult { stdout: expected }
-}
-
-test "any other if_missing is refused" {
-  result = plan_for(example_with(`"ko"`, `"ko", "if_missing": "wait"`), "2027-03-01")
-  expect result.exit_code == 2 and result.stdout == "" and result.stderr.contains("if_missing")
-}
-
-test "a member who can't reach the church is refused" {
-  expect plan_for(example_with(`"place": "Oak Street"`, `"place": "Oak St"`), "2027-03-01")
-    == CommandResult { exit_code: 2, stderr: "dawn-caller: no roads lead from Oak St to church\n" }
-}
-
-test "a missing roster is reported" {
-  with_roster(example, () => {
-    expect run_command("plan x --date 2027-03-02")
-      == CommandResult { exit_code: 2, stderr: "dawn-caller: \"x\": no such file or folder\n" }
-  })
-}
-
 // ## Calls
 
 test "everyone is called once, at their own time" {
@@ -855,75 +725,6 @@ fn with_lees_guest() -> List<u8> {
   with_guests(example, ["Lee Soonja"], ["2027-03-01", "2027-03-02"])
 }
 
-test "plan notes who brings a guest" {
-  expected = """
-    2027-03-01: at church by 05:25
-    NAME        CALL   LEAVE  RIDE            NOTE
-    Kim Minsu   04:42  05:07  drives
-    Lee Soonja  04:33  05:13  with Kim Minsu  brings a guest
-    Park Jiho   04:47  05:07  drives
-    Grace Choi  04:50  05:15  with Park Jiho  only 25 of 30 minutes to get ready
-    Jung Hana   05:00  05:15  alone
-
-    """
-  expect plan_for(with_lees_guest(), "2027-03-01") == CommandResult { stdout: expected }
-}
-
-test "plan notes a guest last, and only on their date" {
-  var source = with_guests(with_skip(example, ["Grace Choi"]), ["Grace Choi"])
-  source = with_guests(source, ["Lee Soonja"], ["2027-03-02"])
-  source = with_guests(source, ["Jung Hana"], [])
-  expected = """
-    2027-03-01: at church by 05:25
-    NAME        CALL   LEAVE  RIDE            NOTE
-    Kim Minsu   04:42  05:07  drives
-    Lee Soonja  04:33  05:13  with Kim Minsu
-    Park Jiho   04:47  05:07  drives
-    Grace Choi  04:50  05:15  with Park Jiho  only 25 of 30 minutes to get ready; skipped if missing; brings a guest
-    Jung Hana   05:00  05:15  alone
-
-    """
-  expect plan_for(source, "2027-03-01") == CommandResult { stdout: expected }
-}
-
-test "plan notes one guest for a date that's listed twice, and one whose member won't be called" {
-  var source = example_with(`"04:00", "max_attempts": 2`, `"05:30", "max_attempts": 2`)
-  source = with_guests(source, ["Kim Minsu"], ["2027-03-01", "2027-03-01"])
-  source = with_guests(source, ["Jung Hana"])
-  expected = """
-    2027-03-01: at church by 05:25
-    NAME        CALL   LEAVE  RIDE            NOTE
-    Kim Minsu   04:42  05:07  drives          brings a guest
-    Lee Soonja  04:33  05:13  with Kim Minsu
-    Park Jiho   04:47  05:07  drives
-    Grace Choi  04:50  05:15  with Park Jiho  only 25 of 30 minutes to get ready
-    Jung Hana   none   05:15  alone           earliest time is too late for a call; brings a guest
-
-    """
-  expect plan_for(source, "2027-03-01") == CommandResult { stdout: expected }
-}
-
-test "the guest of a member with the day off doesn't come" {
-  source = with_guests(example, ["Park Jiho", "Grace Choi"], ["2027-03-02"])
-  expected = """
-    2027-03-02: at church by 05:25
-    NAME        CALL   LEAVE  RIDE            NOTE
-    Kim Minsu   04:42  05:07  drives
-    Lee Soonja  04:33  05:13  with Kim Minsu
-    Park Jiho   04:47  05:07  alone           brings a guest
-    Jung Hana   05:00  05:15  alone
-
-    """
-  expect plan_for(with_guests(source, ["Lee Soonja"]), "2027-03-02")
-    == CommandResult { stdout: expected }
-}
-
-test "guest_dates that aren't a list of dates are refused" {
-  field = `"ko", "guest_dates": ` + each(`["2027-02-30"]`, `"2027-03-01"`)
-  result = plan_for(example_with(`"ko"`, field), "2027-03-01")
-  expect result.exit_code == 2 and result.stdout == "" and result.stderr.contains("guest_dates")
-}
-
 test "a driver's call mentions a passenger's guest" {
   with_roster(with_lees_guest(), () => {
     result = run_command(run_morning)
@@ -997,84 +798,6 @@ test "only a passenger's stop mentions a guest" {
 // Park has two seats, for Grace and two guests.
 fn overfull_on(day: Str) -> List<u8> { with_guests(example, ["Park Jiho", "Grace Choi"], [day]) }
 
-test "plan logs a guest who won't fit on a later morning, and plans this one as usual" {
-  day = each("2027-03-03", "2027-06-01", "9999-12-31")
-  usual = plan_for(example, "2027-03-01")
-  expect plan_for(overfull_on(day), "2027-03-01")
-    == CommandResult { ..usual, stderr: unseated_line("Park Jiho", day) }
-}
-
-test "the last seat goes to the driver's guest" {
-  expected = """
-    2027-06-01: at church by 05:25
-    NAME        CALL   LEAVE  RIDE            NOTE
-    Kim Minsu   04:42  05:07  drives
-    Lee Soonja  04:33  05:13  with Kim Minsu  brings a guest
-    Park Jiho   04:47  05:07  drives          brings a guest
-    Grace Choi  04:50  05:15  with Park Jiho  only 25 of 30 minutes to get ready; no seat for a guest
-    Jung Hana   05:00  05:15  alone
-
-    """
-  source = with_guests(overfull_on("2027-06-01"), ["Lee Soonja"], ["2027-06-01"])
-  expect plan_for(source, "2027-06-01")
-    == CommandResult { stdout: expected, stderr: unseated_line("Park Jiho", "2027-06-01") }
-}
-
-test "passengers' guests get seats in the carpool's order" {
-  expected = """
-    2027-03-01: at church by 05:25
-    NAME        CALL   LEAVE  RIDE            NOTE
-    Kim Minsu   04:32  04:57  drives
-    Jung Hana   04:53  05:08  with Kim Minsu  brings a guest
-    Lee Soonja  04:33  05:13  with Kim Minsu  no seat for a guest
-    Park Jiho   04:47  05:07  drives
-    Grace Choi  04:50  05:15  with Park Jiho  only 25 of 30 minutes to get ready
-
-    """
-  source = example_with(`["Lee Soonja"]`, `["Jung Hana", "Lee Soonja"]`)
-  expect plan_for(with_guests(source, ["Lee Soonja", "Jung Hana"]), "2027-03-01")
-    == CommandResult { stdout: expected, stderr: unseated_line("Kim Minsu", "2027-03-01") }
-}
-
-test "a carpool with no seats has none for its driver's guest" {
-  expected = """
-    2027-03-01: at church by 05:25
-    NAME        CALL   LEAVE  RIDE            NOTE
-    Kim Minsu   04:42  05:07  drives
-    Lee Soonja  04:33  05:13  with Kim Minsu
-    Park Jiho   04:47  05:07  drives
-    Grace Choi  04:50  05:15  with Park Jiho  only 25 of 30 minutes to get ready
-    Jung Hana   05:00  05:15  alone           no seat for a guest
-
-    """
-  source = example_with(`"carpools": [`, `"carpools": [{"driver": "Jung Hana", "seats": 0},`)
-  expect plan_for(with_guests(source, ["Jung Hana"]), "2027-03-01")
-    == CommandResult { stdout: expected, stderr: unseated_line("Jung Hana", "2027-03-01") }
-}
-
-test "a passenger whose driver is off keeps their guest, however small that car is" {
-  expected = """
-    2027-03-01: at church by 05:25
-    NAME        CALL   LEAVE  RIDE            NOTE
-    Lee Soonja  04:33  05:13  needs a seat    brings a guest
-    Park Jiho   04:47  05:07  drives
-    Grace Choi  04:50  05:15  with Park Jiho  only 25 of 30 minutes to get ready
-    Jung Hana   05:00  05:15  alone
-
-    """
-  source = with_guests(example, ["Lee Soonja"])
-    .replace(`"prep_minutes": 25,`, `"prep_minutes": 25, "days_off": {"dates": ["2027-03-01"]},`)
-    .replace(`"seats": 3`, `"seats": 1`)
-  expect plan_for(source, "2027-03-01") == CommandResult { stdout: expected }
-}
-
-test "a car that's too small for its members is still refused" {
-  expect plan_for(example_with(`"seats": 2`, `"seats": 0`), "2027-03-01") == CommandResult {
-    exit_code: 2,
-    stderr: "dawn-caller: Park Jiho's car has more passengers than seats\n",
-  }
-}
-
 const grace_rides = "Park Jiho will pick you up at 05:15. {usual_keys}"
 
 test "everyone is called though a guest doesn't fit, and their member is told on the day" {
@@ -1134,16 +857,6 @@ test "a roster that's taken up after a morning's calls has no guest logged for t
   })
 }
 
-test "guests who have come and gone aren't logged" {
-  expect plan_for(overfull_on("2027-03-03"), "2027-03-04") == plan_for(example, "2027-03-04")
-  with_roster(overfull_on("2027-02-26"), () => {
-    expect run_command("plan roster.json --date 2027-02-26").stderr
-      == unseated_line("Park Jiho", "2027-02-26")
-    result = run_command(run_morning)
-    expect result.stderr == "" and result.stdout.ends_with("2027-03-01: 5 of 5 confirmed\n")
-  })
-}
-
 test "an edit that overfills a car with guests costs nobody their call, even after a restart" {
   logged = unseated_line("Park Jiho", "2027-03-01")
   with_roster(example, () => {
@@ -1171,73 +884,6 @@ test "a clock that's set back to a morning with an overfull car doesn't stop the
     expect process.wait_for_exit(1h) == 0 and Peers.calls.size == 5
     expect says_guest_has_no_seat(Peers.calls_to(grace)[0].say)
   })
-}
-
-// These are for Monday to Wednesday.
-data Diary { is_off: [Bool; 3], has_guest: [Bool; 3] }
-
-type Day = Int where 0 <= it <= 2
-
-// Seats a car's members, and then their guests one by one. Returns those whose guests are left
-// over.
-fn left_over(diaries: [Diary], car: [Size], seats: Int, day: Int) -> List<Size> {
-  if diaries[car[0]].is_off[day] { return [] }
-  coming = car.filter(who => not diaries[who].is_off[day])
-  var aboard = coming.size - 1, hosts = List<Size>()
-  for who in coming.filter(member => diaries[member].has_guest[day]) {
-    if aboard < seats { aboard += 1 } else { hosts.push(who) }
-  }
-
-  hosts
-}
-
-test "guests change nothing in a plan but their own notes, and a line for each overfull car" (
-  diaries: [Diary; 5],
-  spare: [Few; 2],
-  day: Day,
-) {
-  days = date("2027-03-01").through(date("2027-03-03"))
-  cars: List<List<Size>> = [[kim, jung, lee], [park, grace]]
-  var listed = roster.parse(example)
-  names = listed.members.map(member => member.name)
-  listed.carpools = List.filled_by(2, n => roster.Carpool {
-    driver: names[cars[n][0]],
-    seats: cars[n].size - 1 + spare[n].value,
-    passengers: cars[n][1..].map(who => names[who]),
-  })
-
-  for who, diary in diaries {
-    listed.members[who].days_off.dates = days.filter(other => diary.is_off[other.weekday() - 1])
-  }
-
-  usual = plan_for(json.encode(listed), "{days[day]}").stdout.lines().map(line => "{line}")
-  for who, diary in diaries {
-    listed.members[who].guest_dates =
-      days.reversed().filter(other => diary.has_guest[other.weekday() - 1])
-  }
-
-  var logged = "", unseated = List<Size>()
-  for n, carpool in listed.carpools {
-    unseated.append(left_over(diaries, cars[n], carpool.seats, day))
-    for later in day..3 {
-      if left_over(diaries, cars[n], carpool.seats, later).is_empty() { continue }
-      logged.add(unseated_line(carpool.driver, "{days[later]}"))
-    }
-  }
-
-  result = plan_for(json.encode(listed), "{days[day]}")
-  expect result.exit_code == 0 and result.stderr == logged
-  expect result.stdout.lines().size == usual.size
-  for row, line in result.stdout.lines() {
-    rest = line.strip_prefix(usual[row]) else panic("\"{line}\" has changed")
-    note = match names.find_where(name => line.starts_with(name)) {
-      some(who) if unseated.has(who) => "no seat for a guest"
-      some(who) if diaries[who].has_guest[day] => "brings a guest"
-      else => ""
-    }
-
-    expect rest.trim_prefix(";").trim() == note
-  }
 }
 
 // ## Night after night

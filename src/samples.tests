@@ -45,6 +45,11 @@ pub fn with_passengers(take listed: Roster, car: Size, passengers: [Size]) -> Ro
   listed
 }
 
+pub fn with_earliest(take listed: Roster, who: Size, clock: Str) -> Roster {
+  listed.members[who].earliest = time_of_day(clock)
+  listed
+}
+
 pub fn with_day_off(take listed: Roster, who: Size, day: Str = "2027-03-01") -> Roster {
   listed.members[who].days_off.dates.push(date(day))
   listed
@@ -59,6 +64,9 @@ pub fn with_guests(take listed: Roster, members: [Size], days: [Str] = ["2027-03
   for who in members { listed.members[who].guest_dates = days.map(day => date(day)) }
   listed
 }
+
+// Park has two seats, for Grace and two guests.
+pub fn overfull_on(day: Str) -> Roster { with_guests(example, [park, grace], [day]) }
 
 // Returns the example with Lee's street mistyped, which is refused with the message `slip`.
 pub fn with_a_slip() -> Roster {
