@@ -3,11 +3,11 @@ import json
 import server/scenarios { CommandResult, Peers, run_command }
 import ../drawn { Few }
 import ../fake_phone { FakePhone }
-import ../roster { Carpool, Roster }
+import ../roster { Carpool, DaysOff, Road, Roster }
 import ../samples {
-  date, example, example_file, file_with, file_with_member, grace, jung, kim, kims_car, lee,
-  overfull_on, park, parks_car, slip, with_a_slip, with_day_off, with_earliest, with_guests,
-  with_passengers, with_seats, with_skip,
+  date, everyone, example, example_file, file_with, file_with_member, grace, jung, kim, kims_car,
+  lee, overfull_on, park, parks_car, slip, time_of_day, with_a_slip, with_day_off, with_earliest,
+  with_guests, with_passengers, with_seats, with_skip,
 }
 import ./scene { run_morning, with_example, with_file, with_roster }
 import ./words { unseated_line }
@@ -38,6 +38,78 @@ test "plan times each call from its carpool" {
     """
   file = each(copy example_file, file_with(["lines"], "1").into_bytes())
   expect plan_from(file, "2027-03-01") == CommandResult { stdout: expected }
+}
+
+test "plan goes by the quickest way, even past a direct road or a second one between two places" {
+  var listed = copy example
+  listed.roads.retain(road => road.between != ("Oak Street", "church"))
+  listed.roads.push(Road { between: ("Oak Street", "church"), minutes: 20 })
+  listed.roads.push(Road { between: ("Pine Hill", "Harbor View"), minutes: 6 })
+  expected = """
+    2027-03-01: at church by 05:25
+    NAME        CALL   LEAVE  RIDE            NOTE
+    Kim Minsu   04:39  05:04  drives
+    Lee Soonja  04:30  05:10  with Kim Minsu
+    Park Jiho   04:49  05:09  drives
+    Grace Choi  04:50  05:15  with Park Jiho  only 25 of 30 minutes to get ready
+    Jung Hana   05:00  05:15  alone
+
+    """
+  expect plan_for(listed, "2027-03-01") == CommandResult { stdout: expected }
+}
+
+test "someone who lives at the church, and needs no time, is still called 5 minutes before" {
+  var listed = copy example
+  listed.members[jung].place = "church"
+  listed.members[jung].prep_minutes = 0
+  expected = """
+    2027-03-01: at church by 05:25
+    NAME        CALL   LEAVE  RIDE            NOTE
+    Kim Minsu   04:42  05:07  drives
+    Lee Soonja  04:33  05:13  with Kim Minsu
+    Park Jiho   04:47  05:07  drives
+    Grace Choi  04:50  05:15  with Park Jiho  only 25 of 30 minutes to get ready
+    Jung Hana   05:20  05:25  alone
+
+    """
+  expect plan_for(listed, "2027-03-01") == CommandResult { stdout: expected }
+}
+
+test "plan counts real minutes on the morning that the clocks go forward" {
+  // The clocks skip from 02:00 to 03:00, so Grace's 02:30 is taken as 03:30.
+  var listed = Roster { ..example, arrive_by: time_of_day("03:10"), days_off: DaysOff {} }
+  for who in everyone { listed.members[who].earliest = time_of_day("01:00") }
+  listed.members[grace].earliest = time_of_day("02:30")
+  expected = """
+    2027-03-14: at church by 03:10
+    NAME        CALL   LEAVE  RIDE            NOTE
+    Kim Minsu   01:27  01:52  drives
+    Lee Soonja  01:18  01:58  with Kim Minsu
+    Park Jiho   01:32  01:52  drives
+    Grace Choi  none   03:00  with Park Jiho  earliest time is too late for a call
+    Jung Hana   01:45  03:00  alone
+
+    """
+  expect plan_for(listed, "2027-03-14") == CommandResult { stdout: expected }
+}
+
+test "plan lines up names in Korean" {
+  var listed = copy example
+  listed.members[kim].name = "김민수"
+  listed.members[lee].name = "이순자"
+  listed.carpools[kims_car].driver = "김민수"
+  listed.carpools[kims_car].passengers = ["이순자"]
+  expected = """
+    2027-03-01: at church by 05:25
+    NAME        CALL   LEAVE  RIDE            NOTE
+    김민수      04:42  05:07  drives
+    이순자      04:33  05:13  with 김민수
+    Park Jiho   04:47  05:07  drives
+    Grace Choi  04:50  05:15  with Park Jiho  only 25 of 30 minutes to get ready
+    Jung Hana   05:00  05:15  alone
+
+    """
+  expect plan_for(listed, "2027-03-01") == CommandResult { stdout: expected }
 }
 
 test "a day off is one member's, even if another shares their phone" {
@@ -256,6 +328,25 @@ test "a carpool with no seats has none for its driver's guest" {
     == CommandResult { stdout: expected, stderr: unseated_line("Jung Hana", "2027-03-01") }
 }
 
+test "a guest can have the seat of a passenger with the day off" {
+  listed = with_guests(with_passengers(example, parks_car, [grace, jung]), [jung], ["2027-03-02"])
+  expected = """
+    2027-03-02: at church by 05:25
+    NAME        CALL   LEAVE  RIDE            NOTE
+    Kim Minsu   04:42  05:07  drives
+    Lee Soonja  04:33  05:13  with Kim Minsu
+    Park Jiho   04:47  05:07  drives
+    Jung Hana   05:00  05:15  with Park Jiho  brings a guest
+
+    """
+  expect plan_for(listed, "2027-03-02") == CommandResult { stdout: expected }
+}
+
+test "guests can't overfill a car on a day with no prayer" {
+  expect plan_for(overfull_on("2027-03-07"), "2027-03-07")
+    == CommandResult { stdout: "2027-03-07: nobody is coming\n" }
+}
+
 test "a passenger whose driver is off keeps their guest, however small that car is" {
   expected = """
     2027-03-01: at church by 05:25
@@ -348,6 +439,17 @@ test "guests change nothing in a plan but their own notes, and a line for each o
 }
 
 // ## Rosters that are refused
+
+test "a misspelled days_off is refused, and not passed over" {
+  days = `{"weekdays": ["sat"], "dates": ["2027-03-02"]}`
+  result = plan_from(file_with_member(grace, "day_off", days), "2027-03-02")
+  expect result.exit_code == 2 and result.stdout == "" and result.stderr.contains("day_off")
+}
+
+test "a passenger who's in two carpools is refused" {
+  expect plan_for(with_passengers(example, parks_car, [grace, lee]), "2027-03-01")
+    == CommandResult { exit_code: 2, stderr: "dawn-caller: Lee Soonja is in the carpools twice\n" }
+}
 
 test "any other if_missing is refused" {
   result = plan_from(file_with_member(lee, "if_missing", `"wait"`), "2027-03-01")
