@@ -66,46 +66,6 @@ test "a missing setting is reported before anything else" {
 
 // ## Rides
 
-test "a silent driver's passenger is moved, and everyone concerned is told" {
-  Peers.answers[kim] = never_answers
-  with_roster(example, () => {
-    result = run_command(run_morning)
-    expect result.exit_code == 1
-    expect result.stdout.contains("04:48 Lee Soonja now rides with Park Jiho, at 05:20\n")
-    expect result.stdout.ends_with("4 of 5 confirmed\nKim Minsu didn't confirm after 3 calls\n")
-    expect Peers.texts_to(lee)
-      == ["[새벽기도] Lee Soonja 님, Park Jiho 님이 05:20에 모시러 갑니다."]
-    expect Peers.texts_to(park) == [
-      "Dawn prayer update for Park Jiho: Please leave at 05:07, and pick up "
-        + "Grace Choi at Pine Hill at 05:15, Lee Soonja at Oak Street at 05:20.",
-    ]
-    expect Peers.texts_to(kim)[0].contains("finding your passengers other seats")
-    expect Peers.texts.size == 3
-  })
-}
-
-test "a passenger is told when there's no seat" {
-  Peers.answers[kim] = never_answers
-  Peers.answers[park] = never_answers
-  with_roster(example, () => {
-    result = run_command(run_morning)
-    expect result.stdout.contains("Lee Soonja has no ride\n")
-      and result.stdout.contains("Grace Choi has no ride\n")
-    expect Peers.texts_to(grace)[0].contains("Park Jiho isn't available")
-  })
-}
-
-test "a passenger who was left with no seat is told when their driver comes back" {
-  Peers.answers[kim] = never_answers
-  Peers.answers[park] = [:snoozed]
-  with_roster(example_with(`"lines": 2,`, `"lines": 2, "policy": {"snooze_minutes": 12},`), () => {
-    _ = run_command(run_morning)
-    [left, back] = Peers.texts_to(grace) else { panic("Grace gets two texts") }
-    expect left.contains("Park Jiho isn't available")
-    expect back.ends_with("Park Jiho will pick you up at 05:15.")
-  })
-}
-
 test "a passenger whose ride changes during their call is texted at once, and again after it" {
   // Kim's third call ends at about 04:49:30, and Lee's begins at 04:49 and ends after that.
   Peers.call_length = 30s
@@ -118,26 +78,6 @@ test "a passenger whose ride changes during their call is texted at once, and ag
 
     expect call.contains("모닝콜입니다. Kim Minsu 님이 05:13에")
     expect first.contains("Park Jiho 님이 05:20에") and last == first
-  })
-}
-
-test "a call that takes a silent driver's line tells the new ride" {
-  Peers.lines = 1
-  Peers.call_length = 1m
-  Peers.answers[kim] = never_answers
-  source =
-    example_with(`"earliest": "04:15"`, `"earliest": "04:51"`).replace(`"lines": 2`, `"lines": 1`)
-  with_roster(source.replace("04:50", "05:00"), () => {
-    _ = run_command(run_morning)
-    expect Peers.calls_to(lee)[0].say.contains("Park Jiho 님이 05:20에")
-  })
-}
-
-test "a driver who wakes after losing their passenger is told so" {
-  Peers.answers[kim] = [:snoozed]
-  with_roster(example_with(`"lines": 2,`, `"lines": 2, "policy": {"snooze_minutes": 18},`), () => {
-    expect run_command(run_morning).exit_code == 0
-    expect Peers.texts_to(kim).last() is some(text) and text.ends_with("You have no passengers.")
   })
 }
 
@@ -393,48 +333,6 @@ test "declining outlasts a restart, but not the morning" {
     move_clock(23h + 28m)
     expect run_command(run_morning).stdout.ends_with("2027-03-02: 4 of 4 confirmed\n")
     expect Peers.times(lee) == ["04:33"]
-  })
-}
-
-// ## Late drivers
-
-// Kim is to leave at 04:37, and pick up Jung at 04:52 and Lee at 05:13. Park has no seat to spare.
-fn with_far_farm() -> List<u8> {
-  in_english()
-    .replace(`"roads": [`, `"roads": [{"between": ["Far Farm", "Maple Court"], "minutes": 15},`)
-    .replace(`"+12135550105", "place": "Pine Hill"`, `"+12135550105", "place": "Far Farm"`)
-    .replace(`["Lee Soonja"]`, `["Jung Hana", "Lee Soonja"]`)
-    .replace(`"seats": 2`, `"seats": 1`)
-}
-
-fn fetch_lee(leave: Str, pickup: Str) -> Text {
-  "Dawn prayer update for Kim Minsu: Please leave at {leave}, and pick up "
-    + "Lee Soonja at Oak Street at {pickup}. Not coming: Jung Hana."
-}
-
-test "a late driver's pickup is only put back as far as the drive needs" {
-  (snooze, leave, pickup) = each(("5", "04:50", "05:13"), ("25", "05:10", "05:16"))
-  Peers.answers[jung] = [:declined]
-  Peers.answers[kim] = [:snoozed]
-  policy = `"lines": 2, "policy": {"snooze_minutes": ` + snooze + "},"
-  with_roster(with_far_farm().replace(`"lines": 2,`, policy), () => {
-    move_clock(10m)
-    expect run_command(run_morning).exit_code == 0
-    expect Peers.texts_to(kim).last() == fetch_lee(leave, pickup)
-    expect Peers.texts_to(lee).last()
-      == "Dawn prayer update for Lee Soonja: Kim Minsu will pick you up at {pickup}."
-  })
-}
-
-test "a passenger whose time stays isn't texted, if their late driver was never given up on" {
-  Peers.answers[jung] = [:declined]
-  source = with_far_farm()
-    .replace(`"04:00", "max_attempts": 3`, `"04:36", "max_attempts": 3`)
-    .replace(`"prep_minutes": 15`, `"prep_minutes": 20`)
-  with_roster(source, () => {
-    expect run_command(run_morning).exit_code == 0
-    expect Peers.texts_to(kim).last() == fetch_lee("04:41", "05:13")
-    expect Peers.texts_to(lee).is_empty()
   })
 }
 

@@ -3,7 +3,7 @@ import json
 import time
 import ./area { Area }
 import ./group { Group }
-import ./roster { Policy, Roster }
+import ./roster { Language, Policy, Roster }
 
 pub const example_file: [u8] = embed "../examples/roster.json"
 pub const example: Roster = roster.parse(example_file)
@@ -42,6 +42,11 @@ pub fn with_seats(take listed: Roster, car: Size, seats: Size) -> Roster {
 pub fn with_passengers(take listed: Roster, car: Size, passengers: [Size]) -> Roster {
   names = passengers.map(who => listed.members[who].name)
   listed.carpools[car].passengers = names
+  listed
+}
+
+pub fn with_language(take listed: Roster, who: Size, language: Language) -> Roster {
+  listed.members[who].language = language
   listed
 }
 
