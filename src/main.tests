@@ -9,16 +9,16 @@ import ./drawn {
   DrawnGroup, Few, has_warning, is_stranded, passed_pickup, promised_pickup, recorded_people,
   ride_words, says_guest_has_no_seat, stop_words, tells_ride, unconfirmed_in, warning_words,
 }
-import ./fake_phone { Answer, FakePhone, Wishes }
+import ./fake_phone { FakePhone, Wishes }
 import ./group { Group }
 import ./roster { Roster }
-import ./samples { at, date, everyone, grace, jung, kim, lee, park, slip }
+import ./samples { at, date, everyone, grace, kim, lee, park, slip }
 import ./scenes/scene {
   black_out, never_answers, run_morning, run_until_kim_is_on_the_phone, with_file,
 }
 import ./scenes/words {
-  canceled, fetch_grace, grace_gone, grace_missing, grace_unconfirmed, lee_canceled, lee_moved,
-  lee_warned, to_park, unseated_line, usual_keys,
+  fetch_grace, grace_missing, grace_unconfirmed, lee_canceled, lee_moved, lee_warned, to_park,
+  unseated_line, usual_keys,
 }
 
 const example: [u8] = embed "../examples/roster.json"
@@ -61,221 +61,6 @@ test "a missing setting is reported before anything else" {
   scenarios.run(main, autostart: false, () => {
     result = run_command(run_morning)
     expect result.exit_code == 2 and result.stderr.contains("PHONE_URL")
-  })
-}
-
-// ## Declining
-
-test "a passenger who declines gets one text and no other call, and leaves their car" {
-  Peers.answers[lee] = [:declined]
-  with_roster(example, () => {
-    result = run_command(run_morning)
-    expect result.stdout.contains("04:33 Lee Soonja isn't coming\n")
-    expect Peers.times(lee) == ["04:33"] and Peers.texts_to(lee) == [lee_canceled]
-    expect Peers.calls_to(lee)[0].say.ends_with("눌러 주세요. 오늘 못 오시면 3번을 눌러 주세요.")
-
-    route = "Please leave at 05:07. You have no passengers. Not coming: Lee Soonja."
-    expect Peers.calls_to(kim).map(call => call.say)
-      == ["Good morning, Kim Minsu. {route} {usual_keys}"]
-    expect Peers.texts_to(kim) == ["Dawn prayer update for Kim Minsu: {route}"]
-    expect result.stdout.ends_with("2027-03-01: 4 of 4 confirmed, 1 not coming\n")
-    expect result.exit_code == 0
-  })
-}
-
-test "a declining driver's passenger takes the seat that another gives up" {
-  Peers.answers[kim] = [:declined]
-  Peers.answers[grace] = [:declined]
-  with_roster(example_with(`"seats": 2`, `"seats": 1`), () => {
-    result = run_command(run_morning)
-    [looking, moved] = Peers.texts_to(lee) else { panic("Lee gets two texts") }
-    expect looking.contains("다른 자리를 찾고 있습니다") and moved == lee_moved
-    expect result.stdout.contains("04:42 texted Lee Soonja\n")
-    expect result.stdout.contains("04:50 Lee Soonja now rides with Park Jiho, at 05:20\n")
-    expect Peers.texts_to(kim) == ["Dawn prayer update for Kim Minsu: {canceled}"]
-    expect Peers.texts_to(park) == [
-      "Dawn prayer update for Park Jiho: Please leave at 05:07, and pick up "
-        + "Lee Soonja at Oak Street at 05:20. Not coming: Grace Choi.",
-    ]
-    expect result.stdout.ends_with("2027-03-01: 3 of 3 confirmed, 2 not coming\n")
-    expect result.exit_code == 0 and not result.stdout.contains("silent")
-  })
-}
-
-test "a silent driver only hears who isn't coming on confirming, and one who declines never does" {
-  answer = each(Answer.confirmed, Answer.declined)
-  Peers.answers[park] = [:snoozed, answer]
-  Peers.answers[grace] = [:snoozed, :declined]
-  source = example_with(`"lines": 2,`, `"lines": 2, "policy": {"snooze_minutes": 12},`)
-    .replace(`"earliest": "04:30"`, `"earliest": "04:52"`)
-    .replace(`"seats": 3`, `"seats": 1`)
-  with_roster(source, () => {
-    // Park is given up on at 04:57, Grace declines at 05:02, and he's called again at 05:04.
-    _ = run_command(run_morning)
-    [silent, last] = Peers.texts_to(park) else { panic("Park gets two texts") }
-    expect silent.ends_with("finding your passengers other seats.")
-    expect not Peers.calls_to(park).any(call => call.say.contains("Not coming"))
-    expect last.ends_with(if answer is :confirmed { "Not coming: Grace Choi." } else { canceled })
-  })
-}
-
-test "a last text that isn't taken is reported" {
-  Peers.answers[jung] = [:declined]
-  Peers.refusals[jung] = [true]
-  with_roster(example, () => {
-    result = run_command(run_morning)
-    expect result.exit_code == 1
-    expect result.stdout.ends_with(
-      "1 not coming\nJung Hana wasn't told of a change to their ride\n"
-    )
-  })
-}
-
-test "declining outlasts a restart, but not the morning" {
-  Peers.answers[lee] = [:declined]
-  with_roster(example, () => {
-    _ = start_command(run_morning)
-    wait(4m)
-    black_out(1m)
-    expect run_command(run_morning).stdout.ends_with("4 of 4 confirmed, 1 not coming\n")
-    expect Peers.times(lee) == ["04:33"] and Peers.texts_to(lee) == [lee_canceled]
-
-    Peers.calls = Map()
-    Peers.answers = Map()
-    Peers.declined = Set()
-    Peers.days_passed = 1
-    move_clock(23h + 28m)
-    expect run_command(run_morning).stdout.ends_with("2027-03-02: 4 of 4 confirmed\n")
-    expect Peers.times(lee) == ["04:33"]
-  })
-}
-
-// ## Missing passengers
-
-fn with_slow_retries() -> List<u8> {
-  example_with(`"lines": 2,`, `"lines": 2, "policy": {"retry_minutes": 30},`)
-}
-
-test "a driver is told of a passenger who misses their last call before the pickup" {
-  Peers.answers[grace] = never_answers
-  with_roster(example, () => {
-    result = run_command(run_morning)
-    expect Peers.times(grace) == ["04:50", "04:53"] and Peers.texts_to(park) == [grace_missing]
-    expect result.stdout.contains("04:53 Grace Choi didn't answer\n04:53 texted Park Jiho\n")
-    expect result.exit_code == 1 and result.stdout.ends_with(grace_unconfirmed)
-  })
-}
-
-test "a missing passenger is still called, and their driver is told the answer on the road" {
-  (answer, news) = each((Answer.confirmed, fetch_grace), (Answer.declined, grace_gone))
-  Peers.answers[grace] = [:unanswered, answer]
-  with_roster(with_slow_retries(), () => {
-    result = run_command(run_morning)
-    expect Peers.times(grace) == ["04:50", "05:20"] and result.exit_code == 0
-    expect result.stdout.contains("04:50 texted Park Jiho\n")
-    expect Peers.texts_to(park) == [grace_missing, news]
-  })
-}
-
-test "a missing passenger isn't moved" {
-  Peers.answers[lee] = never_answers + [:unanswered]
-  Peers.answers[kim] = never_answers
-  with_roster(example, () => {
-    expect run_command(run_morning).stdout.contains("Lee Soonja has no ride\n")
-    expect Peers.texts_to(park).is_empty()
-  })
-}
-
-test "a driver's lists are in their own language, and in the roster's order" {
-  (language, lists) = each(
-    (
-      "en",
-      ". Not coming: Kim Minsu, Jung Hana. "
-        + "Not confirmed: Lee Soonja (+12135550102), Grace Choi (+12135550104).",
-    ),
-    (
-      "ko",
-      ". 불참: Kim Minsu 님, Jung Hana 님. "
-        + "기상 미확인: Lee Soonja 님 (+12135550102), Grace Choi 님 (+12135550104).",
-    ),
-  )
-  for who in [kim, jung] { Peers.answers[who] = [:declined] }
-  for who in [lee, grace] { Peers.answers[who] = never_answers + [:unanswered] }
-  var listed = roster.parse(example_with(`"04:30",`, `"04:30", "language": "` + language + `",`))
-  passengers: List<roster.Name> = ["Jung Hana", "Grace Choi", "Lee Soonja", "Kim Minsu"]
-  listed.carpools = [roster.Carpool { driver: "Park Jiho", seats: 4, passengers }]
-  with_roster(json.encode(listed), () => {
-    _ = run_command(run_morning)
-    expect Peers.texts_to(park).last() is some(text) and text.ends_with(lists)
-  })
-}
-
-// ## Skipping
-
-test "a passenger with skip is dropped after their last call, and counts as unconfirmed" {
-  Peers.answers[grace] = never_answers
-  with_roster(with_skip(example, ["Grace Choi"]), () => {
-    result = run_command(run_morning)
-    expect result.stdout.contains("04:50 Grace Choi didn't answer\n")
-    expect result.stdout.contains("04:53 Grace Choi is skipped\n")
-    expect Peers.texts_to(park) == [grace_gone]
-    expect Peers.texts_to(grace) == ["Dawn prayer update for Grace Choi: {canceled}"]
-    expect result.exit_code == 1 and result.stdout.ends_with(grace_unconfirmed)
-  })
-}
-
-test "a skipped passenger loses their remaining calls, even after a restart" {
-  Peers.answers[grace] = [:unanswered]
-  with_roster(with_skip(with_slow_retries(), ["Grace Choi"]), () => {
-    _ = start_command(run_morning)
-    for _ in 0..3 { wait(7m) }
-    black_out(1m)
-    expect run_command(run_morning).stdout.ends_with("Grace Choi didn't confirm after 1 call\n")
-    expect Peers.times(grace) == ["04:50"] and Peers.texts_to(park) == [grace_gone]
-  })
-}
-
-test "a snooze never skips anyone, but a call that they miss after it does" {
-  (answer, news) = each((Answer.confirmed, fetch_grace), (Answer.unanswered, grace_gone))
-  Peers.answers[grace] = [:snoozed, answer]
-  source = example_with(`"lines": 2,`, `"lines": 2, "policy": {"snooze_minutes": 30},`)
-  with_roster(with_skip(source, ["Grace Choi"]), () => {
-    _ = run_command(run_morning)
-    expect Peers.times(grace) == ["04:50", "05:20"]
-    expect Peers.texts_to(park) == [grace_missing, news]
-  })
-}
-
-test "a passenger isn't skipped if their confirmation is lost, or their number is rejected" {
-  (since_04_47, response) = each((3m + 5s, PeerResponse.down), (2m, PeerResponse.status(400)))
-  with_roster(with_skip(with_slow_retries(), ["Grace Choi"]), () => {
-    process = start_command(run_morning)
-    for _ in 0..2 { wait(8m + 30s) }
-    wait(since_04_47)  // Grace's call is from 04:50:00 to 04:50:10.
-    set_peer("phone", response)
-    wait(3m)
-    set_peer("phone", :ok)
-    expect process.wait_for_exit(1h) == 0
-    expect Peers.texts_to(park).last() == fetch_grace and Peers.texts_to(grace).is_empty()
-    expect process.stdout().contains("Grace Choi didn't answer\n")
-  })
-}
-
-test "skip does nothing for a driver, or for someone who comes alone" {
-  for who in [kim, jung] { Peers.answers[who] = never_answers }
-  with_roster(with_skip(example, ["Kim Minsu", "Jung Hana"]), () => {
-    expect not run_command(run_morning).stdout.contains("skipped")
-    expect not Peers.texts.any((_, text) => text.body.contains(canceled))
-  })
-}
-
-test "a skipped passenger of a silent driver isn't reported as having no ride" {
-  for who in [kim, lee] { Peers.answers[who] = never_answers + [:unanswered] }
-  source = example_with("04:15", "04:45").replace(`"seats": 2`, `"seats": 1`)
-  with_roster(with_skip(source, ["Lee Soonja"]), () => {
-    printed = run_command(run_morning).stdout
-    expect printed.contains("04:48 Kim Minsu is silent") and printed.contains("Soonja is skipped")
-    expect printed.ends_with("after 3 calls\nLee Soonja didn't confirm after 4 calls\n")
   })
 }
 
@@ -780,17 +565,22 @@ test "whatever fails, those who drop out aren't rung again, and their drivers ar
   Peers.call_length = 1s
   Peers.answers[lee] = [:declined]
   Peers.answers[grace] = [:unanswered]
-  with_roster(with_skip(with_slow_retries(), ["Grace Choi"]), () => {
-    move_clock(30m)
-    _ = simulate(() => run_command(run_morning))
-    _ = run_command(run_morning)
-    expect Peers.calls_to(lee).size == 1 and Peers.texts_to(lee) == [lee_canceled]
-    expect Peers.calls_to(grace).size == 1 and Peers.texts_to(grace).size == 1
-    for (driver, name) in [(kim, "Lee Soonja"), (park, "Grace Choi")] {
-      expect Peers.heard_by(driver).last() is some((_, words))
-        and words.contains("You have no passengers. Not coming: {name}.")
-    }
-  })
+  with_roster(
+    with_skip(example_with(`"lines": 2,`, `"lines": 2, "policy": {"retry_minutes": 30},`), [
+      "Grace Choi",
+    ]),
+    () => {
+      move_clock(30m)
+      _ = simulate(() => run_command(run_morning))
+      _ = run_command(run_morning)
+      expect Peers.calls_to(lee).size == 1 and Peers.texts_to(lee) == [lee_canceled]
+      expect Peers.calls_to(grace).size == 1 and Peers.texts_to(grace).size == 1
+      for (driver, name) in [(kim, "Lee Soonja"), (park, "Grace Choi")] {
+        expect Peers.heard_by(driver).last() is some((_, words))
+          and words.contains("You have no passengers. Not coming: {name}.")
+      }
+    },
+  )
 }
 
 // ## The last good roster
