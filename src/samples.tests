@@ -32,6 +32,7 @@ pub fn at(clock: Str) -> Moment {
 pub fn group_of(listed: Roster) -> Group { Group.parse(json.encode(listed)) }
 pub fn example_area() -> Area { Group.parse(example_file).area }
 
+pub fn arriving_by(clock: Str) -> Roster { Roster { ..example, arrive_by: time_of_day(clock) } }
 pub fn with_policy(policy: Policy) -> Roster { Roster { ..example, policy } }
 
 pub fn with_seats(take listed: Roster, car: Size, seats: Size) -> Roster {
