@@ -1,8 +1,7 @@
 // Generated mornings, and what their members should have heard by the end.
-import json { Json }
 import time
 import ./fake_phone { Answer, Wishes }
-import ./morning { Morning, Person }
+import ./morning { Person }
 import ./roster { Carpool, DaysOff, IfMissing, Language, Member, Policy, Roster }
 import ./samples { at, date, example }
 
@@ -18,6 +17,10 @@ pub table Few | value: Size {
   two         | 2
   three       | 3
 }
+
+// A member's days off and guests from Monday to Wednesday, and one of those days.
+pub data Diary { is_off: [Bool; 3], has_guest: [Bool; 3] }
+pub type Day = Int where 0 <= it <= 2
 
 pub data DrawnMember {
   place: Few,
@@ -111,10 +114,6 @@ pub fn DrawnGroup.roster(self) -> Roster {
 
   Roster { ..example, lines: @line_count(), policy, members, carpools }
 }
-
-data Record is Json { morning: Morning }
-
-pub fn recorded_people(record: Str) -> List<Person> { json.decode<Record>(record).morning.people }
 
 pub fn is_stranded(people: [Person], person: Person) -> Bool {
   person.ride.driver is some(driver)

@@ -1,3 +1,4 @@
+import ./drawn { Day, Diary, Few }
 import ./samples {
   date, example, example_file, file_with, file_with_member, grace, jung, kim, kims_car, lee, park,
   parks_car, time_of_day, with_day_off, with_guests, with_passengers, with_seats,
@@ -134,20 +135,15 @@ test "a guest needs no seat outside the carpools, but a carpool with no seats ha
   expect not guests_fit(listed)
 }
 
-// These are for Monday to Wednesday.
-data Diary { is_off: [Bool; 3], has_guest: [Bool; 3] }
-type Spare = Int where 0 <= it <= 3
-type Day = Int where 0 <= it <= 2
-
 test "an unseated guest is logged just if a car would set out with more people than it holds" (
   diaries: [Diary; 3],
-  spare: Spare,
+  spare: Few,
   first_day: Day,
 ) {
   days = date("2027-03-01").through(date("2027-03-03"))
   var roster = copy example
   passengers: List<Name> = ["Lee Soonja", "Park Jiho"]
-  roster.carpools = [Carpool { driver: "Kim Minsu", seats: 2 + spare, passengers }]
+  roster.carpools = [Carpool { driver: "Kim Minsu", seats: 2 + spare.value, passengers }]
   var is_overfull = false
   for day in reverse 0..3 {
     var people = 0
@@ -160,7 +156,9 @@ test "an unseated guest is logged just if a car would set out with more people t
       }
     }
 
-    if day >= first_day and not diaries[0].is_off[day] and people > 3 + spare { is_overfull = true }
+    if day >= first_day and not diaries[0].is_off[day] and people > 3 + spare.value {
+      is_overfull = true
+    }
   }
 
   expect guests_fit(roster, from: "{days[first_day]}") == not is_overfull

@@ -1,24 +1,23 @@
 // Whole mornings with drawn rosters, answers and mishaps. drawn.tests draws the groups.
 import json
 import server/scenarios {
-  Behavior, PeerResponse, Peers, main_host, move_clock, power_loss, read_file, set_peer,
-  set_peer_behavior, start_command, wait, write_file,
+  Behavior, PeerResponse, Peers, main_host, move_clock, power_loss, set_peer, set_peer_behavior,
+  start_command, wait, write_file,
 }
 import ../drawn {
-  DrawnGroup, Few, has_warning, is_stranded, passed_pickup, promised_pickup, recorded_people,
-  ride_words, says_guest_has_no_seat, stop_words, tells_ride, unconfirmed_in, warning_words,
+  DrawnGroup, Few, has_warning, is_stranded, passed_pickup, promised_pickup, ride_words,
+  says_guest_has_no_seat, stop_words, tells_ride, unconfirmed_in, warning_words,
 }
 import ../fake_phone { FakePhone }
-import ../morning { Morning, positions_where }
+import ../morning { Morning, Person, positions_where }
 import ../roster { Roster }
 import ../samples { at, date, group_of, time_of_day }
-import ./scene { black_out, run_morning, with_roster }
+import ./scene { black_out, recorded_people, run_morning, with_roster }
 
 with scenarios
 with Peers = FakePhone {}
 
 type Mishap = power_cut | service_down | calls_refused | texts_refused | texts_late
-
 type Mishaps = List<(Few, Mishap)> where it.size <= 3
 
 fn serve(group: DrawnGroup, call_length: Few) {
@@ -29,15 +28,15 @@ fn serve(group: DrawnGroup, call_length: Few) {
   for who, member in group.members { Peers.answers[who] = copy member.answers[..] }
 }
 
-// Runs the morning to its end, and returns its exit code and its record, unless nothing happened.
-// The mishaps are over by 05:22.
+// Runs the morning to its end, and returns its exit code and its recorded people, unless nothing
+// happened. The mishaps are over by 05:22.
 fn run_drawn_morning(
   group: DrawnGroup,
   call_length: Few,
   mishaps: [(Few, Mishap)],
-) -> (Int?, Text?) {
+) -> (Int?, List<Person>?) {
   serve(group, call_length)
-  var result: (Int?, Text?) = (none, none)
+  var result: (Int?, List<Person>?) = (none, none)
   with_roster(group.roster(), () => {
     move_clock(15m)
     var process = start_command(run_morning)
@@ -59,7 +58,7 @@ fn run_drawn_morning(
       set_peer("phone", :ok, optional: true)
     }
 
-    result = (process.wait_for_exit(1h), read_file("state/2027-03-01.json"))
+    result = (process.wait_for_exit(1h), recorded_people())
   })
 
   result
@@ -78,8 +77,8 @@ test "the last that each member hears is the ride that they have" (
   set_time_limit(120s)
   listed = group.roster()
   planned = Morning(group_of(listed), date("2027-03-01")).people
-  (exit_code, record) = run_drawn_morning(group, call_length, mishaps)
-  people = if record is some(text) { recorded_people(text) } else { planned }
+  (exit_code, recorded) = run_drawn_morning(group, call_length, mishaps)
+  people = recorded else planned
   for who, person in people {
     heard = Peers.heard_by(who)
     if heard.last() is some((_, words)) {
@@ -149,8 +148,7 @@ test "a passenger is left with a warning just if their driver may not know of th
   set_time_limit(120s)
   for driver, drawn in refusals { Peers.refusals[driver] = copy drawn[..] }
   planned = Morning(group_of(group.roster()), date("2027-03-01")).people
-  (_, some(record)) = run_drawn_morning(group, call_length, mishaps) else return
-  people = recorded_people(record)
+  (_, some(people)) = run_drawn_morning(group, call_length, mishaps) else return
   for who, person in people {
     heard = Peers.heard_by(who).map(told => told.1)
     if person.ride.driver is some(driver)
@@ -186,8 +184,7 @@ test "nobody waits unwarned for a confirmed driver who doesn't expect them then"
     sleepy.members[driver].answers[group.members[driver].attempts.value] = :confirmed
   }
 
-  (_, some(record)) = run_drawn_morning(sleepy, call_length, mishaps) else return
-  people = recorded_people(record)
+  (_, some(people)) = run_drawn_morning(sleepy, call_length, mishaps) else return
   for who, person in people {
     driver = person.ride.driver else continue
     if not people[driver].wakeup.is_awake() { continue }
@@ -218,8 +215,7 @@ test "a passenger is only skipped as they asked, and a confirmed driver knows wh
 ) {
   set_time_limit(120s)
   listed = group.roster()
-  (_, some(record)) = run_drawn_morning(group, call_length, mishaps) else return
-  people = recorded_people(record)
+  (_, some(people)) = run_drawn_morning(group, call_length, mishaps) else return
   for who, person in people {
     (member, calls, heard) = (listed.members[who], Peers.calls_to(who), Peers.heard_by(who))
     has_had_every_call = person.wakeup.attempts.size == member.max_attempts
@@ -281,7 +277,7 @@ test "a morning that has begun is seen through by a worker that's back while a c
     move_clock(15m)
     first = start_command(run_morning)
     for _ in 0..2 { wait(5s + 3m * runs_for.value) }
-    if first.exit_code() is not none or read_file("state/2027-03-01.json") is none { return }
+    if first.exit_code() is not none or recorded_people() is none { return }
 
     write_file("roster.json", edited_file(group.roster(), change))
     since_04_45 = [20m, 35m, 41m, 53m][back_at.value]
@@ -290,7 +286,7 @@ test "a morning that has begun is seen through by a worker that's back while a c
     for _ in 0..4 { wait(7m) }
     expect second.stdout().lines().any(line => line.starts_with("2027-03-01: ") and is_count(line))
 
-    people = recorded_people(read_file("state/2027-03-01.json") else panic("it was there"))
+    people = recorded_people() else panic("it was there")
     for who, person in people {
       if person.ride.driver is some(driver) {
         expect people[driver].wakeup.is_awake() or is_stranded(people, person)

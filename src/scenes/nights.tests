@@ -1,17 +1,15 @@
 // How the worker gets from one morning to the next, and which edits it takes up meanwhile.
-import json
-import server/scenarios {
-  CommandResult, Peers, move_clock, run_command, start_command, wait, write_file,
-}
+import server/scenarios { CommandResult, Peers, move_clock, run_command, start_command, wait }
 import ../drawn { Few }
 import ../fake_phone { FakePhone }
 import ../morning { Morning }
-import ../roster { DaysOff, Road, Roster }
+import ../roster { DaysOff, Roster }
 import ../samples {
   arriving_by, at, date, everyone, example, grace, group_of, kim, slip, with_a_slip, with_day_off,
 }
 import ./scene {
-  black_out, never_answers, run_morning, run_nightly, with_example, with_roster, write_roster,
+  black_out, never_answers, run_morning, run_nightly, with_example, with_roster, write_record,
+  write_roster,
 }
 
 with scenarios
@@ -100,20 +98,12 @@ test "mending a roster that had no calls brings them back" {
   })
 }
 
-data OldRecord is json.Json { time_zone: Text, roads: List<Road>, morning: Morning }
-
 test "the record that an earlier release left of a morning with no calls holds up no call" {
   group = group_of(arriving_by("03:25"))
   var empty = Morning(group, date("2027-03-01"))
   _ = empty.give_up_on_drivers(at("02:00"))
-  record = OldRecord {
-    time_zone: group.roster.time_zone,
-    roads: group.roster.roads,
-    morning: empty,
-  }
-
   with_example(() => {
-    write_file("state/2027-03-01.json", json.encode(record))
+    write_record(group.roster, empty)
     move_clock(-70m)  // That's 03:20, when the recorded morning would still be under way.
     process = start_command(run_morning)
     wait(1s)

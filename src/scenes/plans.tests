@@ -1,7 +1,7 @@
 // What `plan` prints, and which rosters it refuses.
 import json
 import server/scenarios { CommandResult, Peers, run_command }
-import ../drawn { Few }
+import ../drawn { Day, Diary, Few }
 import ../fake_phone { FakePhone }
 import ../roster { Carpool, DaysOff, Road, Roster }
 import ../samples {
@@ -370,11 +370,6 @@ test "guests who have come and gone aren't logged" {
     expect result.stderr == "" and result.stdout.ends_with("2027-03-01: 5 of 5 confirmed\n")
   })
 }
-
-// These are for Monday to Wednesday.
-data Diary { is_off: [Bool; 3], has_guest: [Bool; 3] }
-
-type Day = Int where 0 <= it <= 2
 
 // Seats a car's members, and then their guests one by one. Returns those whose guests are left
 // over.

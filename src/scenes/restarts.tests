@@ -10,8 +10,8 @@ import ../samples {
   arriving_by, everyone, example, grace, kim, lee, park, with_a_slip, with_policy, with_skip,
 }
 import ./scene {
-  black_out, never_answers, run_morning, run_nightly, run_until_kim_is_on_the_phone, with_example,
-  with_roster, write_roster,
+  black_out, mondays_record, never_answers, run_morning, run_nightly, run_until_kim_is_on_the_phone,
+  with_example, with_roster, write_roster,
 }
 import ./words { lee_canceled, lee_warned }
 
@@ -151,7 +151,7 @@ test "a call that can't be recorded isn't placed" {
 
 test "a damaged record isn't taken for a fresh morning" {
   with_example(() => {
-    write_file("state/2027-03-01.json", "[")
+    write_file(mondays_record, "[")
     result = run_command(run_morning)
     expect result.exit_code == 3 and result.stderr.contains("the record of 2027-03-01 is damaged")
     expect Peers.calls.is_empty()

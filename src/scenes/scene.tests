@@ -1,12 +1,14 @@
 // A scene runs the real main on a simulated machine, against a fake phone service. These set one
 // up, and are the steps that scenes of more than one subject take.
-import json
+import json { Json }
 import server/scenarios {
-  Peers, main_host, move_clock, peer_address, power_loss, start_command, wait, write_file,
+  Peers, main_host, move_clock, peer_address, power_loss, read_file, start_command, wait,
+  write_file,
 }
 import ../fake_phone { Answer, FakePhone }
 import ../main
-import ../roster { Roster }
+import ../morning { Morning, Person }
+import ../roster { Road, Roster }
 import ../samples { example_file, kim }
 
 with scenarios
@@ -33,6 +35,22 @@ pub fn with_file(source: [u8], scene: fn()) {
 pub fn with_example(scene: fn()) { with_file(example_file, scene) }
 pub fn with_roster(listed: Roster, scene: fn()) { with_file(json.encode(listed), scene) }
 pub fn write_roster(listed: Roster) { write_file("roster.json", json.encode(listed)) }
+
+// A morning's file in the state folder. It's described again here, and not taken from records.stet,
+// so that a change to what's saved is noticed.
+data SavedFile is Json { time_zone: Text, roads: List<Road>, morning: Morning }
+
+pub const mondays_record = "state/2027-03-01.json"
+
+pub fn write_record(listed: Roster, morning: Morning) {
+  saved = SavedFile { time_zone: listed.time_zone, roads: listed.roads, morning }
+  write_file(mondays_record, json.encode(saved))
+}
+
+// Returns Monday's people as they were last saved, or none if that morning has no record.
+pub fn recorded_people() -> List<Person>? {
+  json.decode<SavedFile>(try read_file(mondays_record)).morning.people
+}
 
 // Cuts the power, and leaves it off for this long.
 pub fn black_out(duration: Duration) {
