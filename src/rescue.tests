@@ -7,26 +7,38 @@ import ./samples {
 }
 import ./wakeup { Outcome }
 
-// Rings whoever is due, minute by minute until `until`. Those in `silent` never answer.
-fn play(listed: Roster, silent: [Size], until: Str) -> Morning {
-  group = group_of(listed)
-  var morning = Morning(group, date("2027-03-01")), now = at("04:00")
+// Goes through the morning a minute at a time, from 04:00 to `until`. In each minute, `end_call`
+// ends the call of whoever is due, silent drivers are given up on, and then `each_minute` is run.
+fn step_through(
+  edit morning: Morning,
+  until: Str,
+  end_call: fn(edit Morning, Size, Moment),
+  each_minute: fn(edit Morning, Moment),
+) {
+  var now = at("04:00")
   while now <= at(until) {
-    while morning.start_call(now) is some(who) {
-      morning.end_call(
-        group.area,
-        who,
-        if silent.has(who) { Outcome.unanswered } else { :confirmed },
-        now,
-      )
-    }
-
+    while morning.start_call(now) is some(who) { end_call(edit morning, who, now) }
     _ = morning.give_up_on_drivers(now)
-    _ = seat_passengers(edit morning, group.area, now)
+    each_minute(edit morning, now)
     now += 1m
   }
+}
 
-  morning
+// Returns the morning as it is at `until`. Those in `silent` never answer, and the others confirm.
+fn morning_at(listed: Roster, silent: [Size], until: Str) -> Morning {
+  group = group_of(listed)
+  var monday = Morning(group, date("2027-03-01"))
+  step_through(
+    edit monday,
+    until,
+    end_call: (edit morning, who, now) => {
+      outcome = if silent.has(who) { Outcome.unanswered } else { :confirmed }
+      morning.end_call(group.area, who, outcome, now)
+    },
+    each_minute: (edit morning, now) => _ = seat_passengers(edit morning, group.area, now),
+  )
+
+  monday
 }
 
 fn ride(morning: Morning, who: Size) -> (Size?, Moment) {
@@ -34,7 +46,7 @@ fn ride(morning: Morning, who: Size) -> (Size?, Moment) {
 }
 
 test "a silent driver's passenger is added where the detour is shortest" {
-  morning = play(example, [kim], "04:48")
+  morning = morning_at(example, [kim], "04:48")
   expect ride(morning, grace) == (park, at("05:15"))
   expect ride(morning, lee) == (park, at("05:20"))
 }
@@ -44,7 +56,7 @@ test "a detour puts back the stops after it" {
   listed.roads.retain(road => road.between != ("Oak Street", "church"))
   listed.roads.push(Road { between: ("Oak Street", "Harbor View"), minutes: 7 })
   listed.roads.push(Road { between: ("Pine Hill", "Oak Street"), minutes: 2 })
-  morning = play(listed, [kim], "04:48")
+  morning = morning_at(listed, [kim], "04:48")
   expect ride(morning, lee) == (park, at("05:14"))
   expect ride(morning, grace) == (park, at("05:16"))
 }
@@ -62,61 +74,61 @@ test "a detour doesn't put back a stop that the car still reaches in time" {
   listed.carpools[parks_car].seats = 3
   listed.carpools[parks_car].passengers = ["Grace Choi", "Jung Hana", "Yoon"]
 
-  morning = play(listed, [kim, jung], "04:50")
+  morning = morning_at(listed, [kim, jung], "04:50")
   expect [lee, grace, yoon].map(who => ride(morning, who))
     == [(park, at("05:06")), (park, at("05:15")), (park, at("05:15"))]
 }
 
 test "a passenger waits for a driver to confirm" {
   listed = with_day_off(example, kim)
-  expect ride(play(listed, [], "04:46"), lee) == (kim, at("05:13"))
-  expect ride(play(listed, [], "04:47"), lee) == (park, at("05:20"))
-  expect ride(play(listed, [park], "05:25"), lee) == (kim, at("05:13"))
+  expect ride(morning_at(listed, [], "04:46"), lee) == (kim, at("05:13"))
+  expect ride(morning_at(listed, [], "04:47"), lee) == (park, at("05:20"))
+  expect ride(morning_at(listed, [park], "05:25"), lee) == (kim, at("05:13"))
 }
 
 test "a full car, or one that would be too late, takes nobody" {
   listed = each(with_seats(example, parks_car, 1), with_policy(Policy { late_minutes: 6 }))
-  expect ride(play(listed, [kim], "05:25"), lee) == (kim, at("05:13"))
+  expect ride(morning_at(listed, [kim], "05:25"), lee) == (kim, at("05:13"))
 }
 
 test "a car that's about to leave takes nobody" {
   // Kim is given up on at 05:06, and Park leaves at 05:07.
   var listed = with_policy(Policy { silent_minutes: 1, retry_minutes: 20 })
-  expect ride(play(listed, [kim], "05:25"), lee) == (kim, at("05:13"))
+  expect ride(morning_at(listed, [kim], "05:25"), lee) == (kim, at("05:13"))
   listed.policy.silent_minutes = 2
-  expect ride(play(listed, [kim], "05:25"), lee) == (park, at("05:20"))
+  expect ride(morning_at(listed, [kim], "05:25"), lee) == (park, at("05:20"))
 }
 
 test "all who fit are seated at once" {
   listed = with_seats(with_passengers(example, kims_car, [lee, jung]), parks_car, 3)
-  morning = play(listed, [kim], "04:47")  // That's when Park confirms.
+  morning = morning_at(listed, [kim], "04:47")  // That's when Park confirms.
   expect ride(morning, lee).0 == park and ride(morning, jung).0 == park
 }
 
 test "the last seat goes to a passenger who is awake" {
   var listed = with_passengers(example, kims_car, [lee, jung])
   listed.members[jung].prep_minutes = 45
-  expect ride(play(listed, [kim, lee], "05:25"), jung).0 == park
-  expect ride(play(listed, [kim], "05:25"), lee).0 == park
+  expect ride(morning_at(listed, [kim, lee], "05:25"), jung).0 == park
+  expect ride(morning_at(listed, [kim], "05:25"), lee).0 == park
 }
 
 test "a move needs a seat for each guest: the passenger's, the driver's and another passenger's" {
   listed = with_guests(example, [each(lee, park, grace)])
-  expect ride(play(listed, [kim], "05:25"), lee) == (kim, at("05:13"))
+  expect ride(morning_at(listed, [kim], "05:25"), lee) == (kim, at("05:13"))
 
   // A guest adds no time to a stop.
   larger = with_seats(listed, parks_car, 3)
-  expect ride(play(larger, [kim], "05:25"), lee) == (park, at("05:20"))
+  expect ride(morning_at(larger, [kim], "05:25"), lee) == (park, at("05:20"))
 }
 
 test "a guest on another date takes no seat" {
   listed = with_guests(example, [lee, park, grace], ["2027-03-02"])
-  expect ride(play(listed, [kim], "05:25"), lee) == (park, at("05:20"))
+  expect ride(morning_at(listed, [kim], "05:25"), lee) == (park, at("05:20"))
 }
 
 test "a single seat goes past a passenger with a guest, to one without" {
   listed = with_passengers(example, kims_car, [lee, jung])
-  morning = play(with_guests(listed, [lee]), [kim], "05:25")
+  morning = morning_at(with_guests(listed, [lee]), [kim], "05:25")
   expect ride(morning, lee).0 == kim and ride(morning, jung).0 == park
 }
 
@@ -173,6 +185,11 @@ fn drawn_group(
   group_of(listed)
 }
 
+// Returns how the call that this member is on ends.
+fn outcome_of(people: [Drawn], morning: Morning, who: Size) -> Outcome {
+  people[who].answers[(morning.people[who].wakeup.calls_started - 1) % 3]
+}
+
 // Drives the car's route, and returns when it reaches the church.
 fn arrival(morning: Morning, area: Area, driver: Size) -> Moment {
   var previous = morning.people[driver]
@@ -208,44 +225,40 @@ test "every route can be driven, and a move leaves time to read of it and to get
   spare_seats: [Few; 3],
 ) {
   group = drawn_group(people, spare_seats)
-  var morning = Morning(group, date("2027-03-01"))
-  for driver in 0..3 { expect arrival(morning, group.area, driver) == at("05:25") }
+  var monday = Morning(group, date("2027-03-01"))
+  for driver in 0..3 { expect arrival(monday, group.area, driver) == at("05:25") }
 
-  for minute in 0..90 {
-    now = at("04:00") + 1m * minute
-    while morning.start_call(now) is some(who) {
-      morning.end_call(
-        group.area,
-        who,
-        people[who].answers[(morning.people[who].wakeup.calls_started - 1) % 3],
-        now,
-      )
-    }
-
-    _ = morning.give_up_on_drivers(now)
-    for moved in seat_passengers(edit morning, group.area, now) {
-      passenger = morning.people[moved]
-      driver = passenger.ride.driver else panic("they have a driver")
-      expect not people[moved].is_off and not people[driver].is_off and not passenger.is_missing
-      expect morning.people[driver].ride.pickup >= now + 2m
-      expect passenger.ride.pickup >= max(now, passenger.wakeup.earliest) + 2m
-      expect arrival(morning, group.area, driver) <= at("05:40")
-    }
-
-    for driver in 0..3 {
-      _ = arrival(morning, group.area, driver)
-      room = free_seats(people, morning, driver)
-      expect room >= 0
-
-      // Nobody is left without a seat while there's one that would do, unless they're missing.
-      for who, person in morning.people {
-        expect not (morning.needs_seat(person)
-          and not person.is_missing
-          and room >= 1 + guests_of(people, [who])
-          and could_fetch(morning, group.area, driver, person, now))
+  step_through(
+    edit monday,
+    until: "05:29",
+    end_call: (edit morning, who, now) => {
+      morning.end_call(group.area, who, outcome_of(people, morning, who), now)
+    },
+    each_minute: (edit morning, now) => {
+      for moved in seat_passengers(edit morning, group.area, now) {
+        passenger = morning.people[moved]
+        driver = passenger.ride.driver else panic("they have a driver")
+        expect not people[moved].is_off and not people[driver].is_off and not passenger.is_missing
+        expect morning.people[driver].ride.pickup >= now + 2m
+        expect passenger.ride.pickup >= max(now, passenger.wakeup.earliest) + 2m
+        expect arrival(morning, group.area, driver) <= at("05:40")
       }
-    }
-  }
+
+      for driver in 0..3 {
+        _ = arrival(morning, group.area, driver)
+        room = free_seats(people, morning, driver)
+        expect room >= 0
+
+        // Nobody is left without a seat while there's one that would do, unless they're missing.
+        for who, person in morning.people {
+          expect not (morning.needs_seat(person)
+            and not person.is_missing
+            and room >= 1 + guests_of(people, [who])
+            and could_fetch(morning, group.area, driver, person, now))
+        }
+      }
+    },
+  )
 }
 
 // Each passenger whose pickup has been put back is reached without a wait from the stop before.
@@ -277,36 +290,33 @@ test "neither a late driver nor a detour puts a pickup back further than the dri
   var members = people
   for (who, is_off) in [(0, false), (1, true), (8, false)] { members[who].is_off = is_off }
   group = drawn_group(members, spare_seats: [2, 2, 2], passengers: [5, 1, 0])
-  var morning = Morning(group, date("2027-03-01"))
-  for minute in 0..90 {
-    now = at("04:00") + 1m * minute
-    while morning.start_call(now) is some(who) {
+  var monday = Morning(group, date("2027-03-01"))
+  step_through(
+    edit monday,
+    until: "05:29",
+    end_call: (edit morning, who, now) => {
       before = copy morning
-      answer = people[who].answers[(morning.people[who].wakeup.calls_started - 1) % 3]
-      morning.end_call(
-        group.area,
-        who,
-        if declines.get(who - 3) == true { :declined } else { answer },
-        now,
-      )
+      has_declined = declines.get(who - 3) == true
+      outcome = if has_declined { Outcome.declined } else { outcome_of(people, morning, who) }
+      morning.end_call(group.area, who, outcome, now)
       expect_no_needless_delay(before, morning, group.area)
-    }
-
-    _ = morning.give_up_on_drivers(now)
-    for driver in 0..3 { _ = arrival(morning, group.area, driver) }
-  }
+    },
+    each_minute: (edit morning, _) => {
+      for driver in 0..3 { _ = arrival(morning, group.area, driver) }
+    },
+  )
 
   // The other car's passenger is tried in every gap of the long route, and not just the best.
-  stranded = morning.people[8]
-  if not morning.needs_seat(stranded) or stranded.is_missing { return }
-  if not morning.can_take_passenger(0, stranded) { return }
-  route = [Size(0)] + morning.passengers_of(0)
+  stranded = monday.people[8]
+  if not monday.needs_seat(stranded) or stranded.is_missing { return }
+  if not monday.can_take_passenger(0, stranded) { return }
+  route = [Size(0)] + monday.passengers_of(0)
   for gap in 0..route.size {
     offer =
-      offer_after(morning, group.area, route, gap, stranded, stranded.ride.pickup) else continue
-    var moved = copy morning
+      offer_after(monday, group.area, route, gap, stranded, stranded.ride.pickup) else continue
+    var moved = copy monday
     moved.move(group.area, 8, offer.detour)
-    expect_no_needless_delay(morning, moved, group.area)
+    expect_no_needless_delay(monday, moved, group.area)
     expect offer.arrival == arrival(moved, group.area, 0)
   }
 }
