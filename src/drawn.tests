@@ -1,11 +1,9 @@
-// Generated mornings, and what their members should have heard by the end.
+// Generated groups, and what their members should have heard by the end.
 import time
 import ./fake_phone { Answer, Wishes }
 import ./morning { Person }
-import ./roster { Carpool, DaysOff, IfMissing, Language, Member, Policy, Roster }
+import ./roster { Carpool, DaysOff, IfMissing, Language, Member, Minutes, Policy, Roster }
 import ./samples { at, date, example }
-
-const places = ["Maple Court", "Oak Street", "Harbor View", "Pine Hill"]
 
 // The first members drive. Each of the others rides with one of them, or comes alone.
 const cars = 3
@@ -18,14 +16,41 @@ pub table Few | value: Size {
   three       | 3
 }
 
+pub table Place | text: Str {
+  maple         | "Maple Court"
+  oak           | "Oak Street"
+  harbor        | "Harbor View"
+  pine          | "Pine Hill"
+  church        | "church"
+}
+
+pub table Prep | minutes: Minutes {
+  instant      | 0
+  hurried      | 10
+  brisk        | 15
+  usual        | 20
+  slow         | 30
+  leisurely    | 45
+}
+
+pub table Earliest | clock: Str {
+  at_04_00         | "04:00"
+  at_04_25         | "04:25"
+  at_04_45         | "04:45"
+  at_04_50         | "04:50"
+  at_04_55         | "04:55"
+  at_05_10         | "05:10"
+  at_05_15         | "05:15"
+}
+
 // A member's days off and guests from Monday to Wednesday, and one of those days.
 pub data Diary { is_off: [Bool; 3], has_guest: [Bool; 3] }
 pub type Day = Int where 0 <= it <= 2
 
 pub data DrawnMember {
-  place: Few,
-  prep: Few,
-  earliest: Few,
+  place: Place,
+  prep: Prep,
+  earliest: Earliest,
   attempts: Few,
   days_off: (Few, Bool),
   language: Language,
@@ -37,7 +62,7 @@ pub data DrawnMember {
   allows_for_guests: Bool,  // Their car has a seat for each guest, besides the spare ones.
 }
 
-pub data DrawnGroup { members: [DrawnMember; 8], lines: Few, retry: Few, snooze: Few, silent: Few }
+pub data DrawnGroup { members: [DrawnMember; 9], lines: Few, retry: Few, snooze: Few, silent: Few }
 
 fn DrawnMember.is_off(self) -> Bool { @days_off == (:zero, true) }
 fn DrawnMember.has_guest(self) -> Bool { @guest_day is :zero }
@@ -80,7 +105,7 @@ fn DrawnGroup.positions(self, matches: fn(Size) -> Bool) -> List<Size> {
 pub fn DrawnGroup.wishes(self) -> List<Wishes> {
   List.filled_by(@members.size, n => Wishes {
     number: "+{n}",
-    earliest: at(["04:00", "04:45", "04:55", "05:10"][@members[n].earliest.value]),
+    earliest: at(@members[n].earliest.clock),
     max_attempts: 1 + @members[n].attempts.value,
   })
 }
@@ -90,8 +115,8 @@ pub fn DrawnGroup.roster(self) -> Roster {
   members = List.filled_by(@members.size, n => Member {
     name: "m{n}",
     phone: wishes[n].number,
-    place: places[@members[n].place.value],
-    prep_minutes: 10 * @members[n].prep.value,
+    place: @members[n].place.text,
+    prep_minutes: @members[n].prep.minutes,
     earliest: local_time(wishes[n].earliest),
     max_attempts: wishes[n].max_attempts,
     language: @members[n].language,

@@ -1,5 +1,4 @@
-import time
-import ./group { Group }
+import ./drawn { DrawnGroup }
 import ./roster { Member, Policy, Road, Roster }
 import ./samples {
   at, date, example, grace, group_of, jung, kim, kims_car, lee, park, parks_car, with_day_off,
@@ -134,60 +133,13 @@ test "a single seat goes past a passenger with a guest, to one without" {
 
 // ## Generated mornings
 
-table Place | text: Str {
-  maple     | "Maple Court"
-  oak       | "Oak Street"
-  harbor    | "Harbor View"
-  pine      | "Pine Hill"
-  church    | "church"
-}
-
-type Few = Int where 0 <= it <= 3
-
-data Drawn {
-  place: Place,
-  prep: Few,
-  earliest: Few,
-  is_off: Bool,
-  has_guest: Bool,
-  answers: [Outcome; 3],
-}
-
-fn guests_of(people: [Drawn], members: [Size]) -> Int { members.count(n => people[n].has_guest) }
-
-// The first three members drive, and each takes a run of the other six.
-fn drawn_group(
-  people: [Drawn; 9],
-  spare_seats: [Few; 3],
-  passengers: [Size; 3] = [2, 2, 2],
-) -> Group {
-  var listed = copy example
-  listed.members = List.filled_by(9, n => Member {
-    name: "m{n}",
-    phone: "+{n}",
-    place: people[n].place.text,
-    prep_minutes: people[n].prep * 15,
-    earliest: time.time_of_day(at("04:00") - 8h + 25m * people[n].earliest),
-    max_attempts: 3,
-    days_off: roster.DaysOff { weekdays: if people[n].is_off { [:mon] } else { [] } },
-    guest_dates: [date(if people[n].has_guest { "2027-03-01" } else { "2027-02-26" })],
-  })
-
-  listed.carpools = List.filled_by(3, n => {
-    aboard = List.filled_by(passengers[n], stop => Size(3 + passengers[..n].sum() + stop))
-    roster.Carpool {
-      driver: "m{n}",
-      seats: aboard.size + guests_of(people, [Size(n)] + aboard) + spare_seats[n],
-      passengers: aboard.map(who => "m{who}"),
-    }
-  })
-
-  group_of(listed)
-}
+// How each member's calls end, in turn. Unlike their drawn answers, these cover the service's
+// failures.
+type Outcomes = [[Outcome; 3]; 9]
 
 // Returns how the call that this member is on ends.
-fn outcome_of(people: [Drawn], morning: Morning, who: Size) -> Outcome {
-  people[who].answers[(morning.people[who].wakeup.calls_started - 1) % 3]
+fn outcome_of(outcomes: Outcomes, morning: Morning, who: Size) -> Outcome {
+  outcomes[who][(morning.people[who].wakeup.calls_started - 1) % 3]
 }
 
 // Drives the car's route, and returns when it reaches the church.
@@ -203,9 +155,9 @@ fn arrival(morning: Morning, area: Area, driver: Size) -> Moment {
   previous.ride.pickup + area.drive(previous.member.place, church)
 }
 
-fn free_seats(people: [Drawn], morning: Morning, driver: Size) -> Int {
+fn free_seats(drawn: DrawnGroup, morning: Morning, driver: Size) -> Int {
   aboard = morning.passengers_of(driver)
-  morning.people[driver].ride.seats - aboard.size - guests_of(people, [driver] + aboard)
+  morning.people[driver].ride.seats - aboard.size - drawn.guests_of([driver] + aboard)
 }
 
 // Returns whether this car, if it has room, could still fetch the passenger as its last stop, and
@@ -221,10 +173,10 @@ fn could_fetch(morning: Morning, area: Area, driver: Size, passenger: Person, no
 }
 
 test "every route can be driven, and a move leaves time to read of it and to get to church" (
-  people: [Drawn; 9],
-  spare_seats: [Few; 3],
+  drawn: DrawnGroup,
+  outcomes: Outcomes,
 ) {
-  group = drawn_group(people, spare_seats)
+  group = group_of(drawn.roster())
   var monday = Morning(group, date("2027-03-01"))
   for driver in 0..3 { expect arrival(monday, group.area, driver) == at("05:25") }
 
@@ -232,13 +184,15 @@ test "every route can be driven, and a move leaves time to read of it and to get
     edit monday,
     until: "05:29",
     end_call: (edit morning, who, now) => {
-      morning.end_call(group.area, who, outcome_of(people, morning, who), now)
+      morning.end_call(group.area, who, outcome_of(outcomes, morning, who), now)
     },
     each_minute: (edit morning, now) => {
       for moved in seat_passengers(edit morning, group.area, now) {
         passenger = morning.people[moved]
         driver = passenger.ride.driver else panic("they have a driver")
-        expect not people[moved].is_off and not people[driver].is_off and not passenger.is_missing
+        expect not drawn.off().has(moved)
+          and not drawn.off().has(driver)
+          and not passenger.is_missing
         expect morning.people[driver].ride.pickup >= now + 2m
         expect passenger.ride.pickup >= max(now, passenger.wakeup.earliest) + 2m
         expect arrival(morning, group.area, driver) <= at("05:40")
@@ -246,14 +200,17 @@ test "every route can be driven, and a move leaves time to read of it and to get
 
       for driver in 0..3 {
         _ = arrival(morning, group.area, driver)
-        room = free_seats(people, morning, driver)
-        expect room >= 0
+        room = free_seats(drawn, morning, driver)
+
+        // No guest is left out of a car that stays at home, even if it has no seats for them.
+        is_excused = drawn.off().has(driver) and not drawn.members[driver].allows_for_guests
+        expect room >= 0 or is_excused
 
         // Nobody is left without a seat while there's one that would do, unless they're missing.
         for who, person in morning.people {
           expect not (morning.needs_seat(person)
             and not person.is_missing
-            and room >= 1 + guests_of(people, [who])
+            and room >= 1 + drawn.guests_of([who])
             and could_fetch(morning, group.area, driver, person, now))
         }
       }
@@ -281,15 +238,29 @@ fn expect_no_needless_delay(before: Morning, after: Morning, area: Area) {
   }
 }
 
-// One car has five stops, so that it often has time to spare once someone has declined.
+// The first car has five stops and seats to spare, and often has time too once someone has
+// declined. Its driver is coming, and so is the one passenger of the second, whose driver isn't.
+fn with_a_long_route(take drawn: DrawnGroup) -> DrawnGroup {
+  for who in 3..8 { drawn.members[who].car = :zero }
+  drawn.members[8].car = :one
+  for driver in 0..3 {
+    drawn.members[driver].spare_seats = :two
+    drawn.members[driver].allows_for_guests = true
+  }
+
+  for (who, is_off) in [(0, false), (1, true), (8, false)] {
+    drawn.members[who].days_off = (:zero, is_off)
+  }
+
+  drawn
+}
+
 test "neither a late driver nor a detour puts a pickup back further than the drive needs" (
-  people: [Drawn; 9],
+  drawn: DrawnGroup,
+  outcomes: Outcomes,
   declines: [Bool; 5],
 ) {
-  // Its driver is coming, and so is the one passenger of a driver who isn't.
-  var members = people
-  for (who, is_off) in [(0, false), (1, true), (8, false)] { members[who].is_off = is_off }
-  group = drawn_group(members, spare_seats: [2, 2, 2], passengers: [5, 1, 0])
+  group = group_of(with_a_long_route(drawn).roster())
   var monday = Morning(group, date("2027-03-01"))
   step_through(
     edit monday,
@@ -297,7 +268,7 @@ test "neither a late driver nor a detour puts a pickup back further than the dri
     end_call: (edit morning, who, now) => {
       before = copy morning
       has_declined = declines.get(who - 3) == true
-      outcome = if has_declined { Outcome.declined } else { outcome_of(people, morning, who) }
+      outcome = if has_declined { Outcome.declined } else { outcome_of(outcomes, morning, who) }
       morning.end_call(group.area, who, outcome, now)
       expect_no_needless_delay(before, morning, group.area)
     },
