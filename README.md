@@ -167,13 +167,14 @@ that it takes up.
 
 ### Proved
 These are [SPEC.md](SPEC.md)'s rules. They hold for every decision that `run` makes in a morning, in
-any order of events.
+any order of events. Someone is *owed a text* until one about their ride is started.
 
 - **No call is started before its member's earliest time, on a day off or beyond their attempt
   limit.** An attempt is only given back if the service said that the call expired, or acted on none
   of the requests for it.
 - **A car never gets more passengers than seats,** counting the guests who are coming. That the
-  roster's own carpools fit to begin with is checked as each morning is set up.
+  roster's own carpools fit to begin with is checked as each morning is set up. That a carpool with
+  no seats has none for its driver's guest is only tested.
 - **A passenger is only moved to a driver who has confirmed being awake,** and only from one who has
   been given up on, has declined or has the day off.
 - **There are never more calls in progress than lines.** Until `arrive_by`, whenever `run` looks for
@@ -187,8 +188,9 @@ These are proved too.
 - A passenger never gets a line ahead of someone who has waited longer and could take it.
 - Nobody's pickup is made earlier, and a confirmed driver only loses a passenger who declines or is
   skipped.
-- Members are dropped or go missing just as [described above](#when-someone-isnt-coming). Whoever is
-  dropped gets no more calls, holds no seat and is given no passenger. Nobody is moved while missing.
+- Someone is dropped just if they decline, or are a passenger with `skip` who doesn't answer their last
+  call before their pickup. They then get no more calls, hold no seat and are given no passenger.
+- Any other passenger who uses that last call without confirming is missing, and isn't moved.
 - A driver who's being counted on is owed a text when a passenger is dropped, goes missing or turns
   up.
 - Just the passengers [described above](#when-a-driver-cant-be-texted) are due a warning, and they're
